@@ -1,0 +1,162 @@
+// A bamboo tube on a pivot, in whole numbers. Its hollow is a small grid of cells that turns with
+// it, so a swing carries the water along. Columns count from the closed end to the lip.
+import ./fitting { Notch, Scale }
+
+// Tilts are in ten-thousandths of a radian, and grow as the mouth goes down.
+pub const radian = 10_000
+pub const at_rest = -4200
+pub const fully_tipped = 5200
+const top_speed = 500
+
+// Water clings to the lip until this tilt. Otherwise a heavy tube would dribble, and never go over.
+const pouring_tilt = 1800
+
+pub type Tilt = Int where at_rest <= it <= fully_tipped
+type Spin = Int where -top_speed <= it <= top_speed
+pub type Depth = Int where 0 <= it <= 5
+
+// How many columns away a cell of water can find a lower place.
+const flow_reach = 6
+
+// The hollow is `bore` cells deep. It has one column over the pivot, `behind` more toward the
+// closed end and `ahead` more toward the lip. Each notch of counterweight adds `ring_weight`.
+pub data Build { bore: Depth, behind: u8, ahead: u8, ring_weight: u8 }
+
+pub table build_of(scale: Scale) -> Build {
+  :small  => Build { bore: 3, behind: 2, ahead: 12, ring_weight: 20 }
+  :medium => Build { bore: 4, behind: 3, ahead: 15, ring_weight: 42 }
+  :large  => Build { bore: 5, behind: 4, ahead: 19, ring_weight: 82 }
+}
+
+pub fn Build.columns(self) -> Size { Int(@behind) + 1 + Int(@ahead) }
+
+// `depths` has the number of water cells in each column.
+pub type Tube {
+  pub readonly scale: Scale,
+  pub readonly rings: Notch,
+  pub readonly depths: List<Depth>,
+  pub readonly tilt: Tilt = at_rest,
+  spin: Spin = 0,
+}
+  // All of a tube's water fits inside it, so no two drops are ever squeezed into one cell.
+  claim @depths.size == build_of(@scale).columns()
+  claim every depth in @depths { depth <= build_of(@scale).bore }
+
+pub fn Tube.new(scale: Scale, rings: Notch) -> Tube {
+  claim result.water() == 0 and result.tilt == at_rest
+
+  Tube { scale, rings, depths: List.filled(build_of(scale).columns(), 0) }
+}
+
+pub fn Tube.build(self) -> Build { build_of(@scale) }
+
+pub fn Tube.water(self) -> Int { @depths.sum() }
+
+// ## The balance
+
+// Each cell of water weighs by its distance from the pivot, and one behind it holds the tube back.
+pub fn Tube.leverage(self) -> Int {
+  claim result == range_list(0, @depths.size).sum(k => @depths[k] * (k - @build().behind))
+
+  pivot = Int(@build().behind)
+  var total = 0
+  for column in 0..@depths.size { total += @depths[column] * (column - pivot) }
+  total
+}
+
+pub fn Tube.counterweight(self) -> Int {
+  claim result > 0
+
+  @rings * Int(@build().ring_weight)
+}
+
+pub fn Tube.set_rings(edit self, rings: Notch) {
+  claim @rings == rings and @depths == old @depths and @tilt == old @tilt
+
+  @rings = rings
+}
+
+// Turns the tube for one step, toward whichever end is heavier.
+pub fn Tube.swing(edit self) {
+  spec water_wins = old @leverage() > old @counterweight()
+
+  // It tips when its water beats its counterweight, and at no other time.
+  claim (@tilt > old @tilt) == (water_wins and old @tilt < fully_tipped)
+
+  // Otherwise it rights itself.
+  claim (@tilt < old @tilt) == (not water_wins and old @tilt > at_rest)
+
+  // A swing crushes nothing: each cell of water is where it was in the tube.
+  claim @depths == old @depths
+
+  surplus = @leverage() - @counterweight()
+  push = min(surplus.abs() * 7 / @counterweight(), 20)
+  @spin = if surplus > 0 {
+    min(max(@spin, 0) + 6 + push, top_speed)
+  } else {
+    max(min(@spin, 0) - 1 - push, -top_speed)
+  }
+
+  @tilt = (@tilt + @spin).clamp(at_rest, fully_tipped)
+}
+
+// ## The water
+
+// Takes in a drop at this column, or at the next one toward the lip that has room.
+pub fn Tube.admit(edit self, column: Size) -> Bool {
+  claim result == any k in column..@depths.size { (old @depths)[k] < @build().bore }
+  claim @water() == old @water() + (if result { 1 } else { 0 })
+  claim @tilt == old @tilt
+
+  for place in column..@depths.size {
+    if @depths[place] < @build().bore {
+      @depths[place] += 1
+      return true
+    }
+  }
+
+  false
+}
+
+// Lets the top cell of each column run to a lower place, and returns how many ran over the lip.
+pub fn Tube.flow(edit self) -> Size {
+  claim @water() + result == old @water()
+  claim @tilt == old @tilt
+
+  columns = @depths.size
+  var poured = 0
+  for turn in 0..columns {
+    // The low end goes first, which makes room for the water behind it.
+    from = if @tilt > 0 { columns - 1 - turn } else { turn }
+    to = @lower_place(from) else continue
+    @depths[from] -= 1
+    if to == columns { poured += 1 } else { @depths[to] += 1 }
+  }
+
+  poured
+}
+
+// The nearest column in which this one's top cell would lie lower. The one past the last is the
+// air.
+fn Tube.lower_place(self, from: Size) -> Size? {
+  require from < @depths.size
+
+  if @depths[from] == 0 { return none }
+  height = @height_of(from, @depths[from] - 1)
+  for distance in 1..=flow_reach {
+    downhill = if @tilt > 0 { distance } else { -distance }
+    if @has_room_below(from + downhill, height) { return from + downhill }
+    if @has_room_below(from - downhill, height) { return from - downhill }
+  }
+
+  none
+}
+
+fn Tube.has_room_below(self, column: Int, height: Int) -> Bool {
+  if column == @depths.size { return @tilt >= pouring_tilt }
+  depth = @depths.get(column) else return false
+  depth < @build().bore and @height_of(column, depth) < height
+}
+
+// The tilt stands in for its own tangent, which is near enough to tell which cell is lower.
+fn Tube.height_of(self, column: Int, row: Int) -> Int { row * radian - column * @tilt }
