@@ -1,0 +1,126 @@
+// A fitting as it hangs on the wall, with whatever water it holds.
+import shading { Vec2, random, vec2 }
+import ./body { Body, Pose }
+import ./drop { Drop }
+import ./fitting { Fitting }
+import ./tube { Build, Tube, radian }
+
+// How thick a tube's bamboo is.
+pub const rind: F32 = 0.7
+
+// Only a tube holds water. Whatever runs over the other pieces is still in the air.
+pub type Piece { pub readonly fitting: Fitting, pub readonly tube: Tube? }
+  claim (@tube is not none) == (@fitting.kind == :tube)
+  claim if @tube is some(hung) {
+    hung.scale == @fitting.scale and hung.rings == @fitting.notch
+  }
+
+pub fn Piece.new(fitting: Fitting) -> Piece {
+  claim result.water() == 0 and result.fitting == fitting
+
+  Piece {
+    fitting,
+    tube: if fitting.kind == :tube { Tube(fitting.scale, fitting.notch) } else { none },
+  }
+}
+
+pub fn Piece.water(self) -> Int { @tube?.water() else 0 }
+
+// ## Its shape
+
+pub fn Piece.body(self) -> Body {
+  (peg, facing, size) = (@fitting.peg(), @fitting.facing, F32(Int(@fitting.scale)))
+  if @tube is some(hung) {
+    (build, pose) = (hung.build(), Pose(peg, facing, F32(hung.tilt) / radian))
+    radius = F32(build.bore) / 2 + rind
+    return Body {
+      pose,
+      back: tail(build) + radius,
+      front: lip(build) - radius - 1,
+      radius,
+      splashiness: 0.3,
+    }
+  }
+
+  match @fitting.kind {
+    :chute => {
+      (pose, reach) = (Pose(peg, facing, 0.04 + F32(@fitting.notch) * 0.09), 8 + size * 6)
+      Body { pose, back: -reach, front: reach, radius: 1, splashiness: 0.08 }
+    }
+    :stone => Body { pose: Pose(peg), radius: 3 + size * 1.5, splashiness: 0.4 }
+    else => Body { pose: Pose(peg), radius: 1 }
+  }
+}
+
+// These are places along a tube, from its pivot. Its top is cut away from the mouth to the lip.
+pub fn tail(build: Build) -> F32 { -F32(build.behind) - 8.5 }
+pub fn mouth(build: Build) -> F32 { lip(build) - F32(build.bore) * 2 - 2 }
+pub fn lip(build: Build) -> F32 { F32(build.ahead) + 0.5 }
+
+// The center of a cell of a tube's hollow, on the tube's own axes. Rows count up from its floor.
+pub fn cell_center(build: Build, column: Int, row: Int) -> Vec2 {
+  vec2(F32(column) - F32(build.behind), F32(build.bore) / 2 - F32(row) - 0.5)
+}
+
+// ## Its water
+
+pub fn Piece.swing(edit self) {
+  if edit @tube is some(hung) { hung.swing() }
+}
+
+// Takes in a drop that's at this place on the piece's own axes, if that's in a mouth with room.
+pub fn Piece.take_in(edit self, local: Vec2) -> Bool {
+  claim @water() == old @water() + (if result { 1 } else { 0 })
+
+  edit hung = @tube else return false
+  build = hung.build()
+  floor = F32(build.bore) / 2
+  is_in_mouth = mouth(build) <= local.x <= lip(build) and -floor - rind - 1 <= local.y <= floor
+  is_in_mouth and hung.admit((local.x + F32(build.behind)).to_int_clamped(0, 255))
+}
+
+// Lets a tube's water flow for a step, and adds what runs over the lip to the air.
+pub fn Piece.pour(edit self, edit air: List<Drop>, seed: Int) {
+  claim @water() + air.size == old @water() + old air.size
+
+  edit hung = @tube else return
+  (poured, build) = (hung.flow(), hung.build())
+  pose = @body().pose
+  for _ in 0..poured {
+    spread = random(seed +% air.size)
+    at = pose.to_garden(cell_center(build, build.columns(), 0) - vec2(0, spread))
+    air.push(Drop(at, pose.along * (0.14 + spread * 0.07), seed -% air.size))
+  }
+}
+
+// A drop for each cell of its water, as if the bamboo had vanished from around it.
+pub fn Piece.spilled(self) -> List<Drop> {
+  claim result.size == @water()
+
+  hung = @tube else return []
+  pose = @body().pose
+  var drops = List<Drop>()
+  for column, depth in hung.depths {
+    for row in 0..depth {
+      drops.push(
+        Drop(pose.to_garden(cell_center(hung.build(), column, row)), Vec2.zero(), drops.size)
+      )
+    }
+  }
+
+  drops
+}
+
+// A tube keeps its water as it's moved, turned or weighted. Cutting it anew spills it into the air.
+pub fn Piece.refit(edit self, wanted: Fitting, edit air: List<Drop>) {
+  claim @fitting == wanted
+  claim @water() + air.size == old @water() + old air.size
+
+  if wanted.kind == @fitting.kind and wanted.scale == @fitting.scale {
+    @fitting = wanted
+    if edit @tube is some(hung) { hung.set_rings(wanted.notch) }
+  } else {
+    air.append(@spilled())
+    self = Piece(wanted)
+  }
+}
