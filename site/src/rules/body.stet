@@ -31,3 +31,9 @@ pub fn Body.offset_to(self, at: Vec2) -> Vec2 {
 
 // This is negative inside the body.
 pub fn Body.distance_to(self, at: Vec2) -> F32 { @offset_to(at).length() - @radius }
+
+// A quick test that rules out most drops. It leaves room for a tube's lip.
+pub fn Body.is_near(self, at: Vec2) -> Bool {
+  reach = max(@front, -@back) + @radius + 3
+  (at.x - @pose.origin.x).abs() < reach and (at.y - @pose.origin.y).abs() < reach
+}

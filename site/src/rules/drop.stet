@@ -26,7 +26,7 @@ pub fn Drop.fall(edit self) {
   if @at.y > @lowest + 1 { (@lowest, @steps_stuck) = (@at.y, 0) }
 }
 
-// Moves the drop out of a body's way, and returns how hard it struck, or none if it didn't.
+// Moves the drop out of a body's way, and returns how hard it struck if that made a splash.
 pub fn Drop.strike(edit self, body: Body) -> F32? {
   offset = body.offset_to(@at)
   overlap = body.radius + radius - offset.length()
@@ -46,5 +46,5 @@ pub fn Drop.strike(edit self, body: Body) -> F32? {
 
   // Fast water drags more, so it leaves a chute at much the same speed however it arrived.
   @velocity *= 1 - 0.05 * min(@velocity.length(), top_speed)
-  force
+  if spray > 0 { force } else { none }
 }

@@ -3,7 +3,7 @@ import shading { Vec2, random, vec2 }
 import ./body { Body, Pose }
 import ./drop { Drop }
 import ./fitting { Fitting }
-import ./tube { Build, Tube, radian }
+import ./tube { Build, Tilt, Tube, obeys_balance, radian }
 
 // How thick a tube's bamboo is.
 pub const rind: F32 = 0.7
@@ -16,7 +16,7 @@ pub type Piece { pub readonly fitting: Fitting, pub readonly tube: Tube? }
   }
 
 pub fn Piece.new(fitting: Fitting) -> Piece {
-  claim result.water() == 0 and result.fitting == fitting
+  claim result.held() == 0 and result.fitting == fitting
 
   Piece {
     fitting,
@@ -24,7 +24,21 @@ pub fn Piece.new(fitting: Fitting) -> Piece {
   }
 }
 
-pub fn Piece.water(self) -> Int { @tube?.water() else 0 }
+pub spec fn Piece.held(self) -> Int {
+  if @tube is some(hung) { hung.depths.sum() } else { 0 }
+}
+
+pub fn Piece.water(self) -> Int {
+  claim result == @held()
+
+  @tube?.water() else 0
+}
+
+pub fn Piece.tilt(self) -> Tilt { @tube?.tilt else 0 }
+
+pub spec fn swung_fairly(before: Piece, tilt_after: Int) -> Bool {
+  if before.tube is some(hung) { obeys_balance(hung, tilt_after) } else { true }
+}
 
 // ## Its shape
 
@@ -64,13 +78,18 @@ pub fn cell_center(build: Build, column: Int, row: Int) -> Vec2 {
 
 // ## Its water
 
-pub fn Piece.swing(edit self) {
-  if edit @tube is some(hung) { hung.swing() }
+// Returns true if it knocked.
+pub fn Piece.swing(edit self) -> Bool {
+  claim @held() == old @held() and swung_fairly(old self, @tilt())
+
+  edit hung = @tube else return false
+  hung.swing()
 }
 
 // Takes in a drop that's at this place on the piece's own axes, if that's in a mouth with room.
 pub fn Piece.take_in(edit self, local: Vec2) -> Bool {
-  claim @water() == old @water() + (if result { 1 } else { 0 })
+  claim @held() == old @held() + (if result { 1 } else { 0 })
+  claim @tilt() == old @tilt()
 
   edit hung = @tube else return false
   build = hung.build()
@@ -81,7 +100,8 @@ pub fn Piece.take_in(edit self, local: Vec2) -> Bool {
 
 // Lets a tube's water flow for a step, and adds what runs over the lip to the air.
 pub fn Piece.pour(edit self, edit air: List<Drop>, seed: Int) {
-  claim @water() + air.size == old @water() + old air.size
+  claim @held() + air.size == old @held() + old air.size
+  claim @tilt() == old @tilt()
 
   edit hung = @tube else return
   (poured, build) = (hung.flow(), hung.build())
@@ -95,7 +115,7 @@ pub fn Piece.pour(edit self, edit air: List<Drop>, seed: Int) {
 
 // A drop for each cell of its water, as if the bamboo had vanished from around it.
 pub fn Piece.spilled(self) -> List<Drop> {
-  claim result.size == @water()
+  claim result.size == @held()
 
   hung = @tube else return []
   pose = @body().pose
@@ -114,7 +134,7 @@ pub fn Piece.spilled(self) -> List<Drop> {
 // A tube keeps its water as it's moved, turned or weighted. Cutting it anew spills it into the air.
 pub fn Piece.refit(edit self, wanted: Fitting, edit air: List<Drop>) {
   claim @fitting == wanted
-  claim @water() + air.size == old @water() + old air.size
+  claim @held() + air.size == old @held() + old air.size
 
   if wanted.kind == @fitting.kind and wanted.scale == @fitting.scale {
     @fitting = wanted

@@ -7,6 +7,7 @@ pub const radian = 10_000
 pub const at_rest = -4200
 pub const fully_tipped = 5200
 const top_speed = 500
+const knocking_speed = 100
 
 // Water clings to the lip until this tilt. Otherwise a heavy tube would dribble, and never go over.
 const pouring_tilt = 1800
@@ -23,9 +24,9 @@ const flow_reach = 6
 pub data Build { bore: Depth, behind: u8, ahead: u8, ring_weight: u8 }
 
 pub table build_of(scale: Scale) -> Build {
-  :small  => Build { bore: 3, behind: 2, ahead: 12, ring_weight: 20 }
-  :medium => Build { bore: 4, behind: 3, ahead: 15, ring_weight: 42 }
-  :large  => Build { bore: 5, behind: 4, ahead: 19, ring_weight: 82 }
+  :small  => Build { bore: 3, behind: 2, ahead: 12, ring_weight: 17 }
+  :medium => Build { bore: 4, behind: 3, ahead: 15, ring_weight: 35 }
+  :large  => Build { bore: 5, behind: 4, ahead: 19, ring_weight: 68 }
 }
 
 pub fn Build.columns(self) -> Size { Int(@behind) + 1 + Int(@ahead) }
@@ -55,8 +56,21 @@ pub fn Tube.water(self) -> Int { @depths.sum() }
 // ## The balance
 
 // Each cell of water weighs by its distance from the pivot, and one behind it holds the tube back.
+spec fn leverage_of(depths: [Depth], pivot: Int) -> Int {
+  range_list(0, depths.size).sum(column => depths[column] * (column - pivot))
+}
+
+// A tube tips when its water beats its counterweight, and at no other time. Otherwise it rights
+// itself. Either way, it stops at the end of its swing.
+pub spec fn obeys_balance(before: Tube, tilt_after: Int) -> Bool {
+  build = build_of(before.scale)
+  water_wins = leverage_of(before.depths, build.behind) > (before.rings + 1) * build.ring_weight
+  (tilt_after > before.tilt) == (water_wins and before.tilt < fully_tipped)
+    and (tilt_after < before.tilt) == (not water_wins and before.tilt > at_rest)
+}
+
 pub fn Tube.leverage(self) -> Int {
-  claim result == range_list(0, @depths.size).sum(k => @depths[k] * (k - @build().behind))
+  claim result == leverage_of(@depths, @build().behind)
 
   pivot = Int(@build().behind)
   var total = 0
@@ -67,7 +81,8 @@ pub fn Tube.leverage(self) -> Int {
 pub fn Tube.counterweight(self) -> Int {
   claim result > 0
 
-  @rings * Int(@build().ring_weight)
+  // The bare tail weighs as much as one ring.
+  (@rings + 1) * Int(@build().ring_weight)
 }
 
 pub fn Tube.set_rings(edit self, rings: Notch) {
@@ -76,15 +91,10 @@ pub fn Tube.set_rings(edit self, rings: Notch) {
   @rings = rings
 }
 
-// Turns the tube for one step, toward whichever end is heavier.
-pub fn Tube.swing(edit self) {
-  spec water_wins = old @leverage() > old @counterweight()
-
-  // It tips when its water beats its counterweight, and at no other time.
-  claim (@tilt > old @tilt) == (water_wins and old @tilt < fully_tipped)
-
-  // Otherwise it rights itself.
-  claim (@tilt < old @tilt) == (not water_wins and old @tilt > at_rest)
+// Turns the tube for one step, toward whichever end is heavier. Returns true if it fell back on
+// its rest hard enough to knock.
+pub fn Tube.swing(edit self) -> ignorable Bool {
+  claim obeys_balance(old self, @tilt)
 
   // A swing crushes nothing: each cell of water is where it was in the tube.
   claim @depths == old @depths
@@ -97,7 +107,9 @@ pub fn Tube.swing(edit self) {
     max(min(@spin, 0) - 1 - push, -top_speed)
   }
 
+  was_raised = @tilt > at_rest
   @tilt = (@tilt + @spin).clamp(at_rest, fully_tipped)
+  was_raised and @tilt == at_rest and @spin < -knocking_speed
 }
 
 // ## The water
@@ -153,10 +165,13 @@ fn Tube.lower_place(self, from: Size) -> Size? {
 }
 
 fn Tube.has_room_below(self, column: Int, height: Int) -> Bool {
-  if column == @depths.size { return @tilt >= pouring_tilt }
+  if column == @depths.size { return @is_pouring() }
   depth = @depths.get(column) else return false
   depth < @build().bore and @height_of(column, depth) < height
 }
+
+// Once the lip is wet, it goes on pouring until the tube has come back past level.
+fn Tube.is_pouring(self) -> Bool { @tilt >= pouring_tilt or (@tilt > 0 and @spin < 0) }
 
 // The tilt stands in for its own tangent, which is near enough to tell which cell is lower.
 fn Tube.height_of(self, column: Int, row: Int) -> Int { row * radian - column * @tilt }

@@ -12,8 +12,8 @@ test "a drop weighs by its distance from the pivot" {
 }
 
 test "a tie doesn't tip a tube, and one more unit of leverage does" {
-  var tied = tube_with(:small, 1, [12, 12]), ahead = tube_with(:small, 1, [12, 12, 3])
-  expect tied.leverage() == 20 and tied.counterweight() == 20
+  var tied = tube_with(:small, 1, [14, 14, 12]), ahead = tube_with(:small, 1, [14, 14, 12, 3])
+  expect tied.leverage() == 34 and tied.counterweight() == 34
   tied.swing()
   ahead.swing()
   expect tied.tilt == at_rest and ahead.tilt > at_rest

@@ -1,0 +1,173 @@
+// The garden's water, and the round that it makes: from the spring, through the air and the tubes
+// to the pool, and back underground. No other module can write a Garden's fields.
+import shading { Vec2, random, vec2 }
+import ./body { Body }
+import ./drop { Drop }
+import ./fitting { Fitting, Notch, wall_height, wall_width }
+import ./piece { Piece, swung_fairly }
+
+// There's enough water to fill the most tubes that can be hung, with plenty left over.
+pub const supply = 4500
+pub const spring_capacity = 300
+pub const most_pieces = 28
+
+// Something that a step did, for the moss, the picture and the sound to follow.
+pub type Event = splash(at: Vec2, force: F32) | plop(x: F32) | knock(tube: Fitting)
+
+pub type Garden {
+  pub readonly spring: Size = spring_capacity,
+  pub readonly air: List<Drop> = [],
+  pub readonly pieces: List<Piece> = [],
+  pub readonly pool: Size = supply - spring_capacity,
+  pub readonly steps: Size = 0,
+}
+  // Every drop is in the spring, the air, a tube or the pool.
+  claim @spring + @air.size + water_in(@pieces) + @pool == supply
+  claim @pieces.size <= most_pieces
+
+spec fn water_in(pieces: [Piece]) -> Int { pieces.sum(hung => hung.held()) }
+
+spec fn same_tilts(before: [Piece], after: [Piece]) -> Bool {
+  after.size == before.size and every k in 0..after.size { after[k].tilt() == before[k].tilt() }
+}
+
+spec fn all_swung_fairly(before: [Piece], after: [Piece]) -> Bool {
+  after.size == before.size
+    and every k in 0..after.size { swung_fairly(before[k], after[k].tilt()) }
+}
+
+pub fn Garden.new(fittings: [Fitting]) -> Garden {
+  var garden = Garden {}
+  for wanted in fittings { _ = garden.hang(wanted) }
+  garden
+}
+
+// The y of the pool's surface, which sinks as the tubes fill.
+pub fn Garden.waterline(self) -> F32 { wall_height - 5 + F32(supply - @pool) / (wall_width * 5) }
+
+// ## Tinkering
+
+// Returns false if the wall is full.
+pub fn Garden.hang(edit self, wanted: Fitting) -> Bool {
+  claim result == (old @pieces.size < most_pieces)
+
+  if @pieces.size == most_pieces { return false }
+  @pieces.push(Piece(wanted))
+  true
+}
+
+pub fn Garden.refit(edit self, index: Size, wanted: Fitting) {
+  require index < @pieces.size
+
+  @pieces[index].refit(wanted, edit @air)
+}
+
+pub fn Garden.take_down(edit self, index: Size) {
+  require index < @pieces.size
+  claim @air.size == old @air.size + old @pieces[index].held()
+
+  @air.append(@pieces.remove(index).spilled())
+}
+
+// ## Time
+
+// A sixtieth of a second passes.
+pub fn Garden.step(edit self) -> List<Event> {
+  claim all_swung_fairly(old @pieces, @pieces)
+
+  var events = List<Event>()
+  @steps += 1
+  @swing_tubes(edit events)
+  @run_spouts()
+  @move_drops(edit events)
+  @refill_spring()
+  events
+}
+
+fn Garden.swing_tubes(edit self, edit events: List<Event>) {
+  claim all_swung_fairly(old @pieces, @pieces)
+
+  for index in 0..@pieces.size {
+    invariant @spring + @air.size + water_in(@pieces) + @pool == supply
+    invariant @pieces.size == old @pieces.size
+    invariant every k in 0..index { swung_fairly((old @pieces)[k], @pieces[k].tilt()) }
+    invariant every k in index..@pieces.size { identical(@pieces[k], (old @pieces)[k]) }
+
+    if @pieces[index].swing() { events.push(:knock(@pieces[index].fitting)) }
+    @pieces[index].pour(edit @air, @steps *% 7919)
+  }
+}
+
+table steps_between_drops(flow: Notch) -> Int {
+  1 => 20
+  2 => 12
+  3 => 7
+  4 => 5
+  5 => 3
+}
+
+fn Garden.run_spouts(edit self) {
+  claim identical(@pieces, old @pieces)
+
+  for index, hung in @pieces {
+    spout = hung.fitting
+    if spout.kind != :spout or @spring == 0 or @steps % steps_between_drops(spout.notch) != 0 {
+      continue
+    }
+
+    seed = @steps *% most_pieces +% index
+    @spring -= 1
+    @air.push(Drop(spout.peg() + vec2(0, 2), vec2((random(~seed) - 0.5) * 0.012, 0.05), seed))
+  }
+}
+
+fn Garden.move_drops(edit self, edit events: List<Event>) {
+  claim same_tilts(old @pieces, @pieces)
+
+  (bodies, waterline) = (@pieces.map(hung => hung.body()), @waterline())
+  var falling = replace(edit @air, [])
+  for done, edit moving in falling {
+    invariant @spring + @air.size + (falling.size - done) + water_in(@pieces) + @pool == supply
+    invariant same_tilts(old @pieces, @pieces)
+
+    moving.fall()
+    if moving.at.y >= waterline {
+      @pool += 1
+      events.push(:plop(moving.at.x))
+    } else if not meet_pieces(edit moving, edit @pieces, bodies, edit events) {
+      @air.push(moving)
+    }
+  }
+}
+
+// Returns true if a tube took the drop in.
+fn meet_pieces(
+  edit moving: Drop,
+  edit pieces: List<Piece>,
+  bodies: [Body],
+  edit events: List<Event>,
+) -> Bool {
+  claim water_in(pieces) == old water_in(pieces) + (if result { 1 } else { 0 })
+  claim same_tilts(old pieces, pieces)
+
+  for index, solid in bodies {
+    invariant water_in(pieces) == old water_in(pieces) and same_tilts(old pieces, pieces)
+
+    if not solid.is_near(moving.at) { continue }
+    if pieces[index].take_in(solid.pose.to_local(moving.at)) {
+      events.push(:splash(moving.at, moving.velocity.length() / 2))
+      return true
+    }
+
+    if moving.strike(solid) is some(force) { events.push(:splash(moving.at, force)) }
+  }
+
+  false
+}
+
+// The emptier the spring is, the faster the pool seeps back to it.
+fn Garden.refill_spring(edit self) {
+  seeped = min(max(spring_capacity - @spring, 0).ceil_div(30), @pool)
+  @pool -= seeped
+  @spring += seeped
+}

@@ -1,0 +1,68 @@
+import ./fitting { Scale }
+import ./tube { at_rest }
+
+const spout = Fitting { kind: :spout, x: 80 }
+
+fn run(edit garden: Garden, steps: Int) -> List<Event> {
+  var events = List<Event>()
+  for _ in 0..steps { events.append(garden.step()) }
+  events
+}
+
+fn knocks(events: [Event]) -> Int { events.count(event => event is :knock(_)) }
+
+test "a spout's water falls straight to the pool, and the spring never runs dry" {
+  var garden = Garden([Fitting { ..spout, notch: 5 }])
+  events = run(edit garden, 1800)
+  expect events.size + garden.air.size == 600
+  expect events.all(event => event is :plop(x) and 79 < x < 81)
+  expect garden.spring > 250
+}
+
+test "a tube under a spout keeps knocking, whatever its size and its weight" {
+  scale = each(Scale.all)
+  hung = Fitting { kind: :tube, x: 72 - Int(scale) * 2, y: 40, scale, notch: each(1, 5) }
+  var garden = Garden([Fitting { ..spout, notch: each(3, 5) }, hung])
+  expect knocks(run(edit garden, 2400)) >= 3
+}
+
+test "a heavier counterweight makes a slower rhythm" {
+  var light = Garden([spout, Fitting { kind: :tube, x: 70, y: 40, notch: 1 }])
+  var heavy = Garden([spout, Fitting { kind: :tube, x: 70, y: 40, notch: 5 }])
+  expect (knocks(run(edit light, 3600)), knocks(run(edit heavy, 3600))) == (9, 7)
+}
+
+test "a tube empties into the one below it, and one that's out of the way stays dry" {
+  var garden = Garden([
+    spout,
+    Fitting { kind: :tube, x: 70, y: 30 },
+    Fitting { kind: :tube, x: 100, y: 62, facing: :left, scale: :large },
+    Fitting { kind: :tube, x: 20, y: 62 },
+  ])
+  while (garden.pieces[1].tube?.tilt else 0) < 0 { _ = garden.step() }
+  garden.take_down(0)
+  _ = run(edit garden, 300)
+  expect garden.pieces[0].water() == 0 and garden.pieces[1].water() > 45
+  expect garden.pieces[2].water() == 0 and garden.pieces[2].tube?.tilt == at_rest
+}
+
+test "a full wall takes no more pieces" {
+  var garden = Garden(List.filled(most_pieces + 3, spout))
+  expect not garden.hang(spout)
+  expect garden.pieces.size == most_pieces
+}
+
+test "no arrangement traps water in the air" (fittings: List<Fitting>) {
+  // Crowding the pieces under the spout makes traps likely.
+  crowded =
+    fittings.filter(one => one.kind != :spout).map(one => Fitting { ..one, x: 70 + one.x % 20 })
+  var garden = Garden([spout] + crowded)
+  _ = run(edit garden, 200)
+  garden.take_down(0)
+  for _ in 0..6000 {
+    if garden.air.is_empty() { break }
+    _ = garden.step()
+  }
+
+  expect garden.air.is_empty()
+}
