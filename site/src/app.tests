@@ -1,4 +1,4 @@
-import test_tabs { BrowserTab, css, open_blank_tab, open_tab, wait }
+import test_tabs { BrowserTab, becomes_true, css, open_blank_tab, open_tab, wait }
 
 with test_tabs
 
@@ -29,9 +29,12 @@ fn color_of(tab: BrowserTab, x: F64, y: F64) -> Color {
 }
 
 fn Color.is_stone(self) -> Bool {
-  70 < @g < 175 and (@r - @g).abs() < 18 and (@b - @g).abs() < 22
+  70 < @g < 200 and (@r - @g).abs() < 18 and (@b - @g).abs() < 22
 }
 
+fn Color.is_bamboo(self) -> Bool { @r > 120 and @r > @b + 40 and @g > @b + 35 }
+fn Color.is_red(self) -> Bool { @r > @g + 60 and @r > @b + 60 }
+fn Color.is_water(self) -> Bool { @b > 160 and @b > @r + 30 }
 fn Color.is_moss(self) -> Bool { @g > @r + 12 and @g > @b + 20 }
 
 test "a browser with no GPU is told what it needs" {
@@ -49,4 +52,38 @@ test "splashed stone darkens and then grows moss, and dry stone does neither" {
   let_run(tab, 60s)
   expect color_of(tab, 33.0, 19.0).is_moss()
   expect color_of(tab, 75.0, 28.0).is_stone()
+}
+
+test "each kind of piece is drawn where it hangs" {
+  tab = open_garden()
+  expect color_of(tab, 24.3, 52.0).is_bamboo()  // This is a tube's tail.
+  expect color_of(tab, 20.8, 54.2).is_red()     // This is the first of its rings.
+  expect color_of(tab, 52.0, 66.7).is_bamboo()  // This is a chute.
+  expect color_of(tab, 30.0, 11.5).is_bamboo()  // This is a spout.
+  expect color_of(tab, 113.0, 49.0).r > 175     // This is a stone, which is paler than the wall.
+}
+
+test "a tube is seen to fill, tip and come back empty" {
+  tab = open_garden()
+  expect not color_of(tab, 126.5, 26.0).is_water()
+  let_run(tab, 3.5s)
+  expect color_of(tab, 126.5, 26.0).is_water()
+
+  // The rings on its tail rise as its mouth goes down.
+  expect color_of(tab, 140.4, 32.2).is_red() and not color_of(tab, 139.9, 22.9).is_red()
+  let_run(tab, 1.5s)
+  expect color_of(tab, 139.9, 22.9).is_red() and not color_of(tab, 140.4, 32.2).is_red()
+  let_run(tab, 1.5s)
+  expect color_of(tab, 140.4, 32.2).is_red() and not color_of(tab, 126.5, 26.0).is_water()
+}
+
+// Whether any of ten cells straight down from a place shows water.
+fn has_drops_below(tab: BrowserTab, x: F64, y: F64) -> Bool {
+  List.filled_by(10, k => color_of(tab, x, y + F64(k))).any(seen => seen.is_water())
+}
+
+test "water lies in the spring, and falls from the spouts but not between them" {
+  tab = open_garden()
+  expect color_of(tab, 70.5, 7.5).is_water()
+  expect has_drops_below(tab, 122.0, 13.0) and not has_drops_below(tab, 100.0, 13.0)
 }

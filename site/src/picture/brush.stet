@@ -21,3 +21,9 @@ pub fn mottle(at: Vec2) -> F32 {
     + noise(at.rotate(vec2(1.7, 1.3))) * 0.3
     + noise(at.rotate(vec2(2.1, -4.2))) * 0.15
 }
+
+// The distance to a box with rounded corners, which lies along the x axis.
+pub fn distance_to_box(at: Vec2, left: F32, right: F32, half_height: F32, corner: F32) -> F32 {
+  outside = vec2(max(left - at.x, at.x - right), at.y.abs() - half_height) + corner
+  outside.max(Vec2.zero()).length() + min(max(outside.x, outside.y), 0) - corner
+}

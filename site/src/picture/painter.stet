@@ -1,10 +1,15 @@
 // Draws the world, from far to near.
 import browser
+import gpu
 import graphics as g
 import shading { black, transparent, vec2 }
 import ../camera
 import ../world { World }
 import ./brush { Brush }
+import ./cells
+import ./drops
+import ./pieces { Figure }
+import ./spring
 import ./wall
 
 // The parts of the picture that never change are drawn once, for a canvas of one size.
@@ -42,11 +47,23 @@ pub fn Painter.fits(self, canvas: HTMLCanvasElement) -> Bool {
 
 pub fn Painter.draw(self, canvas: HTMLCanvasElement, world: World) {
   (brush, stains) = (brush_for(canvas, world.seconds()), wall.stains(world.wall))
-  g.Frame.new(canvas).render_to_screen(black, (edit pass) => {
+  var frame = g.Frame.new(canvas)
+  air = drops.field(edit frame, brush, world.garden.air)
+  frame.render_to_screen(black, (edit pass) => {
     pass.camera = brush.camera
     pass.fill_with_alpha(
       :alpha,
       pixel => wall.color_at(@stonework.sample(pixel.uv), stains, pixel.position_2d()),
     )
+    figures = gpu.Buffer.of(world.garden.pieces.map(Figure.new))
+    pieces.draw(edit pass, brush, figures, stains)
+    spring.draw(edit pass, brush)
+    cells.draw(
+      edit pass,
+      brush,
+      spring.water(world.garden.spring) + world.garden.pieces.flat_map(cells.in_piece),
+    )
+    pieces.draw_pivots(edit pass, brush, figures)
+    pass.fill_with_alpha(:premultiplied, pixel => drops.color_at(brush, air, pixel.uv))
   })
 }

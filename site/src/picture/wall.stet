@@ -14,7 +14,11 @@ fn jitter(cell: Vec2) -> Vec2 { vec2(noise(cell), noise(cell + vec2(57, 113))) }
 
 // Stones are laid in courses, each half a stone along from the last.
 fn stone_center(cell: Vec2) -> Vec2 {
-  cell + vec2(fract(cell.y / 2) - 0.25, 0) + 0.5 + (jitter(cell) - 0.5) * vec2(0.7, 0.6)
+  center = cell + vec2(fract(cell.y / 2) - 0.25, 0) + 0.5 + (jitter(cell) - 0.5) * vec2(0.7, 0.6)
+
+  // One that would be a sliver at the wall's side is moved out, so that its neighbor fills the gap.
+  is_outside = distance_to_side(center * stone_size) > 1
+  if is_outside { center + vec2(side_of(center * stone_size), 0) } else { center }
 }
 
 fn neighbor(cell: Vec2, number: F32) -> Vec2 {
@@ -40,7 +44,7 @@ fn depth_in_stone(at: Vec2, cell: Vec2) -> (F32, Vec2) {
 
   // The wall's side cuts a stone as a neighbor would.
   var total = exp(distance_to_side(at * stone_size) / stone_size.x * 18)
-  var outward = vec2(shading.sign(at.x - 6) * total, 0)
+  var outward = vec2(side_of(at * stone_size) * total, 0)
   for number in 0..9 {
     if number == 4 { continue }
     other = stone_center(neighbor(cell, F32(number)))
@@ -52,6 +56,8 @@ fn depth_in_stone(at: Vec2, cell: Vec2) -> (F32, Vec2) {
 
   (ln(total) / -18, outward / total)
 }
+
+fn side_of(at: Vec2) -> F32 { shading.sign(at.x - wall_width / 2) }
 
 // The wall flares toward its foot, as a castle's does. This is negative inside it.
 fn distance_to_side(at: Vec2) -> F32 {
@@ -113,7 +119,7 @@ pub fn weathered(dry: Rgb, brightness: F32, foothold: F32, stain: Vec2, at: Vec2
 
   // Moss starts in the joints and the hollows, and spreads out from them as cushions.
   tufts = noise(at * 1.3) * 0.55 + noise(at.rotate(vec2(2.9, 2.2))) * 0.45
-  thickness = sqrt(stain.y) * (foothold * 1.7 + tufts * 0.3 - 0.2) - 0.33
+  thickness = sqrt(stain.y) * (foothold * 1.7 + tufts * 0.3 - 0.28) - 0.24
   green = rgb(0.014, 0.05, 0.02).mix(rgb(0.11, 0.22, 0.03), saturate(thickness * 2.6) * tufts * 1.2)
   wet.mix(green * (0.25 + brightness * 0.85), smoothstep(0, 0.07, thickness))
 }

@@ -6,7 +6,7 @@ import ./fitting { Fitting }
 import ./tube { Build, Tilt, Tube, obeys_balance, radian }
 
 // How thick a tube's bamboo is.
-pub const rind: F32 = 0.7
+pub const rind: F32 = 0.85
 
 // Only a tube holds water. Whatever runs over the other pieces is still in the air.
 pub type Piece { pub readonly fitting: Fitting, pub readonly tube: Tube? }

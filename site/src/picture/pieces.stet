@@ -1,0 +1,89 @@
+// The pieces that hang on the wall, with their shadows and their pegs.
+import gpu
+import graphics as g
+import shading {
+  Quad, Rgba, Vec2, black, noise, rgb, saturate, smoothstep, sqrt, transparent, vec2,
+}
+import ../rules/body { Body, Pose }
+import ../rules/fitting { Kind }
+import ../rules/piece { Piece }
+import ../rules/tube { Build, at_rest, build_of, radian }
+import ./bamboo
+import ./brush { Brush, mottle }
+import ./wall
+
+// What the GPU needs to know of a piece. `rest` is the peg that a tube's tail knocks on.
+pub data Figure { kind: Kind, body: Body, build: Build, notch: F32, rest: Vec2 }
+
+pub fn Figure.new(piece: Piece) -> Figure {
+  (set, solid) = (piece.fitting, piece.body())
+  resting = Pose(set.peg(), set.facing, F32(at_rest) / radian)
+  rest = resting.to_garden(vec2(solid.back - solid.radius + 1.3, solid.radius + 1.9))
+  Figure { kind: set.kind, body: solid, build: build_of(set.scale), notch: F32(set.notch), rest }
+}
+
+// A quad with room around the body for a lip or a glow.
+pub fn Figure.quad(self) -> Quad {
+  (pose, margin) = (@body.pose, @body.radius + 6)
+  Quad {
+    center: pose.to_garden(vec2((@body.back + @body.front) / 2, 0)),
+    across: pose.along * ((@body.front - @body.back) / 2 + margin),
+    down: pose.down * margin,
+  }
+}
+
+pub fn draw(edit pass: g.RenderPass, brush: Brush, figures: gpu.Buffer<Figure>, stains: g.Texture) {
+  pass.draw_quads(
+    figures,
+    :premultiplied,
+    figure => Quad.square(figure.body.pose.origin, figure.body.front + figure.body.radius + 6),
+    (pixel, figure) => figure.behind(brush, pixel.position_2d()),
+  )
+  pass.draw_quads(
+    figures,
+    :premultiplied,
+    figure => figure.quad(),
+    (pixel, figure) => figure.color_at(brush, pixel.position_2d(), stains),
+  )
+}
+
+// A tube's pivot goes in front of its water.
+pub fn draw_pivots(edit pass: g.RenderPass, brush: Brush, figures: gpu.Buffer<Figure>) {
+  pass.draw_quads(
+    figures,
+    :premultiplied,
+    figure => Quad.square(figure.body.pose.origin, if figure.kind == :tube { 2 } else { 0 }),
+    (pixel, figure) => bamboo.with_peg(
+      brush,
+      transparent,
+      pixel.position_2d() - figure.body.pose.origin,
+      0.95,
+    ),
+  )
+}
+
+fn Figure.behind(self, brush: Brush, at: Vec2) -> Rgba {
+  shadow = black.with_alpha(smoothstep(2.2, -1.2, @body.distance_to(at - vec2(1, 2.2))) * 0.6)
+  if @kind == :tube { bamboo.with_peg(brush, shadow, at - @rest, 1.4) } else { shadow }
+}
+
+fn Figure.color_at(self, brush: Brush, at: Vec2, stains: g.Texture) -> Rgba {
+  local = @body.pose.to_local(at)
+  match @kind {
+    :tube => bamboo.tube_at(brush, local, @build, @notch)
+    :chute => bamboo.chute_at(brush, local, @body.front)
+    :spout => bamboo.spout_at(brush, local, @notch)
+    :stone => stone_at(brush, local, @body.radius, wall.stain_at(stains, at))
+  }
+}
+
+// A pale river stone, which grows its moss on top.
+fn stone_at(brush: Brush, at: Vec2, radius: F32, stain: Vec2) -> Rgba {
+  outline = at.length() - radius - (noise(at * 0.3 + radius) - 0.5) * 0.9
+  if outline > 1 { return transparent }
+  slope = at / (radius + 0.5)
+  light = 0.3 + sqrt(saturate(1 - slope.length_squared())) * 0.6 - slope.dot(vec2(0.14, 0.3))
+  dry = rgb(0.78, 0.6, 0.42) * (max(light, 0.08) * (0.75 + mottle(at * 1.2) * 0.5))
+  color = wall.weathered(dry, light + 0.4, mottle(at * 0.6) * 0.6 - slope.y * 0.4, stain, at)
+  brush.paint(brush.paint(transparent, dry * 0.05, outline - 0.25), color, outline)
+}
