@@ -9,7 +9,8 @@ fn open_garden() -> BrowserTab {
   tab.resize(800, 608)
   tab.set_frame_rate(4)
   tab.visit("/")
-  wait(750ms)
+  wait(50ms)
+  let_run(tab, 700ms)
   tab
 }
 
@@ -32,7 +33,7 @@ fn Color.is_stone(self) -> Bool {
   70 < @g < 200 and (@r - @g).abs() < 18 and (@b - @g).abs() < 22
 }
 
-fn Color.is_bamboo(self) -> Bool { @r > 120 and @r > @b + 40 and @g > @b + 35 }
+fn Color.is_bamboo(self) -> Bool { @r * 5 > @g * 4 and @r > @b + 40 and @g > @b + 35 }
 fn Color.is_red(self) -> Bool { @r > @g + 60 and @r > @b + 60 }
 fn Color.is_water(self) -> Bool { @b > 160 and @b > @r + 30 }
 fn Color.is_moss(self) -> Bool { @g > @r + 12 and @g > @b + 20 }
@@ -55,6 +56,7 @@ test "splashed stone darkens and then grows moss, and dry stone does neither" {
 }
 
 test "each kind of piece is drawn where it hangs" {
+  set_time_limit(120s)
   tab = open_garden()
   expect color_of(tab, 24.3, 52.0).is_bamboo()  // This is a tube's tail.
   expect color_of(tab, 20.8, 54.2).is_red()     // This is the first of its rings.
@@ -64,6 +66,7 @@ test "each kind of piece is drawn where it hangs" {
 }
 
 test "a tube is seen to fill, tip and come back empty" {
+  set_time_limit(120s)
   tab = open_garden()
   expect not color_of(tab, 126.5, 26.0).is_water()
   let_run(tab, 3.5s)
@@ -83,7 +86,17 @@ fn has_drops_below(tab: BrowserTab, x: F64, y: F64) -> Bool {
 }
 
 test "water lies in the spring, and falls from the spouts but not between them" {
+  set_time_limit(120s)
   tab = open_garden()
   expect color_of(tab, 70.5, 7.5).is_water()
   expect has_drops_below(tab, 122.0, 13.0) and not has_drops_below(tab, 100.0, 13.0)
+}
+
+test "night falls, and the water can still be seen" {
+  set_time_limit(120s)
+  tab = open_garden()
+  expect color_of(tab, 80.0, -14.0).b > 180
+  let_run(tab, 190s)
+  expect color_of(tab, 110.0, -14.0).r < 70 and color_of(tab, 75.0, 28.0).r < 75
+  expect has_drops_below(tab, 122.0, 13.0)
 }

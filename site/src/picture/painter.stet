@@ -1,18 +1,20 @@
-// Draws the world, from far to near.
+// Draws the world. Solid things are first drawn in their own colors, from far to near, and that
+// picture is then lit and set against the sky.
 import browser
 import gpu
 import graphics as g
-import shading { black, transparent, vec2 }
+import shading { Rgb, Vec2, black, transparent, vec2, white }
 import ../camera
 import ../world { World }
 import ./brush { Brush }
 import ./cells
+import ./daylight { Daylight }
 import ./drops
 import ./pieces { Figure }
 import ./spring
 import ./wall
 
-// The parts of the picture that never change are drawn once, for a canvas of one size.
+// The parts of the picture that never change are made once, for a canvas of one size.
 pub type Painter { stonework: g.Texture }
 
 fn brush_for(canvas: HTMLCanvasElement, time: F32) -> Brush {
@@ -26,19 +28,7 @@ fn size_of(canvas: HTMLCanvasElement) -> (g.Extent, g.Extent) {
 
 pub fn Painter.new(canvas: HTMLCanvasElement) -> Painter {
   (width, height) = size_of(canvas)
-  (brush, sampler) = (brush_for(canvas, 0), g.Sampler { repeats: false, mipmaps: false })
-  stonework = g.create_texture_by_drawing(
-    width,
-    height,
-    transparent,
-    sampler: sampler,
-    (edit pass) => {
-      pass.camera = brush.camera
-      pass.fill_with_alpha(:replace, pixel => wall.carve(brush, pixel.position_2d()))
-    },
-  )
-
-  Painter { stonework }
+  Painter { stonework: wall.stonework(brush_for(canvas, 0), width, height) }
 }
 
 pub fn Painter.fits(self, canvas: HTMLCanvasElement) -> Bool {
@@ -46,24 +36,36 @@ pub fn Painter.fits(self, canvas: HTMLCanvasElement) -> Bool {
 }
 
 pub fn Painter.draw(self, canvas: HTMLCanvasElement, world: World) {
-  (brush, stains) = (brush_for(canvas, world.seconds()), wall.stains(world.wall))
+  (brush, light) = (brush_for(canvas, world.seconds()), Daylight(world.seconds()))
   var frame = g.Frame.new(canvas)
   air = drops.field(edit frame, brush, world.garden.air)
+  solids = frame.render_to_texture(frame.width, frame.height, transparent, (edit pass) => {
+    pass.camera = brush.camera
+    @draw_solids(edit pass, brush, world)
+  })
+
   frame.render_to_screen(black, (edit pass) => {
     pass.camera = brush.camera
-    pass.fill_with_alpha(
-      :alpha,
-      pixel => wall.color_at(@stonework.sample(pixel.uv), stains, pixel.position_2d()),
-    )
-    figures = gpu.Buffer.of(world.garden.pieces.map(Figure.new))
-    pieces.draw(edit pass, brush, figures, stains)
-    spring.draw(edit pass, brush)
-    cells.draw(
-      edit pass,
-      brush,
-      spring.water(world.garden.spring) + world.garden.pieces.flat_map(cells.in_piece),
-    )
-    pieces.draw_pivots(edit pass, brush, figures)
-    pass.fill_with_alpha(:premultiplied, pixel => drops.color_at(brush, air, pixel.uv))
+    pass.fill(pixel => lit(brush, light, solids, pixel.position_2d()))
+
+    // Falling water catches what light there is, so it can be followed at night.
+    sparkle = light.ambient.mix(white, 0.4).opaque()
+    pass.fill_with_alpha(:premultiplied, pixel => drops.color_at(brush, air, pixel.uv) * sparkle)
   })
+}
+
+fn Painter.draw_solids(self, edit pass: g.RenderPass, brush: Brush, world: World) {
+  (garden, stains) = (world.garden, wall.stains(world.wall))
+  figures = gpu.Buffer.of(garden.pieces.map(Figure.new))
+  wall.draw(edit pass, @stonework, stains)
+  pieces.draw(edit pass, brush, figures, stains)
+  spring.draw(edit pass, brush)
+  cells.draw(edit pass, brush, spring.water(garden.spring) + garden.pieces.flat_map(cells.in_piece))
+  pieces.draw_pivots(edit pass, brush, figures)
+}
+
+fn lit(brush: Brush, light: Daylight, solids: g.Texture, at: Vec2) -> Rgb {
+  solid = solids.sample((at - brush.camera.top_left) / brush.camera.size)
+  sky = if solid.a < 0.999 { light.sky_at(brush, at) * (1 - solid.a) } else { black }
+  sky + solid.rgb() * light.on(at, brush.time)
 }

@@ -67,7 +67,7 @@ fn distance_to_side(at: Vec2) -> F32 {
 
 // What never changes at a place on the wall, which is worked out once and kept in a texture: its
 // brightness, its stone's hue, how well moss takes hold there, and how solid it is.
-pub fn carve(brush: Brush, at: Vec2) -> Rgba {
+fn carve(brush: Brush, at: Vec2) -> Rgba {
   if distance_to_side(at) > 2 or not (-8 < at.y < wall_height + 4) { return shading.transparent }
   warped = (at + vec2(noise(at * 0.2), noise(at * 0.2 + 40)) * 1.4 - 0.7) / stone_size
   cell = nearest_stone(warped)
@@ -83,6 +83,14 @@ pub fn carve(brush: Brush, at: Vec2) -> Rgba {
   foothold = mottle(at * 0.42 + 9) * 0.8 + smoothstep(1.6, 0, inset) * (0.2 - outward.y * 0.1)
   earth = brush.coverage(max(distance_to_side(at) + 1.5, 4 - at.y))
   rgba(mix(0.3, face, stone), character.y, foothold, max(stone, earth))
+}
+
+pub fn stonework(brush: Brush, width: g.Extent, height: g.Extent) -> g.Texture {
+  sampler = g.Sampler { repeats: false, mipmaps: false }
+  g.create_texture_by_drawing(width, height, shading.transparent, sampler: sampler, (edit pass) => {
+    pass.camera = brush.camera
+    pass.fill_with_alpha(:replace, pixel => carve(brush, pixel.position_2d()))
+  })
 }
 
 // A small picture of the wall's patches, with damp in its red and moss in its green.
@@ -104,7 +112,14 @@ pub fn stain_at(stained: g.Texture, at: Vec2) -> Vec2 {
   stained.sample(at / vec2(wall_width, wall_height)).rg() * smoothstep(4, 0, beyond)
 }
 
-pub fn color_at(carved: Rgba, stained: g.Texture, at: Vec2) -> Rgba {
+pub fn draw(edit pass: g.RenderPass, carved: g.Texture, stained: g.Texture) {
+  pass.fill_with_alpha(
+    :alpha,
+    pixel => color_at(carved.sample(pixel.uv), stained, pixel.position_2d()),
+  )
+}
+
+fn color_at(carved: Rgba, stained: g.Texture, at: Vec2) -> Rgba {
   if carved.a == 0 { return shading.transparent }
   dry = rgb(0.2, 0.225, 0.245).mix(rgb(0.27, 0.255, 0.225), carved.g) * carved.r
   weathered(dry, carved.r, carved.b, stain_at(stained, at), at).with_alpha(carved.a)
