@@ -36,6 +36,7 @@ fn Color.is_stone(self) -> Bool {
 fn Color.is_bamboo(self) -> Bool { @r * 5 > @g * 4 and @r > @b + 40 and @g > @b + 35 }
 fn Color.is_red(self) -> Bool { @r > @g + 60 and @r > @b + 60 }
 fn Color.is_water(self) -> Bool { @b > 160 and @b > @r + 30 }
+fn Color.is_pool(self) -> Bool { @g > @r + 25 and @b > @r + 25 and @b < 160 }
 fn Color.is_moss(self) -> Bool { @g > @r + 12 and @g > @b + 20 }
 
 test "a browser with no GPU is told what it needs" {
@@ -99,4 +100,17 @@ test "night falls, and the water can still be seen" {
   let_run(tab, 190s)
   expect color_of(tab, 110.0, -14.0).r < 70 and color_of(tab, 75.0, 28.0).r < 75
   expect has_drops_below(tab, 122.0, 13.0)
+}
+
+fn brightest_along(tab: BrowserTab, x: F64, y: F64) -> Int {
+  List.filled_by(24, k => color_of(tab, x + F64(k) / 2.0, y).g).max() else 0
+}
+
+test "the pool lies below the wall, and ripples where water lands" {
+  set_time_limit(120s)
+  tab = open_garden()
+  expect color_of(tab, 20.0, 102.0).is_stone() and color_of(tab, 20.0, 109.0).is_pool()
+  calm = brightest_along(tab, 88.0, 107.5)
+  let_run(tab, 6.5s)
+  expect brightest_along(tab, 88.0, 107.5) > calm + 25
 }

@@ -1,5 +1,6 @@
 // All that changes as time passes: the garden's water, and what follows from it.
-import shading { Vec2 }
+import shading { Vec2, vec2 }
+import ./pond { Pond, landing }
 import ./rules/fitting { Fitting }
 import ./rules/garden { Event, Garden }
 import ./rules/moss { Cover, Wall }
@@ -8,7 +9,7 @@ pub const steps_a_second = 60
 const steps_between_drying = 10
 const steps_between_growth = 60
 
-pub data World { garden: Garden, wall: Wall }
+pub data World { garden: Garden, wall: Wall, pond: Pond = Pond {} }
 
 pub fn World.new(fittings: [Fitting], take cover: Cover) -> World {
   World { garden: Garden(fittings), wall: Wall(cover) }
@@ -16,18 +17,31 @@ pub fn World.new(fittings: [Fitting], take cover: Cover) -> World {
 
 pub fn World.seconds(self) -> F32 { F32(@garden.steps) / steps_a_second }
 
+// The y at which the pool meets the wall.
+pub fn World.shore(self) -> F32 { @garden.waterline() - landing }
+
 pub fn World.step(edit self) -> ignorable List<Event> {
   events = @garden.step()
   for event in events {
-    if event is :splash(at, force) { @splash(at, force) }
+    match event {
+      :splash(at, force) => @splash(at, force)
+      :plop(x) => @plop(x)
+      :knock(_) => {}
+    }
   }
 
   @weather_wall()
+  @pond.step()
   events
 }
 
 fn World.splash(edit self, at: Vec2, force: F32) {
   @wall.wet(at, u16((force * 170).to_int_clamped(0, 1000)), reach: 4)
+}
+
+fn World.plop(edit self, x: F32) {
+  @pond.disturb(vec2(x, landing), 12)
+  @splash(vec2(x, @shore()), 0.6)
 }
 
 fn World.weather_wall(edit self) {

@@ -1,5 +1,5 @@
 // Draws the world. Solid things are first drawn in their own colors, from far to near, and that
-// picture is then lit and set against the sky.
+// picture is then lit, set against the sky and mirrored in the pool.
 import browser
 import gpu
 import graphics as g
@@ -11,6 +11,7 @@ import ./cells
 import ./daylight { Daylight }
 import ./drops
 import ./pieces { Figure }
+import ./pool
 import ./spring
 import ./wall
 
@@ -37,6 +38,7 @@ pub fn Painter.fits(self, canvas: HTMLCanvasElement) -> Bool {
 
 pub fn Painter.draw(self, canvas: HTMLCanvasElement, world: World) {
   (brush, light) = (brush_for(canvas, world.seconds()), Daylight(world.seconds()))
+  shore = world.shore()
   var frame = g.Frame.new(canvas)
   air = drops.field(edit frame, brush, world.garden.air)
   solids = frame.render_to_texture(frame.width, frame.height, transparent, (edit pass) => {
@@ -46,7 +48,14 @@ pub fn Painter.draw(self, canvas: HTMLCanvasElement, world: World) {
 
   frame.render_to_screen(black, (edit pass) => {
     pass.camera = brush.camera
-    pass.fill(pixel => lit(brush, light, solids, pixel.position_2d()))
+    pass.fill(pixel => {
+      at = pixel.position_2d()
+      seen =
+        lit(brush, light, solids, if at.y < shore { at } else { pool.mirrored(brush, shore, at) })
+      if at.y < shore { seen } else { pool.color_at(brush, light, shore, at, seen) }
+    })
+
+    pool.draw_ripples(edit pass, light, shore, world.pond.ripples)
 
     // Falling water catches what light there is, so it can be followed at night.
     sparkle = light.ambient.mix(white, 0.4).opaque()
