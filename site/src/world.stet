@@ -1,6 +1,7 @@
 // All that changes as time passes: the garden's water, and what follows from it.
 import shading { Vec2, vec2 }
 import ./pond { Pond, landing }
+import ./rules/body { Body }
 import ./rules/fitting { Fitting }
 import ./rules/garden { Event, Garden }
 import ./rules/moss { Cover, Wall }
@@ -9,7 +10,8 @@ pub const steps_a_second = 60
 const steps_between_drying = 10
 const steps_between_growth = 60
 
-pub data World { garden: Garden, wall: Wall, pond: Pond = Pond {} }
+// `leaf` is one that a person is holding up to the water.
+pub data World { garden: Garden, wall: Wall, pond: Pond = Pond {}, leaf: Body? = none }
 
 pub fn World.new(fittings: [Fitting], take cover: Cover) -> World {
   World { garden: Garden(fittings), wall: Wall(cover) }
@@ -21,7 +23,7 @@ pub fn World.seconds(self) -> F32 { F32(@garden.steps) / steps_a_second }
 pub fn World.shore(self) -> F32 { @garden.waterline() - landing }
 
 pub fn World.step(edit self) -> ignorable List<Event> {
-  events = @garden.step()
+  events = @garden.step(leaf: @leaf)
   for event in events {
     match event {
       :splash(at, force) => @splash(at, force)

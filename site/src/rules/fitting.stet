@@ -6,8 +6,13 @@ pub const wall_width = 160
 pub const wall_height = 112
 
 // Pegs keep clear of the wall's edges, the spring and the pool.
-pub type PegX = Int where 8 <= it <= 152
-pub type PegY = Int where 20 <= it <= 102
+const leftmost_peg = 8
+const rightmost_peg = wall_width - 8
+const highest_peg = 20
+const lowest_peg = wall_height - 10
+
+pub type PegX = Int where leftmost_peg <= it <= rightmost_peg
+pub type PegY = Int where highest_peg <= it <= lowest_peg
 
 // Spouts hang from the spring at this height, wherever their pegs are.
 pub const spout_y = 11
@@ -22,7 +27,7 @@ pub type Notch = Int where 1 <= it <= 5
 pub data Fitting {
   kind: Kind,
   x: PegX,
-  y: PegY = 20,
+  y: PegY = highest_peg,
   facing: Facing = :right,
   scale: Scale = :medium,
   notch: Notch = 3,
@@ -30,4 +35,14 @@ pub data Fitting {
 
 pub fn Fitting.peg(self) -> Vec2 {
   vec2(F32(@x), F32(if @kind == :spout { spout_y } else { @y }))
+}
+
+// The same fitting, on the nearest peg to this place.
+pub fn Fitting.moved_to(self, at: Vec2) -> Fitting {
+  x = at.x.round().to_int_clamped(leftmost_peg, rightmost_peg)
+  Fitting { ..self, x, y: at.y.round().to_int_clamped(highest_peg, lowest_peg) }
+}
+
+pub fn Fitting.flipped(self) -> Fitting {
+  Fitting { ..self, facing: if @facing == :left { :right } else { :left } }
 }

@@ -71,15 +71,15 @@ pub fn Garden.take_down(edit self, index: Size) {
 
 // ## Time
 
-// A sixtieth of a second passes.
-pub fn Garden.step(edit self) -> List<Event> {
+// A sixtieth of a second passes. `leaf` is something that's being held in the way of the water.
+pub fn Garden.step(edit self, leaf: Body? = none) -> List<Event> {
   claim all_swung_fairly(old @pieces, @pieces)
 
   var events = List<Event>()
   @steps += 1
   @swing_tubes(edit events)
   @run_spouts()
-  @move_drops(edit events)
+  @move_drops(leaf, edit events)
   @refill_spring()
   events
 }
@@ -121,7 +121,7 @@ fn Garden.run_spouts(edit self) {
   }
 }
 
-fn Garden.move_drops(edit self, edit events: List<Event>) {
+fn Garden.move_drops(edit self, leaf: Body?, edit events: List<Event>) {
   claim same_tilts(old @pieces, @pieces)
 
   (bodies, waterline) = (@pieces.map(hung => hung.body()), @waterline())
@@ -131,6 +131,7 @@ fn Garden.move_drops(edit self, edit events: List<Event>) {
     invariant same_tilts(old @pieces, @pieces)
 
     moving.fall()
+    if leaf is some(solid) { splash_on(solid, edit moving, edit events) }
     if moving.at.y >= waterline {
       @pool += 1
       events.push(:plop(moving.at.x))
@@ -159,10 +160,14 @@ fn meet_pieces(
       return true
     }
 
-    if moving.strike(solid) is some(force) { events.push(:splash(moving.at, force)) }
+    splash_on(solid, edit moving, edit events)
   }
 
   false
+}
+
+fn splash_on(solid: Body, edit moving: Drop, edit events: List<Event>) {
+  if moving.strike(solid) is some(force) { events.push(:splash(moving.at, force)) }
 }
 
 // The emptier the spring is, the faster the pool seeps back to it.

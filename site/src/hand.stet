@@ -1,0 +1,95 @@
+// What a person does to the world: picking pieces up, hanging new ones, and playing with the water.
+import shading { Vec2, vec2 }
+import ./rules/body { Body, Pose }
+import ./rules/fitting { Fitting, Kind, wall_width }
+import ./rules/piece { Piece }
+import ./world { World }
+
+// A press may miss a piece by this many cells, and still pick it up.
+const grasp: F32 = 3.5
+
+// A piece is held at an offset from its peg, so that it doesn't jump to the pointer.
+pub type Grip = nothing | piece(offset: Vec2) | leaf | pool
+
+// `selected` is an index into the garden's pieces.
+pub data Hand { grip: Grip = :nothing, selected: Size? = none }
+
+pub fn piece_near(pieces: [Piece], at: Vec2) -> Size? {
+  distances = pieces.map(hung => hung.body().distance_to(at))
+  least = try distances.min()
+  if least <= grasp { distances.find(least) } else { none }
+}
+
+pub fn Hand.press(edit self, edit scene: World, at: Vec2) {
+  @selected = piece_near(scene.garden.pieces, at)
+  @grip = if @selected is some(index) {
+    :piece(at - scene.garden.pieces[index].fitting.peg())
+  } else if at.y < scene.shore() {
+    :leaf
+  } else {
+    :pool
+  }
+
+  @move(edit scene, at)
+}
+
+pub fn Hand.move(self, edit scene: World, at: Vec2) {
+  match @grip {
+    :nothing => {}
+    :piece(offset) => @adjust(edit scene, held => held.moved_to(at - offset))
+    :leaf => scene.leaf = Body {
+      pose: Pose(at, tilt: 0.12),
+      back: -6,
+      front: 6,
+      radius: 1.6,
+      splashiness: 0.75,
+    }
+    :pool => scene.pond.disturb(vec2(at.x, max(at.y - scene.shore(), 0)), 16)
+  }
+}
+
+pub fn Hand.let_go(edit self, edit scene: World) { (@grip, scene.leaf) = (:nothing, none) }
+
+pub fn Hand.select(edit self, edit scene: World, index: Size?) {
+  @let_go(edit scene)
+  @selected = index
+}
+
+pub fn Hand.select_next(edit self, edit scene: World) {
+  count = scene.garden.pieces.size
+  if count > 0 {
+    @select(edit scene, if @selected is some(index) { (index + 1) % count } else { 0 })
+  }
+}
+
+// Changes the selected piece, if there is one.
+pub fn Hand.adjust(self, edit scene: World, change: fn(Fitting) -> Fitting) {
+  index = @selected else return
+  scene.garden.refit(index, change(scene.garden.pieces[index].fitting))
+}
+
+pub fn Hand.hang(edit self, edit scene: World, kind: Kind) {
+  if scene.garden.hang(in_open_space(kind, scene.garden.pieces)) {
+    @select(edit scene, scene.garden.pieces.size - 1)
+  }
+}
+
+pub fn Hand.take_down(edit self, edit scene: World) {
+  scene.garden.take_down(@selected else return)
+  @select(edit scene, none)
+}
+
+// A new piece goes where there's room for it, and otherwise as near the middle as it can.
+fn in_open_space(kind: Kind, pieces: [Piece]) -> Fitting {
+  middle = Fitting { kind, x: wall_width / 2, y: 44 }
+  places =
+    List.filled_by(17 * 9, k => middle.moved_to(vec2(F32(16 + k % 17 * 8), F32(28 + k / 17 * 8))))
+  places.max_by(place => room_at(place.peg(), pieces) * 20 - (place.peg() - middle.peg()).length())
+    else middle
+}
+
+fn room_at(at: Vec2, pieces: [Piece]) -> F32 {
+  var room: F32 = 18
+  for hung in pieces { room = min(room, hung.body().distance_to(at)) }
+  room
+}

@@ -1,0 +1,45 @@
+import ./rules/moss
+
+fn small_world() -> World {
+  World([Fitting { kind: :spout, x: 100 }, Fitting { kind: :tube, x: 40, y: 50 }], moss.bare())
+}
+
+test "a piece follows the hand from where it was picked up, and stops at the wall's edge" {
+  var scene = small_world(), hand = Hand {}
+  hand.press(edit scene, vec2(45, 48))
+  hand.move(edit scene, vec2(65, 58))
+  expect scene.garden.pieces[1].fitting.peg() == vec2(60, 60)
+  hand.move(edit scene, vec2(-500, 500))
+  hand.let_go(edit scene)
+  hand.move(edit scene, vec2(65, 58))
+  expect scene.garden.pieces[1].fitting.peg() == vec2(8, 102)
+}
+
+test "a leaf in the stream scatters it, until it's let go" {
+  var scene = small_world(), hand = Hand {}
+  hand.press(edit scene, vec2(100, 50))
+  for _ in 0..200 { scene.step() }
+  expect hand.selected is none and scene.garden.air.any(falling => falling.at.x > 110)
+  hand.let_go(edit scene)
+  for _ in 0..200 { scene.step() }
+  expect scene.garden.air.all(falling => 99 < falling.at.x < 101)
+}
+
+test "new pieces are selected, and keep clear of each other" {
+  var scene = small_world(), hand = Hand {}
+  kind = each(Kind.all)
+  for count in 2..7 {
+    hand.hang(edit scene, kind)
+    expect hand.selected == count
+    expect room_at(scene.garden.pieces[count].fitting.peg(), scene.garden.pieces[..count]) > 12
+  }
+}
+
+test "taking down a piece in the middle of a drag ends the drag" {
+  var scene = small_world(), hand = Hand {}
+  hand.press(edit scene, vec2(100, 11))
+  hand.take_down(edit scene)
+  hand.move(edit scene, vec2(65, 58))
+  hand.take_down(edit scene)
+  expect scene.garden.pieces.map(hung => hung.fitting.peg()) == [vec2(40, 50)]
+}
