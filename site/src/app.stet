@@ -3,13 +3,11 @@ import browser
 import gpu
 import graphics
 import ./picture/painter { Painter }
-import ./rules/layouts
-import ./rules/moss
-import ./world { World, steps_a_second }
+import ./session
+import ./world { steps_a_second }
 
 var screen: HTMLCanvasElement? = none
 var has_gpu: Bool? = none
-var scene = World(layouts.cascade, moss.bare())
 
 // A browser may take its GPU away, as after a long sleep, and then have none for a while.
 task find_gpu {
@@ -37,13 +35,13 @@ task play {
     steps_due += min((now - last_frame) / 1000.0, 0.25) * steps_a_second
     last_frame = now
     while steps_due >= 1.0 {
-      @scene.step()
+      session.step()
       steps_due -= 1.0
     }
 
     graphics.resize_to_display(canvas)
     if not artist.fits(canvas) { artist = Painter(canvas) }
-    artist.draw(canvas, @scene)
+    artist.draw(canvas, session.scene, session.visitor.selected)
   }
 }
 
@@ -52,7 +50,12 @@ view Page() {
     <canvas
       role="img"
       aria-label="Bamboo tubes on a stone wall fill from a spring, tip, and empty toward a pool."
+      class.can-grab={session.is_over_piece}
       on.mount={@screen = element}
+      on.pointerdown={session.press(event)}
+      on.pointermove={session.move(event)}
+      on.pointerup={session.release(event)}
+      on.pointercancel={session.release(event)}
     ></canvas>
     if @has_gpu == false { <p>"This garden needs a browser that has WebGPU."</p> }
   </main>

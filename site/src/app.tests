@@ -37,7 +37,7 @@ fn Color.is_bamboo(self) -> Bool { @r * 5 > @g * 4 and @r > @b + 40 and @g > @b 
 fn Color.is_red(self) -> Bool { @r > @g + 60 and @r > @b + 60 }
 fn Color.is_water(self) -> Bool { @b > 160 and @b > @r + 30 }
 fn Color.is_pool(self) -> Bool { @g > @r + 25 and @b > @r + 25 and @b < 160 }
-fn Color.is_moss(self) -> Bool { @g > @r + 12 and @g > @b + 20 }
+fn Color.is_green(self) -> Bool { @g > @r + 12 and @g > @b + 20 }
 
 test "a browser with no GPU is told what it needs" {
   tab = open_tab("/")
@@ -52,7 +52,7 @@ test "splashed stone darkens and then grows moss, and dry stone does neither" {
   let_run(tab, 12s)
   expect color_of(tab, 33.0, 31.0).g < dry.g - 25
   let_run(tab, 60s)
-  expect color_of(tab, 33.0, 19.0).is_moss()
+  expect color_of(tab, 33.0, 19.0).is_green()
   expect color_of(tab, 75.0, 28.0).is_stone()
 }
 
@@ -113,4 +113,29 @@ test "the pool lies below the wall, and ripples where water lands" {
   calm = brightest_along(tab, 88.0, 107.5)
   let_run(tab, 6.5s)
   expect brightest_along(tab, 88.0, 107.5) > calm + 25
+}
+
+fn point_at(tab: BrowserTab, x: F64, y: F64) {
+  tab.point_at(css("canvas"), 80.0 + x * 4.0, 64.0 + y * 4.0)
+}
+
+fn drag(tab: BrowserTab, from: (F64, F64), to: (F64, F64)) {
+  point_at(tab, from.0, from.1)
+  tab.pointer_down()
+  point_at(tab, to.0, to.1)
+  tab.pointer_up()
+}
+
+test "a dragged piece moves and is outlined, and a press on bare wall holds up a leaf" {
+  set_time_limit(120s)
+  tab = open_garden()
+  drag(tab, (114.0, 51.0), (80.0, 30.0))
+  wait(250ms)
+  expect color_of(tab, 113.0, 49.0).is_stone() and color_of(tab, 79.0, 28.0).r > 175
+  expect color_of(tab, 80.0, 22.7).r > 220
+
+  point_at(tab, 60.0, 40.0)
+  tab.pointer_down()
+  wait(250ms)
+  expect color_of(tab, 60.0, 39.0).is_green() and color_of(tab, 80.0, 22.7).r < 180
 }

@@ -27,8 +27,8 @@ pub fn Daylight.on(self, at: Vec2, time: F32) -> Rgb {
   slanted = vec2(at.x - at.y * 0.6, at.y * 0.6)
   breeze = vec2(sin(time * 0.5), sin(time * 0.37)) * 0.14
   gaps = noise(slanted * 0.035 + time * 0.01) * 0.65 + noise(slanted * 0.16 + breeze) * 0.35
-  sunny = smoothstep(0.42, 0.66, gaps) * (1 - @night * 0.6)
-  @ambient * rgb(0.7, 0.8, 0.86).mix(rgb(1.3, 1.17, 0.95), sunny)
+  sunny = smoothstep(0.34, 0.6, gaps) * (1 - @night * 0.6)
+  @ambient * rgb(0.82, 0.92, 1).mix(rgb(1.45, 1.3, 1.05), sunny)
 }
 
 pub fn Daylight.sky_at(self, brush: Brush, at: Vec2) -> Rgb {

@@ -10,6 +10,7 @@ import ./brush { Brush }
 import ./cells
 import ./daylight { Daylight }
 import ./drops
+import ./leaves
 import ./pieces { Figure }
 import ./pool
 import ./spring
@@ -36,7 +37,7 @@ pub fn Painter.fits(self, canvas: HTMLCanvasElement) -> Bool {
   (@stonework.width, @stonework.height) == size_of(canvas)
 }
 
-pub fn Painter.draw(self, canvas: HTMLCanvasElement, world: World) {
+pub fn Painter.draw(self, canvas: HTMLCanvasElement, world: World, selected: Size?) {
   (brush, light) = (brush_for(canvas, world.seconds()), Daylight(world.seconds()))
   shore = world.shore()
   var frame = g.Frame.new(canvas)
@@ -60,6 +61,9 @@ pub fn Painter.draw(self, canvas: HTMLCanvasElement, world: World) {
     // Falling water catches what light there is, so it can be followed at night.
     sparkle = light.ambient.mix(white, 0.4).opaque()
     pass.fill_with_alpha(:premultiplied, pixel => drops.color_at(brush, air, pixel.uv) * sparkle)
+    if selected is some(index) {
+      pieces.draw_halo(edit pass, brush, world.garden.pieces[index])
+    }
   })
 }
 
@@ -71,6 +75,9 @@ fn Painter.draw_solids(self, edit pass: g.RenderPass, brush: Brush, world: World
   spring.draw(edit pass, brush)
   cells.draw(edit pass, brush, spring.water(garden.spring) + garden.pieces.flat_map(cells.in_piece))
   pieces.draw_pivots(edit pass, brush, figures)
+  if world.leaf is some(solid) {
+    leaves.draw(edit pass, brush, gpu.Buffer.of([leaves.held(solid)]))
+  }
 }
 
 fn lit(brush: Brush, light: Daylight, solids: g.Texture, at: Vec2) -> Rgb {

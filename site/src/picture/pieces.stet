@@ -87,3 +87,17 @@ fn stone_at(brush: Brush, at: Vec2, radius: F32, stain: Vec2) -> Rgba {
   color = wall.weathered(dry, light + 0.4, mottle(at * 0.6) * 0.6 - slope.y * 0.4, stain, at)
   brush.paint(brush.paint(transparent, dry * 0.05, outline - 0.25), color, outline)
 }
+
+// A line of light around the piece that's selected.
+pub fn draw_halo(edit pass: g.RenderPass, brush: Brush, selected: Piece) {
+  pass.draw_quads(
+    gpu.Buffer.of([Figure(selected)]),
+    :alpha,
+    figure => figure.quad(),
+    (pixel, figure) => {
+      to_line = (figure.body.distance_to(pixel.position_2d()) - 2.8).abs()
+      glow = smoothstep(1.6, 0, to_line) * 0.14
+      rgb(1, 0.9, 0.6).with_alpha(max(brush.coverage(to_line - 0.16) * 0.9, glow))
+    },
+  )
+}
