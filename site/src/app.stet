@@ -2,6 +2,8 @@
 import browser
 import gpu
 import graphics
+import widgets/tooltips { Tooltips }
+import ./controls { Controls }
 import ./picture/painter { Painter }
 import ./session
 import ./world { steps_a_second }
@@ -46,7 +48,7 @@ task play {
 }
 
 view Page() {
-  <main>
+  <main class="dark">
     <canvas
       role="img"
       aria-label="Bamboo tubes on a stone wall fill from a spring, tip, and empty toward a pool."
@@ -57,6 +59,10 @@ view Page() {
       on.pointerup={session.release(event)}
       on.pointercancel={session.release(event)}
     ></canvas>
-    if @has_gpu == false { <p>"This garden needs a browser that has WebGPU."</p> }
+    if @has_gpu == true { <Controls/> }
+    if @has_gpu == false {
+      <p class="notice">"This garden needs a browser that has WebGPU."</p>
+    }
+    <Tooltips/>
   </main>
 }

@@ -139,3 +139,36 @@ test "a dragged piece moves and is outlined, and a press on bare wall holds up a
   wait(250ms)
   expect color_of(tab, 60.0, 39.0).is_green() and color_of(tab, 80.0, 22.7).r < 180
 }
+
+test "the tally accounts for every drop, and the gauge reads the selected tube" {
+  set_time_limit(120s)
+  tab = open_garden()
+  tab.set_gpu_drawing(false)
+  drag(tab, (30.0, 50.0), (30.0, 50.0))
+  expect tab.is_visible("Leverage 0 of 140")
+  tab.click("Weight 5")
+  expect tab.is_visible("Leverage 0 of 210")
+
+  wait(2s)
+  expect tab.texts(css(".tally dt")) == ["Spring", "Air", "Tubes", "Pool"]
+  counts = tab.texts(css(".tally dd")).filter_map(text => text.to_int())
+  expect counts.sum() == 4500
+
+  // Two spouts have each let fall 12 drops a second, and a drop takes half a second to land.
+  expect counts[0] > 295 and 8 <= counts[1] <= 12 and 46 <= counts[2] <= 58
+}
+
+test "a piece can be added, resized, turned around and taken down" {
+  set_time_limit(120s)
+  tab = open_garden()
+  tab.click("Add a tube")
+  tab.click("Make it large")
+  wait(250ms)
+  expect tab.is_visible("Leverage 0 of 272") and color_of(tab, 69.7, 48.6).is_red()
+  tab.click("Turn it around")
+  wait(250ms)
+  expect color_of(tab, 90.3, 48.6).is_red() and not color_of(tab, 69.7, 48.6).is_red()
+  tab.click("Take it down")
+  wait(250ms)
+  expect not color_of(tab, 90.3, 48.6).is_red() and not tab.is_visible("Take it down")
+}

@@ -1,0 +1,113 @@
+// The buttons and figures that float over the pool.
+import icons { Icon }
+import ./rules/fitting { Fitting, Kind, Scale }
+import ./rules/garden { most_pieces }
+import ./session
+
+table title_of(kind: Kind) -> Str {
+  :tube  => "Tube"
+  :chute => "Chute"
+  :stone => "Stone"
+  :spout => "Spout"
+}
+
+table notch_name(kind: Kind) -> Str? {
+  :tube  => "Weight"
+  :chute => "Slope"
+  :spout => "Flow"
+  else   => none
+}
+
+pub view Controls() {
+  live is_full = session.scene.garden.pieces.size == most_pieces
+
+  <footer>
+    if session.selected?.fitting is some(held) {
+      <Inspector held={held}/>
+    } else {
+      <p class="hint">"Drag a piece to move it. Press on the wall to hold a leaf in the water."</p>
+    }
+    <div class="bar">
+      for kind in Kind.all {
+        <button
+          class="ghost small"
+          aria-label="Add a {kind.name}"
+          disabled={@is_full}
+          on.click={session.hang(kind)}
+        >
+          <Icon name={icons.plus}/>{title_of(kind)}
+        </button>
+      }
+      if @is_full { <small>"The wall is full."</small> }
+    </div>
+    <Tally/>
+  </footer>
+}
+
+view Inspector(held: Fitting) {
+  <div class="bar" role="group" aria-label="The selected {held.kind.name}">
+    if session.selected?.tube is some(hung) {
+      <Balance leverage={hung.leverage()} counterweight={hung.counterweight()}/>
+    }
+    if notch_name(held.kind) is some(name) {
+      <div class="choice">
+        <small>{name}</small>
+        for notch in 1..=5 {
+          <button
+            class="ghost small"
+            aria-label="{name} {notch}"
+            aria-pressed={held.notch == notch}
+            on.click={session.set_notch(notch)}
+          >
+            "{notch}"
+          </button>
+        }
+      </div>
+    }
+    if held.kind != :spout {
+      <div class="choice">
+        <small>"Size"</small>
+        for scale in Scale.all {
+          <button
+            class="ghost small"
+            aria-label="Make it {scale.name}"
+            aria-pressed={held.scale == scale}
+            on.click={session.set_scale(scale)}
+          >
+            {scale.name.first_bytes(1).upper_ascii()}
+          </button>
+        }
+      </div>
+    }
+    if held.kind is :tube | :chute {
+      <Tool label="Turn it around" icon={icons.arrow_left_right} on.click={session.flip()}/>
+    }
+    <Tool label="Take it down" icon={icons.trash_2} on.click={session.take_down()}/>
+  </div>
+}
+
+view Tool(label: Str, icon: icons.Drawing, ...button) {
+  <button class="ghost small icon" aria-label={label} data-tip={label} ...>
+    <Icon name={icon}/>
+  </button>
+}
+
+view Balance(leverage: Int, counterweight: Int) {
+  <div class="balance">
+    <small>"Leverage {leverage} of {counterweight}"</small>
+    <div class="gauge">
+      <div style.width="{(leverage * 100 / counterweight).clamp(0, 100)}%"></div>
+    </div>
+  </div>
+}
+
+view Tally() {
+  live in_tubes = session.scene.garden.pieces.sum(hung => hung.water())
+
+  <dl class="tally" aria-label="Where the drops are">
+    <dt>"Spring"</dt><dd>"{session.scene.garden.spring}"</dd>
+    <dt>"Air"</dt><dd>"{session.scene.garden.air.size}"</dd>
+    <dt>"Tubes"</dt><dd>"{@in_tubes}"</dd>
+    <dt>"Pool"</dt><dd>"{session.scene.garden.pool}"</dd>
+  </dl>
+}
