@@ -172,3 +172,10 @@ test "a piece can be added, resized, turned around and taken down" {
   wait(250ms)
   expect not color_of(tab, 90.3, 48.6).is_red() and not tab.is_visible("Take it down")
 }
+
+test "a maple and a grove stand around the wall" {
+  set_time_limit(120s)
+  tab = open_garden()
+  expect color_of(tab, 168.0, -6.0).is_red()
+  expect color_of(tab, -12.0, 100.0).is_green() and color_of(tab, 40.0, -1.0).is_green()
+}

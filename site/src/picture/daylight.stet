@@ -39,11 +39,12 @@ pub fn Daylight.sky_at(self, brush: Brush, at: Vec2) -> Rgb {
   // Three ranges of hills, each with mist at its foot.
   for range in 0..3 {
     near = F32(range)
-    ridge = near * 24
-      - 24
+    ridge = near * 20
+      - 16
       + noise(vec2(at.x * 0.018 + near * 7, near)) * 40
       + noise(vec2(at.x * 0.09, near)) * 5
-    hill = (@ambient * rgb(0.1, 0.24, 0.26)).mix(
+    mist = 0.4 - near * 0.16 + smoothstep(0, 34, at.y - ridge) * (0.45 - near * 0.2)
+    hill = (@ambient * rgb(0.08, 0.24, 0.34)).mix(
       @horizon,
       0.5 - near * 0.2 + smoothstep(0, 34, at.y - ridge) * 0.4,
     )

@@ -10,14 +10,20 @@ import ./brush { Brush }
 import ./cells
 import ./daylight { Daylight }
 import ./drops
-import ./leaves
+import ./grove
+import ./leaves { Leaf }
+import ./maple
 import ./pieces { Figure }
 import ./pool
 import ./spring
 import ./wall
 
 // The parts of the picture that never change are made once, for a canvas of one size.
-pub type Painter { stonework: g.Texture }
+pub type Painter {
+  stonework: g.Texture,
+  far_plants: gpu.Buffer<Leaf>,
+  near_plants: gpu.Buffer<Leaf>,
+}
 
 fn brush_for(canvas: HTMLCanvasElement, time: F32) -> Brush {
   shown = camera.for_window(vec2(F32(canvas.width), F32(canvas.height)))
@@ -30,7 +36,11 @@ fn size_of(canvas: HTMLCanvasElement) -> (g.Extent, g.Extent) {
 
 pub fn Painter.new(canvas: HTMLCanvasElement) -> Painter {
   (width, height) = size_of(canvas)
-  Painter { stonework: wall.stonework(brush_for(canvas, 0), width, height) }
+  Painter {
+    stonework: wall.stonework(brush_for(canvas, 0), width, height),
+    far_plants: gpu.Buffer.of(grove.behind() + maple.wood()),
+    near_plants: gpu.Buffer.of(grove.in_front() + maple.foliage()),
+  }
 }
 
 pub fn Painter.fits(self, canvas: HTMLCanvasElement) -> Bool {
@@ -70,7 +80,9 @@ pub fn Painter.draw(self, canvas: HTMLCanvasElement, world: World, selected: Siz
 fn Painter.draw_solids(self, edit pass: g.RenderPass, brush: Brush, world: World) {
   (garden, stains) = (world.garden, wall.stains(world.wall))
   figures = gpu.Buffer.of(garden.pieces.map(Figure.new))
+  leaves.draw(edit pass, brush, @far_plants)
   wall.draw(edit pass, @stonework, stains)
+  leaves.draw(edit pass, brush, @near_plants)
   pieces.draw(edit pass, brush, figures, stains)
   spring.draw(edit pass, brush)
   cells.draw(edit pass, brush, spring.water(garden.spring) + garden.pieces.flat_map(cells.in_piece))
