@@ -10,6 +10,7 @@ import ./brush { Brush }
 import ./cells
 import ./daylight { Daylight }
 import ./drops
+import ./ferns
 import ./grove
 import ./leaves { Leaf }
 import ./maple
@@ -83,6 +84,7 @@ fn Painter.draw_solids(self, edit pass: g.RenderPass, brush: Brush, world: World
   leaves.draw(edit pass, brush, @far_plants)
   wall.draw(edit pass, @stonework, stains)
   leaves.draw(edit pass, brush, @near_plants)
+  leaves.draw(edit pass, brush, gpu.Buffer.of(ferns.growing_in(world.wall.moss)))
   pieces.draw(edit pass, brush, figures, stains)
   spring.draw(edit pass, brush)
   cells.draw(edit pass, brush, spring.water(garden.spring) + garden.pieces.flat_map(cells.in_piece))
