@@ -44,10 +44,7 @@ pub fn Daylight.sky_at(self, brush: Brush, at: Vec2) -> Rgb {
       + noise(vec2(at.x * 0.018 + near * 7, near)) * 40
       + noise(vec2(at.x * 0.09, near)) * 5
     mist = 0.4 - near * 0.16 + smoothstep(0, 34, at.y - ridge) * (0.45 - near * 0.2)
-    hill = (@ambient * rgb(0.08, 0.24, 0.34)).mix(
-      @horizon,
-      0.5 - near * 0.2 + smoothstep(0, 34, at.y - ridge) * 0.4,
-    )
+    hill = (@ambient * rgb(0.04, 0.2 - near * 0.03, 0.36 - near * 0.11)).mix(@horizon, mist)
     color = color.mix(hill, brush.coverage(ridge - at.y))
   }
 
