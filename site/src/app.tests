@@ -59,11 +59,13 @@ test "splashed stone darkens and then grows moss, and dry stone does neither" {
 test "each kind of piece is drawn where it hangs" {
   set_time_limit(120s)
   tab = open_garden()
-  expect color_of(tab, 24.3, 52.0).is_bamboo()  // This is a tube's tail.
-  expect color_of(tab, 20.8, 54.2).is_red()     // This is the first of its rings.
-  expect color_of(tab, 52.0, 66.7).is_bamboo()  // This is a chute.
-  expect color_of(tab, 30.0, 11.5).is_bamboo()  // This is a spout.
-  expect color_of(tab, 113.0, 49.0).r > 175     // This is a stone, which is paler than the wall.
+  expect color_of(tab, 24.3, 52.0).is_bamboo()   // This is a tube's tail.
+  expect color_of(tab, 20.8, 54.2).is_red()      // This is the first of its rings.
+  expect color_of(tab, 52.0, 66.7).is_bamboo()   // This is a chute.
+  expect color_of(tab, 30.0, 11.5).is_bamboo()   // This is a spout.
+  expect color_of(tab, 134.0, 96.5).is_bamboo()  // This is a bell, which is much the same color.
+  expect color_of(tab, 105.0, 64.0).is_bamboo()  // This is a paddle of the wheel.
+  expect color_of(tab, 113.0, 49.0).r > 175      // This is a stone, which is paler than the wall.
 }
 
 test "a tube is seen to fill, tip and come back empty" {

@@ -8,12 +8,15 @@ table title_of(kind: Kind) -> Str {
   :tube  => "Tube"
   :chute => "Chute"
   :stone => "Stone"
+  :wheel => "Wheel"
+  :bell  => "Bell"
   :spout => "Spout"
 }
 
 table notch_name(kind: Kind) -> Str? {
   :tube  => "Weight"
   :chute => "Slope"
+  :bell  => "Note"
   :spout => "Flow"
   else   => none
 }

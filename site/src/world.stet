@@ -2,8 +2,9 @@
 import shading { Vec2, vec2 }
 import ./pond { Pond, landing }
 import ./rules/body { Body }
+import ./rules/event { Event }
 import ./rules/fitting { Fitting }
-import ./rules/garden { Event, Garden }
+import ./rules/garden { Garden }
 import ./rules/moss { Cover, Wall }
 
 pub const steps_a_second = 60
@@ -28,7 +29,7 @@ pub fn World.step(edit self) -> ignorable List<Event> {
     match event {
       :splash(at, force) => @splash(at, force)
       :plop(x) => @plop(x)
-      :knock(_) => {}
+      :knock(_) | :chime(_) => {}
     }
   }
 

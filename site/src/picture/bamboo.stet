@@ -6,8 +6,8 @@ import ../rules/tube { Build }
 import ./brush { Brush, distance_to_box }
 
 const green_cane = rgb(0.42, 0.5, 0.09)
-const golden_cane = rgb(0.72, 0.48, 0.14)
-const cut_edge = rgb(0.9, 0.76, 0.42)
+pub const golden_cane = rgb(0.72, 0.48, 0.14)
+pub const cut_edge = rgb(0.9, 0.76, 0.42)
 const hollow = rgb(0.16, 0.095, 0.025)
 const lacquer = rgb(0.62, 0.07, 0.025)
 pub const wood = rgb(0.13, 0.06, 0.025)

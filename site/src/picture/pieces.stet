@@ -10,16 +10,34 @@ import ../rules/piece { Piece }
 import ../rules/tube { Build, at_rest, build_of, radian }
 import ./bamboo
 import ./brush { Brush, mottle }
+import ./ornaments
 import ./wall
 
 // What the GPU needs to know of a piece. `rest` is the peg that a tube's tail knocks on.
-pub data Figure { kind: Kind, body: Body, build: Build, notch: F32, rest: Vec2 }
+// `echo` runs from 0 to 1 as its last sound dies away.
+pub data Figure {
+  kind: Kind,
+  body: Body,
+  build: Build,
+  notch: F32,
+  rest: Vec2,
+  angle: F32,
+  echo: F32,
+}
 
 pub fn Figure.new(piece: Piece) -> Figure {
   (set, solid) = (piece.fitting, piece.body())
   resting = Pose(set.peg(), set.facing, F32(at_rest) / radian)
   rest = resting.to_garden(vec2(solid.back - solid.radius + 1.3, solid.radius + 1.9))
-  Figure { kind: set.kind, body: solid, build: build_of(set.scale), notch: F32(set.notch), rest }
+  Figure {
+    kind: set.kind,
+    body: solid,
+    build: build_of(set.scale),
+    notch: F32(set.notch),
+    rest,
+    angle: piece.rotor.angle,
+    echo: saturate(F32(piece.steps_silent) / 36),
+  }
 }
 
 // A quad with room around the body for a lip or a glow.
@@ -36,7 +54,7 @@ pub fn draw(edit pass: g.RenderPass, brush: Brush, figures: gpu.Buffer<Figure>, 
   pass.draw_quads(
     figures,
     :premultiplied,
-    figure => Quad.square(figure.body.pose.origin, figure.body.front + figure.body.radius + 6),
+    figure => Quad.square(figure.body.pose.origin, figure.body.front + figure.body.radius + 8),
     (pixel, figure) => figure.behind(brush, pixel.position_2d()),
   )
   pass.draw_quads(
@@ -63,8 +81,16 @@ pub fn draw_pivots(edit pass: g.RenderPass, brush: Brush, figures: gpu.Buffer<Fi
 }
 
 fn Figure.behind(self, brush: Brush, at: Vec2) -> Rgba {
-  shadow = black.with_alpha(smoothstep(2.2, -1.2, @body.distance_to(at - vec2(1, 2.2))) * 0.6)
-  if @kind == :tube { bamboo.with_peg(brush, shadow, at - @rest, 1.4) } else { shadow }
+  darkness: F32 = if @kind == :wheel { 0.35 } else { 0.6 }
+  shadow = black.with_alpha(smoothstep(2.2, -1.2, @body.distance_to(at - vec2(1, 2.2))) * darkness)
+  ringed = shadow.mix(rgb(1, 0.9, 0.6).opaque(), @sound_ring_at(at))
+  if @kind == :tube { bamboo.with_peg(brush, ringed, at - @rest, 1.4) } else { ringed }
+}
+
+// A ring spreads from each knock and chime, so that the rhythm can be seen with the sound off.
+fn Figure.sound_ring_at(self, at: Vec2) -> F32 {
+  from_source = if @kind == :tube { (at - @rest).length() - 1 } else { @body.distance_to(at) }
+  smoothstep(0.5, 0.1, (from_source - sqrt(@echo) * 5.5).abs()) * (1 - @echo).powi(2)
 }
 
 fn Figure.color_at(self, brush: Brush, at: Vec2, stains: g.Texture) -> Rgba {
@@ -73,6 +99,8 @@ fn Figure.color_at(self, brush: Brush, at: Vec2, stains: g.Texture) -> Rgba {
     :tube => bamboo.tube_at(brush, local, @build, @notch)
     :chute => bamboo.chute_at(brush, local, @body.front)
     :spout => bamboo.spout_at(brush, local, @notch)
+    :wheel => ornaments.wheel_at(brush, local, @body.radius, @angle)
+    :bell => ornaments.bell_at(brush, local, @body.radius, @angle)
     :stone => stone_at(brush, local, @body.radius, wall.stain_at(stains, at))
   }
 }

@@ -17,11 +17,11 @@ pub type PegY = Int where highest_peg <= it <= lowest_peg
 // Spouts hang from the spring at this height, wherever their pegs are.
 pub const spout_y = 11
 
-pub type Kind = tube | chute | stone | spout
+pub type Kind = tube | chute | stone | wheel | bell | spout
 pub type Scale = small | medium | large
 pub type Facing = left | right
 
-// A tube's counterweight, a chute's slope or a spout's flow.
+// A tube's counterweight, a chute's slope, a bell's note or a spout's flow.
 pub type Notch = Int where 1 <= it <= 5
 
 pub data Fitting {

@@ -1,8 +1,9 @@
 // The garden's water, and the round that it makes: from the spring, through the air and the tubes
 // to the pool, and back underground. No other module can write a Garden's fields.
-import shading { Vec2, random, vec2 }
+import shading { random, vec2 }
 import ./body { Body }
 import ./drop { Drop }
+import ./event { Event }
 import ./fitting { Fitting, Notch, wall_height, wall_width }
 import ./piece { Piece, swung_fairly }
 
@@ -10,9 +11,6 @@ import ./piece { Piece, swung_fairly }
 pub const supply = 4500
 pub const spring_capacity = 300
 pub const most_pieces = 28
-
-// Something that a step did, for the moss, the picture and the sound to follow.
-pub type Event = splash(at: Vec2, force: F32) | plop(x: F32) | knock(tube: Fitting)
 
 pub type Garden {
   pub readonly spring: Size = spring_capacity,
@@ -131,7 +129,10 @@ fn Garden.move_drops(edit self, leaf: Body?, edit events: List<Event>) {
     invariant same_tilts(old @pieces, @pieces)
 
     moving.fall()
-    if leaf is some(solid) { splash_on(solid, edit moving, edit events) }
+    if leaf is some(solid) and moving.strike(solid) is some(force) {
+      events.push(:splash(moving.at, force))
+    }
+
     if moving.at.y >= waterline {
       @pool += 1
       events.push(:plop(moving.at.x))
@@ -160,14 +161,10 @@ fn meet_pieces(
       return true
     }
 
-    splash_on(solid, edit moving, edit events)
+    pieces[index].deflect(edit moving, solid, edit events)
   }
 
   false
-}
-
-fn splash_on(solid: Body, edit moving: Drop, edit events: List<Event>) {
-  if moving.strike(solid) is some(force) { events.push(:splash(moving.at, force)) }
 }
 
 // The emptier the spring is, the faster the pool seeps back to it.

@@ -66,3 +66,17 @@ test "no arrangement traps water in the air" (fittings: List<Fitting>) {
 
   expect garden.air.is_empty()
 }
+
+test "water turns a wheel down on the side that it falls on" {
+  var on_right = Garden([spout, Fitting { kind: :wheel, x: 75, y: 40 }])
+  var on_left = Garden([spout, Fitting { kind: :wheel, x: 85, y: 40 }])
+  _ = (run(edit on_right, 300), run(edit on_left, 300))
+  expect on_right.pieces[1].rotor.spin > 0.01 and on_left.pieces[1].rotor.spin < -0.01
+}
+
+test "a bell chimes under a stream, but not for every drop, and a dry one is silent" {
+  wet = Fitting { kind: :bell, x: 81, y: 40 }
+  var garden = Garden([Fitting { ..spout, notch: 5 }, wet, Fitting { ..wet, x: 20 }])
+  chimes = run(edit garden, 600).filter(event => event is :chime(_))
+  expect 10 <= chimes.size <= 15 and chimes.all(event => event == :chime(wet))
+}

@@ -11,4 +11,6 @@ pub const cascade: List<Fitting> = [
   Fitting { kind: :tube, x: 131, y: 28, facing: :left },
   Fitting { kind: :stone, x: 114, y: 51 },
   Fitting { kind: :tube, x: 118, y: 78 },
+  Fitting { kind: :wheel, x: 97, y: 64 },
+  Fitting { kind: :bell, x: 135, y: 97 },
 ]

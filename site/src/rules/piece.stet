@@ -2,14 +2,23 @@
 import shading { Vec2, random, vec2 }
 import ./body { Body, Pose }
 import ./drop { Drop }
+import ./event { Event }
 import ./fitting { Fitting }
+import ./rotor { Rotor }
 import ./tube { Build, Tilt, Tube, obeys_balance, radian }
 
 // How thick a tube's bamboo is.
 pub const rind: F32 = 0.85
 
+const steps_between_chimes = 40
+
 // Only a tube holds water. Whatever runs over the other pieces is still in the air.
-pub type Piece { pub readonly fitting: Fitting, pub readonly tube: Tube? }
+pub type Piece {
+  pub readonly fitting: Fitting,
+  pub readonly tube: Tube?,
+  pub readonly rotor: Rotor = Rotor {},
+  pub readonly steps_silent: Int = 1000,
+}
   claim (@tube is not none) == (@fitting.kind == :tube)
   claim if @tube is some(hung) {
     hung.scale == @fitting.scale and hung.rings == @fitting.notch
@@ -62,6 +71,8 @@ pub fn Piece.body(self) -> Body {
       Body { pose, back: -reach, front: reach, radius: 1, splashiness: 0.08 }
     }
     :stone => Body { pose: Pose(peg), radius: 3 + size * 1.5, splashiness: 0.4 }
+    :wheel => Body { pose: Pose(peg), radius: 7 + size * 2 }
+    :bell => Body { pose: Pose(peg), radius: 2.8 + size * 0.8, splashiness: 0.3 }
     else => Body { pose: Pose(peg), radius: 1 }
   }
 }
@@ -78,12 +89,29 @@ pub fn cell_center(build: Build, column: Int, row: Int) -> Vec2 {
 
 // ## Its water
 
-// Returns true if it knocked.
+// Moves it for one step, and returns true if it knocked.
 pub fn Piece.swing(edit self) -> Bool {
   claim @held() == old @held() and swung_fairly(old self, @tilt())
 
-  edit hung = @tube else return false
-  hung.swing()
+  if @fitting.kind == :wheel { @rotor.coast() } else { @rotor.sway() }
+  has_knocked = if edit @tube is some(hung) { hung.swing() } else { false }
+  @steps_silent = if has_knocked { 0 } else { @steps_silent + 1 }
+  has_knocked
+}
+
+// Turns aside a drop that's touching `solid`, which is this piece's body.
+pub fn Piece.deflect(edit self, edit moving: Drop, solid: Body, edit events: List<Event>) {
+  claim identical(@tube, old @tube)
+
+  if @fitting.kind == :wheel { return @rotor.carry(edit moving, solid) }
+  force = moving.strike(solid) else return
+  events.push(:splash(moving.at, force))
+  if @fitting.kind != :bell { return }
+  @rotor.jolt(moving, solid, force)
+  if @steps_silent >= steps_between_chimes {
+    @steps_silent = 0
+    events.push(:chime(@fitting))
+  }
 }
 
 // Takes in a drop that's at this place on the piece's own axes, if that's in a mouth with room.

@@ -1,0 +1,37 @@
+// Wheels and bells. As in bamboo.stet, places are on a piece's own axes and colors premultiplied.
+import math { tau }
+import shading { Rgba, Vec2, direction, noise, rgb, round, smoothstep, transparent, vec2 }
+import ./bamboo { cut_edge, golden_cane, rounded, with_peg, wood }
+import ./brush { Brush, distance_to_box }
+
+const paddles = 10
+
+pub fn wheel_at(brush: Brush, at: Vec2, radius: F32, angle: F32) -> Rgba {
+  nearest = round((at.y.atan2(at.x + 0.0001) - angle) / tau * paddles) / paddles * tau + angle
+  on_spoke = at.rotate(direction(-nearest))
+  frame =
+    min((at.length() - radius * 0.68).abs() - 0.45, distance_to_box(on_spoke, 0, radius, 0.25, 0))
+  paddle = distance_to_box(on_spoke, radius * 0.6, radius + 0.3, 0.65, 0.4)
+
+  var color = brush.paint(transparent, wood * 0.25, min(frame, paddle) - 0.2)
+  color = brush.paint(color, golden_cane * 0.55, frame)
+  color = brush.paint(color, rounded(cut_edge, (on_spoke.y / 0.65).clamp(-1, 1)), paddle)
+  with_peg(brush, color, at, 1.7)
+}
+
+// A bronze bell, which swings from a peg at its crown.
+pub fn bell_at(brush: Brush, at: Vec2, radius: F32, angle: F32) -> Rgba {
+  crown = vec2(0, -radius - 0.4)
+  on_bell = ((at - crown).rotate(direction(-angle)) + crown) / radius
+  flare = 0.8 + smoothstep(0.1, 1.3, on_bell.y) * 0.35
+  dome = vec2(on_bell.x, min(on_bell.y + 0.2, 0)).length() - flare
+  outline = max(dome, on_bell.y - 0.85) * radius
+  band = smoothstep(0.08, 0.03, (on_bell.y - 0.5).abs())
+  bronze = rgb(0.8, 0.46, 0.1).mix(rgb(0.12, 0.4, 0.3), max(band, noise(on_bell * 4) * 0.35))
+
+  var color =
+    brush.paint(transparent, wood, ((on_bell - vec2(angle, 0.95)).length() - 0.24) * radius)
+  color = brush.paint(color, wood * 0.25, outline - 0.2)
+  color = brush.paint(color, rounded(bronze, (on_bell.x / flare).clamp(-1, 1)), outline)
+  with_peg(brush, color, at - crown, 0.95)
+}
