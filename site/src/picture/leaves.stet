@@ -29,6 +29,12 @@ pub fn blossom(center: Vec2, radius: F32, color: Rgb) -> Leaf {
   Leaf { shape: :blossom, root: center - span / 2, span, width: radius, color }
 }
 
+// The grove is planted for the widest windows, so most of it is usually out of sight.
+pub fn in_view(brush: Brush, all: [Leaf]) -> gpu.Buffer<Leaf> {
+  left = brush.camera.top_left.x
+  gpu.Buffer.of(all.filter(leaf => left - 22 < leaf.root.x < left + brush.camera.size.x + 22))
+}
+
 pub fn draw(edit pass: g.RenderPass, brush: Brush, leaves: gpu.Buffer<Leaf>) {
   pass.draw_quads(
     leaves,

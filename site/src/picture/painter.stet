@@ -37,10 +37,11 @@ fn size_of(canvas: HTMLCanvasElement) -> (g.Extent, g.Extent) {
 
 pub fn Painter.new(canvas: HTMLCanvasElement) -> Painter {
   (width, height) = size_of(canvas)
+  brush = brush_for(canvas, 0)
   Painter {
-    stonework: wall.stonework(brush_for(canvas, 0), width, height),
-    far_plants: gpu.Buffer.of(grove.behind() + maple.wood()),
-    near_plants: gpu.Buffer.of(grove.in_front() + maple.foliage()),
+    stonework: wall.stonework(brush, width, height),
+    far_plants: leaves.in_view(brush, grove.behind() + maple.wood()),
+    near_plants: leaves.in_view(brush, grove.in_front() + maple.foliage()),
   }
 }
 
