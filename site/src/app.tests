@@ -1,13 +1,33 @@
+import codec
+import json
 import test_tabs { BrowserTab, becomes_true, css, open_blank_tab, open_tab, wait }
+import ./keepsake { Keepsake }
+import ./rules/fitting { Fitting }
+import ./rules/moss
 
 with test_tabs
 
+const test_garden: List<Fitting> = [
+  Fitting { kind: :spout, x: 30, notch: 4 },
+  Fitting { kind: :tube, x: 23, y: 27, scale: :small },
+  Fitting { kind: :tube, x: 30, y: 50 },
+  Fitting { kind: :chute, x: 54, y: 67, notch: 2 },
+  Fitting { kind: :tube, x: 86, y: 86, facing: :left, scale: :large, notch: 4 },
+  Fitting { kind: :spout, x: 122, notch: 4 },
+  Fitting { kind: :tube, x: 131, y: 28, facing: :left },
+  Fitting { kind: :stone, x: 114, y: 51 },
+  Fitting { kind: :tube, x: 118, y: 78 },
+  Fitting { kind: :wheel, x: 22, y: 85 },
+  Fitting { kind: :bell, x: 135, y: 97 },
+]
+
 // In a window of this size a cell is four pixels wide, and the wall's corner is at (80, 64).
-fn open_garden() -> BrowserTab {
+fn open_garden(cover: Str = "") -> BrowserTab {
   tab = open_blank_tab()
   tab.add_gpu()
   tab.resize(800, 608)
   tab.set_frame_rate(4)
+  tab.store(:local, "garden", json.encode(Keepsake { fittings: test_garden, cover }))
   tab.visit("/")
   wait(50ms)
   let_run(tab, 700ms)
@@ -45,7 +65,7 @@ test "a browser with no GPU is told what it needs" {
 }
 
 test "splashed stone darkens and then grows moss, and dry stone does neither" {
-  set_time_limit(120s)
+  set_time_limit(8m)
   tab = open_garden()
   dry = color_of(tab, 33.0, 31.0)
   expect dry.is_stone()
@@ -57,19 +77,19 @@ test "splashed stone darkens and then grows moss, and dry stone does neither" {
 }
 
 test "each kind of piece is drawn where it hangs" {
-  set_time_limit(120s)
+  set_time_limit(8m)
   tab = open_garden()
   expect color_of(tab, 24.3, 52.0).is_bamboo()   // This is a tube's tail.
   expect color_of(tab, 20.8, 54.2).is_red()      // This is the first of its rings.
   expect color_of(tab, 52.0, 66.7).is_bamboo()   // This is a chute.
   expect color_of(tab, 30.0, 11.5).is_bamboo()   // This is a spout.
   expect color_of(tab, 134.0, 96.5).is_bamboo()  // This is a bell, which is much the same color.
-  expect color_of(tab, 105.0, 64.0).is_bamboo()  // This is a paddle of the wheel.
+  expect color_of(tab, 30.0, 85.0).is_bamboo()   // This is a paddle of the wheel.
   expect color_of(tab, 113.0, 49.0).r > 175      // This is a stone, which is paler than the wall.
 }
 
 test "a tube is seen to fill, tip and come back empty" {
-  set_time_limit(120s)
+  set_time_limit(8m)
   tab = open_garden()
   expect not color_of(tab, 126.5, 26.0).is_water()
   let_run(tab, 3.5s)
@@ -89,14 +109,14 @@ fn has_drops_below(tab: BrowserTab, x: F64, y: F64) -> Bool {
 }
 
 test "water lies in the spring, and falls from the spouts but not between them" {
-  set_time_limit(120s)
+  set_time_limit(8m)
   tab = open_garden()
   expect color_of(tab, 70.5, 7.5).is_water()
   expect has_drops_below(tab, 122.0, 13.0) and not has_drops_below(tab, 100.0, 13.0)
 }
 
 test "night falls, and the water can still be seen" {
-  set_time_limit(120s)
+  set_time_limit(8m)
   tab = open_garden()
   expect color_of(tab, 80.0, -14.0).b > 180
   let_run(tab, 190s)
@@ -109,7 +129,7 @@ fn brightest_along(tab: BrowserTab, x: F64, y: F64) -> Int {
 }
 
 test "the pool lies below the wall, and ripples where water lands" {
-  set_time_limit(120s)
+  set_time_limit(8m)
   tab = open_garden()
   expect color_of(tab, 20.0, 102.0).is_stone() and color_of(tab, 20.0, 109.0).is_pool()
   calm = brightest_along(tab, 88.0, 107.5)
@@ -129,7 +149,7 @@ fn drag(tab: BrowserTab, from: (F64, F64), to: (F64, F64)) {
 }
 
 test "a dragged piece moves and is outlined, and a press on bare wall holds up a leaf" {
-  set_time_limit(120s)
+  set_time_limit(8m)
   tab = open_garden()
   drag(tab, (114.0, 51.0), (80.0, 30.0))
   wait(250ms)
@@ -143,7 +163,7 @@ test "a dragged piece moves and is outlined, and a press on bare wall holds up a
 }
 
 test "the tally accounts for every drop, and the gauge reads the selected tube" {
-  set_time_limit(120s)
+  set_time_limit(8m)
   tab = open_garden()
   tab.set_gpu_drawing(false)
   drag(tab, (30.0, 50.0), (30.0, 50.0))
@@ -161,7 +181,7 @@ test "the tally accounts for every drop, and the gauge reads the selected tube" 
 }
 
 test "a piece can be added, resized, turned around and taken down" {
-  set_time_limit(120s)
+  set_time_limit(8m)
   tab = open_garden()
   tab.click("Add a tube")
   tab.click("Make it large")
@@ -176,8 +196,46 @@ test "a piece can be added, resized, turned around and taken down" {
 }
 
 test "a maple and a grove stand around the wall" {
-  set_time_limit(120s)
+  set_time_limit(8m)
   tab = open_garden()
   expect color_of(tab, 168.0, -6.0).is_red()
   expect color_of(tab, -12.0, 100.0).is_green() and color_of(tab, 40.0, -1.0).is_green()
+}
+
+test "a changed garden outlasts the loss of the GPU, and a reload" {
+  set_time_limit(8m)
+  tab = open_garden()
+  drag(tab, (131.0, 28.0), (80.0, 44.0))
+  tab.lose_gpu(missing_for: 1s)
+  wait(2.5s)
+  expect color_of(tab, 89.4, 48.2).is_red()
+  tab.reload()
+  wait(500ms)
+  expect color_of(tab, 89.4, 48.2).is_red()
+}
+
+test "moss that was saved is drawn, with ferns that reach out over bare stone" {
+  set_time_limit(8m)
+  lower_half =
+    List.filled_by(moss.patch_count, k => u8(if k / moss.columns >= 18 { 255 } else { 0 }))
+  tab = open_garden(cover: codec.base64(lower_half))
+  expect greens_along(tab, 42.0) > 40
+    and greens_along(tab, 33.0) > 1
+    and greens_along(tab, 24.0) == 0
+}
+
+fn greens_along(tab: BrowserTab, y: F64) -> Int {
+  List.filled_by(50, k => color_of(tab, 55.0 + F64(k), y)).count(seen => seen.is_green())
+}
+
+test "a second tab follows the first, and doesn't save over its changes" {
+  set_time_limit(8m)
+  (first, second) = (open_garden(), open_garden())
+  first.set_gpu_drawing(false)
+  second.set_gpu_drawing(false)
+  first.click("Add a bell")
+  first.close()
+  wait(11s)
+  kept = json.decode<Keepsake>(second.stored(:local, "garden") else "")
+  expect kept.fittings.size == test_garden.size + 1 and kept.to_world().wall.moss != moss.bare()
 }

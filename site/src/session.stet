@@ -1,21 +1,52 @@
 // The page's state, and each way that a person or the clock can change it.
 import shading { Vec2, vec2 }
+import storage
 import ./camera
 import ./hand { Hand, piece_near }
+import ./keepsake { Keepsake }
 import ./rules/fitting { Fitting, Kind, Notch, Scale }
 import ./rules/layouts
-import ./rules/moss
-import ./world { World }
+import ./world { steps_a_second }
 
-pub var scene = World(layouts.cascade, moss.bare())
+const steps_between_saves = 10 * steps_a_second
+
+live kept = storage.slot(
+  "garden",
+  Keepsake { fittings: layouts.cascade },
+  on.outside_change: follow_other_tab(),
+)
+
+pub var scene = @kept.value.to_world()
 pub var visitor = Hand {}
 pub var is_over_piece = false
 pub live selected = @visitor.selected.map(index => @scene.garden.pieces[index])
 
 // Only the latest finger to touch the garden moves anything.
 var pointer_id = 0
+var saved_fittings = @kept.value.fittings
 
-pub fn step() { @scene.step() }
+pub fn step() {
+  @scene.step()
+  if @scene.garden.steps % steps_between_saves == 0 { save() }
+}
+
+// ## Saving
+
+fn save() {
+  current = Keepsake.of(@scene)
+  @saved_fittings = current.fittings
+  @kept.set(current)
+}
+
+// Without this, a tab that was left open would save its old garden over a newer one.
+fn follow_other_tab() {
+  newer = @kept.value.to_world()
+  if @kept.value.fittings == @saved_fittings {
+    @scene.wall = newer.wall
+  } else {
+    (@scene, @visitor, @saved_fittings) = (newer, Hand {}, @kept.value.fittings)
+  }
+}
 
 // ## The pointer
 
@@ -38,25 +69,31 @@ pub fn move(event: PointerEvent) {
 }
 
 pub fn release(event: PointerEvent) {
-  if event.id == @pointer_id { @visitor.let_go(edit @scene) }
+  if event.id != @pointer_id { return }
+  @visitor.let_go(edit @scene)
+  save()
 }
 
 // ## Tinkering
 
-pub fn hang(kind: Kind) { @visitor.hang(edit @scene, kind) }
-pub fn take_down() { @visitor.take_down(edit @scene) }
+pub fn hang(kind: Kind) {
+  @visitor.hang(edit @scene, kind)
+  save()
+}
+
+pub fn take_down() {
+  @visitor.take_down(edit @scene)
+  save()
+}
+
+fn adjust(change: pure fn(Fitting) -> Fitting) {
+  @visitor.adjust(edit @scene, change)
+  save()
+}
+
 pub fn select_next() { @visitor.select_next(edit @scene) }
 pub fn deselect() { @visitor.select(edit @scene, none) }
-pub fn flip() { @visitor.adjust(edit @scene, held => held.flipped()) }
-
-pub fn nudge(x: F32, y: F32) {
-  @visitor.adjust(edit @scene, held => held.moved_to(held.peg() + vec2(x, y)))
-}
-
-pub fn set_scale(scale: Scale) {
-  @visitor.adjust(edit @scene, held => Fitting { ..held, scale })
-}
-
-pub fn set_notch(notch: Notch) {
-  @visitor.adjust(edit @scene, held => Fitting { ..held, notch })
-}
+pub fn flip() { adjust(held => held.flipped()) }
+pub fn nudge(x: F32, y: F32) { adjust(held => held.moved_to(held.peg() + vec2(x, y))) }
+pub fn set_scale(scale: Scale) { adjust(held => Fitting { ..held, scale }) }
+pub fn set_notch(notch: Notch) { adjust(held => Fitting { ..held, notch }) }

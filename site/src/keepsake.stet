@@ -1,0 +1,23 @@
+// What's kept of a garden from one visit to the next: its pieces and its moss. Its water starts
+// again from the spring.
+import codec
+import json { Json }
+import ./rules/fitting { Fitting }
+import ./rules/moss { Cover }
+import ./world { World }
+
+// `cover` has a byte for each patch of moss, in base64.
+pub data Keepsake { fittings: List<Fitting>, cover: Text = "" }
+pub Keepsake is Json
+
+pub fn Keepsake.of(scene: World) -> Keepsake {
+  Keepsake {
+    fittings: scene.garden.pieces.map(hung => hung.fitting),
+    cover: codec.base64(scene.wall.moss),
+  }
+}
+
+// The wall starts bare if there's no moss, or none that can be read.
+pub fn Keepsake.to_world(self) -> World { World(@fittings, @read_cover() else moss.bare()) }
+
+fn Keepsake.read_cover(self) -> Cover? { Cover.of(try codec.from_base64(@cover)) }
