@@ -2,6 +2,7 @@
 import browser
 import gpu
 import graphics
+import widgets/dialog { ConfirmDialog }
 import widgets/tooltips { Tooltips }
 import ./controls { Controls }
 import ./picture/painter { Painter }
@@ -63,6 +64,7 @@ view Page() {
     if @has_gpu == false {
       <p class="notice">"This garden needs a browser that has WebGPU."</p>
     }
+    <ConfirmDialog/>
     <Tooltips/>
   </main>
 }

@@ -228,6 +228,10 @@ fn greens_along(tab: BrowserTab, y: F64) -> Int {
   List.filled_by(50, k => color_of(tab, 55.0 + F64(k), y)).count(seen => seen.is_green())
 }
 
+fn saved_in(tab: BrowserTab) -> Keepsake {
+  json.decode<Keepsake>(tab.stored(:local, "garden") else "")
+}
+
 test "a second tab follows the first, and doesn't save over its changes" {
   set_time_limit(8m)
   (first, second) = (open_garden(), open_garden())
@@ -236,6 +240,19 @@ test "a second tab follows the first, and doesn't save over its changes" {
   first.click("Add a bell")
   first.close()
   wait(11s)
-  kept = json.decode<Keepsake>(second.stored(:local, "garden") else "")
+  kept = saved_in(second)
   expect kept.fittings.size == test_garden.size + 1 and kept.to_world().wall.moss != moss.bare()
+}
+
+test "starting a new garden asks first, and then replaces the pieces" {
+  set_time_limit(8m)
+  tab = open_garden()
+  tab.set_gpu_drawing(false)
+  tab.click("Add a bell")
+  for (answer, pieces) in [("Cancel", test_garden.size + 1), ("Start afresh", 1)] {
+    tab.click("Gardens")
+    tab.click("Bare wall")
+    tab.click(answer)
+    expect saved_in(tab).fittings.size == pieces
+  }
 }

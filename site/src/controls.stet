@@ -1,7 +1,10 @@
 // The buttons and figures that float over the pool.
 import icons { Icon }
+import widgets/dialog
+import widgets/menus { Menu, MenuItem }
 import ./rules/fitting { Fitting, Kind, Scale }
 import ./rules/garden { most_pieces }
+import ./rules/layouts { Layout }
 import ./session
 
 table title_of(kind: Kind) -> Str {
@@ -42,9 +45,29 @@ pub view Controls() {
         </button>
       }
       if @is_full { <small>"The wall is full."</small> }
+      <Gardens/>
     </div>
     <Tally/>
   </footer>
+}
+
+action offer(layout: Layout) {
+  skip if running
+
+  question = "Change to “{layout.title}”?"
+  detail = "This takes down your pieces, and scrubs the moss from the wall."
+  if await dialog.confirm(question, detail: detail, accept: "Start afresh") {
+    session.start_afresh(layout)
+  }
+}
+
+view Gardens() {
+  <Menu class="ghost small">
+    view label() { <Icon name={icons.sprout}/>"Gardens" }
+    for layout in Layout.all {
+      <MenuItem on.click={offer(layout)}>{layout.title}</MenuItem>
+    }
+  </Menu>
 }
 
 view Inspector(held: Fitting) {

@@ -5,7 +5,7 @@ import ./camera
 import ./hand { Hand, piece_near }
 import ./keepsake { Keepsake }
 import ./rules/fitting { Fitting, Kind, Notch, Scale }
-import ./rules/layouts
+import ./rules/layouts { Layout }
 import ./world { steps_a_second }
 
 const steps_between_saves = 10 * steps_a_second
@@ -75,6 +75,11 @@ pub fn release(event: PointerEvent) {
 }
 
 // ## Tinkering
+
+pub fn start_afresh(layout: Layout) {
+  (@scene, @visitor) = (Keepsake { fittings: layout.fittings() }.to_world(), Hand {})
+  save()
+}
 
 pub fn hang(kind: Kind) {
   @visitor.hang(edit @scene, kind)
