@@ -256,3 +256,10 @@ test "starting a new garden asks first, and then replaces the pieces" {
     expect saved_in(tab).fittings.size == pieces
   }
 }
+
+test "koi and lilies are seen in the pool" {
+  set_time_limit(8m)
+  tab = open_garden()
+  expect color_of(tab, 22.0, 114.4).r > 170
+  expect color_of(tab, 142.0, 111.0).is_pool() and color_of(tab, 158.7, 111.0).is_green()
+}

@@ -44,7 +44,7 @@ pub fn Hand.move(self, edit scene: World, at: Vec2) {
       radius: 1.6,
       splashiness: 0.75,
     }
-    :pool => scene.pond.disturb(vec2(at.x, max(at.y - scene.shore(), 0)), 16)
+    :pool => scene.pond.touch(vec2(at.x, max(at.y - scene.shore(), 0)))
   }
 }
 

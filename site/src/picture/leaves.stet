@@ -5,7 +5,7 @@ import shading { Quad, Rgb, Rgba, Vec2, cos, fract, rgb, sin, smoothstep, vec2 }
 import ../rules/body { Body }
 import ./brush { Brush }
 
-pub type Shape = blade | oval | maple | frond | blossom | cane | bough
+pub type Shape = blade | oval | pad | maple | frond | blossom | cane | bough
 
 // A part runs from `root` to `root + span`, and reaches `width` cells to each side. The breeze
 // moves its root by up to `sway.x` cells, and its tip by up to `sway.y`.
@@ -68,6 +68,7 @@ fn Leaf.outline(self, along: F32, across: F32) -> F32 {
   match @shape {
     :blade => across.abs() - taper
     :oval => centered.length() - 0.92
+    :pad => max(centered.length() - 0.92, (0.16 - angle) * centered.length())
     :maple => centered.length()
       - (0.42 + (fract(angle * 1.25) - 0.5).abs() * 1.15) * (1 - angle * angle * 0.06)
     :frond =>
@@ -80,7 +81,7 @@ fn Leaf.outline(self, along: F32, across: F32) -> F32 {
 fn Leaf.shade(self, along: F32, across: F32) -> F32 {
   match @shape {
     :blade | :frond => 0.9 - smoothstep(-0.1, 0.1, across) * 0.22 + along * 0.25
-    :oval | :maple => 0.8 + along * 0.3
+    :oval | :pad | :maple => 0.8 + along * 0.3
     :blossom => 0.45 + smoothstep(0.1, 0.45, vec2(along * 2 - 1, across).length()) * 0.55
     :cane =>
       0.9 - across * 0.2 - smoothstep(0.96, 0.98, along) * 0.35 + smoothstep(0.06, 0, along) * 0.4

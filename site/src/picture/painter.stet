@@ -15,6 +15,7 @@ import ./grove
 import ./leaves { Leaf }
 import ./maple
 import ./pieces { Figure }
+import ./pond_life
 import ./pool
 import ./spring
 import ./wall
@@ -68,7 +69,9 @@ pub fn Painter.draw(self, canvas: HTMLCanvasElement, world: World, selected: Siz
       if at.y < shore { seen } else { pool.color_at(brush, light, shore, at, seen) }
     })
 
+    pond_life.draw_koi(edit pass, light.ambient, shore, world.pond.school)
     pool.draw_ripples(edit pass, light, shore, world.pond.ripples)
+    leaves.draw(edit pass, brush, gpu.Buffer.of(pond_life.lilies(light.ambient, shore)))
 
     // Falling water catches what light there is, so it can be followed at night.
     sparkle = light.ambient.mix(white, 0.4).opaque()
