@@ -2,6 +2,7 @@ import codec
 import json
 import test_tabs { BrowserTab, becomes_true, css, open_blank_tab, open_tab, wait }
 import ./keepsake { Keepsake }
+import ./picture/lanterns
 import ./rules/fitting { Fitting }
 import ./rules/moss
 
@@ -84,7 +85,7 @@ test "each kind of piece is drawn where it hangs" {
   expect color_of(tab, 52.0, 66.7).is_bamboo()   // This is a chute.
   expect color_of(tab, 30.0, 11.5).is_bamboo()   // This is a spout.
   expect color_of(tab, 134.0, 96.5).is_bamboo()  // This is a bell, which is much the same color.
-  expect color_of(tab, 30.0, 85.0).is_bamboo()   // This is a paddle of the wheel.
+  expect color_of(tab, 30.6, 85.0).is_bamboo()   // This is the wheel's rim.
   expect color_of(tab, 113.0, 49.0).r > 175      // This is a stone, which is paler than the wall.
 }
 
@@ -115,13 +116,19 @@ test "water lies in the spring, and falls from the spouts but not between them" 
   expect has_drops_below(tab, 122.0, 13.0) and not has_drops_below(tab, 100.0, 13.0)
 }
 
-test "night falls, and the water can still be seen" {
+test "night falls, the lanterns are lit, and the water can still be seen" {
   set_time_limit(8m)
   tab = open_garden()
-  expect color_of(tab, 80.0, -14.0).b > 180
+  expect color_of(tab, 80.0, -14.0).b > 180 and color_of(tab, -6.0, 83.2).r < 30
   let_run(tab, 190s)
-  expect color_of(tab, 110.0, -14.0).r < 70 and color_of(tab, 75.0, 28.0).r < 75
+  expect color_of(tab, -6.0, 83.2).r > 240
+  expect color_of(tab, 110.0, -14.0).r < 70 and color_of(tab, 75.0, 50.0).r < 100
   expect has_drops_below(tab, 122.0, 13.0)
+  expect lanterns.haunts.any(haunt => {
+    firefly = lanterns.firefly_at(haunt, 190.6)
+    seen = color_of(tab, F64(firefly.x).clamp(0.0, 160.0), F64(firefly.y))
+    seen.is_green() and seen.g > 210
+  })
 }
 
 fn brightest_along(tab: BrowserTab, x: F64, y: F64) -> Int {
@@ -262,4 +269,13 @@ test "koi and lilies are seen in the pool" {
   tab = open_garden()
   expect color_of(tab, 22.0, 114.4).r > 170
   expect color_of(tab, 142.0, 111.0).is_pool() and color_of(tab, 158.7, 111.0).is_green()
+}
+
+test "the garden is silent until it's asked, and goes on running as it sounds" {
+  set_time_limit(8m)
+  tab = open_garden()
+  expect tab.attribute("Sound", "aria-pressed") == "false"
+  tab.click("Sound")
+  let_run(tab, 5s)
+  expect tab.attribute("Sound", "aria-pressed") == "true" and color_of(tab, 139.9, 22.9).is_red()
 }

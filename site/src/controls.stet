@@ -6,6 +6,7 @@ import ./rules/fitting { Fitting, Kind, Scale }
 import ./rules/garden { most_pieces }
 import ./rules/layouts { Layout }
 import ./session
+import ./sound
 
 table title_of(kind: Kind) -> Str {
   :tube  => "Tube"
@@ -30,7 +31,7 @@ pub view Controls() {
   <footer>
     if session.selected?.fitting is some(held) {
       <Inspector held={held}/>
-    } else {
+    } else if not session.has_touched {
       <p class="hint">"Drag a piece to move it. Press on the wall to hold a leaf in the water."</p>
     }
     <div class="bar">
@@ -46,6 +47,12 @@ pub view Controls() {
       }
       if @is_full { <small>"The wall is full."</small> }
       <Gardens/>
+      <Tool
+        label="Sound"
+        icon={if sound.is_on { icons.volume_2 } else { icons.volume_x }}
+        aria-pressed={sound.is_on}
+        on.click={sound.toggle()}
+      />
     </div>
     <Tally/>
   </footer>

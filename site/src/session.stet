@@ -6,6 +6,7 @@ import ./hand { Hand, piece_near }
 import ./keepsake { Keepsake }
 import ./rules/fitting { Fitting, Kind, Notch, Scale }
 import ./rules/layouts { Layout }
+import ./sound
 import ./world { steps_a_second }
 
 const steps_between_saves = 10 * steps_a_second
@@ -19,6 +20,7 @@ live kept = storage.slot(
 pub var scene = @kept.value.to_world()
 pub var visitor = Hand {}
 pub var is_over_piece = false
+pub var has_touched = false
 pub live selected = @visitor.selected.map(index => @scene.garden.pieces[index])
 
 // Only the latest finger to touch the garden moves anything.
@@ -26,7 +28,7 @@ var pointer_id = 0
 var saved_fittings = @kept.value.fittings
 
 pub fn step() {
-  @scene.step()
+  sound.play(@scene.step())
   if @scene.garden.steps % steps_between_saves == 0 { save() }
 }
 
@@ -58,7 +60,7 @@ fn place_of(event: PointerEvent) -> Vec2 {
 
 pub fn press(event: PointerEvent) {
   if event.button != 0 { return }
-  @pointer_id = event.id
+  (@pointer_id, @has_touched) = (event.id, true)
   @visitor.let_go(edit @scene)
   @visitor.press(edit @scene, place_of(event))
 }

@@ -2,22 +2,23 @@
 import math { tau }
 import shading { Rgb, Vec2, direction, exp, floor, fract, noise, rgb, sin, smoothstep, vec2, white }
 import ./brush { Brush, mottle }
+import ./lanterns
 
 const day_seconds: F32 = 300
 
-// `day` and `night` run from 0 to 1, and are both 0 at dusk and at dawn.
-pub data Daylight { day: F32, night: F32, ambient: Rgb, zenith: Rgb, horizon: Rgb, moon: Vec2 }
+// `lamps` rises from 0 to 1 as the lanterns are lit at dusk, and `night` follows it.
+pub data Daylight { lamps: F32, night: F32, ambient: Rgb, zenith: Rgb, horizon: Rgb, moon: Vec2 }
 
 // The garden opens in the morning, and its days are longer than its nights.
 pub fn Daylight.new(time: F32) -> Daylight {
   orbit = direction(time / day_seconds * tau + 0.15)
   (day, night) = (smoothstep(-0.35, 0.35, orbit.y), smoothstep(-0.35, -0.7, orbit.y))
   Daylight {
-    day,
+    lamps: smoothstep(-0.15, -0.55, orbit.y),
     night,
-    ambient: rgb(1, 0.62, 0.46).mix(rgb(0.92, 0.96, 0.96), day).mix(rgb(0.15, 0.24, 0.44), night),
+    ambient: rgb(1, 0.62, 0.46).mix(rgb(0.92, 0.96, 0.96), day).mix(rgb(0.11, 0.21, 0.37), night),
     zenith: rgb(0.22, 0.2, 0.42).mix(rgb(0.3, 0.56, 0.76), day).mix(rgb(0.004, 0.01, 0.04), night),
-    horizon: rgb(1, 0.48, 0.24).mix(rgb(0.86, 0.88, 0.74), day).mix(rgb(0.04, 0.08, 0.17), night),
+    horizon: rgb(1, 0.48, 0.24).mix(rgb(0.86, 0.88, 0.74), day).mix(rgb(0.025, 0.055, 0.12), night),
     moon: vec2(80 + orbit.x * 110, 12 + orbit.y * 21),
   }
 }
@@ -29,6 +30,7 @@ pub fn Daylight.on(self, at: Vec2, time: F32) -> Rgb {
   gaps = noise(slanted * 0.035 + time * 0.01) * 0.65 + noise(slanted * 0.16 + breeze) * 0.35
   sunny = smoothstep(0.34, 0.6, gaps) * (1 - @night * 0.6)
   @ambient * rgb(0.82, 0.92, 1).mix(rgb(1.45, 1.3, 1.05), sunny)
+    + lanterns.light_on(at, time) * @lamps
 }
 
 pub fn Daylight.sky_at(self, brush: Brush, at: Vec2) -> Rgb {

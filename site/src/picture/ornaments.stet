@@ -4,18 +4,19 @@ import shading { Rgba, Vec2, direction, noise, rgb, round, smoothstep, transpare
 import ./bamboo { cut_edge, golden_cane, rounded, with_peg, wood }
 import ./brush { Brush, distance_to_box }
 
-const paddles = 10
+const paddles = 12
 
 pub fn wheel_at(brush: Brush, at: Vec2, radius: F32, angle: F32) -> Rgba {
   nearest = round((at.y.atan2(at.x + 0.0001) - angle) / tau * paddles) / paddles * tau + angle
   on_spoke = at.rotate(direction(-nearest))
-  frame =
-    min((at.length() - radius * 0.68).abs() - 0.45, distance_to_box(on_spoke, 0, radius, 0.25, 0))
-  paddle = distance_to_box(on_spoke, radius * 0.6, radius + 0.3, 0.65, 0.4)
+  rims = ((at.length() - radius * 0.8).abs() - radius * 0.17).abs() - 0.32
+  frame = min(rims, distance_to_box(on_spoke, 0, radius * 0.65, 0.25, 0))
+  on_paddle = (on_spoke - vec2(radius * 0.82, 0)).rotate(direction(0.5))
+  paddle = distance_to_box(on_paddle, radius * -0.24, radius * 0.26, 0.5, 0.3)
 
   var color = brush.paint(transparent, wood * 0.25, min(frame, paddle) - 0.2)
-  color = brush.paint(color, golden_cane * 0.55, frame)
-  color = brush.paint(color, rounded(cut_edge, (on_spoke.y / 0.65).clamp(-1, 1)), paddle)
+  color = brush.paint(color, golden_cane * 0.75, frame)
+  color = brush.paint(color, rounded(cut_edge, (on_paddle.y / 0.5).clamp(-1, 1)), paddle)
   with_peg(brush, color, at, 1.7)
 }
 

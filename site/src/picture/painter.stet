@@ -12,6 +12,7 @@ import ./daylight { Daylight }
 import ./drops
 import ./ferns
 import ./grove
+import ./lanterns
 import ./leaves { Leaf }
 import ./maple
 import ./pieces { Figure }
@@ -50,45 +51,45 @@ pub fn Painter.fits(self, canvas: HTMLCanvasElement) -> Bool {
   (@stonework.width, @stonework.height) == size_of(canvas)
 }
 
+// What the last pass is put together from.
+data Layers { solids: g.Texture, air: g.Texture, stains: g.Texture }
+
 pub fn Painter.draw(self, canvas: HTMLCanvasElement, world: World, selected: Size?) {
-  (brush, light) = (brush_for(canvas, world.seconds()), Daylight(world.seconds()))
-  shore = world.shore()
+  (brush, stains) = (brush_for(canvas, world.seconds()), wall.stains(world.wall))
   var frame = g.Frame.new(canvas)
   air = drops.field(edit frame, brush, world.garden.air)
   solids = frame.render_to_texture(frame.width, frame.height, transparent, (edit pass) => {
     pass.camera = brush.camera
-    @draw_solids(edit pass, brush, world)
+    @draw_setting(edit pass, brush, world, stains)
+    draw_waterworks(edit pass, brush, world, stains)
   })
 
   frame.render_to_screen(black, (edit pass) => {
     pass.camera = brush.camera
-    pass.fill(pixel => {
-      at = pixel.position_2d()
-      seen =
-        lit(brush, light, solids, if at.y < shore { at } else { pool.mirrored(brush, shore, at) })
-      if at.y < shore { seen } else { pool.color_at(brush, light, shore, at, seen) }
-    })
-
-    pond_life.draw_koi(edit pass, light.ambient, shore, world.pond.school)
-    pool.draw_ripples(edit pass, light, shore, world.pond.ripples)
-    leaves.draw(edit pass, brush, gpu.Buffer.of(pond_life.lilies(light.ambient, shore)))
-
-    // Falling water catches what light there is, so it can be followed at night.
-    sparkle = light.ambient.mix(white, 0.4).opaque()
-    pass.fill_with_alpha(:premultiplied, pixel => drops.color_at(brush, air, pixel.uv) * sparkle)
+    draw_in_daylight(edit pass, brush, world, Layers { solids, air, stains })
     if selected is some(index) {
       pieces.draw_halo(edit pass, brush, world.garden.pieces[index])
     }
   })
 }
 
-fn Painter.draw_solids(self, edit pass: g.RenderPass, brush: Brush, world: World) {
-  (garden, stains) = (world.garden, wall.stains(world.wall))
-  figures = gpu.Buffer.of(garden.pieces.map(Figure.new))
+fn Painter.draw_setting(
+  self,
+  edit pass: g.RenderPass,
+  brush: Brush,
+  world: World,
+  stains: g.Texture,
+) {
   leaves.draw(edit pass, brush, @far_plants)
   wall.draw(edit pass, @stonework, stains)
+  lanterns.draw_stonework(edit pass, brush)
   leaves.draw(edit pass, brush, @near_plants)
   leaves.draw(edit pass, brush, gpu.Buffer.of(ferns.growing_in(world.wall.moss)))
+}
+
+fn draw_waterworks(edit pass: g.RenderPass, brush: Brush, world: World, stains: g.Texture) {
+  garden = world.garden
+  figures = gpu.Buffer.of(garden.pieces.map(Figure.new))
   pieces.draw(edit pass, brush, figures, stains)
   spring.draw(edit pass, brush)
   cells.draw(edit pass, brush, spring.water(garden.spring) + garden.pieces.flat_map(cells.in_piece))
@@ -96,6 +97,29 @@ fn Painter.draw_solids(self, edit pass: g.RenderPass, brush: Brush, world: World
   if world.leaf is some(solid) {
     leaves.draw(edit pass, brush, gpu.Buffer.of([leaves.held(solid)]))
   }
+}
+
+fn draw_in_daylight(edit pass: g.RenderPass, brush: Brush, world: World, layers: Layers) {
+  (light, shore) = (Daylight(brush.time), world.shore())
+  pass.fill(pixel => {
+    at = pixel.position_2d()
+    source = if at.y < shore { at } else { pool.mirrored(brush, shore, at) }
+    seen = lit(brush, light, layers.solids, source)
+    if at.y < shore { seen } else { pool.color_at(brush, light, shore, at, seen) }
+  })
+
+  pond_life.draw_koi(edit pass, light.ambient, shore, world.pond.school)
+  pool.draw_ripples(edit pass, light, shore, world.pond.ripples)
+  leaves.draw(edit pass, brush, gpu.Buffer.of(pond_life.lilies(light.ambient, shore)))
+
+  // Falling water catches what light there is, so it can be followed at night.
+  sparkle = light.ambient.mix(white, 0.4).opaque()
+  pass.fill_with_alpha(
+    :premultiplied,
+    pixel => drops.color_at(brush, layers.air, pixel.uv) * sparkle,
+  )
+  lanterns.draw_flames(edit pass, brush, light.lamps)
+  lanterns.draw_fireflies(edit pass, brush, light.night, layers.stains)
 }
 
 fn lit(brush: Brush, light: Daylight, solids: g.Texture, at: Vec2) -> Rgb {

@@ -5,6 +5,7 @@ import shading { Quad, Rgb, Vec2, exp, noise, rgb, saturate, smoothstep, sqrt, v
 import ../pond { Ripple }
 import ./brush { Brush }
 import ./daylight { Daylight }
+import ./lanterns
 
 // The pool is seen at a slant, so a circle on it looks this much as high as it's wide.
 pub const slant: F32 = 0.3
@@ -24,9 +25,12 @@ fn swell(brush: Brush, at: Vec2) -> F32 {
 pub fn color_at(brush: Brush, light: Daylight, shore: F32, at: Vec2, reflection: Rgb) -> Rgb {
   out = at.y - shore
   deep = rgb(0.02, 0.13, 0.13).mix(rgb(0.004, 0.045, 0.07), saturate(out / 34))
-    * light.on(at, brush.time)
+    * light.on(at, brush.time).mix(light.ambient, light.lamps)
   glint = smoothstep(0.7, 0.85, swell(brush, at)) * 0.035 + smoothstep(0.5, 0, out) * 0.12
-  deep + reflection * rgb(0.6, 0.85, 0.9) * (0.1 + exp(-out / 16) * 0.4) + light.horizon * glint
+  deep
+    + reflection * rgb(0.6, 0.85, 0.9) * (0.1 + exp(-out / 16) * 0.4)
+    + light.horizon * glint
+    + lanterns.glitter_at(at, brush.time) * (light.lamps * exp(-out / 22))
 }
 
 pub fn draw_ripples(edit pass: g.RenderPass, light: Daylight, shore: F32, ripples: [Ripple]) {

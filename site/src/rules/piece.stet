@@ -132,12 +132,15 @@ pub fn Piece.pour(edit self, edit air: List<Drop>, seed: Int) {
   claim @tilt() == old @tilt()
 
   edit hung = @tube else return
-  (poured, build) = (hung.flow(), hung.build())
+  (poured, build, spin) = (hung.flow(), hung.build(), hung.spin)
   pose = @body().pose
+
+  // Water leaves a sinking lip with most of the lip's speed, or it would be left hanging above it.
+  sinking = vec2(0, F32(max(spin, 0)) / radian * lip(build) * 0.8)
   for _ in 0..poured {
     spread = random(seed +% air.size)
     at = pose.to_garden(cell_center(build, build.columns(), 0) - vec2(0, spread))
-    air.push(Drop(at, pose.along * (0.14 + spread * 0.07), seed -% air.size))
+    air.push(Drop(at, pose.along * (0.14 + spread * 0.07) + sinking, seed -% air.size))
   }
 }
 

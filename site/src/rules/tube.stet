@@ -13,7 +13,7 @@ const knocking_speed = 100
 const pouring_tilt = 1800
 
 pub type Tilt = Int where at_rest <= it <= fully_tipped
-type Spin = Int where -top_speed <= it <= top_speed
+pub type Spin = Int where -top_speed <= it <= top_speed
 pub type Depth = Int where 0 <= it <= 5
 
 // How many columns away a cell of water can find a lower place.
@@ -31,13 +31,14 @@ pub table build_of(scale: Scale) -> Build {
 
 pub fn Build.columns(self) -> Size { Int(@behind) + 1 + Int(@ahead) }
 
-// `depths` has the number of water cells in each column.
+// `depths` has the number of water cells in each column, and `spin` is how fast the tilt is
+// changing.
 pub type Tube {
   pub readonly scale: Scale,
   pub readonly rings: Notch,
   pub readonly depths: List<Depth>,
   pub readonly tilt: Tilt = at_rest,
-  spin: Spin = 0,
+  pub readonly spin: Spin = 0,
 }
   // All of a tube's water fits inside it, so no two drops are ever squeezed into one cell.
   claim @depths.size == build_of(@scale).columns()
@@ -107,9 +108,10 @@ pub fn Tube.swing(edit self) -> ignorable Bool {
     max(min(@spin, 0) - 1 - push, -top_speed)
   }
 
-  was_raised = @tilt > at_rest
   @tilt = (@tilt + @spin).clamp(at_rest, fully_tipped)
-  was_raised and @tilt == at_rest and @spin < -knocking_speed
+  has_knocked = @tilt == at_rest and @spin < -knocking_speed
+  if @tilt == at_rest or @tilt == fully_tipped { @spin = 0 }
+  has_knocked
 }
 
 // ## The water
