@@ -5,6 +5,7 @@ import graphics
 import widgets/dialog { ConfirmDialog }
 import widgets/tooltips { Tooltips }
 import ./controls { Controls }
+import ./keys
 import ./picture/painter { Painter }
 import ./session
 import ./world { steps_a_second }
@@ -49,7 +50,7 @@ task play {
 }
 
 view Page() {
-  <main class="dark">
+  <main class="dark" on.keydown={keys.press(event)}>
     <canvas
       role="img"
       aria-label="Bamboo tubes on a stone wall fill from a spring, tip, and empty toward a pool."

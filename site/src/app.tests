@@ -279,3 +279,16 @@ test "the garden is silent until it's asked, and goes on running as it sounds" {
   let_run(tab, 5s)
   expect tab.attribute("Sound", "aria-pressed") == "true" and color_of(tab, 139.9, 22.9).is_red()
 }
+
+test "the keyboard can select, move, turn and take down a piece, as the help says" {
+  set_time_limit(8m)
+  tab = open_garden()
+  tab.set_gpu_drawing(false)
+  for key in ["n", "backspace", "n", "right", "right", "down", "f", "escape", "left"] {
+    tab.press(key)
+  }
+
+  expect saved_in(tab).fittings[0] == Fitting { ..test_garden[1], x: 25, y: 28, facing: :left }
+  tab.click("Help")
+  expect tab.is_visible("Select the next piece")
+}

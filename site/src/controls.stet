@@ -2,6 +2,7 @@
 import icons { Icon }
 import widgets/dialog
 import widgets/menus { Menu, MenuItem }
+import ./keys { Help }
 import ./rules/fitting { Fitting, Kind, Scale }
 import ./rules/garden { most_pieces }
 import ./rules/layouts { Layout }
@@ -26,6 +27,7 @@ table notch_name(kind: Kind) -> Str? {
 }
 
 pub view Controls() {
+  var shows_help = false
   live is_full = session.scene.garden.pieces.size == most_pieces
 
   <footer>
@@ -53,9 +55,11 @@ pub view Controls() {
         aria-pressed={sound.is_on}
         on.click={sound.toggle()}
       />
+      <Tool label="Help" icon={icons.info} on.click={@shows_help = true}/>
     </div>
     <Tally/>
   </footer>
+  if @shows_help { <Help on.close={@shows_help = false}/> }
 }
 
 action offer(layout: Layout) {
