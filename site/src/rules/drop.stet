@@ -9,7 +9,8 @@ const gravity: F32 = 0.028
 const top_speed: F32 = 1.3
 
 // A drop that has got no lower for this many steps drips off the front of whatever holds it up.
-const patience = 50
+// It's long enough for one that splashes up a gentle chute to run back down.
+const patience = 200
 
 // `lean`, from -1 to 1, is the way that this drop scatters when it strikes something.
 pub data Drop { at: Vec2, velocity: Vec2, lean: F32, lowest: F32, steps_stuck: Int = 0 }

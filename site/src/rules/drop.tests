@@ -24,7 +24,7 @@ test "a drop at full speed doesn't pass through a thin plank, but runs down it" 
 test "a drop that's trapped between two planks drips past them in the end" {
   trap = [plank(vec2(0, 20), 0.4), plank(vec2(0, 20), -0.4)]
   expect fall_among(trap, vec2(1, 10), 60).at.y < 20
-  expect fall_among(trap, vec2(1, 10), 200).at.y > 40
+  expect fall_among(trap, vec2(1, 10), 350).at.y > 40
 }
 
 test "a splashy body scatters drops to both sides" {

@@ -80,3 +80,10 @@ test "a bell chimes under a stream, but not for every drop, and a dry one is sil
   chimes = run(edit garden, 600).filter(event => event is :chime(_))
   expect 10 <= chimes.size <= 15 and chimes.all(event => event == :chime(wet))
 }
+
+test "the gentlest chute carries all of its water to its end" {
+  chute = Fitting { kind: :chute, x: 88, y: 40, scale: :large, notch: 1 }
+  var garden = Garden([Fitting { ..spout, notch: 5 }, chute])
+  landings = run(edit garden, 900).filter_map(event => if event is :plop(x) { x } else { none })
+  expect landings.size > 100 and landings.all(x => x > 108)
+}
