@@ -165,6 +165,7 @@ pub fn Piece.spilled(self) -> List<Drop> {
 // A tube keeps its water as it's moved, turned or weighted. Cutting it anew spills it into the air.
 pub fn Piece.refit(edit self, wanted: Fitting, edit air: List<Drop>) {
   claim @fitting == wanted
+  claim if wanted.kind == old @fitting.kind { @tilt() <= old @tilt() }
   claim @held() + air.size == old @held() + old air.size
 
   if wanted.kind == @fitting.kind and wanted.scale == @fitting.scale {

@@ -61,6 +61,15 @@ spec fn leverage_of(depths: [Depth], pivot: Int) -> Int {
   range_list(0, depths.size).sum(column => depths[column] * (column - pivot))
 }
 
+// Water of one depth throughout weighs as if it were all at the middle column.
+proof fn level_water(depths: [Depth], pivot: Int, level: Int) {
+  claim if (every depth in depths { depth == level }) {
+    2 * leverage_of(depths, pivot) == level * depths.size * (depths.size - 1 - 2 * pivot)
+  }
+
+  if depths.size > 0 { level_water(depths[..depths.size - 1], pivot, level) }
+}
+
 // A tube tips when its water beats its counterweight, and at no other time. Otherwise it rights
 // itself. Either way, it stops at the end of its swing.
 pub spec fn obeys_balance(before: Tube, tilt_after: Int) -> Bool {
@@ -97,9 +106,16 @@ pub fn Tube.set_rings(edit self, rings: Notch) {
 pub fn Tube.swing(edit self) -> ignorable Bool {
   claim obeys_balance(old self, @tilt)
 
+  // An empty tube never tips, and no counterweight can hold back a full one.
+  claim if (every depth in old @depths { depth == 0 }) { @tilt <= old @tilt }
+  claim if (every depth in old @depths { depth == @build().bore }) {
+    @tilt > old @tilt or @tilt == fully_tipped
+  }
+
   // A swing crushes nothing: each cell of water is where it was in the tube.
   claim @depths == old @depths
 
+  proof level_water(@depths, @build().behind, @build().bore)
   surplus = @leverage() - @counterweight()
   push = min(surplus.abs() * 7 / @counterweight(), 20)
   @spin = if surplus > 0 {
