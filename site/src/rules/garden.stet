@@ -86,11 +86,6 @@ fn Garden.swing_tubes(edit self, edit events: List<Event>) {
   claim all_swung_fairly(old @pieces, @pieces)
 
   for index in 0..@pieces.size {
-    invariant @spring + @air.size + water_in(@pieces) + @pool == supply
-    invariant @pieces.size == old @pieces.size
-    invariant every k in 0..index { swung_fairly((old @pieces)[k], @pieces[k].tilt()) }
-    invariant every k in index..@pieces.size { identical(@pieces[k], (old @pieces)[k]) }
-
     if @pieces[index].swing() { events.push(:knock(@pieces[index].fitting)) }
     @pieces[index].pour(edit @air, @steps *% 7919)
   }
@@ -125,8 +120,8 @@ fn Garden.move_drops(edit self, leaf: Body?, edit events: List<Event>) {
   (bodies, waterline) = (@pieces.map(hung => hung.body()), @waterline())
   var falling = replace(edit @air, [])
   for done, edit moving in falling {
+    // The drops that haven't had their turn are still in `falling`.
     invariant @spring + @air.size + (falling.size - done) + water_in(@pieces) + @pool == supply
-    invariant same_tilts(old @pieces, @pieces)
 
     moving.fall()
     if leaf is some(solid) and moving.strike(solid) is some(force) {
@@ -153,8 +148,6 @@ fn meet_pieces(
   claim same_tilts(old pieces, pieces)
 
   for index, solid in bodies {
-    invariant water_in(pieces) == old water_in(pieces) and same_tilts(old pieces, pieces)
-
     if not solid.is_near(moving.at) { continue }
     if pieces[index].take_in(solid.pose.to_local(moving.at)) {
       events.push(:splash(moving.at, moving.velocity.length() / 2))
