@@ -4,6 +4,7 @@ import test_tabs { BrowserTab, becomes_true, css, open_blank_tab, open_tab, wait
 import ./keepsake { Keepsake }
 import ./picture/lanterns
 import ./rules/fitting { Fitting }
+import ./rules/layouts
 import ./rules/moss
 
 with test_tabs
@@ -80,8 +81,9 @@ test "splashed stone darkens and then grows moss, and dry stone does neither" {
 test "each kind of piece is drawn where it hangs" {
   set_time_limit(8m)
   tab = open_garden()
-  expect color_of(tab, 24.3, 52.0).is_bamboo()   // This is a tube's tail.
-  expect color_of(tab, 20.8, 54.2).is_red()      // This is the first of its rings.
+  expect color_of(tab, 24.3, 52.0).is_bamboo()  // This is a tube's tail.
+  expect color_of(tab, 20.8, 54.2).is_red()     // This is the first of its three rings.
+  expect color_of(tab, 22.7, 53.3).is_red() and not color_of(tab, 23.8, 52.8).is_red()
   expect color_of(tab, 52.0, 66.7).is_bamboo()   // This is a chute.
   expect color_of(tab, 30.0, 11.5).is_bamboo()   // This is a spout.
   expect color_of(tab, 134.0, 96.5).is_bamboo()  // This is a bell, which is much the same color.
@@ -100,8 +102,12 @@ test "a tube is seen to fill, tip and come back empty" {
   expect color_of(tab, 140.4, 32.2).is_red() and not color_of(tab, 139.9, 22.9).is_red()
   let_run(tab, 1.5s)
   expect color_of(tab, 139.9, 22.9).is_red() and not color_of(tab, 140.4, 32.2).is_red()
-  let_run(tab, 1.5s)
+  before_knock = brightest_along(tab, 141.0, 36.5)
+  let_run(tab, 1s)
   expect color_of(tab, 140.4, 32.2).is_red() and not color_of(tab, 126.5, 26.0).is_water()
+
+  // Its knock spreads as a ring from the peg under its tail.
+  expect brightest_along(tab, 141.0, 36.5) > before_knock + 15
 }
 
 // Whether any of ten cells straight down from a place shows water.
@@ -291,4 +297,32 @@ test "the keyboard can select, move, turn and take down a piece, as the help say
   expect saved_in(tab).fittings[0] == Fitting { ..test_garden[1], x: 25, y: 28, facing: :left }
   tab.click("Help")
   expect tab.is_visible("Select the next piece")
+}
+
+fn paddles_along(tab: BrowserTab, x: F64, y: F64) -> List<Bool> {
+  List.filled_by(12, k => color_of(tab, x, y + F64(k) / 2.0 - 3.0).is_bamboo())
+}
+
+test "a wheel is seen to turn once it's under a spout" {
+  set_time_limit(8m)
+  tab = open_garden()
+  drag(tab, (22.0, 85.0), (117.0, 20.0))
+  let_run(tab, 2s)
+  before = paddles_along(tab, 109.8, 20.0)
+  wait(250ms)
+  after = paddles_along(tab, 109.8, 20.0)
+  expect List.filled_by(12, k => before[k] != after[k]).count(has_changed => has_changed) >= 3
+}
+
+test "a first visit opens the cascade, and no mix of clicks and keys breaks it" {
+  set_time_limit(8m)
+  tab = open_blank_tab()
+  tab.add_gpu()
+  tab.resize(390, 800)
+  tab.set_frame_rate(4)
+  tab.visit("/")
+  let_run(tab, 11s)
+  expect saved_in(tab).fittings == layouts.cascade
+  tab.set_gpu_drawing(false)
+  tab.run_random_steps(40)
 }
