@@ -19,13 +19,14 @@ These are proved, for any arrangement of pieces:
 
 - **Every drop is in the spring, the air, a tube or the pool.** Those always add up to 4,500, as time passes and as pieces are moved, resized or taken down. Water that's running over a chute counts as in the air, and the pool seeps back to the spring.
 - **A swing crushes nothing.** It leaves each cell of water where it was in its tube, and no tube holds more than fits in it.
-- **A tube tips only when the leverage of its water beats its counterweight.** Leverage is the sum of each cell's distance from the pivot, which is negative behind it. At each step a tube's mouth goes down if the water wins, and otherwise comes back up, until it reaches the end of its swing. So an empty tube never tips, and a full one always does. Moving or resetting a tube never lowers its mouth.
+- **A tube tips only when the leverage of its water beats its counterweight.** Leverage is the sum of each cell's distance from the pivot, which is negative behind it. At each step a tube's mouth goes down if the water wins, and otherwise comes back up, until it reaches the end of its swing. So an empty tube never tips, and a full one always does. A flood can hold a light tube down for as long as it lasts, since its water goes on winning. Moving or resetting a tube never lowers its mouth.
 - **Moss never dies back, and never grows on a dry patch.** Starting afresh brings a new, bare wall.
 
 These are only tested:
 
 - How water moves: that it lies level in a tube, enters by the mouth, runs the length of a chute, turns wheels, rings bells, and isn't trapped between pieces for ever.
 - That a tube of each size and weight goes all the way over under a drip, empties and comes back, and that every tube, bell and wheel in the starting gardens gets its turn.
+- That a tube comes back to rest within five seconds once a flood stops, however it was filled.
 - That the wall is wetted where the splashes are, and grows more moss where they're more frequent.
 - The controls, the figures, saving, and the picture. The tests read pixels to find each kind of piece, the water, damp, moss, ferns, ripples, koi, lanterns and fireflies.
 - Which pitches the knocks and bells have. No test listens to them.

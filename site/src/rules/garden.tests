@@ -1,5 +1,5 @@
 import ./fitting { Scale }
-import ./tube { at_rest }
+import ./tube { at_rest, fully_tipped }
 
 const spout = Fitting { kind: :spout, x: 80 }
 
@@ -24,6 +24,38 @@ test "a tube under a spout keeps knocking, whatever its size and its weight" {
   hung = Fitting { kind: :tube, x: 72 - Int(scale) * 2, y: 40, scale, notch: each(1, 5) }
   var garden = Garden([Fitting { ..spout, notch: each(3, 5) }, hung])
   expect knocks(run(edit garden, 2400)) >= 3
+}
+
+test "a flood holds a light tube down, and it comes back with a knock once the flood stops" {
+  torrent = Fitting { ..spout, notch: 5 }
+  light = Fitting { kind: :tube, x: 72, y: 40, scale: :small, notch: 1 }
+  var garden = Garden([light, torrent, torrent])
+  _ = run(edit garden, 600)
+  for _ in 0..3600 {
+    _ = garden.step()
+    expect garden.pieces[0].tube is some(hung)
+      and hung.tilt == fully_tipped
+      and hung.leverage() > 34
+  }
+
+  garden.take_down(2)
+  garden.take_down(1)
+  expect knocks(run(edit garden, 180)) == 1
+  expect garden.pieces[0].tilt() == at_rest and garden.pieces[0].water() == 0
+}
+
+test "every tube that a flood has tipped comes to rest when it stops, and stays there" {
+  scale = each(Scale.all)
+  hung = Fitting { kind: :tube, x: 72 - Int(scale) * 2, y: 40, scale, notch: each(1..=5) }
+  var garden = Garden([hung] + List.filled(each(2, 6), Fitting { ..spout, notch: 5 }))
+  while garden.steps < 600 and garden.pieces[0].tilt() < fully_tipped { _ = garden.step() }
+  expect garden.pieces[0].tilt() == fully_tipped
+  while garden.pieces.size > 1 { garden.take_down(1) }
+  expect knocks(run(edit garden, 300)) >= 1
+  for _ in 0..60 {
+    _ = garden.step()
+    expect garden.pieces[0].tilt() == at_rest
+  }
 }
 
 test "a heavier counterweight makes a slower rhythm" {

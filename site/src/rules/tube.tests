@@ -51,3 +51,27 @@ test "under a drip, every tube fills, tips all the way, empties and rights itsel
 
   expect (lowest, tube.water(), tube.tilt) == (fully_tipped, 0, at_rest)
 }
+
+// Some drops arrive at one column on each of some steps.
+data Gush { column: u8, drops: Depth, steps: u8 }
+
+test "however it was filled, a tube that's left alone is at rest in five seconds" (
+  scale: Scale,
+  rings: Notch,
+  gushes: List<Gush>,
+) {
+  var tube = Tube(scale, rings)
+  for gush in gushes {
+    for _ in 0..gush.steps {
+      tube.swing()
+      _ = tube.flow()
+      for _ in 0..gush.drops { _ = tube.admit(gush.column % tube.depths.size) }
+    }
+  }
+
+  for step in 0..360 {
+    tube.swing()
+    _ = tube.flow()
+    if step >= 300 { expect tube.tilt == at_rest }
+  }
+}
