@@ -7,8 +7,13 @@ import widgets/tooltips { Tooltips }
 import ./controls { Controls }
 import ./keys
 import ./picture/painter { Painter }
+import ./rules/garden { Garden }
+import ./rules/tube { Tube }
 import ./session
 import ./world { steps_a_second }
+
+// No handler can swing a tube, except by letting a step pass.
+claim never uses Tube.swing except [Garden.step]
 
 var screen: HTMLCanvasElement? = none
 var has_gpu: Bool? = none

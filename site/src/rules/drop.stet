@@ -19,6 +19,11 @@ pub fn Drop.new(at: Vec2, velocity: Vec2, seed: Int) -> Drop {
   Drop { at, velocity, lean: random(seed) * 2 - 1, lowest: at.y }
 }
 
+// Each drop that was in the air is still there, just as it was. Others may have joined them.
+pub spec fn keeps_drops(before: [Drop], after: [Drop]) -> Bool {
+  before.size <= after.size and every k in 0..before.size { identical(after[k], before[k]) }
+}
+
 pub fn Drop.fall(edit self) {
   @velocity.y += gravity
   @velocity *= top_speed / max(@velocity.length(), top_speed)

@@ -2,10 +2,10 @@
 // to the pool, and back underground. No other module can write a Garden's fields.
 import shading { random, vec2 }
 import ./body { Body }
-import ./drop { Drop }
+import ./drop { Drop, keeps_drops }
 import ./event { Event }
 import ./fitting { Fitting, Notch, wall_height, wall_width }
-import ./piece { Piece, swung_fairly }
+import ./piece { Piece, handled_gently, swung_fairly }
 
 // There's enough water to fill the most tubes that can be hung, with plenty left over.
 pub const supply = 4500
@@ -22,6 +22,12 @@ pub type Garden {
   // Every drop is in the spring, the air, a tube or the pool.
   claim @spring + @air.size + water_in(@pieces) + @pool == supply
   claim @pieces.size <= most_pieces
+
+  // Tinkering takes no drop out of the air, and doesn't touch the spring or the pool. So whatever
+  // water a tube loses by it is in the air.
+  claim every pub method except [step] {
+    keeps_drops(old @air, @air) and @spring == old @spring and @pool == old @pool
+  }
 
 spec fn water_in(pieces: [Piece]) -> Int { pieces.sum(hung => hung.held()) }
 
@@ -48,6 +54,13 @@ pub fn Garden.waterline(self) -> F32 { wall_height - 5 + F32(supply - @pool) / (
 // Returns false if the wall is full.
 pub fn Garden.hang(edit self, wanted: Fitting) -> Bool {
   claim result == (old @pieces.size < most_pieces)
+  claim @pieces.size == old @pieces.size + (if result { 1 } else { 0 })
+  claim if result {
+    @pieces.last() is some(hung) and hung.fitting == wanted and hung.is_fresh()
+  }
+
+  // The other pieces are just as they were.
+  claim every k, other in old @pieces { identical(@pieces[k], other) }
 
   if @pieces.size == most_pieces { return false }
   @pieces.push(Piece(wanted))
@@ -56,6 +69,14 @@ pub fn Garden.hang(edit self, wanted: Fitting) -> Bool {
 
 pub fn Garden.refit(edit self, index: Size, wanted: Fitting) {
   require index < @pieces.size
+  claim @pieces.size == old @pieces.size
+  claim @pieces[index].fitting == wanted and handled_gently(old @pieces[index], @pieces[index])
+
+  // It never lowers a tube's mouth.
+  claim if wanted.kind == :tube { @pieces[index].tilt() <= old @pieces[index].tilt() }
+
+  // The other pieces are just as they were.
+  claim every k, other in old @pieces { k == index or identical(@pieces[k], other) }
 
   @pieces[index].refit(wanted, edit @air)
 }
@@ -63,6 +84,9 @@ pub fn Garden.refit(edit self, index: Size, wanted: Fitting) {
 pub fn Garden.take_down(edit self, index: Size) {
   require index < @pieces.size
   claim @air.size == old @air.size + old @pieces[index].held()
+
+  // The other pieces are just as they were.
+  claim identical(@pieces, (old @pieces)[..index] + (old @pieces)[index + 1..])
 
   @air.append(@pieces.remove(index).spilled())
 }

@@ -1,11 +1,11 @@
 // A fitting as it hangs on the wall, with whatever water it holds.
 import shading { Vec2, random, vec2 }
 import ./body { Body, Pose }
-import ./drop { Drop }
+import ./drop { Drop, keeps_drops }
 import ./event { Event }
 import ./fitting { Fitting }
 import ./rotor { Rotor }
-import ./tube { Build, Tilt, Tube, obeys_balance, radian }
+import ./tube { Build, Tilt, Tube, at_rest, obeys_balance, radian }
 
 // How thick a tube's bamboo is.
 pub const rind: F32 = 0.85
@@ -25,7 +25,7 @@ pub type Piece {
   }
 
 pub fn Piece.new(fitting: Fitting) -> Piece {
-  claim result.held() == 0 and result.fitting == fitting
+  claim result.is_fresh() and result.fitting == fitting
 
   Piece {
     fitting,
@@ -47,6 +47,21 @@ pub fn Piece.tilt(self) -> Tilt { @tube?.tilt else 0 }
 
 pub spec fn swung_fairly(before: Piece, tilt_after: Int) -> Bool {
   if before.tube is some(hung) { obeys_balance(hung, tilt_after) } else { true }
+}
+
+// A piece that's just been cut is empty, and if it's a tube, it's at rest.
+pub spec fn Piece.is_fresh(self) -> Bool {
+  @held() == 0 and (if @tube is some(hung) { hung.tilt == at_rest } else { true })
+}
+
+// Moving, turning or weighting a tube leaves its tilt and each cell of its water alone. A piece
+// that's cut anew starts afresh.
+pub spec fn handled_gently(before: Piece, after: Piece) -> Bool {
+  if after.fitting.kind == before.fitting.kind and after.fitting.scale == before.fitting.scale {
+    after.tube?.tilt == before.tube?.tilt and after.tube?.depths == before.tube?.depths
+  } else {
+    after.is_fresh()
+  }
 }
 
 // ## Its shape
@@ -164,9 +179,10 @@ pub fn Piece.spilled(self) -> List<Drop> {
 
 // A tube keeps its water as it's moved, turned or weighted. Cutting it anew spills it into the air.
 pub fn Piece.refit(edit self, wanted: Fitting, edit air: List<Drop>) {
-  claim @fitting == wanted
+  claim @fitting == wanted and handled_gently(old self, self)
   claim if wanted.kind == old @fitting.kind { @tilt() <= old @tilt() }
   claim @held() + air.size == old @held() + old air.size
+  claim keeps_drops(old air, air)
 
   if wanted.kind == @fitting.kind and wanted.scale == @fitting.scale {
     @fitting = wanted

@@ -44,6 +44,9 @@ pub type Tube {
   claim @depths.size == build_of(@scale).columns()
   claim every depth in @depths { depth <= build_of(@scale).bore }
 
+  // Only the balance turns a tube.
+  claim every method except [swing] { @tilt == old @tilt and @spin == old @spin }
+
 pub fn Tube.new(scale: Scale, rings: Notch) -> Tube {
   claim result.water() == 0 and result.tilt == at_rest
 
@@ -96,7 +99,7 @@ pub fn Tube.counterweight(self) -> Int {
 }
 
 pub fn Tube.set_rings(edit self, rings: Notch) {
-  claim @rings == rings and @depths == old @depths and @tilt == old @tilt
+  claim @rings == rings and @depths == old @depths
 
   @rings = rings
 }
@@ -136,7 +139,6 @@ pub fn Tube.swing(edit self) -> ignorable Bool {
 pub fn Tube.admit(edit self, column: Size) -> Bool {
   claim result == any k in column..@depths.size { (old @depths)[k] < @build().bore }
   claim @water() == old @water() + (if result { 1 } else { 0 })
-  claim @tilt == old @tilt
 
   for place in column..@depths.size {
     if @depths[place] < @build().bore {
@@ -151,7 +153,6 @@ pub fn Tube.admit(edit self, column: Size) -> Bool {
 // Lets the top cell of each column run to a lower place, and returns how many ran over the lip.
 pub fn Tube.flow(edit self) -> Size {
   claim @water() + result == old @water()
-  claim @tilt == old @tilt
 
   columns = @depths.size
   var poured = 0
