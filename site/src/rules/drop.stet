@@ -1,5 +1,5 @@
 // One cell of water in the air. Speeds are in cells for each step, and a second has 60 steps.
-import shading { Vec2, random }
+import shading { Vec2, random, vec2 }
 import ./body { Body }
 
 const radius: F32 = 0.5
@@ -24,7 +24,24 @@ pub spec fn keeps_drops(before: [Drop], after: [Drop]) -> Bool {
   before.size <= after.size and every k in 0..before.size { identical(after[k], before[k]) }
 }
 
+// Where a step would take it if nothing were in its way.
+pub spec fn Drop.next_place(self) -> Vec2 {
+  velocity = vec2(@velocity.x, @velocity.y + gravity)
+  @at + velocity * (top_speed / max(velocity.length(), top_speed))
+}
+
+pub spec fn Drop.is_stuck(self) -> Bool { @steps_stuck > patience }
+
+// A body pushes a drop that's inside it straight out to its surface, but lets a stuck one through.
+pub spec fn pushed_out(at: Vec2, body: Body, is_stuck: Bool) -> Vec2 {
+  offset = body.offset_to(at)
+  overlap = body.radius + radius - offset.length()
+  if overlap <= 0 or is_stuck { at } else { at + offset.normalize_or_zero() * overlap }
+}
+
 pub fn Drop.fall(edit self) {
+  claim identical(@at, (old self).next_place())
+
   @velocity.y += gravity
   @velocity *= top_speed / max(@velocity.length(), top_speed)
   @at += @velocity
@@ -34,6 +51,8 @@ pub fn Drop.fall(edit self) {
 
 // Moves the drop out of a body's way, and returns how hard it struck if that made a splash.
 pub fn Drop.strike(edit self, body: Body) -> F32? {
+  claim identical(@at, pushed_out(old @at, body, @is_stuck())) and @is_stuck() == old @is_stuck()
+
   offset = body.offset_to(@at)
   overlap = body.radius + radius - offset.length()
   if overlap <= 0 { return none }

@@ -1,11 +1,11 @@
 // A fitting as it hangs on the wall, with whatever water it holds.
 import shading { Vec2, random, vec2 }
 import ./body { Body, Pose }
-import ./drop { Drop, keeps_drops }
+import ./drop { Drop, keeps_drops, pushed_out }
 import ./event { Event }
 import ./fitting { Fitting }
 import ./rotor { Rotor }
-import ./tube { Build, Tilt, Tube, at_rest, obeys_balance, radian }
+import ./tube { Build, Tilt, Tube, at_rest, build_of, obeys_balance, radian }
 
 // How thick a tube's bamboo is.
 pub const rind: F32 = 0.85
@@ -23,6 +23,7 @@ pub type Piece {
   claim if @tube is some(hung) {
     hung.scale == @fitting.scale and hung.rings == @fitting.notch
   }
+  claim every method except [refit] { @fitting == old @fitting }
 
 pub fn Piece.new(fitting: Fitting) -> Piece {
   claim result.is_fresh() and result.fitting == fitting
@@ -102,6 +103,14 @@ pub fn cell_center(build: Build, column: Int, row: Int) -> Vec2 {
   vec2(F32(column) - F32(build.behind), F32(build.bore) / 2 - F32(row) - 0.5)
 }
 
+// Whether a place on the piece's own axes is in a tube's mouth, or within a cell above it.
+pub spec fn Piece.has_mouth_at(self, local: Vec2) -> Bool {
+  build = build_of(@fitting.scale)
+  @fitting.kind == :tube
+    and mouth(build) <= local.x <= lip(build)
+    and -(F32(build.bore) / 2) - rind - 1 <= local.y <= F32(build.bore) / 2
+}
+
 // ## Its water
 
 // Moves it for one step, and returns true if it knocked.
@@ -117,6 +126,15 @@ pub fn Piece.swing(edit self) -> Bool {
 // Turns aside a drop that's touching `solid`, which is this piece's body.
 pub fn Piece.deflect(edit self, edit moving: Drop, solid: Body, edit events: List<Event>) {
   claim identical(@tube, old @tube)
+  claim moving.is_stuck() == old moving.is_stuck()
+  claim identical(
+    moving.at,
+    if @fitting.kind == :wheel {
+      old moving.at
+    } else {
+      pushed_out(old moving.at, solid, moving.is_stuck())
+    },
+  )
 
   if @fitting.kind == :wheel { return @rotor.carry(edit moving, solid) }
   force = moving.strike(solid) else return
@@ -132,6 +150,7 @@ pub fn Piece.deflect(edit self, edit moving: Drop, solid: Body, edit events: Lis
 // Takes in a drop that's at this place on the piece's own axes, if that's in a mouth with room.
 pub fn Piece.take_in(edit self, local: Vec2) -> Bool {
   claim @held() == old @held() + (if result { 1 } else { 0 })
+  claim if result { @has_mouth_at(local) }
   claim @tilt() == old @tilt()
 
   edit hung = @tube else return false
@@ -144,7 +163,8 @@ pub fn Piece.take_in(edit self, local: Vec2) -> Bool {
 // Lets a tube's water flow for a step, and adds what runs over the lip to the air.
 pub fn Piece.pour(edit self, edit air: List<Drop>, seed: Int) {
   claim @held() + air.size == old @held() + old air.size
-  claim @tilt() == old @tilt()
+  claim @tilt() == old @tilt() and keeps_drops(old air, air)
+  claim air.size == old air.size or @tilt() > 0
 
   edit hung = @tube else return
   (poured, build, spin) = (hung.flow(), hung.build(), hung.spin)

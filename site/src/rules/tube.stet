@@ -44,6 +44,8 @@ pub type Tube {
   claim @depths.size == build_of(@scale).columns()
   claim every depth in @depths { depth <= build_of(@scale).bore }
 
+  claim every method { @scale == old @scale }
+
   // Only the balance turns a tube.
   claim every method except [swing] { @tilt == old @tilt and @spin == old @spin }
 
@@ -153,6 +155,7 @@ pub fn Tube.admit(edit self, column: Size) -> Bool {
 // Lets the top cell of each column run to a lower place, and returns how many ran over the lip.
 pub fn Tube.flow(edit self) -> Size {
   claim @water() + result == old @water()
+  claim if @tilt <= 0 { result == 0 }
 
   columns = @depths.size
   var poured = 0
