@@ -18,7 +18,7 @@ The browser keeps the pieces and the moss for the next visit. It needs WebGPU.
 These are proved, for any arrangement of pieces:
 
 - **Every drop is in the spring, the air, a tube or the pool.** Those always add up to 4,500, as time passes and as pieces are moved, resized or taken down. Water that's running over a chute counts as in the air, and the pool seeps back to the spring.
-- **A swing crushes nothing.** It leaves each cell of water where it was in its tube, and no tube holds more than fits in it.
+- **A swing crushes nothing.** It leaves each cell of water where it was in its tube, and no tube holds more than fits in it. A falling drop leaves the air only at the waterline or by a tube's mouth, and anything else that it meets just pushes it aside. No other water gets to the pool or into a tube, and a tube loses none while its mouth is up.
 - **A tube tips only when the leverage of its water beats its counterweight.** Leverage is the sum of each cell's distance from the pivot, which is negative behind it. At each step a tube's mouth goes down if the water wins, and otherwise comes back up, until it reaches the end of its swing. So an empty tube never tips, and a full one always does. A flood can hold a light tube down for as long as it lasts, since its water goes on winning.
 - **Tinkering tips nothing.** A tube that's moved, turned or weighted keeps its tilt and its water. One that's resized starts again at rest, and its water joins the air, as it does if the tube is taken down. Hanging, changing or taking down a piece leaves the other pieces, the falling drops, the spring and the pool just as they were.
 - **Moss never dies back, and never grows on a dry patch.** Starting afresh brings a new, bare wall.

@@ -6,18 +6,21 @@ import ./drop { Drop, keeps_drops }
 import ./event { Event }
 import ./fitting { Fitting, Notch, wall_height, wall_width }
 import ./piece { Piece, handled_gently, swung_fairly }
+import ./trip { Trip, are_left_in, count_ending, is_in_mouth, jostled, shapes }
 
 // There's enough water to fill the most tubes that can be hung, with plenty left over.
 pub const supply = 4500
 pub const spring_capacity = 300
 pub const most_pieces = 28
 
+// `trips` says what became of each drop that was in the air during the last step.
 pub type Garden {
   pub readonly spring: Size = spring_capacity,
   pub readonly air: List<Drop> = [],
   pub readonly pieces: List<Piece> = [],
   pub readonly pool: Size = supply - spring_capacity,
   pub readonly steps: Size = 0,
+  trips: ProofOnly<List<Trip>> = proof_only([]),
 }
   // Every drop is in the spring, the air, a tube or the pool.
   claim @spring + @air.size + water_in(@pieces) + @pool == supply
@@ -31,13 +34,16 @@ pub type Garden {
 
 spec fn water_in(pieces: [Piece]) -> Int { pieces.sum(hung => hung.held()) }
 
-spec fn same_tilts(before: [Piece], after: [Piece]) -> Bool {
-  after.size == before.size and every k in 0..after.size { after[k].tilt() == before[k].tilt() }
+spec fn have_kept_still(before: [Piece], after: [Piece]) -> Bool {
+  after.size == before.size and every k in 0..after.size {
+    after[k].fitting == before[k].fitting and after[k].tilt() == before[k].tilt()
+  }
 }
 
 spec fn all_swung_fairly(before: [Piece], after: [Piece]) -> Bool {
-  after.size == before.size
-    and every k in 0..after.size { swung_fairly(before[k], after[k].tilt()) }
+  after.size == before.size and every k in 0..after.size {
+    after[k].fitting == before[k].fitting and swung_fairly(before[k], after[k].tilt())
+  }
 }
 
 pub fn Garden.new(fittings: [Fitting]) -> Garden {
@@ -97,6 +103,19 @@ pub fn Garden.take_down(edit self, index: Size) {
 pub fn Garden.step(edit self, leaf: Body? = none) -> List<Event> {
   claim all_swung_fairly(old @pieces, @pieces)
 
+  // Nothing is crushed. Each falling drop makes a trip of its own among the pieces as they've
+  // swung, and is still in the air unless that took it to the waterline or a tube's mouth.
+  claim keeps_drops(old @air, @trips.map(made => made.start))
+  claim every made in @trips { made.is_fair(leaf, shapes(@pieces), old @waterline()) }
+  claim are_left_in(@air, @trips)
+
+  // No other water gets to the pool, or into a tube. A tube loses none while its mouth is up.
+  claim @spring + @pool <= old @spring + old @pool + count_ending(@trips, :pool)
+  claim every k, hung in @pieces {
+    filled = (old @pieces)[k].held() + count_ending(@trips, :tube(k))
+    hung.held() == filled or (hung.held() < filled and hung.tilt() > 0)
+  }
+
   var events = List<Event>()
   @steps += 1
   @swing_tubes(edit events)
@@ -108,6 +127,11 @@ pub fn Garden.step(edit self, leaf: Body? = none) -> List<Event> {
 
 fn Garden.swing_tubes(edit self, edit events: List<Event>) {
   claim all_swung_fairly(old @pieces, @pieces)
+  claim keeps_drops(old @air, @air) and @spring == old @spring and @pool == old @pool
+  claim every k, hung in @pieces {
+    hung.held() == (old @pieces)[k].held()
+      or (hung.held() < (old @pieces)[k].held() and hung.tilt() > 0)
+  }
 
   for index in 0..@pieces.size {
     if @pieces[index].swing() { events.push(:knock(@pieces[index].fitting)) }
@@ -125,6 +149,7 @@ table steps_between_drops(flow: Notch) -> Int {
 
 fn Garden.run_spouts(edit self) {
   claim identical(@pieces, old @pieces)
+  claim keeps_drops(old @air, @air) and @pool == old @pool
 
   for index, hung in @pieces {
     spout = hung.fitting
@@ -139,49 +164,98 @@ fn Garden.run_spouts(edit self) {
 }
 
 fn Garden.move_drops(edit self, leaf: Body?, edit events: List<Event>) {
-  claim same_tilts(old @pieces, @pieces)
+  claim have_kept_still(old @pieces, @pieces)
+  claim identical(@trips.map(made => made.start), old @air)
+  claim every made in @trips { made.is_fair(leaf, shapes(@pieces), old @waterline()) }
+  claim are_left_in(@air, @trips)
+  claim @spring == old @spring and @pool == old @pool + count_ending(@trips, :pool)
+  claim every k, hung in @pieces {
+    hung.held() == (old @pieces)[k].held() + count_ending(@trips, :tube(k))
+  }
 
   (bodies, waterline) = (@pieces.map(hung => hung.body()), @waterline())
   var falling = replace(edit @air, [])
+  @trips = proof_only([])
   for done, edit moving in falling {
     // The drops that haven't had their turn are still in `falling`.
     invariant @spring + @air.size + (falling.size - done) + water_in(@pieces) + @pool == supply
+    invariant have_kept_still(old @pieces, @pieces)
+    invariant @trips.size == done
+      and every k, made in @trips { identical(made.start, (old @air)[k]) }
+    invariant every k in done..falling.size { identical(falling[k], (old @air)[k]) }
+    invariant every made in @trips { made.is_fair(leaf, shapes(old @pieces), waterline) }
+    invariant are_left_in(@air, @trips)
+    invariant @pool == old @pool + count_ending(@trips, :pool)
+    invariant every k, hung in @pieces {
+      hung.held() == (old @pieces)[k].held() + count_ending(@trips, :tube(k))
+    }
 
+    spec start = moving
     moving.fall()
     if leaf is some(solid) and moving.strike(solid) is some(force) {
       events.push(:splash(moving.at, force))
     }
 
+    spec var ending = trip.Ending.pool
     if moving.at.y >= waterline {
       @pool += 1
       events.push(:plop(moving.at.x))
-    } else if not meet_pieces(edit moving, edit @pieces, bodies, edit events) {
+    } else if meet_pieces(edit moving, edit @pieces, bodies, edit events) is some(index) {
+      spec ending = :tube(index)
+    } else {
+      spec ending = :air
       @air.push(moving)
     }
+
+    @trips =
+      proof_only(@trips + [Trip { start, is_stuck: moving.is_stuck(), end: moving.at, ending }])
   }
+
+  prove identical(shapes(@pieces), shapes(old @pieces))
 }
 
-// Returns true if a tube took the drop in.
+// Returns the index of the tube that took the drop in, if one did.
 fn meet_pieces(
   edit moving: Drop,
   edit pieces: List<Piece>,
   bodies: [Body],
   edit events: List<Event>,
-) -> Bool {
-  claim water_in(pieces) == old water_in(pieces) + (if result { 1 } else { 0 })
-  claim same_tilts(old pieces, pieces)
+) -> Size? {
+  proved require bodies.size == pieces.size
+    and every k, hung in pieces { identical(bodies[k], hung.body()) }
+  claim water_in(pieces) == old water_in(pieces) + (if result is none { 0 } else { 1 })
+  claim have_kept_still(old pieces, pieces)
+  claim every k, hung in pieces {
+    hung.held() == (old pieces)[k].held() + (if result == k { 1 } else { 0 })
+  }
+
+  claim if result is some(k) {
+    k < pieces.size and is_in_mouth(moving.at, shapes(old pieces)[k])
+  }
+
+  claim moving.is_stuck() == old moving.is_stuck()
+  claim identical(
+    moving.at,
+    jostled(old moving.at, moving.is_stuck(), shapes(old pieces), result else pieces.size),
+  )
 
   for index, solid in bodies {
+    invariant moving.is_stuck() == old moving.is_stuck()
+    invariant identical(
+      moving.at,
+      jostled(old moving.at, moving.is_stuck(), shapes(old pieces), index),
+    )
+
     if not solid.is_near(moving.at) { continue }
     if pieces[index].take_in(solid.pose.to_local(moving.at)) {
       events.push(:splash(moving.at, moving.velocity.length() / 2))
-      return true
+      return index
     }
 
     pieces[index].deflect(edit moving, solid, edit events)
   }
 
-  false
+  none
 }
 
 // The emptier the spring is, the faster the pool seeps back to it.

@@ -103,10 +103,10 @@ pub fn cell_center(build: Build, column: Int, row: Int) -> Vec2 {
   vec2(F32(column) - F32(build.behind), F32(build.bore) / 2 - F32(row) - 0.5)
 }
 
-// Whether a place on the piece's own axes is in a tube's mouth, or within a cell above it.
-pub spec fn Piece.has_mouth_at(self, local: Vec2) -> Bool {
-  build = build_of(@fitting.scale)
-  @fitting.kind == :tube
+// Whether a place on a piece's own axes is in a tube's mouth, or within a cell above it.
+pub spec fn has_mouth_at(fitting: Fitting, local: Vec2) -> Bool {
+  build = build_of(fitting.scale)
+  fitting.kind == :tube
     and mouth(build) <= local.x <= lip(build)
     and -(F32(build.bore) / 2) - rind - 1 <= local.y <= F32(build.bore) / 2
 }
@@ -116,6 +116,7 @@ pub spec fn Piece.has_mouth_at(self, local: Vec2) -> Bool {
 // Moves it for one step, and returns true if it knocked.
 pub fn Piece.swing(edit self) -> Bool {
   claim @held() == old @held() and swung_fairly(old self, @tilt())
+  claim @tube?.depths == old @tube?.depths
 
   if @fitting.kind == :wheel { @rotor.coast() } else { @rotor.sway() }
   has_knocked = if edit @tube is some(hung) { hung.swing() } else { false }
@@ -150,7 +151,7 @@ pub fn Piece.deflect(edit self, edit moving: Drop, solid: Body, edit events: Lis
 // Takes in a drop that's at this place on the piece's own axes, if that's in a mouth with room.
 pub fn Piece.take_in(edit self, local: Vec2) -> Bool {
   claim @held() == old @held() + (if result { 1 } else { 0 })
-  claim if result { @has_mouth_at(local) }
+  claim if result { has_mouth_at(@fitting, local) }
   claim @tilt() == old @tilt()
 
   edit hung = @tube else return false
