@@ -42,6 +42,13 @@ pub spec fn pushed_out(at: Vec2, body: Body, is_stuck: Bool) -> Vec2 {
 pub fn Drop.fall(edit self) {
   claim identical(@at, (old self).next_place())
 
+  // It can't leap to the pool.
+  claim if old @at.y.abs() <= 1000
+      and old @velocity.x.abs() <= 1000
+      and old @velocity.y.abs() <= 1000 {
+    @at.y <= old @at.y + 1.4
+  }
+
   @velocity.y += gravity
   @velocity *= top_speed / max(@velocity.length(), top_speed)
   @at += @velocity

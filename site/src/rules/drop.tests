@@ -1,5 +1,6 @@
 import shading { vec2 }
 import ./body { Pose }
+import ./fitting { Facing }
 
 fn fall_among(bodies: [Body], from: Vec2, steps: Int, seed: Int = 0) -> Drop {
   var drop = Drop(from, Vec2.zero(), seed)
@@ -31,4 +32,22 @@ test "a splashy body scatters drops to both sides" {
   boulder = Body { pose: Pose(vec2(0, 30)), radius: 4, splashiness: 0.4 }
   landings = List.filled_by(20, seed => fall_among([boulder], Vec2.zero(), 120, seed: seed).at.x)
   expect landings.any(x => x < -8) and landings.any(x => x > 8)
+}
+
+test "a body pushes a drop to the nearest point of its surface, and leaves others alone" {
+  pose = Pose(vec2(60, 50), facing: each(Facing.all), tilt: each(-0.42, 0, 0.52))
+  rod = Body { pose, back: -8, front: 10, radius: 2.5 }
+  for (from, to) in [
+    (vec2(4, -1), vec2(4, -3)),
+    (vec2(-7, 0.1), vec2(-7, 3)),
+    (vec2(11, 0), vec2(13, 0)),
+    (vec2(-8.6, 0.8), vec2(-9.8, 2.4)),
+    (vec2(4, -3.1), vec2(4, -3.1)),
+    (vec2(-11.1, 0), vec2(-11.1, 0)),
+  ] {
+    var drop = Drop(pose.to_garden(from), vec2(0, 1), 0)
+    expect rod.is_near(drop.at)
+    _ = drop.strike(rod)
+    expect (pose.to_local(drop.at) - to).length() < 0.01
+  }
 }

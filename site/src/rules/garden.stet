@@ -53,7 +53,12 @@ pub fn Garden.new(fittings: [Fitting]) -> Garden {
 }
 
 // The y of the pool's surface, which sinks as the tubes fill.
-pub fn Garden.waterline(self) -> F32 { wall_height - 5 + F32(supply - @pool) / (wall_width * 5) }
+pub fn Garden.waterline(self) -> F32 {
+  // It stays at the foot of the wall, below every peg.
+  claim 107 <= result <= 113
+
+  wall_height - 5 + F32(supply - @pool) / (wall_width * 5)
+}
 
 // ## Tinkering
 

@@ -78,6 +78,32 @@ test "a tube empties into the one below it, and one that's out of the way stays 
   expect garden.pieces[2].water() == 0 and garden.pieces[2].tube?.tilt == at_rest
 }
 
+test "drops that a swinging tail strikes in a tight corner all fall the whole way to the pool" {
+  var garden = Garden([
+    Fitting { kind: :tube, x: 70, y: 40, notch: 1 },
+    Fitting { kind: :chute, x: 64, y: 32, scale: :small, facing: :left },
+    Fitting { kind: :chute, x: 52, y: 38, scale: :small },
+    Fitting { ..spout, notch: 5 },
+    Fitting { ..spout, x: 50, notch: 5 },
+  ])
+  var struck = 0
+  for _ in 0..1200 {
+    before = copy garden
+    landed = garden.step().count(event => event is :plop(_))
+    expect landed <= before.air.count(falling => falling.at.y > 105.5)
+    expect garden.pool <= before.pool + landed
+
+    // These are the drops on the tail's side of the pivot, far from the mouth and the pool.
+    for falling in before.air.filter(one => one.at.x < 70 and one.at.y < 105) {
+      expect garden.air.any(now => now.lean == falling.lean and (now.at - falling.at).length() < 4)
+      is_swinging = garden.pieces[0].tilt() > before.pieces[0].tilt()
+      if is_swinging and garden.pieces[0].body().distance_to(falling.at) < 0.5 { struck += 1 }
+    }
+  }
+
+  expect struck > 20
+}
+
 test "a full wall takes no more pieces" {
   var garden = Garden(List.filled(most_pieces + 3, spout))
   expect not garden.hang(spout)

@@ -30,3 +30,11 @@ test "a tube that's cut to another size drops its water where it lay" {
   expect (piece.water(), air.size) == (0, 3)
   expect air.all(spilt => (spilt.at - vec2(89.1, 45.9)).length() < 2)
 }
+
+test "a tube's mouth ends at its lip, and is as long as its size gives it" {
+  (scale, from, to) =
+    each((fitting.Scale.small, 4.5, 12.5), (:medium, 5.5, 15.5), (:large, 7.5, 19.5))
+  var piece = Piece(Fitting { ..medium_tube, scale })
+  expect [from - 0.1, from + 0.1, to - 0.1, to + 0.1].map(x => piece.take_in(vec2(F32(x), 0)))
+    == [false, true, true, false]
+}
