@@ -4,8 +4,8 @@ import ./pond { Pond, landing }
 import ./rules/body { Body }
 import ./rules/event { Event }
 import ./rules/fitting { Fitting }
-import ./rules/garden { Garden }
-import ./rules/moss { Cover, Wall }
+import ./rules/garden { Garden, all_swung_fairly, crushed_nothing }
+import ./rules/moss { Cover, Wall, grew_only_where_damp, keeps_moss }
 
 pub const steps_a_second = 60
 const steps_between_drying = 10
@@ -24,6 +24,13 @@ pub fn World.seconds(self) -> F32 { F32(@garden.steps) / steps_a_second }
 pub fn World.shore(self) -> F32 { @garden.waterline() - landing }
 
 pub fn World.step(edit self) -> ignorable List<Event> {
+  claim all_swung_fairly(old @garden.pieces, @garden.pieces)
+  claim crushed_nothing(old @garden, @garden, old @leaf)
+
+  // Moss never dies back, and never grows on a dry patch. Only water dampens a dry wall.
+  claim keeps_moss(old @wall.moss, @wall.moss) and grew_only_where_damp(old @wall.moss, @wall)
+  claim if old @wall.is_dry() and result.is_empty() and @garden.air.is_empty() { @wall.is_dry() }
+
   events = @garden.step(leaf: @leaf)
   for event in events {
     match event {

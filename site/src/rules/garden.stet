@@ -40,7 +40,7 @@ spec fn have_kept_still(before: [Piece], after: [Piece]) -> Bool {
   }
 }
 
-spec fn all_swung_fairly(before: [Piece], after: [Piece]) -> Bool {
+pub spec fn all_swung_fairly(before: [Piece], after: [Piece]) -> Bool {
   after.size == before.size and every k in 0..after.size {
     after[k].fitting == before[k].fitting and swung_fairly(before[k], after[k].tilt())
   }
@@ -104,22 +104,29 @@ pub fn Garden.take_down(edit self, index: Size) {
 
 // ## Time
 
+pub spec fn crushed_nothing(before: Garden, after: Garden, leaf: Body?) -> Bool {
+  // Each falling drop makes a trip of its own among the pieces as they've swung, and is still in
+  // the air unless that took it to the waterline or a tube's mouth.
+  all_set_out = keeps_drops(before.air, after.trips.map(made => made.start))
+  all_fair = every made in after.trips {
+    made.is_fair(leaf, shapes(after.pieces), before.waterline())
+  }
+
+  // No other water gets to the pool, or into a tube. A tube loses none while its mouth is up.
+  pool_agrees =
+    after.spring + after.pool <= before.spring + before.pool + count_ending(after.trips, :pool)
+  tubes_agree = after.pieces.size == before.pieces.size and every k, hung in after.pieces {
+    filled = before.pieces[k].held() + count_ending(after.trips, :tube(k))
+    hung.held() == filled or (hung.held() < filled and hung.tilt() > 0)
+  }
+
+  all_set_out and all_fair and are_left_in(after.air, after.trips) and pool_agrees and tubes_agree
+}
+
 // A sixtieth of a second passes. `leaf` is something that's being held in the way of the water.
 pub fn Garden.step(edit self, leaf: Body? = none) -> List<Event> {
   claim all_swung_fairly(old @pieces, @pieces)
-
-  // Nothing is crushed. Each falling drop makes a trip of its own among the pieces as they've
-  // swung, and is still in the air unless that took it to the waterline or a tube's mouth.
-  claim keeps_drops(old @air, @trips.map(made => made.start))
-  claim every made in @trips { made.is_fair(leaf, shapes(@pieces), old @waterline()) }
-  claim are_left_in(@air, @trips)
-
-  // No other water gets to the pool, or into a tube. A tube loses none while its mouth is up.
-  claim @spring + @pool <= old @spring + old @pool + count_ending(@trips, :pool)
-  claim every k, hung in @pieces {
-    filled = (old @pieces)[k].held() + count_ending(@trips, :tube(k))
-    hung.held() == filled or (hung.held() < filled and hung.tilt() > 0)
-  }
+  claim crushed_nothing(old self, self, leaf)
 
   var events = List<Event>()
   @steps += 1

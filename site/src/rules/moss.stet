@@ -18,6 +18,19 @@ pub type Cover = List<u8> where it.size == patch_count
 
 pub type Wall { pub readonly damp: List<Damp>, pub readonly moss: Cover }
   where damp.size == patch_count
+  claim every method { keeps_moss(old @moss, @moss) }
+
+pub spec fn keeps_moss(before: Cover, after: Cover) -> Bool {
+  every k in 0..patch_count { after[k] >= before[k] }
+}
+
+pub spec fn grew_only_where_damp(before: Cover, after: Wall) -> Bool {
+  every k in 0..patch_count { after.damp[k] > 0 or after.moss[k] == before[k] }
+}
+
+pub spec fn Wall.is_dry(self) -> Bool {
+  every damp in @damp { damp == 0 }
+}
 
 pub fn bare() -> Cover { List.filled(patch_count, u8(0)) }
 
@@ -41,6 +54,7 @@ pub fn Wall.wet(edit self, at: Vec2, amount: u16, reach: u8 = 0) {
 // Damp creeps through the stone, more downward than up, and a little of it dries.
 pub fn Wall.dry(edit self) {
   claim @moss == old @moss
+  claim if old @is_dry() { @is_dry() }
 
   for y in 0..rows {
     for x in 0..columns {
