@@ -10,10 +10,16 @@ import ./picture/painter { Painter }
 import ./rules/garden { Garden }
 import ./rules/tube { Tube }
 import ./session
-import ./world { steps_a_second }
+import ./world { World, steps_a_second }
 
 // No handler can swing a tube, except by letting a step pass.
 claim never uses Tube.swing except [Garden.step]
+
+// A world is made only as the page opens, or once a person has agreed to start afresh. Only another
+// tab's save brings in moss that didn't grow here.
+claim never uses World.new except [session.last_visit, World.start_afresh]
+claim before World.start_afresh(_, _) { dialog.confirm returned true }
+claim never uses World.take_moss except [session.follow_other_tab]
 
 var screen: HTMLCanvasElement? = none
 var has_gpu: Bool? = none

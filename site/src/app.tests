@@ -257,9 +257,65 @@ test "a second tab follows the first, and doesn't save over its changes" {
   expect kept.fittings.size == test_garden.size + 1 and kept.to_world().wall.moss != moss.bare()
 }
 
-test "starting a new garden asks first, and then replaces the pieces" {
+// Moss of one thickness on the upper half of the wall, and of another on the lower.
+fn moss_of(upper: u8, lower: u8) -> Text {
+  codec.base64(List.filled(moss.patch_count / 2, upper) + List.filled(moss.patch_count / 2, lower))
+}
+
+// With no GPU no time passes, so this tab grows no moss of its own.
+fn open_still(kept: Keepsake) -> BrowserTab {
+  tab = open_blank_tab()
+  tab.store(:local, "garden", json.encode(kept))
+  tab.visit("/")
+  tab
+}
+
+// An arrow key saves the garden, even if there's no piece for it to move.
+fn garden_in(tab: BrowserTab) -> Keepsake {
+  tab.press("left")
+  saved_in(tab)
+}
+
+test "another tab's save adds to this one's moss and takes none away, whatever its pieces" {
+  tab = open_still(Keepsake { fittings: test_garden, cover: moss_of(90, 10) })
+  expect garden_in(tab).cover == moss_of(90, 10)
+  fittings = each(test_garden, layouts.cascade)
+  tab.store(:local, "garden", json.encode(Keepsake { fittings, cover: moss_of(20, 70) }))
+  expect garden_in(tab) == Keepsake { fittings, cover: moss_of(90, 70) }
+}
+
+test "a save that's gone or can't be read costs an open tab nothing" {
+  mine = Keepsake { fittings: test_garden, cover: moss_of(90, 10) }
+  tab = open_still(mine)
+  expect garden_in(tab) == mine
+  bad_moss = json.encode(Keepsake { ..mine, cover: "?" })
+  tab.store(:local, "garden", each(none, "not a garden", bad_moss))
+
+  // A slot doesn't write over text that it can't read until it has something new to save.
+  for key in ["n", "backspace"] { tab.press(key) }
+  expect saved_in(tab) == Keepsake { ..mine, fittings: test_garden[1..] }
+}
+
+test "a fresh start in another tab scrubs this one's wall, even if the pieces are the same" {
+  tab = open_still(Keepsake { fittings: test_garden, cover: moss_of(90, 10), wall_number: 2 })
+  fittings = each(test_garden, [])
+  tab.press("n")
+  tab.store(:local, "garden", json.encode(Keepsake { fittings, wall_number: 3 }))
+  expect garden_in(tab) == Keepsake { fittings, cover: moss_of(0, 0), wall_number: 3 }
+}
+
+test "a late save of the old wall doesn't undo a fresh start" {
+  mine = Keepsake { fittings: test_garden, cover: moss_of(0, 5), wall_number: 1 }
+  tab = open_still(mine)
+  expect garden_in(tab) == mine
+  late = Keepsake { fittings: layouts.cascade, cover: moss_of(90, 90) }
+  tab.store(:local, "garden", json.encode(late))
+  expect saved_in(tab) == mine
+}
+
+test "starting a new garden asks first, and then replaces the pieces and the moss" {
   set_time_limit(8m)
-  tab = open_garden()
+  tab = open_garden(cover: moss_of(30, 30))
   tab.set_gpu_drawing(false)
   tab.click("Add a bell")
   for (answer, pieces) in [("Cancel", test_garden.size + 1), ("Start afresh", 1)] {
@@ -267,6 +323,8 @@ test "starting a new garden asks first, and then replaces the pieces" {
     tab.click("Bare wall")
     tab.click(answer)
     expect saved_in(tab).fittings.size == pieces
+    expect saved_in(tab).moss().min() == if answer == "Cancel" { 30 } else { 0 }
+    expect saved_in(tab).wall_number == if answer == "Cancel" { 0 } else { 1 }
   }
 }
 

@@ -7,17 +7,20 @@ import ./rules/moss { Cover }
 import ./world { World }
 
 // `cover` has a byte for each patch of moss, in base64.
-pub data Keepsake { fittings: List<Fitting>, cover: Text = "" }
+pub data Keepsake { fittings: List<Fitting>, cover: Text = "", wall_number: Size = 0 }
 pub Keepsake is Json
 
 pub fn Keepsake.of(scene: World) -> Keepsake {
   Keepsake {
     fittings: scene.garden.pieces.map(hung => hung.fitting),
     cover: codec.base64(scene.wall.moss),
+    wall_number: scene.wall_number,
   }
 }
 
-// The wall starts bare if there's no moss, or none that can be read.
-pub fn Keepsake.to_world(self) -> World { World(@fittings, @read_cover() else moss.bare()) }
+pub fn Keepsake.to_world(self) -> World { World(@fittings, @moss(), wall_number: @wall_number) }
+
+// The wall is bare if there's no moss, or none that can be read.
+pub fn Keepsake.moss(self) -> Cover { @read_cover() else moss.bare() }
 
 fn Keepsake.read_cover(self) -> Cover? { Cover.of(try codec.from_base64(@cover)) }

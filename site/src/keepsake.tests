@@ -12,3 +12,8 @@ test "damaged moss doesn't cost a garden its pieces" {
   restored = Keepsake { fittings: layouts.cascade, cover: each("AAAA", "?") }.to_world()
   expect restored.garden.pieces.size == layouts.cascade.size and restored.wall.moss == moss.bare()
 }
+
+test "a garden that was saved before walls had numbers is on the first wall" {
+  kept = json.decode<Keepsake>(`{"fittings":[{"kind":"spout","x":30}],"cover":""}`)
+  expect kept == Keepsake { fittings: [Fitting { kind: :spout, x: 30 }], wall_number: 0 }
+}

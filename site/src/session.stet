@@ -5,9 +5,10 @@ import ./camera
 import ./hand { Hand, piece_near }
 import ./keepsake { Keepsake }
 import ./rules/fitting { Fitting, Kind, Notch, Scale }
+import ./rules/garden { Garden }
 import ./rules/layouts { Layout }
 import ./sound
-import ./world { steps_a_second }
+import ./world { World, steps_a_second }
 
 const steps_between_saves = 10 * steps_a_second
 
@@ -17,7 +18,7 @@ live kept = storage.slot(
   on.outside_change: follow_other_tab(),
 )
 
-pub var scene = @kept.value.to_world()
+pub var scene = last_visit()
 pub var visitor = Hand {}
 pub var is_over_piece = false
 pub var has_touched = false
@@ -34,6 +35,9 @@ pub fn step() {
 
 // ## Saving
 
+// This is only for opening the page. Later, it would lose the moss that's grown since a save.
+fn last_visit() -> World { @kept.value.to_world() }
+
 fn save() {
   current = Keepsake.of(@scene)
   @saved_fittings = current.fittings
@@ -42,12 +46,17 @@ fn save() {
 
 // Without this, a tab that was left open would save its old garden over a newer one.
 fn follow_other_tab() {
-  newer = @kept.value.to_world()
-  if @kept.value.fittings == @saved_fittings {
-    @scene.wall = newer.wall
-  } else {
-    (@scene, @visitor, @saved_fittings) = (newer, Hand {}, @kept.value.fittings)
+  theirs = @kept.found else return
+
+  // A tab that hasn't heard of a fresh start mustn't undo it.
+  if theirs.wall_number < @scene.wall_number { return save() }
+
+  if theirs.wall_number > @scene.wall_number or theirs.fittings != @saved_fittings {
+    deselect()
+    (@scene.garden, @saved_fittings) = (Garden(theirs.fittings), theirs.fittings)
   }
+
+  @scene.take_moss(theirs.moss(), theirs.wall_number)
 }
 
 // ## The pointer
@@ -79,7 +88,8 @@ pub fn release(event: PointerEvent) {
 // ## Tinkering
 
 pub fn start_afresh(layout: Layout) {
-  (@scene, @visitor) = (Keepsake { fittings: layout.fittings() }.to_world(), Hand {})
+  deselect()
+  @scene.start_afresh(layout.fittings())
   save()
 }
 

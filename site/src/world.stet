@@ -5,17 +5,56 @@ import ./rules/body { Body }
 import ./rules/event { Event }
 import ./rules/fitting { Fitting }
 import ./rules/garden { Garden, all_swung_fairly, crushed_nothing }
-import ./rules/moss { Cover, Wall, grew_only_where_damp, keeps_moss }
+import ./rules/moss { Cover, Wall, grew_only_where_damp, is_merged, keeps_moss }
 
 pub const steps_a_second = 60
 const steps_between_drying = 10
 const steps_between_growth = 60
 
-// `leaf` is one that a person is holding up to the water.
-pub data World { garden: Garden, wall: Wall, pond: Pond = Pond {}, leaf: Body? = none }
+// `wall_number` counts the fresh starts, and `leaf` is one that a person is holding up to the
+// water.
+pub type World {
+  pub garden: Garden,
+  pub readonly wall: Wall,
+  pub readonly wall_number: Size,
+  pub pond: Pond = Pond {},
+  pub leaf: Body? = none,
+}
+  // For as long as it's the same wall, moss never dies back, and never grows on a dry patch.
+  claim every method except [start_afresh, take_moss] {
+    @wall_number == old @wall_number
+      and keeps_moss(old @wall.moss, @wall.moss)
+      and grew_only_where_damp(old @wall.moss, @wall)
+  }
 
-pub fn World.new(fittings: [Fitting], take cover: Cover) -> World {
-  World { garden: Garden(fittings), wall: Wall(cover) }
+pub fn World.new(fittings: [Fitting], take cover: Cover, wall_number: Size = 0) -> World {
+  World { garden: Garden(fittings), wall: Wall(cover), wall_number }
+}
+
+pub fn World.start_afresh(edit self, fittings: [Fitting]) {
+  claim @wall_number > old @wall_number
+  claim @wall.is_dry() and every thickness in @wall.moss { thickness == 0 }
+
+  self = World(fittings, moss.bare(), wall_number: @wall_number + 1)
+}
+
+// Takes in the moss that another tab has grown on the wall with this number.
+pub fn World.take_moss(edit self, cover: Cover, wall_number: Size) {
+  claim @wall_number == max(wall_number, old @wall_number)
+  claim if wall_number > old @wall_number { @wall.moss == cover }
+  claim if wall_number == old @wall_number { is_merged(old @wall.moss, cover, @wall.moss) }
+  claim if wall_number < old @wall_number { @wall.moss == old @wall.moss }
+
+  // No patch loses moss or damp, unless that tab has started afresh.
+  claim if wall_number <= old @wall_number {
+    keeps_moss(old @wall.moss, @wall.moss) and @wall.damp == old @wall.damp
+  }
+
+  if wall_number == @wall_number {
+    @wall.merge(cover)
+  } else if wall_number > @wall_number {
+    (@wall, @wall_number) = (Wall(cover), wall_number)
+  }
 }
 
 pub fn World.seconds(self) -> F32 { F32(@garden.steps) / steps_a_second }
@@ -27,8 +66,7 @@ pub fn World.step(edit self) -> ignorable List<Event> {
   claim all_swung_fairly(old @garden.pieces, @garden.pieces)
   claim crushed_nothing(old @garden, @garden, old @leaf)
 
-  // Moss never dies back, and never grows on a dry patch. Only water dampens a dry wall.
-  claim keeps_moss(old @wall.moss, @wall.moss) and grew_only_where_damp(old @wall.moss, @wall)
+  // Only water dampens a dry wall.
   claim if old @wall.is_dry() and result.is_empty() and @garden.air.is_empty() { @wall.is_dry() }
 
   events = @garden.step(leaf: @leaf)

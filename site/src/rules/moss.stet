@@ -28,6 +28,10 @@ pub spec fn grew_only_where_damp(before: Cover, after: Wall) -> Bool {
   every k in 0..patch_count { after.damp[k] > 0 or after.moss[k] == before[k] }
 }
 
+pub spec fn is_merged(one: Cover, other: Cover, both: Cover) -> Bool {
+  every k in 0..patch_count { both[k] == max(one[k], other[k]) }
+}
+
 pub spec fn Wall.is_dry(self) -> Bool {
   every damp in @damp { damp == 0 }
 }
@@ -78,5 +82,14 @@ pub fn Wall.grow(edit self, seed: Int) {
   thirst = (random(seed) * (soaked / 2)).to_int_clamped(0, soaked)
   for patch in 0..patch_count {
     if @damp[patch] > max(thirst, Int(@moss[patch]) * damp_for_each_growth) { @moss[patch] += 1 }
+  }
+}
+
+// Each patch keeps the thicker of its own moss and `other`'s.
+pub fn Wall.merge(edit self, other: Cover) {
+  claim is_merged(old @moss, other, @moss) and @damp == old @damp
+
+  for patch in 0..patch_count {
+    if other[patch] > @moss[patch] { @moss[patch] = other[patch] }
   }
 }
