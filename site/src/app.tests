@@ -296,6 +296,49 @@ test "a save that's gone or can't be read costs an open tab nothing" {
   expect saved_in(tab) == Keepsake { ..mine, fittings: test_garden[1..] }
 }
 
+test "a tab that slept through another's save doesn't save over its moss or its pieces" {
+  tab = open_still(Keepsake { fittings: test_garden, cover: moss_of(90, 10) })
+  theirs = Keepsake { fittings: each(test_garden, layouts.cascade), cover: moss_of(20, 70) }
+  tab.store(:local, "garden", json.encode(theirs), is_heard: false)
+  expect garden_in(tab) == Keepsake { ..theirs, cover: moss_of(90, 70) }
+}
+
+type Window = first | second | third
+type Deed = take_down_a_piece | save | reload | hear_of_moss(u8, u8)
+type Deeds = List<(Window, Deed)> where it.size <= 8
+
+test "three tabs that take turns lose no moss, and undo none of each other's changes" (
+  deeds: Deeds,
+) {
+  set_time_limit(8m)
+  var upper = u8(90), lower = u8(10)
+  var agreed = Keepsake { fittings: test_garden, cover: moss_of(upper, lower) }
+  tabs = [open_still(agreed), open_tab("/"), open_tab("/")]
+  for (window, deed) in deeds {
+    tab = tabs[Int(window)]
+    match deed {
+      :take_down_a_piece => {
+        for key in ["n", "backspace"] { tab.press(key) }
+        agreed.fittings.remove(0)
+      }
+      :save => expect garden_in(tab) == agreed
+      :reload => tab.reload()
+      :hear_of_moss(above, below) => {
+        tab.store(:local, "garden", json.encode(Keepsake {
+          ..agreed,
+          cover: moss_of(above, below),
+        }))
+
+        (upper, lower) = (max(upper, above), max(lower, below))
+        agreed.cover = moss_of(upper, lower)
+        expect garden_in(tab) == agreed
+      }
+    }
+  }
+
+  for tab in tabs { expect garden_in(tab) == agreed }
+}
+
 test "a fresh start in another tab scrubs this one's wall, even if the pieces are the same" {
   tab = open_still(Keepsake { fittings: test_garden, cover: moss_of(90, 10), wall_number: 2 })
   fittings = each(test_garden, [])

@@ -39,6 +39,8 @@ pub fn step() {
 fn last_visit() -> World { @kept.value.to_world() }
 
 fn save() {
+  // A tab that was frozen hasn't heard what the others saved meanwhile.
+  @kept.read_again()
   current = Keepsake.of(@scene)
   @saved_fittings = current.fittings
   @kept.set(current)
