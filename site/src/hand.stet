@@ -2,7 +2,7 @@
 import shading { Vec2, vec2 }
 import ./rules/body { Body, Pose }
 import ./rules/fitting { Fitting, Kind, wall_width }
-import ./rules/piece { Piece }
+import ./rules/piece { Piece, handled_gently }
 import ./world { World }
 
 // A press may miss a piece by this many cells, and still pick it up.
@@ -14,6 +14,14 @@ pub type Grip = nothing | piece(offset: Vec2) | leaf | pool
 // `selected` is an index into the garden's pieces.
 pub data Hand { grip: Grip = :nothing, selected: Size? = none }
 
+// The wall is as it was, and so is every piece but `chosen`, which has been handled gently.
+spec fn touched_only(before: World, after: World, chosen: Size?) -> Bool {
+  (was, now) = (before.garden.pieces, after.garden.pieces)
+  after.wall == before.wall and now.size == was.size and every k in 0..now.size {
+    if chosen == k { handled_gently(was[k], now[k]) } else { identical(now[k], was[k]) }
+  }
+}
+
 pub fn piece_near(pieces: [Piece], at: Vec2) -> Size? {
   distances = pieces.map(hung => hung.body().distance_to(at))
   least = try distances.min()
@@ -21,6 +29,8 @@ pub fn piece_near(pieces: [Piece], at: Vec2) -> Size? {
 }
 
 pub fn Hand.press(edit self, edit scene: World, at: Vec2) {
+  claim touched_only(old scene, scene, @selected)
+
   @selected = piece_near(scene.garden.pieces, at)
   @grip = if @selected is some(index) {
     :piece(at - scene.garden.pieces[index].fitting.peg())
@@ -34,6 +44,11 @@ pub fn Hand.press(edit self, edit scene: World, at: Vec2) {
 }
 
 pub fn Hand.move(self, edit scene: World, at: Vec2) {
+  claim touched_only(old scene, scene, @selected)
+
+  // Dragging a tube spills none of its water.
+  claim scene.garden.air.size == old scene.garden.air.size
+
   match @grip {
     :nothing => {}
     :piece(offset) => @adjust(edit scene, held => held.moved_to(at - offset))
@@ -64,17 +79,35 @@ pub fn Hand.select_next(edit self, edit scene: World) {
 
 // Changes the selected piece, if there is one.
 pub fn Hand.adjust(self, edit scene: World, change: fn(Fitting) -> Fitting) {
+  claim touched_only(old scene, scene, @selected)
+
   index = @selected else return
   scene.garden.refit(index, change(scene.garden.pieces[index].fitting))
 }
 
 pub fn Hand.hang(edit self, edit scene: World, kind: Kind) {
+  claim scene.wall == old scene.wall
+  claim every k, other in old scene.garden.pieces {
+    scene.garden.pieces.get(k) is some(hung) and identical(hung, other)
+  }
+
   if scene.garden.hang(in_open_space(kind, scene.garden.pieces)) {
     @select(edit scene, scene.garden.pieces.size - 1)
   }
 }
 
 pub fn Hand.take_down(edit self, edit scene: World) {
+  spec was = old scene.garden.pieces
+  claim scene.wall == old scene.wall
+  claim identical(
+    scene.garden.pieces,
+    if old @selected is some(index) and index < was.size {
+      was[..index] + was[index + 1..]
+    } else {
+      was
+    },
+  )
+
   scene.garden.take_down(@selected else return)
   @select(edit scene, none)
 }

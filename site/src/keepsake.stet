@@ -11,6 +11,8 @@ pub data Keepsake { fittings: List<Fitting>, cover: Text = "", wall_number: Size
 pub Keepsake is Json
 
 pub fn Keepsake.of(scene: World) -> Keepsake {
+  claim result.moss() == scene.wall.moss and result.wall_number == scene.wall_number
+
   Keepsake {
     fittings: scene.garden.pieces.map(hung => hung.fitting),
     cover: codec.base64(scene.wall.moss),
@@ -18,7 +20,11 @@ pub fn Keepsake.of(scene: World) -> Keepsake {
   }
 }
 
-pub fn Keepsake.to_world(self) -> World { World(@fittings, @moss(), wall_number: @wall_number) }
+pub fn Keepsake.to_world(self) -> World {
+  claim result.wall.moss == @moss() and result.wall_number == @wall_number
+
+  World(@fittings, @moss(), wall_number: @wall_number)
+}
 
 // The wall is bare if there's no moss, or none that can be read.
 pub fn Keepsake.moss(self) -> Cover { @read_cover() else moss.bare() }
