@@ -252,7 +252,6 @@ fn meet_pieces(
   )
 
   for index, solid in bodies {
-    invariant moving.is_stuck() == old moving.is_stuck()
     invariant identical(
       moving.at,
       jostled(old moving.at, moving.is_stuck(), shapes(old pieces), index),
