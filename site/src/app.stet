@@ -21,6 +21,9 @@ claim never uses World.new except [session.last_visit, World.start_afresh]
 claim before World.start_afresh(_, _) { dialog.confirm returned true }
 claim never uses World.take_moss except [session.follow_other_tab]
 
+// The water starts over only with a new world, or with another tab's pieces.
+claim never uses Garden.new except [World.new, session.follow_other_tab]
+
 var screen: HTMLCanvasElement? = none
 var has_gpu: Bool? = none
 
