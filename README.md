@@ -7,7 +7,7 @@ Bamboo tubes hang on a stone wall beneath a spring. Water falls cell by cell and
 - Press on the wall to hold a leaf in the water, or on the pool to call the koi.
 - Turn on the sound, or start afresh from one of five gardens. The help button lists the keys.
 
-The browser keeps the pieces and the moss for the next visit. It needs WebGPU.
+The browser keeps the pieces and the moss for the next visit, and tabs share them. They're saved after each change and every ten seconds, so closing or reloading a tab loses up to ten seconds' growth. The water isn't kept: it starts again from the spring after a reload, or when another tab changes the pieces. It needs WebGPU.
 
     stet run      # serves it, and prints its address
     stet prove    # proves the claims
@@ -18,17 +18,26 @@ The browser keeps the pieces and the moss for the next visit. It needs WebGPU.
 These are proved, for any arrangement of pieces:
 
 - **Every drop is in the spring, the air, a tube or the pool.** Those always add up to 4,500, as time passes and as pieces are moved, resized or taken down. Water that's running over a chute counts as in the air, and the pool seeps back to the spring.
-- **A swing crushes nothing.** It leaves each cell of water where it was in its tube, and no tube holds more than fits in it. A falling drop leaves the air only at the waterline or by a tube's mouth, and anything else that it meets just pushes it aside. No other water gets to the pool or into a tube, and a tube loses none while its mouth is up.
+- **A swing crushes nothing.** It leaves each cell of water where it was in its tube, and no tube holds more than fits in it. In each step, a falling drop leaves the air only at the waterline or by a tube's mouth, and anything else that it meets can only move it. No other water gets to the pool or into a tube, and none runs out of a tube whose mouth is up.
 - **A tube tips only when the leverage of its water beats its counterweight.** Leverage is the sum of each cell's distance from the pivot, which is negative behind it. At each step a tube's mouth goes down if the water wins, and otherwise comes back up, until it reaches the end of its swing. So an empty tube never tips, and a full one always does. A flood can hold a light tube down for as long as it lasts, since its water goes on winning.
-- **Tinkering tips nothing.** A tube that's moved, turned or weighted keeps its tilt and its water. One that's resized starts again at rest, and its water joins the air, as it does if the tube is taken down. Hanging, changing or taking down a piece leaves the other pieces, the falling drops, the spring and the pool just as they were.
-- **Moss never dies back, and never grows on a dry patch.** Starting afresh brings a new, bare wall.
+- **Tinkering tips nothing.** A tube that's moved, turned or weighted keeps its tilt and its water. One that's resized starts again at rest, and its water joins the air, as it does if the tube is taken down. Hanging, changing or taking down a piece leaves the other pieces, the falling drops, the spring, the pool and the moss just as they were.
+- **Moss never dies back, and never grows on a dry patch.** That holds for each whole step, and a dry wall stays dry while no water falls. A save holds the moss exactly. When another tab's moss is taken in for the same wall, each patch keeps the thicker of the two, even if it's dry in this tab. Starting afresh brings a new, bare wall, and happens only after a person has agreed to it.
 
-These are only tested:
+Where the proofs stop:
 
-- How water moves: that it lies level in a tube, enters by the mouth, runs the length of a chute, turns wheels, rings bells, and isn't trapped between pieces for ever.
+- The claims and the code share their geometry: the tubes' sizes and weights, the pieces' outlines, and where a mouth begins and ends. That's only tested, as is where poured or spilled water enters the air. The waterline is proved to stay at the foot of the wall.
+- They say where water may go, and where moss may grow. That a tube does fill and empty, and that moss does grow, is only tested.
+- They're about the world, and not the variable in session.stet that holds it. The claims in app.stet limit which code may make a world or a garden, swing a tube or take in moss. But session.stet could still put back an earlier copy, and what it does with another tab's save is only tested.
+
+A piece's index is checked at run time, whenever the piece is changed or taken down. So are a saved garden's pegs and settings, as it's read.
+
+These are only tested too:
+
+- How water moves: that it lies level in a tube, runs the length of a chute, turns wheels, rings bells, and isn't trapped between pieces for ever.
 - That a tube of each size and weight goes all the way over under a drip, empties and comes back, and that every tube, bell and wheel in the starting gardens gets its turn.
 - That a tube comes back to rest within five seconds once a flood stops, however it was filled.
 - That the wall is wetted where the splashes are, and grows more moss where they're more frequent.
+- That tabs follow each other's pieces, moss and fresh starts, even after a save that's late, missed or damaged.
 - The controls, the figures, saving, and the picture. The tests read pixels to find each kind of piece, the water, damp, moss, ferns, ripples, koi, lanterns and fireflies.
 - Which pitches the knocks and bells have. No test listens to them.
 
@@ -40,7 +49,7 @@ It's all in site/src.
 
 | | |
 |-|-|
-| rules/ | The water, the pieces and the moss, with their claims. Start with tube.stet and garden.stet. |
+| rules/ | The water, the pieces and the moss, with their claims. Start with tube.stet and garden.stet. trip.stet says what may become of a falling drop. |
 | world.stet, pond.stet, hand.stet | What follows from the water, and what a person can do to it |
 | picture/ | The shaders. painter.stet puts them in order. There are no images. |
 | app.stet, session.stet, controls.stet, keys.stet | The page and its state |
