@@ -125,6 +125,24 @@ test "no arrangement traps water in the air" (fittings: List<Fitting>) {
   expect garden.air.is_empty()
 }
 
+fn is_still(garden: Garden) -> Bool {
+  garden.air.is_empty() and garden.pieces.all(hung => hung.tube is none or hung.tilt() == at_rest)
+}
+
+// Runs a spout over these pieces for ten seconds, takes it down, and allows them two minutes more.
+fn comes_to_rest(fittings: [Fitting]) -> Bool {
+  var garden = Garden([Fitting { ..spout, notch: 5 }] + fittings)
+  _ = run(edit garden, 600)
+  garden.take_down(0)
+  while garden.steps < 7800 and not is_still(garden) { _ = garden.step() }
+  is_still(garden)
+}
+
+test "a tube that pours onto another's tail still empties and rights itself" {
+  upper = Fitting { kind: :tube, x: 74, y: 57, notch: 1 }
+  expect comes_to_rest([Fitting { kind: :tube, x: 92, y: 66, notch: 5 }, upper])
+}
+
 test "water turns a wheel down on the side that it falls on" {
   var on_right = Garden([spout, Fitting { kind: :wheel, x: 75, y: 40 }])
   var on_left = Garden([spout, Fitting { kind: :wheel, x: 85, y: 40 }])
