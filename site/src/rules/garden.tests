@@ -143,6 +143,25 @@ test "a tube that pours onto another's tail still empties and rights itself" {
   expect comes_to_rest([Fitting { kind: :tube, x: 92, y: 66, notch: 5 }, upper])
 }
 
+type Neighbors = List<Fitting> where 1 <= it.size <= 4
+
+test "whatever crowds a tube's lip, all is still once the spout has stopped" (
+  scale: Scale,
+  notch: Notch,
+  neighbors: Neighbors,
+) {
+  set_time_limit(120s)
+  upper = Fitting { kind: :tube, x: 72 - Int(scale) * 2, y: 50, scale, notch }
+  crowd = neighbors.map(one => Fitting {
+    ..one,
+    kind: if one.kind == :spout { :tube } else { one.kind },
+    x: 82 + one.x % 12,
+    y: 54 + one.y % 10,
+  })
+
+  expect comes_to_rest(crowd + [upper]) and comes_to_rest([upper] + crowd)
+}
+
 test "water turns a wheel down on the side that it falls on" {
   var on_right = Garden([spout, Fitting { kind: :wheel, x: 75, y: 40 }])
   var on_left = Garden([spout, Fitting { kind: :wheel, x: 85, y: 40 }])
