@@ -35,13 +35,13 @@ These are only tested too:
 
 - How water moves: that it lies level in a tube, runs the length of a chute, turns wheels, rings bells, and isn't trapped between pieces for ever.
 - That a tube of each size and weight goes all the way over under a drip, empties and comes back, and that every tube, bell and wheel in the starting gardens gets its turn.
-- That a tube comes back to rest within five seconds once a flood stops, however it was filled.
+- That a tube comes back to rest within five seconds once water stops reaching it, however it was filled, and that all is still within two minutes of the spout stopping, whatever crowds a tube's lip.
 - That the wall is wetted where the splashes are, and grows more moss where they're more frequent.
 - That tabs follow each other's pieces, moss and fresh starts, even after a save that's late, missed or damaged.
 - The controls, the figures, saving, and the picture. The tests read pixels to find each kind of piece, the water, damp, moss, ferns, ripples, koi, lanterns and fireflies.
 - Which pitches the knocks and bells have. No test listens to them.
 
-Pieces don't collide with each other, and nor do drops in the air. The page has been run only on Chromium's software GPU.
+Pieces don't collide with each other, and nor do drops in the air. Water that a tube has poured can only get into a tube on a lower peg, so it can't go round in a circle. The page has been run only on Chromium's software GPU.
 
 ## The code
 

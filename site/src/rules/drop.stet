@@ -13,7 +13,15 @@ const top_speed: F32 = 1.3
 const patience = 200
 
 // `lean`, from -1 to 1, is the way that this drop scatters when it strikes something.
-pub data Drop { at: Vec2, velocity: Vec2, lean: F32, lowest: F32, steps_stuck: Int = 0 }
+// `poured_from` is the y of the peg of the tube that poured it, or 0 if none did.
+pub data Drop {
+  at: Vec2,
+  velocity: Vec2,
+  lean: F32,
+  lowest: F32,
+  steps_stuck: Int = 0,
+  poured_from: Int = 0,
+}
 
 pub fn Drop.new(at: Vec2, velocity: Vec2, seed: Int) -> Drop {
   Drop { at, velocity, lean: random(seed) * 2 - 1, lowest: at.y }

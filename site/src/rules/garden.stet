@@ -258,7 +258,10 @@ fn meet_pieces(
     )
 
     if not solid.is_near(moving.at) { continue }
-    if pieces[index].take_in(solid.pose.to_local(moving.at)) {
+
+    // Poured water goes only to a lower tube. Otherwise it could go round and round for ever.
+    is_downstream = pieces[index].fitting.y > moving.poured_from
+    if is_downstream and pieces[index].take_in(solid.pose.to_local(moving.at)) {
       events.push(:splash(moving.at, moving.velocity.length() / 2))
       return index
     }

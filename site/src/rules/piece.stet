@@ -176,7 +176,8 @@ pub fn Piece.pour(edit self, edit air: List<Drop>, seed: Int) {
   for _ in 0..poured {
     spread = random(seed +% air.size)
     at = pose.to_garden(cell_center(build, build.columns(), 0) - vec2(0, spread))
-    air.push(Drop(at, pose.along * (0.14 + spread * 0.07) + sinking, seed -% air.size))
+    leaving = Drop(at, pose.along * (0.14 + spread * 0.07) + sinking, seed -% air.size)
+    air.push(Drop { ..leaving, poured_from: @fitting.y })
   }
 }
 
