@@ -175,6 +175,32 @@ test "a dragged piece moves and is outlined, and a press on bare wall holds up a
   expect color_of(tab, 60.0, 39.0).is_green() and color_of(tab, 80.0, 22.7).r < 180
 }
 
+// On a phone that's on its side, the selected piece's buttons cover the foot of the wall.
+fn open_on_phone(fittings: List<Fitting>) -> BrowserTab {
+  tab = open_blank_tab()
+  tab.add_gpu()
+  tab.add_touch_screen()
+  tab.set_gpu_drawing(false)
+  tab.resize(740, 340)
+  tab.set_frame_rate(4)
+  tab.store(:local, "garden", json.encode(Keepsake { fittings }))
+  tab.visit("/")
+  tab
+}
+
+fn tap_at(tab: BrowserTab, x: F64, y: F64) {
+  tab.finger_down(css("canvas"), x, y)
+  tab.finger_up()
+}
+
+test "a tap on a low stone doesn't press the button that appears under the finger" {
+  set_time_limit(8m)
+  stone = Fitting { kind: :stone, x: 113, y: 97 }
+  tab = open_on_phone([stone])
+  tap_at(tab, 444.0, 253.0)
+  expect saved_in(tab).fittings == [stone] and tab.is_visible("Take it down")
+}
+
 test "the tally accounts for every drop, and the gauge reads the selected tube" {
   set_time_limit(8m)
   tab = open_garden()
