@@ -201,6 +201,21 @@ test "a tap on a low stone doesn't press the button that appears under the finge
   expect saved_in(tab).fittings == [stone] and tab.is_visible("Take it down")
 }
 
+test "a tap only selects a piece, whatever it is, all along the foot of the wall" {
+  set_time_limit(8m)
+  tab = open_on_phone([])
+  for kind in fitting.Kind.all.filter(one => one != :spout) {
+    for x in 8..=152 by 12 {
+      piece = Fitting { kind, x, y: 97 }
+      tab.store(:local, "garden", json.encode(Keepsake { fittings: [piece] }))
+
+      // A cell is 2.24 pixels wide here, and the wall begins 191 pixels in.
+      tap_at(tab, 191.0 + F64(x) * 2.24, 253.0)
+      expect saved_in(tab).fittings == [piece] and tab.is_visible("Take it down")
+    }
+  }
+}
+
 test "the tally accounts for every drop, and the gauge reads the selected tube" {
   set_time_limit(8m)
   tab = open_garden()
