@@ -74,6 +74,8 @@ view Page() {
       on.pointermove={session.move(event)}
       on.pointerup={session.release(event)}
       on.pointercancel={session.release(event)}
+      // Otherwise a tap goes on to click whichever button has just appeared under the finger.
+      on.touchend={event.prevent_default()}
     ></canvas>
     if @has_gpu == true { <Controls/> }
     if @has_gpu == false {

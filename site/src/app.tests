@@ -199,6 +199,8 @@ test "a tap on a low stone doesn't press the button that appears under the finge
   tab = open_on_phone([stone])
   tap_at(tab, 444.0, 253.0)
   expect saved_in(tab).fittings == [stone] and tab.is_visible("Take it down")
+  tab.tap("Take it down")
+  expect saved_in(tab).fittings == []
 }
 
 test "a tap only selects a piece, whatever it is, all along the foot of the wall" {
