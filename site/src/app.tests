@@ -300,6 +300,15 @@ test "a second tab follows the first, and doesn't save over its changes" {
   expect kept.fittings.size == test_garden.size + 1 and kept.to_world().wall.moss != moss.bare()
 }
 
+test "the moss that grew just before a reload is kept" {
+  set_time_limit(8m)
+  tab = open_garden()
+  tab.set_gpu_drawing(false)
+  wait(8s)
+  tab.reload()
+  expect saved_in(tab).moss().any(thickness => thickness > 0)
+}
+
 // Moss of one thickness on the upper half of the wall, and of another on the lower.
 fn moss_of(upper: u8, lower: u8) -> Text {
   codec.base64(List.filled(moss.patch_count / 2, upper) + List.filled(moss.patch_count / 2, lower))
