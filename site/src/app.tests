@@ -355,6 +355,24 @@ test "a tab that slept through another's save doesn't save over its moss or its 
   expect garden_in(tab) == Keepsake { ..theirs, cover: moss_of(90, 70) }
 }
 
+type Leaving = reload | close | go_elsewhere | switch_apps
+
+test "however a tab is left, all of its moss has been saved" {
+  tab = open_still(Keepsake { fittings: test_garden, cover: moss_of(90, 10) })
+
+  // After this, only the tab knows of the thick moss on the upper half.
+  theirs = Keepsake { fittings: test_garden, cover: moss_of(20, 70) }
+  tab.store(:local, "garden", json.encode(theirs))
+  match each(Leaving.all) {
+    :reload => tab.reload()
+    :close => tab.close()
+    :go_elsewhere => tab.visit("/?elsewhere")
+    :switch_apps => tab.hide()
+  }
+
+  expect saved_in(open_tab("/")) == Keepsake { ..theirs, cover: moss_of(90, 70) }
+}
+
 type Window = first | second | third
 type Deed = take_down_a_piece | save | reload | hear_of_moss(u8, u8)
 type Deeds = List<(Window, Deed)> where it.size <= 8
