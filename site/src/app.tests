@@ -355,6 +355,20 @@ test "a tab that slept through another's save doesn't save over its moss or its 
   expect garden_in(tab) == Keepsake { ..theirs, cover: moss_of(90, 70) }
 }
 
+// The tab is frozen in the background while another one saves this.
+fn sleep_through(tab: BrowserTab, theirs: Keepsake) {
+  tab.hide()
+  tab.store(:local, "garden", json.encode(theirs), is_heard: false)
+  tab.show()
+}
+
+test "the first change that's made in a tab after it wakes is kept" {
+  tab = open_still(Keepsake { fittings: test_garden })
+  sleep_through(tab, Keepsake { fittings: layouts.cascade })
+  for key in ["n", "backspace"] { tab.press(key) }
+  expect saved_in(tab).fittings == layouts.cascade[1..]
+}
+
 type Leaving = reload | close | go_elsewhere | switch_apps
 
 test "however a tab is left, all of its moss has been saved" {
