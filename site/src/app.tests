@@ -388,7 +388,7 @@ test "however a tab is left, all of its moss has been saved" {
 }
 
 type Window = first | second | third
-type Deed = take_down_a_piece | save | reload | hear_of_moss(u8, u8)
+type Deed = take_down_a_piece | save | reload | hear_of_moss(u8, u8) | sleep_through_a_change
 type Deeds = List<(Window, Deed)> where it.size <= 8
 
 test "three tabs that take turns lose no moss, and undo none of each other's changes" (
@@ -407,6 +407,10 @@ test "three tabs that take turns lose no moss, and undo none of each other's cha
       }
       :save => expect garden_in(tab) == agreed
       :reload => tab.reload()
+      :sleep_through_a_change => {
+        agreed.fittings.reverse()
+        for sleeper in tabs { sleep_through(sleeper, agreed) }
+      }
       :hear_of_moss(above, below) => {
         tab.store(:local, "garden", json.encode(Keepsake {
           ..agreed,
