@@ -7,7 +7,7 @@ Bamboo tubes hang on a stone wall beneath a spring. Water falls cell by cell and
 - Press on the wall to hold a leaf in the water, or on the pool to call the koi.
 - Turn on the sound, or start afresh from one of five gardens. The help button lists the keys.
 
-The browser keeps the pieces and the moss for the next visit, and tabs share them. They're saved after each change and every ten seconds, so closing or reloading a tab loses up to ten seconds' growth. The water isn't kept: it starts again from the spring after a reload, or when another tab changes the pieces. It needs WebGPU.
+The browser keeps the pieces and the moss for the next visit, and tabs share them. They're saved after each change, every ten seconds, and as a tab is hidden, closed or reloaded. The water isn't kept: it starts again from the spring after a reload, or when another tab changes the pieces. It needs WebGPU.
 
     stet run      # serves it, and prints its address
     stet prove    # proves the claims
@@ -37,7 +37,7 @@ These are only tested too:
 - That a tube of each size and weight goes all the way over under a drip, empties and comes back, and that every tube, bell and wheel in the starting gardens gets its turn.
 - That a tube comes back to rest within five seconds once water stops reaching it, however it was filled, and that all is still within two minutes of the spout stopping, whatever crowds a tube's lip.
 - That the wall is wetted where the splashes are, and grows more moss where they're more frequent.
-- That tabs follow each other's pieces, moss and fresh starts, even after a save that's late, missed or damaged.
+- That tabs follow each other's pieces, moss and fresh starts, even after a save that's late, missed or damaged, and that a tab saves as it's left.
 - The controls, the figures, saving, and the picture. The tests read pixels to find each kind of piece, the water, damp, moss, ferns, ripples, koi, lanterns and fireflies.
 - Which pitches the knocks and bells have. No test listens to them.
 

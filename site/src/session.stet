@@ -46,6 +46,15 @@ fn save() {
   @kept.set(current)
 }
 
+// A tab saves as it's hidden, since a phone may then end it without warning. It saves as it's shown
+// too, and so catches up with the other tabs before a person can change an old garden.
+task save_on_coming_and_going {
+  loop {
+    await Window.wait_for(["visibilitychange", "pagehide"])
+    save()
+  }
+}
+
 // Without this, a tab that was left open would save its old garden over a newer one.
 fn follow_other_tab() {
   theirs = @kept.found else return
