@@ -488,6 +488,22 @@ test "the keyboard can select, move, turn and take down a piece, as the help say
   expect tab.is_visible("Select the next piece")
 }
 
+test "correcting what's been typed in the menu doesn't take down a piece" {
+  set_time_limit(8m)
+  tab = open_on_phone(test_garden)
+  tab.press("n")
+  tab.click("Gardens")
+  for key in ["m", "backspace"] { tab.press(key) }
+  expect saved_in(tab).fittings == test_garden
+}
+
+test "a swipe over the notice that there's no GPU doesn't move a piece" {
+  tab = open_still(Keepsake { fittings: test_garden })
+  tab.resize(800, 608)
+  drag(tab, (131.0, 28.0), (80.0, 20.0))
+  expect garden_in(tab).fittings == test_garden
+}
+
 fn paddles_along(tab: BrowserTab, x: F64, y: F64) -> List<Bool> {
   List.filled_by(12, k => color_of(tab, x, y + F64(k) / 2.0 - 3.0).is_bamboo())
 }
