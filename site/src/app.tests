@@ -504,6 +504,44 @@ test "a swipe over the notice that there's no GPU doesn't move a piece" {
   expect garden_in(tab).fittings == test_garden
 }
 
+const editing_keys = ["left", "right", "up", "down", "home", "end", "backspace", "delete", "f"]
+
+test "no key that's pressed in a menu or a dialog changes the selected piece" {
+  set_time_limit(8m)
+  tab = open_on_phone(test_garden)
+  for key in ["n", "n"] { tab.press(key) }
+  for clicks in ["Gardens", "Help", "Gardens,Cascade"] {
+    for target in clicks.split(',') { tab.click(target) }
+    for key in editing_keys[..] + ["escape"] {
+      tab.press(key)
+      expect saved_in(tab).fittings == test_garden
+    }
+  }
+
+  tab.press("backspace")
+  expect saved_in(tab).fittings == test_garden[..1] + test_garden[2..]
+}
+
+test "a piece that's in hand as the GPU goes is let go, and none can be dragged till it's back" {
+  set_time_limit(8m)
+  tab = open_garden()
+  tab.set_gpu_drawing(false)
+  point_at(tab, 131.0, 28.0)
+  tab.pointer_down()
+  tab.lose_gpu(missing_for: 1m)
+  wait(500ms)
+  point_at(tab, 80.0, 30.0)
+  tab.pointer_up()
+  for one in test_garden {
+    drag(tab, (F64(one.peg().x), F64(one.peg().y)), (80.0, 30.0))
+  }
+
+  for key in editing_keys {
+    tab.press(key)
+    expect saved_in(tab).fittings == test_garden
+  }
+}
+
 fn paddles_along(tab: BrowserTab, x: F64, y: F64) -> List<Bool> {
   List.filled_by(12, k => color_of(tab, x, y + F64(k) / 2.0 - 3.0).is_bamboo())
 }
