@@ -34,6 +34,7 @@ task find_gpu {
     if @has_gpu == true {
       await gpu.lost()
       @has_gpu = none
+      session.deselect()
     }
 
     await sleep(2s)
@@ -70,7 +71,7 @@ view Page() {
       aria-label="Bamboo tubes on a stone wall fill from a spring, tip, and empty toward a pool."
       class.can-grab={session.is_over_piece}
       on.mount={@screen = element}
-      on.pointerdown={session.press(event)}
+      on.pointerdown={if @has_gpu == true { session.press(event) }}
       on.pointermove={session.move(event)}
       on.pointerup={session.release(event)}
       on.pointercancel={session.release(event)}

@@ -19,6 +19,9 @@ const commands: List<Command<Move>> = [
 var listener = shortcuts.Listener()
 
 pub fn press(event: KeyEvent) {
+  // A menu lets through the keys that it has no use for, such as Backspace.
+  if not Window.find("[role=menu]:focus-within", "role").is_empty() { return }
+
   move = @listener.press(event, commands) else return
   match move {
     :next => session.select_next()
