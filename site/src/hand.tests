@@ -43,3 +43,10 @@ test "taking down a piece in the middle of a drag ends the drag" {
   hand.take_down(edit scene)
   expect scene.garden.pieces.map(hung => hung.fitting.peg()) == [vec2(40, 50)]
 }
+
+test "a bell that's been dropped on a wheel can be picked up again" {
+  wheel = Fitting { kind: :wheel, x: 80, y: 50 }
+  var scene = World([wheel, Fitting { kind: :bell, x: 83, y: 50 }], moss.bare()), hand = Hand {}
+  hand.press(edit scene, vec2(83, 50))
+  expect hand.selected == 1
+}
