@@ -23,6 +23,11 @@ spec fn touched_only(before: World, after: World, chosen: Size?) -> Bool {
 }
 
 pub fn piece_near(pieces: [Piece], at: Vec2) -> Size? {
+  // Later pieces are drawn in front, and a press never goes through a piece to one behind it.
+  claim every k, hung in pieces {
+    if hung.body().distance_to(at) <= 0 { result is some(found) and found >= k }
+  }
+
   distances = pieces.map(hung => hung.body().distance_to(at))
   least = try distances.min()
   if least <= grasp { distances.find(least) } else { none }
