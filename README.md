@@ -41,7 +41,7 @@ These are only tested too:
 - The controls, the figures, saving, and the picture. The tests read pixels to find each kind of piece, the water, damp, moss, ferns, ripples, koi, lanterns and fireflies.
 - Which pitches the knocks and bells have. No test listens to them.
 
-Pieces don't collide with each other, and nor do drops in the air. Water that a tube has poured can only get into a tube on a lower peg, so it can't go round in a circle. The page has been run only on Chromium's software GPU.
+Pieces don't collide with each other, and nor do drops in the air. Where pieces overlap, a press picks up the one in front. Water that a tube has poured can only get into a tube on a lower peg, so it can't go round in a circle. The page has been run only on Chromium's software GPU.
 
 ## The code
 

@@ -29,6 +29,7 @@ pub fn piece_near(pieces: [Piece], at: Vec2) -> Size? {
   }
 
   distances = pieces.map(hung => hung.body().distance_to(at))
+  if distances.find_last_where(distance => distance <= 0) is some(front) { return front }
   least = try distances.min()
   if least <= grasp { distances.find(least) } else { none }
 }
