@@ -488,6 +488,20 @@ test "the keyboard can select, move, turn and take down a piece, as the help say
   expect tab.is_visible("Select the next piece")
 }
 
+test "the keyboard can hold a leaf, move it and let it go, and can touch the pool" {
+  set_time_limit(8m)
+  tab = open_garden()
+  for key in ["l", "up", "up", "up", "up", "up", "up"] { tab.press(key) }
+  wait(250ms)
+  expect color_of(tab, 80.0, 37.0).is_green() and not color_of(tab, 80.0, 43.0).is_green()
+
+  calm = brightest_along(tab, 80.0, 112.5)
+  for key in ["escape", "k"] { tab.press(key) }
+  wait(250ms)
+  expect not color_of(tab, 80.0, 37.0).is_green()
+  expect brightest_along(tab, 80.0, 112.5) > calm + 25
+}
+
 test "correcting what's been typed in the menu doesn't take down a piece" {
   set_time_limit(8m)
   tab = open_on_phone(test_garden)
