@@ -1,6 +1,8 @@
 import codec
 import json
+import shading { vec2 }
 import test_tabs { BrowserTab, becomes_true, css, open_blank_tab, open_tab, wait }
+import ./hand { Grip }
 import ./keepsake { Keepsake }
 import ./picture/lanterns
 import ./rules/fitting { Fitting }
@@ -500,6 +502,22 @@ test "the keyboard can hold a leaf, move it and let it go, and can touch the poo
   wait(250ms)
   expect not color_of(tab, 80.0, 37.0).is_green()
   expect brightest_along(tab, 80.0, 112.5) > calm + 25
+}
+
+// A new use for the pointer won't compile until it has a row here.
+table command_for(grip: Grip) -> Str {
+  :nothing  => "Let it go"
+  :piece(_) => "Select the next piece"
+  :leaf     => "Hold up a leaf"
+  :pool     => "Call the koi"
+}
+
+test "the help has a key for each thing that a pointer can do to the garden" {
+  set_time_limit(8m)
+  tab = open_on_phone([])
+  tab.click("Help")
+  grips: List<Grip> = [:nothing, :piece(vec2(0, 0)), :leaf, :pool]
+  expect grips.filter(grip => not tab.is_visible(command_for(grip))) == []
 }
 
 test "correcting what's been typed in the menu doesn't take down a piece" {
