@@ -4,7 +4,7 @@ Bamboo tubes hang on a stone wall beneath a spring. Water falls cell by cell and
 
 - Hang up to 28 tubes, chutes, stones, wheels, bells and spouts, and drag them about.
 - Select a piece to size it, turn it, or set its weight, slope, note or flow. A tube shows its leverage as it fills.
-- Press on the wall to hold a leaf in the water, or on the pool to call the koi.
+- Press on the wall to hold a leaf in the water, or on the pool to call the koi. The keys L and K do the same, and the arrows move the leaf.
 - Turn on the sound, or start afresh from one of five gardens. The help button lists the keys.
 
 The browser keeps the pieces and the moss for the next visit, and tabs share them. They're saved after each change, every ten seconds, and as a tab is hidden, closed or reloaded. The water isn't kept: it starts again from the spring after a reload, or when another tab changes the pieces. It needs WebGPU.

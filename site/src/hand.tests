@@ -50,3 +50,12 @@ test "a bell that's been dropped on a wheel can be picked up again" {
   hand.press(edit scene, vec2(83, 50))
   expect hand.selected == 1
 }
+
+test "a leaf that's held by a key starts below the selected piece, and stays on the wall" {
+  var scene = small_world(), hand = Hand { selected: 0 }
+  hand.hold_leaf(edit scene, Vec2.zero())
+  expect scene.leaf?.pose.origin == vec2(100, 21) and hand.selected is none
+  hand.hold_leaf(edit scene, vec2(500, -500))
+  hand.call_koi(edit scene)
+  expect scene.leaf?.pose.origin == vec2(160, 0) and scene.pond.lure.x == 160
+}

@@ -3,10 +3,11 @@ import widgets/dialog { Dialog }
 import widgets/shortcuts { Command }
 import ./session
 
-type Move = next | left | right | up | down | flip | take_down | let_go
+type Move = next | leaf | left | right | up | down | flip | take_down | let_go | koi
 
 const commands: List<Command<Move>> = [
   Command { id: :next, label: "Select the next piece", keys: "n" },
+  Command { id: :leaf, label: "Hold up a leaf", keys: "l" },
   Command { id: :left, label: "Move it left", keys: "left" },
   Command { id: :right, label: "Move it right", keys: "right" },
   Command { id: :up, label: "Move it up", keys: "up" },
@@ -14,6 +15,7 @@ const commands: List<Command<Move>> = [
   Command { id: :flip, label: "Turn it around", keys: "f" },
   Command { id: :take_down, label: "Take it down", keys: "backspace" },
   Command { id: :let_go, label: "Let it go", keys: "escape" },
+  Command { id: :koi, label: "Call the koi", keys: "k" },
 ]
 
 var listener = shortcuts.Listener()
@@ -25,6 +27,7 @@ pub fn press(event: KeyEvent) {
   move = @listener.press(event, commands) else return
   match move {
     :next => session.select_next()
+    :leaf => session.hold_leaf()
     :left => session.nudge(-1, 0)
     :right => session.nudge(1, 0)
     :up => session.nudge(0, -1)
@@ -32,6 +35,7 @@ pub fn press(event: KeyEvent) {
     :flip => session.flip()
     :take_down => session.take_down()
     :let_go => session.deselect()
+    :koi => session.call_koi()
   }
 }
 

@@ -122,6 +122,15 @@ fn adjust(change: pure fn(Fitting) -> Fitting) {
 pub fn select_next() { @visitor.select_next(edit @scene) }
 pub fn deselect() { @visitor.select(edit @scene, none) }
 pub fn flip() { adjust(held => held.flipped()) }
-pub fn nudge(x: F32, y: F32) { adjust(held => held.moved_to(held.peg() + vec2(x, y))) }
 pub fn set_scale(scale: Scale) { adjust(held => Fitting { ..held, scale }) }
 pub fn set_notch(notch: Notch) { adjust(held => Fitting { ..held, notch }) }
+pub fn hold_leaf() { @visitor.hold_leaf(edit @scene, Vec2.zero()) }
+pub fn call_koi() { @visitor.call_koi(edit @scene) }
+
+pub fn nudge(x: F32, y: F32) {
+  if @scene.leaf is none {
+    adjust(held => held.moved_to(held.peg() + vec2(x, y)))
+  } else {
+    @visitor.hold_leaf(edit @scene, vec2(x, y))
+  }
+}
