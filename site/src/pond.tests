@@ -20,3 +20,13 @@ test "koi come to a touch, and never leave the water" {
 
   expect nearest.all(distance => distance < 20)
 }
+
+test "a koi still beats its tail and turns after four days" {
+  set_time_limit(120s)
+  var koi = Koi { at: vec2(80, 15), marking: 0 }
+  for _ in 0..4 * 24 * 3600 * 60 { koi.swim(vec2(80, 20), 0.08) }
+  before = copy koi
+  koi.swim(koi.at + direction(koi.heading + 0.1) * 50, 0.08)
+  expect 0.05 < koi.stroke - before.stroke < 0.06
+  expect 0.0009 < koi.heading - before.heading < 0.001
+}
