@@ -57,7 +57,12 @@ pub fn World.take_moss(edit self, cover: Cover, wall_number: Size) {
   }
 }
 
-pub fn World.seconds(self) -> F32 { F32(@garden.steps) / steps_a_second }
+pub fn World.seconds(self) -> F32 {
+  // However long the page has been open, the clock is fine enough to show a quarter of a step.
+  claim result + 0.004 > result
+
+  F32(@garden.steps) / steps_a_second
+}
 
 // The y at which the pool meets the wall.
 pub fn World.shore(self) -> F32 { @garden.waterline() - landing }
