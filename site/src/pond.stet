@@ -1,6 +1,7 @@
 // The ripples and the koi. A place on the pool has the wall's x, and a y that counts from the far
 // shore toward the viewer.
-import shading { Vec2, direction, noise, vec2 }
+import math { tau }
+import shading { Vec2, direction, modulo, noise, vec2 }
 
 // Drops land this far out from the wall.
 pub const landing: F32 = 2.5
@@ -64,8 +65,10 @@ fn Koi.whim(self) -> Vec2 {
 fn Koi.swim(edit self, goal: Vec2, speed: F32) {
   forward = direction(@heading)
   turn = forward.cross(goal - @at).atan2(forward.dot(goal - @at))
-  @heading += turn.clamp(-1, 1) * speed * 0.12
-  @stroke += speed * 0.7
+
+  // These wrap, or they'd grow too large to add to. A koi's whims repeat after a thousand beats.
+  @heading = modulo(@heading + turn.clamp(-1, 1) * speed * 0.12, tau)
+  @stroke = modulo(@stroke + speed * 0.7, 1000 * tau)
   @at += forward * vec2(speed, speed / 2)
   @at.y = max(@at.y, shallows)
 }

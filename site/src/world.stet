@@ -11,6 +11,9 @@ pub const steps_a_second = 60
 const steps_between_drying = 10
 const steps_between_growth = 60
 
+// The picture's clock goes round in twelve hours, which is a whole number of the garden's days.
+const steps_on_the_clock = 12 * 3600 * steps_a_second
+
 // `wall_number` counts the fresh starts, and `leaf` is one that a person is holding up to the
 // water.
 pub type World {
@@ -61,7 +64,7 @@ pub fn World.seconds(self) -> F32 {
   // However long the page has been open, the clock is fine enough to show a quarter of a step.
   claim result + 0.004 > result
 
-  F32(@garden.steps) / steps_a_second
+  F32(@garden.steps % steps_on_the_clock) / steps_a_second
 }
 
 // The y at which the pool meets the wall.
