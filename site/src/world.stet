@@ -76,6 +76,7 @@ pub fn World.step(edit self) -> ignorable List<Event> {
 
   // Only water dampens a dry wall.
   claim if old @wall.is_dry() and result.is_empty() and @garden.air.is_empty() { @wall.is_dry() }
+  claim if old @wall.is_dry() and @garden.nothing_fell() { @wall.is_dry() }
 
   events = @garden.step(leaf: @leaf)
   for event in events {

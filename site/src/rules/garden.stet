@@ -123,10 +123,18 @@ pub spec fn crushed_nothing(before: Garden, after: Garden, leaf: Body?) -> Bool 
   all_set_out and all_fair and are_left_in(after.air, after.trips) and pool_agrees and tubes_agree
 }
 
+// No drop was in the air at any time during the last step.
+pub spec fn Garden.nothing_fell(self) -> Bool { @trips.size == 0 }
+
+pub spec fn are_all_knocks(events: [Event]) -> Bool {
+  every event in events { event is :knock(_) }
+}
+
 // A sixtieth of a second passes. `leaf` is something that's being held in the way of the water.
 pub fn Garden.step(edit self, leaf: Body? = none) -> List<Event> {
   claim all_swung_fairly(old @pieces, @pieces)
   claim crushed_nothing(old self, self, leaf)
+  claim if @nothing_fell() { @air.is_empty() and are_all_knocks(result) }
 
   var events = List<Event>()
   @steps += 1
@@ -140,6 +148,7 @@ pub fn Garden.step(edit self, leaf: Body? = none) -> List<Event> {
 fn Garden.swing_tubes(edit self, edit events: List<Event>) {
   claim all_swung_fairly(old @pieces, @pieces)
   claim keeps_drops(old @air, @air) and @spring == old @spring and @pool == old @pool
+  claim if are_all_knocks(old events) { are_all_knocks(events) }
   claim every k, hung in @pieces {
     hung.held() == (old @pieces)[k].held()
       or (hung.held() < (old @pieces)[k].held() and hung.tilt() > 0)
@@ -180,6 +189,7 @@ fn Garden.move_drops(edit self, leaf: Body?, edit events: List<Event>) {
   claim identical(@trips.map(made => made.start), old @air)
   claim every made in @trips { made.is_fair(leaf, shapes(@pieces), old @waterline()) }
   claim are_left_in(@air, @trips)
+  claim if @nothing_fell() { identical(events, old events) }
   claim @spring == old @spring and @pool == old @pool + count_ending(@trips, :pool)
   claim every k, hung in @pieces {
     hung.held() == (old @pieces)[k].held() + count_ending(@trips, :tube(k))
@@ -197,6 +207,7 @@ fn Garden.move_drops(edit self, leaf: Body?, edit events: List<Event>) {
     invariant every k in done..falling.size { identical(falling[k], (old @air)[k]) }
     invariant every made in @trips { made.is_fair(leaf, shapes(old @pieces), waterline) }
     invariant are_left_in(@air, @trips)
+    invariant if done == 0 { identical(events, old events) }
     invariant @pool == old @pool + count_ending(@trips, :pool)
     invariant every k, hung in @pieces {
       hung.held() == (old @pieces)[k].held() + count_ending(@trips, :tube(k))
