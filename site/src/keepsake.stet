@@ -3,6 +3,7 @@
 import codec
 import json { Json }
 import ./rules/fitting { Fitting }
+import ./rules/garden { most_pieces }
 import ./rules/moss { Cover }
 import ./world { World }
 
@@ -12,6 +13,7 @@ pub Keepsake is Json
 
 pub fn Keepsake.of(scene: World) -> Keepsake {
   claim result.moss() == scene.wall.moss and result.wall_number == scene.wall_number
+  claim scene.garden.is_hung_with(result.fittings)
 
   Keepsake {
     fittings: scene.garden.pieces.map(hung => hung.fitting),
@@ -22,6 +24,7 @@ pub fn Keepsake.of(scene: World) -> Keepsake {
 
 pub fn Keepsake.to_world(self) -> World {
   claim result.wall.moss == @moss() and result.wall_number == @wall_number
+  claim if @fittings.size <= most_pieces { result.garden.is_hung_with(@fittings) }
 
   World(@fittings, @moss(), wall_number: @wall_number)
 }

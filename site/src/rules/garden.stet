@@ -46,9 +46,20 @@ pub spec fn all_swung_fairly(before: [Piece], after: [Piece]) -> Bool {
   }
 }
 
+pub spec fn Garden.is_hung_with(self, fittings: [Fitting]) -> Bool {
+  @pieces.size == fittings.size and every k, hung in @pieces { hung.fitting == fittings[k] }
+}
+
 pub fn Garden.new(fittings: [Fitting]) -> Garden {
+  claim result.is_hung_with(fittings[..min(fittings.size, most_pieces)])
+
   var garden = Garden {}
-  for wanted in fittings { _ = garden.hang(wanted) }
+  for done, wanted in fittings {
+    invariant garden.is_hung_with(fittings[..min(done, most_pieces)])
+
+    _ = garden.hang(wanted)
+  }
+
   garden
 }
 
