@@ -54,12 +54,7 @@ pub fn Garden.new(fittings: [Fitting]) -> Garden {
   claim result.is_hung_with(fittings[..min(fittings.size, most_pieces)])
 
   var garden = Garden {}
-  for done, wanted in fittings {
-    invariant garden.is_hung_with(fittings[..min(done, most_pieces)])
-
-    _ = garden.hang(wanted)
-  }
-
+  for wanted in fittings { _ = garden.hang(wanted) }
   garden
 }
 
