@@ -7,7 +7,7 @@ Bamboo tubes hang on a stone wall beneath a spring. Water falls cell by cell and
 - Press on the wall to hold a leaf in the water, or on the pool to call the koi. The keys L and K do the same, and the arrows move the leaf.
 - Turn on the sound, or start afresh from one of five gardens. The help button lists the keys.
 
-The browser keeps the pieces and the moss for the next visit, and tabs share them. They're saved after each change, every ten seconds, and as a tab is hidden, closed or reloaded. The water isn't kept: it starts again from the spring after a reload, or when another tab changes the pieces. It needs WebGPU.
+The browser keeps the pieces and the moss for the next visit, and tabs share them. They're saved after each change, every ten seconds, and as a tab is hidden, closed or reloaded. The water and the time of day aren't kept: they start again after a reload, or when another tab changes the pieces. If a save can't be read, the page opens the first garden, and sets the old text aside as `garden.unread`. It needs WebGPU.
 
     stet run      # serves it, and prints its address
     stet prove    # proves the claims
@@ -26,7 +26,7 @@ These are proved, for any arrangement of pieces:
 
 Where the proofs stop:
 
-- The claims and the code share their geometry: the tubes' sizes and weights, the pieces' outlines, and where a mouth begins and ends. That's only tested, as is where poured or spilled water enters the air. The waterline is proved to stay at the foot of the wall.
+- The claims and the code share their geometry: the tubes' sizes and weights, the pieces' outlines, and where a mouth begins and ends. That's only tested, as is where poured or spilled water enters the air. A tube's outline stops short of its lip, so water from below can get into the last two or three cells of its mouth. The waterline is proved to stay at the foot of the wall.
 - They say where water may go, and where moss may grow. That a tube does fill and empty, and that moss does grow, is only tested.
 - They're about the world, and not the variable in session.stet that holds it. The claims in app.stet limit which code may make a world or a garden, swing a tube or take in moss. But session.stet could still put back an earlier copy, and what it does with another tab's save is only tested.
 
@@ -39,6 +39,7 @@ These are only tested too:
 - That a tube comes back to rest within five seconds once water stops reaching it, however it was filled, and that all is still within two minutes of the spout stopping, whatever crowds a tube's lip.
 - That the wall is wetted where the splashes are, and grows more moss where they're more frequent.
 - That tabs follow each other's pieces, moss and fresh starts, even after a save that's late, missed or damaged, and that a tab saves as it's left.
+- That a tap only selects a piece, that keys in a menu or a dialog change none, and that none can be dragged while the GPU is away. The N key does still select one then.
 - The controls, the figures, saving, and the picture. The tests read pixels to find each kind of piece, the water, damp, moss, ferns, ripples, koi, lanterns and fireflies.
 - Which pitches the knocks and bells have. No test listens to them.
 
