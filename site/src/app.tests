@@ -311,6 +311,47 @@ test "the moss that grew just before a reload is kept" {
   expect saved_in(tab).moss().any(thickness => thickness > 0)
 }
 
+// The window is the same size as `open_garden`'s, and time passes, but nothing is drawn.
+fn open_undrawn(saved: Str?) -> BrowserTab {
+  tab = open_blank_tab()
+  tab.add_gpu()
+  tab.set_gpu_drawing(false)
+  tab.resize(800, 608)
+  tab.set_frame_rate(4)
+  tab.store(:local, "garden", saved)
+  tab.visit("/")
+  tab
+}
+
+// A tab saves as it's hidden, and that lets go of nothing.
+fn saved_now(tab: BrowserTab) -> Keepsake {
+  tab.hide()
+  tab.show()
+  saved_in(tab)
+}
+
+type Hold = leaf | piece | leaf_by_key
+
+test "the moss that grows during a long hold is still there after letting go" {
+  set_time_limit(8m)
+  (tab, hold) = (open_undrawn(none), each(Hold.all))
+  if hold == :leaf_by_key {
+    tab.press("l")
+  } else {
+    point_at(tab, if hold == :piece { 121.0 } else { 100.0 }, 48.0)
+    tab.pointer_down()
+    point_at(tab, 100.0, 30.0)
+  }
+
+  wait(30s)
+  expect tab.is_visible("Take it down") == (hold == :piece)
+  before = saved_now(tab).moss()
+  if hold == :leaf_by_key { tab.press("escape") } else { tab.pointer_up() }
+  after = saved_now(tab).moss()
+  expect before.any(thickness => thickness > 0)
+  for patch, thickness in before { expect after[patch] >= thickness }
+}
+
 // Moss of one thickness on the upper half of the wall, and of another on the lower.
 fn moss_of(upper: u8, lower: u8) -> Text {
   codec.base64(List.filled(moss.patch_count / 2, upper) + List.filled(moss.patch_count / 2, lower))
