@@ -22,13 +22,14 @@ These are proved, for any arrangement of pieces:
 - **A tube tips only when the leverage of its water beats its counterweight.** Leverage is the sum of each cell's distance from the pivot, which is negative behind it. At each step a tube's mouth goes down if the water wins, and otherwise comes back up, until it reaches the end of its swing. So an empty tube never tips, and a full one always does. A flood can hold a light tube down for as long as it lasts, since its water goes on winning.
 - **Tinkering tips nothing.** A tube that's moved, turned or weighted keeps its tilt and its water. One that's resized starts again at rest, and its water joins the air, as it does if the tube is taken down. Hanging, changing or taking down a piece leaves the other pieces, the falling drops, the spring, the pool and the moss just as they were.
 - **Moss never dies back, and never grows on a dry patch.** That holds for each whole step, and a dry wall stays dry while no water falls. A save holds the moss exactly. When another tab's moss is taken in for the same wall, each patch keeps the thicker of the two, even if it's dry in this tab. Starting afresh brings a new, bare wall, and happens only after a person has agreed to it.
+- **The pointer, the keys and the buttons leave the moss as it was,** unless they start afresh. They can only change the world through `tinker` in stage.stet, and each change that's passed to it is proved to keep the wall, so none can put back an earlier one.
 - **A save has every piece,** with its peg and its settings, and a garden that's made from it has the same ones. Writing it to the browser and reading it back are only tested.
 
 Where the proofs stop:
 
 - The claims and the code share their geometry: the tubes' sizes and weights, the pieces' outlines, and where a mouth begins and ends. That's only tested, as is where poured or spilled water enters the air. A tube's outline stops short of its lip, so water from below can get into the last two or three cells of its mouth. The waterline is proved to stay at the foot of the wall.
 - They say where water may go, and where moss may grow. That a tube does fill and empty, and that moss does grow, is only tested.
-- They're about the world, and not the variable in session.stet that holds it. The claims in app.stet limit which code may make a world or a garden, swing a tube or take in moss. But session.stet could still put back an earlier copy, and what it does with another tab's save is only tested.
+- Only stage.stet can write the variable that holds the world, and the claims in app.stet limit which code may make a world or a garden, swing a tube or take in moss. That stage.stet's own code keeps the moss as it runs the clock, saves and follows another tab is only tested.
 
 A piece's index is checked at run time, whenever the piece is changed or taken down. So are a saved garden's pegs and settings, as it's read.
 
@@ -54,7 +55,8 @@ It's all in site/src.
 | rules/ | The water, the pieces and the moss, with their claims. Start with tube.stet and garden.stet. trip.stet says what may become of a falling drop. |
 | world.stet, pond.stet, hand.stet | What follows from the water, and what a person can do to it |
 | picture/ | The shaders. painter.stet puts them in order. There are no images. |
-| app.stet, session.stet, controls.stet, keys.stet | The page and its state |
+| stage.stet | The world that's shown, and when it's saved |
+| app.stet, session.stet, controls.stet, keys.stet | The page and its handlers |
 | keepsake.stet, tones.stet, sound.stet | Saving and sound |
 
 The controls use Stet's look, icons, dialogs, menus, tooltips and shortcuts.

@@ -10,6 +10,7 @@ import ./picture/painter { Painter }
 import ./rules/garden { Garden }
 import ./rules/tube { Tube }
 import ./session
+import ./stage
 import ./world { World, steps_a_second }
 
 // No handler can swing a tube, except by letting a step pass.
@@ -17,12 +18,12 @@ claim never uses Tube.swing except [Garden.step]
 
 // A world is made only as the page opens, or once a person has agreed to start afresh. Only another
 // tab's save brings in moss that didn't grow here.
-claim never uses World.new except [session.last_visit, World.start_afresh]
+claim never uses World.new except [stage.last_visit, World.start_afresh]
 claim before World.start_afresh(_, _) { dialog.confirm returned true }
-claim never uses World.take_moss except [session.follow_other_tab]
+claim never uses World.take_moss except [stage.follow_other_tab]
 
 // The water starts over only with a new world, or with another tab's pieces.
-claim never uses Garden.new except [World.new, session.follow_other_tab]
+claim never uses Garden.new except [World.new, stage.follow_other_tab]
 
 var screen: HTMLCanvasElement? = none
 var has_gpu: Bool? = none
@@ -34,7 +35,7 @@ task find_gpu {
     if @has_gpu == true {
       await gpu.lost()
       @has_gpu = none
-      session.deselect()
+      stage.deselect()
     }
 
     await sleep(2s)
@@ -54,13 +55,13 @@ task play {
     steps_due += min((now - last_frame) / 1000.0, 0.25) * steps_a_second
     last_frame = now
     while steps_due >= 1.0 {
-      session.step()
+      stage.step()
       steps_due -= 1.0
     }
 
     graphics.resize_to_display(canvas)
     if not artist.fits(canvas) { artist = Painter(canvas) }
-    artist.draw(canvas, session.scene, session.visitor.selected)
+    artist.draw(canvas, stage.scene, stage.visitor.selected)
   }
 }
 

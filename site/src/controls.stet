@@ -8,6 +8,7 @@ import ./rules/garden { most_pieces }
 import ./rules/layouts { Layout }
 import ./session
 import ./sound
+import ./stage
 
 table title_of(kind: Kind) -> Str {
   :tube  => "Tube"
@@ -28,10 +29,10 @@ table notch_name(kind: Kind) -> Str? {
 
 pub view Controls() {
   var shows_help = false
-  live is_full = session.scene.garden.pieces.size == most_pieces
+  live is_full = stage.scene.garden.pieces.size == most_pieces
 
   <footer>
-    if session.selected?.fitting is some(held) {
+    if stage.selected?.fitting is some(held) {
       <Inspector held={held}/>
     } else if not session.has_touched {
       <p class="hint">"Drag a piece to move it. Press on the wall to hold a leaf in the water."</p>
@@ -83,7 +84,7 @@ view Gardens() {
 
 view Inspector(held: Fitting) {
   <div class="bar" role="group" aria-label="The selected {held.kind.name}">
-    if session.selected?.tube is some(hung) {
+    if stage.selected?.tube is some(hung) {
       <Balance leverage={hung.leverage()} counterweight={hung.counterweight()}/>
     }
     if notch_name(held.kind) is some(name) {
@@ -139,12 +140,12 @@ view Balance(leverage: Int, counterweight: Int) {
 }
 
 view Tally() {
-  live in_tubes = session.scene.garden.pieces.sum(hung => hung.water())
+  live in_tubes = stage.scene.garden.pieces.sum(hung => hung.water())
 
   <dl class="tally" aria-label="Where the drops are">
-    <dt>"Spring"</dt><dd>"{session.scene.garden.spring}"</dd>
-    <dt>"Air"</dt><dd>"{session.scene.garden.air.size}"</dd>
+    <dt>"Spring"</dt><dd>"{stage.scene.garden.spring}"</dd>
+    <dt>"Air"</dt><dd>"{stage.scene.garden.air.size}"</dd>
     <dt>"Tubes"</dt><dd>"{@in_tubes}"</dd>
-    <dt>"Pool"</dt><dd>"{session.scene.garden.pool}"</dd>
+    <dt>"Pool"</dt><dd>"{stage.scene.garden.pool}"</dd>
   </dl>
 }

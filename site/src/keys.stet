@@ -2,6 +2,7 @@
 import widgets/dialog { Dialog }
 import widgets/shortcuts { Command }
 import ./session
+import ./stage
 
 type Move = next | leaf | left | right | up | down | flip | take_down | let_go | koi
 
@@ -34,7 +35,7 @@ pub fn press(event: KeyEvent) {
     :down => session.nudge(0, 1)
     :flip => session.flip()
     :take_down => session.take_down()
-    :let_go => session.deselect()
+    :let_go => stage.deselect()
     :koi => session.call_koi()
   }
 }

@@ -1,0 +1,83 @@
+// The world that the page shows, and its saves. No other file can write these vars, so whatever a
+// person does to the world goes through `tinker` or `start_afresh`.
+import storage
+import ./hand { Hand }
+import ./keepsake { Keepsake }
+import ./rules/garden { Garden }
+import ./rules/layouts { Layout }
+import ./sound
+import ./world { World, steps_a_second }
+
+const steps_between_saves = 10 * steps_a_second
+
+live kept = storage.slot(
+  "garden",
+  Keepsake { fittings: layouts.cascade },
+  on.outside_change: follow_other_tab(),
+)
+
+pub var scene = last_visit()
+pub var visitor = Hand {}
+pub live selected = @visitor.selected.map(index => @scene.garden.pieces[index])
+
+var saved_fittings = @kept.value.fittings
+
+pub fn step() {
+  sound.play(@scene.step())
+  if @scene.garden.steps % steps_between_saves == 0 { save() }
+}
+
+pub fn tinker(change: pure fn(edit Hand, edit World)) {
+  // This is proved of each change that's passed in, so none can put back an earlier world.
+  claim @scene.wall == old @scene.wall and @scene.wall_number == old @scene.wall_number
+
+  change(edit @visitor, edit @scene)
+}
+
+pub fn deselect() {
+  tinker((edit visitor, edit scene) => visitor.select(edit scene, none))
+}
+
+pub fn start_afresh(layout: Layout) {
+  claim @scene.wall_number > old @scene.wall_number
+
+  deselect()
+  @scene.start_afresh(layout.fittings())
+}
+
+// ## Saving
+
+// This is only for opening the page. Later, it would lose the moss that's grown since a save.
+fn last_visit() -> World { @kept.value.to_world() }
+
+pub fn save() {
+  // A tab that was frozen hasn't heard what the others saved meanwhile.
+  @kept.read_again()
+  current = Keepsake.of(@scene)
+  @saved_fittings = current.fittings
+  @kept.set(current)
+}
+
+// A tab saves as it's hidden, since a phone may then end it without warning. It saves as it's shown
+// too, and so catches up with the other tabs before a person can change an old garden.
+task save_on_coming_and_going {
+  loop {
+    await Window.wait_for(["visibilitychange", "pagehide"])
+    save()
+  }
+}
+
+// Without this, a tab that was left open would save its old garden over a newer one.
+fn follow_other_tab() {
+  theirs = @kept.found else return
+
+  // A tab that hasn't heard of a fresh start mustn't undo it.
+  if theirs.wall_number < @scene.wall_number { return save() }
+
+  if theirs.wall_number > @scene.wall_number or theirs.fittings != @saved_fittings {
+    deselect()
+    (@scene.garden, @saved_fittings) = (Garden(theirs.fittings), theirs.fittings)
+  }
+
+  @scene.take_moss(theirs.moss(), theirs.wall_number)
+}
