@@ -55,7 +55,7 @@ It's all in site/src.
 | rules/ | The water, the pieces and the moss, with their claims. Start with tube.stet and garden.stet. trip.stet says what may become of a falling drop. |
 | world.stet, pond.stet, hand.stet | What follows from the water, and what a person can do to it |
 | picture/ | The shaders. painter.stet puts them in order. There are no images. |
-| stage.stet | The world that's shown, and when it's saved |
+| stage.stet, display.stet | The world that's shown, and when it's stepped, drawn and saved |
 | app.stet, session.stet, controls.stet, keys.stet | The page and its handlers |
 | keepsake.stet, tones.stet, sound.stet | Saving and sound |
 

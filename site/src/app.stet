@@ -1,17 +1,15 @@
-// The page: it steps the world 60 times a second, and draws it on each frame.
+// The page: it runs the garden for as long as there's a GPU to draw it.
 import browser
-import gpu
-import graphics
 import widgets/dialog { ConfirmDialog }
 import widgets/tooltips { Tooltips }
 import ./controls { Controls }
+import ./display { Display, WebGpu }
 import ./keys
-import ./picture/painter { Painter }
 import ./rules/garden { Garden }
 import ./rules/tube { Tube }
 import ./session
 import ./stage
-import ./world { World, steps_a_second }
+import ./world { World }
 
 // No handler can swing a tube, except by letting a step pass.
 claim never uses Tube.swing except [Garden.step]
@@ -25,15 +23,16 @@ claim never uses World.take_moss except [stage.follow_other_tab]
 // The water starts over only with a new world, or with another tab's pieces.
 claim never uses Garden.new except [World.new, stage.follow_other_tab]
 
+with Display = WebGpu {}
+
 var screen: HTMLCanvasElement? = none
 var has_gpu: Bool? = none
 
 // A browser may take its GPU away, as after a long sleep, and then have none for a while.
 task find_gpu {
   loop {
-    @has_gpu = await gpu.start()
-    if @has_gpu == true {
-      await gpu.lost()
+    @has_gpu = await Display.find_gpu() is :found
+    if @has_gpu == true and await Display.wait_for_loss() is :lost {
       @has_gpu = none
       stage.deselect()
     }
@@ -45,24 +44,7 @@ task find_gpu {
 task play {
   run while @has_gpu == true and @screen is some(canvas)
 
-  graphics.resize_to_display(canvas)
-  var artist = Painter(canvas)
-  var last_frame = await Window.next_frame(), steps_due = 0.25
-  loop {
-    now = await Window.next_frame()
-
-    // Steps are all the same length. A hidden tab gets no frames, so the gap is limited.
-    steps_due += min((now - last_frame) / 1000.0, 0.25) * steps_a_second
-    last_frame = now
-    while steps_due >= 1.0 {
-      stage.step()
-      steps_due -= 1.0
-    }
-
-    graphics.resize_to_display(canvas)
-    if not artist.fits(canvas) { artist = Painter(canvas) }
-    artist.draw(canvas, stage.scene, stage.visitor.selected)
-  }
+  _ = await Display.play(canvas)
 }
 
 view Page() {

@@ -357,7 +357,16 @@ fn moss_of(upper: u8, lower: u8) -> Text {
   codec.base64(List.filled(moss.patch_count / 2, upper) + List.filled(moss.patch_count / 2, lower))
 }
 
-// With no GPU no time passes, so this tab grows no moss of its own.
+// With this the keys work in the simulated browser, which is much quicker than Chromium.
+data PretendGpu {}
+
+PretendGpu is Display {
+  fn find_gpu(self) -> Display.find_gpu { :found }
+  fn wait_for_loss(self) -> Display.wait_for_loss { :canceled }
+  fn play(self, _canvas: HTMLCanvasElement) -> Display.play { :canceled }
+}
+
+// With no GPU, or a pretend one, no time passes, so this tab grows no moss of its own.
 fn open_still(kept: Keepsake) -> BrowserTab {
   tab = open_blank_tab()
   tab.store(:local, "garden", json.encode(kept))
@@ -371,7 +380,8 @@ fn garden_in(tab: BrowserTab) -> Keepsake {
   saved_in(tab)
 }
 
-test "another tab's save adds to this one's moss and takes none away, whatever its pieces" {
+test "another tab's save adds to this one's moss and takes none away, whatever its pieces"
+    with Display = PretendGpu {} {
   tab = open_still(Keepsake { fittings: test_garden, cover: moss_of(90, 10) })
   expect garden_in(tab).cover == moss_of(90, 10)
   fittings = each(test_garden, layouts.cascade)
@@ -379,7 +389,7 @@ test "another tab's save adds to this one's moss and takes none away, whatever i
   expect garden_in(tab) == Keepsake { fittings, cover: moss_of(90, 70) }
 }
 
-test "a save that's gone or can't be read costs an open tab nothing" {
+test "a save that's gone or can't be read costs an open tab nothing" with Display = PretendGpu {} {
   mine = Keepsake { fittings: test_garden, cover: moss_of(90, 10) }
   tab = open_still(mine)
   expect garden_in(tab) == mine
@@ -391,7 +401,8 @@ test "a save that's gone or can't be read costs an open tab nothing" {
   expect saved_in(tab) == Keepsake { ..mine, fittings: test_garden[1..] }
 }
 
-test "a tab that slept through another's save doesn't save over its moss or its pieces" {
+test "a tab that slept through another's save doesn't save over its moss or its pieces"
+    with Display = PretendGpu {} {
   tab = open_still(Keepsake { fittings: test_garden, cover: moss_of(90, 10) })
   theirs = Keepsake { fittings: each(test_garden, layouts.cascade), cover: moss_of(20, 70) }
   tab.store(:local, "garden", json.encode(theirs), is_heard: false)
@@ -405,7 +416,7 @@ fn sleep_through(tab: BrowserTab, theirs: Keepsake) {
   tab.show()
 }
 
-test "the first change that's made in a tab after it wakes is kept" {
+test "the first change that's made in a tab after it wakes is kept" with Display = PretendGpu {} {
   tab = open_still(Keepsake { fittings: test_garden })
   sleep_through(tab, Keepsake { fittings: layouts.cascade })
   for key in ["n", "backspace"] { tab.press(key) }
@@ -414,7 +425,7 @@ test "the first change that's made in a tab after it wakes is kept" {
 
 type Leaving = reload | close | go_elsewhere | switch_apps
 
-test "however a tab is left, all of its moss has been saved" {
+test "however a tab is left, all of its moss has been saved" with Display = PretendGpu {} {
   tab = open_still(Keepsake { fittings: test_garden, cover: moss_of(90, 10) })
 
   // After this, only the tab knows of the thick moss on the upper half.
@@ -434,9 +445,8 @@ type Window = first | second | third
 type Deed = take_down_a_piece | save | reload | hear_of_moss(u8, u8) | sleep_through_a_change
 type Deeds = List<(Window, Deed)> where it.size <= 8
 
-test "three tabs that take turns lose no moss, and undo none of each other's changes" (
-  deeds: Deeds,
-) {
+test "three tabs that take turns lose no moss, and undo none of each other's changes" (deeds: Deeds)
+    with Display = PretendGpu {} {
   set_time_limit(8m)
   var upper = u8(90), lower = u8(10)
   var agreed = Keepsake { fittings: test_garden, cover: moss_of(upper, lower) }
@@ -470,7 +480,8 @@ test "three tabs that take turns lose no moss, and undo none of each other's cha
   for tab in tabs { expect garden_in(tab) == agreed }
 }
 
-test "a fresh start in another tab scrubs this one's wall, even if the pieces are the same" {
+test "a fresh start in another tab scrubs this one's wall, even if the pieces are the same"
+    with Display = PretendGpu {} {
   tab = open_still(Keepsake { fittings: test_garden, cover: moss_of(90, 10), wall_number: 2 })
   fittings = each(test_garden, [])
   tab.press("n")
@@ -478,7 +489,7 @@ test "a fresh start in another tab scrubs this one's wall, even if the pieces ar
   expect garden_in(tab) == Keepsake { fittings, cover: moss_of(0, 0), wall_number: 3 }
 }
 
-test "a late save of the old wall doesn't undo a fresh start" {
+test "a late save of the old wall doesn't undo a fresh start" with Display = PretendGpu {} {
   mine = Keepsake { fittings: test_garden, cover: moss_of(0, 5), wall_number: 1 }
   tab = open_still(mine)
   expect garden_in(tab) == mine
@@ -574,7 +585,7 @@ test "a swipe over the notice that there's no GPU doesn't move a piece" {
   tab = open_still(Keepsake { fittings: test_garden })
   tab.resize(800, 608)
   drag(tab, (131.0, 28.0), (80.0, 20.0))
-  expect garden_in(tab).fittings == test_garden
+  expect saved_now(tab).fittings == test_garden
 }
 
 const editing_keys = ["left", "right", "up", "down", "home", "end", "backspace", "delete", "f"]
