@@ -626,6 +626,43 @@ test "a piece that's in hand as the GPU goes is let go, and none can be dragged 
   }
 }
 
+test "the keys change nothing in a browser that has no GPU" {
+  tab = open_still(Keepsake { fittings: layouts.cascade })
+  for key in ["n", "left", "f", "backspace"] { tab.press(key) }
+  tab.close()
+  expect saved_in(open_tab("/")) == Keepsake { fittings: layouts.cascade, cover: moss_of(0, 0) }
+}
+
+test "the keys stop while the GPU is lost, and work again once it's back" {
+  set_time_limit(8m)
+  tab = open_undrawn(none)
+  tab.lose_gpu(missing_for: 3s)
+
+  // The page looks for the GPU every two seconds, so the first look fails and the second finds it.
+  for (pause, pieces) in [(0.5s, 16), (2s, 16), (2s, 15)] {
+    wait(pause)
+    for key in ["n", "backspace"] { tab.press(key) }
+    expect saved_now(tab).fittings.size == pieces
+  }
+}
+
+test "an offer to start afresh can't be taken once the GPU has gone" {
+  set_time_limit(8m)
+  tab = open_undrawn(none)
+  tab.click("Gardens")
+  tab.click("Bare wall")
+  tab.focus("Start afresh")
+  tab.lose_gpu(missing_for: 1s)
+  wait(500ms)
+  expect not tab.is_visible("Start afresh")
+  tab.press("enter")
+  expect saved_now(tab).fittings == layouts.cascade
+
+  wait(2s)
+  for target in ["Gardens", "Bare wall", "Start afresh"] { tab.click(target) }
+  expect saved_in(tab).fittings.size == 1
+}
+
 fn paddles_along(tab: BrowserTab, x: F64, y: F64) -> List<Bool> {
   List.filled_by(12, k => color_of(tab, x, y + F64(k) / 2.0 - 3.0).is_bamboo())
 }
