@@ -26,15 +26,14 @@ claim never uses Garden.new except [World.new, stage.follow_other_tab]
 with Display = WebGpu {}
 
 var screen: HTMLCanvasElement? = none
-var has_gpu: Bool? = none
 
 // A browser may take its GPU away, as after a long sleep, and then have none for a while.
 task find_gpu {
   loop {
-    @has_gpu = await Display.find_gpu() is :found
-    if @has_gpu == true and await Display.wait_for_loss() is :lost {
-      @has_gpu = none
+    stage.set_has_gpu(await Display.find_gpu() is :found)
+    if stage.has_gpu == true and await Display.wait_for_loss() is :lost {
       stage.deselect()
+      stage.set_has_gpu(none)
     }
 
     await sleep(2s)
@@ -42,7 +41,7 @@ task find_gpu {
 }
 
 task play {
-  run while @has_gpu == true and @screen is some(canvas)
+  run while stage.has_gpu == true and @screen is some(canvas)
 
   _ = await Display.play(canvas)
 }
@@ -54,15 +53,15 @@ view Page() {
       aria-label="Bamboo tubes on a stone wall fill from a spring, tip, and empty toward a pool."
       class.can-grab={session.is_over_piece}
       on.mount={@screen = element}
-      on.pointerdown={if @has_gpu == true { session.press(event) }}
+      on.pointerdown={if stage.has_gpu == true { session.press(event) }}
       on.pointermove={session.move(event)}
       on.pointerup={session.release(event)}
       on.pointercancel={session.release(event)}
       // Otherwise a tap goes on to click whichever button has just appeared under the finger.
       on.touchend={event.prevent_default()}
     ></canvas>
-    if @has_gpu == true { <Controls/> }
-    if @has_gpu == false {
+    if stage.has_gpu == true { <Controls/> }
+    if stage.has_gpu == false {
       <p class="notice">"This garden needs a browser that has WebGPU."</p>
     }
     <ConfirmDialog/>

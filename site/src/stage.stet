@@ -20,7 +20,12 @@ pub var scene = last_visit()
 pub var visitor = Hand {}
 pub live selected = @visitor.selected.map(index => @scene.garden.pieces[index])
 
+// The garden can be seen only while this is true. It's none while the page is looking for a GPU.
+pub var has_gpu: Bool? = none
+
 var saved_fittings = @kept.value.fittings
+
+pub fn set_has_gpu(has_gpu: Bool?) { @has_gpu = has_gpu }
 
 pub fn step() {
   sound.play(@scene.step())
@@ -31,6 +36,11 @@ pub fn tinker(change: pure fn(edit Hand, edit World)) {
   // This is proved of each change that's passed in, so none can put back an earlier world.
   claim @scene.wall == old @scene.wall and @scene.wall_number == old @scene.wall_number
 
+  // Nothing is selected, held or changed in a garden that can't be seen.
+  claim if old @has_gpu != true {
+    identical(@scene, old @scene) and identical(@visitor, old @visitor)
+  }
+
   change(edit @visitor, edit @scene)
 }
 
@@ -39,7 +49,8 @@ pub fn deselect() {
 }
 
 pub fn start_afresh(layout: Layout) {
-  claim @scene.wall_number > old @scene.wall_number
+  claim if old @has_gpu == true { @scene.wall_number > old @scene.wall_number }
+  claim if old @has_gpu != true { identical(@scene, old @scene) }
 
   deselect()
   @scene.start_afresh(layout.fittings())
