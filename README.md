@@ -23,6 +23,7 @@ These are proved, for any arrangement of pieces:
 - **Tinkering tips nothing.** A tube that's moved, turned or weighted keeps its tilt and its water. One that's resized starts again at rest, and its water joins the air, as it does if the tube is taken down. Hanging, changing or taking down a piece leaves the other pieces, the falling drops, the spring, the pool and the moss just as they were.
 - **Moss never dies back, and never grows on a dry patch.** That holds for each whole step, and a dry wall stays dry while no water falls. A save holds the moss exactly. When another tab's moss is taken in for the same wall, each patch keeps the thicker of the two, even if it's dry in this tab. Starting afresh brings a new, bare wall, and happens only after a person has agreed to it.
 - **The pointer, the keys and the buttons leave the moss as it was,** unless they start afresh. They can only change the world through `tinker` in stage.stet, and each change that's passed to it is proved to keep the wall, so none can put back an earlier one.
+- **A person can't change a garden that can't be seen.** While the page has no GPU, no key, button or touch selects, changes or takes down a piece, holds a leaf, calls the koi or starts afresh. That the page notices the GPU going and coming back is only tested.
 - **A save has every piece,** with its peg and its settings, and a garden that's made from it has the same ones. Writing it to the browser and reading it back are only tested.
 
 Where the proofs stop:
@@ -40,7 +41,7 @@ These are only tested too:
 - That a tube comes back to rest within five seconds once water stops reaching it, however it was filled, and that all is still within two minutes of the spout stopping, whatever crowds a tube's lip.
 - That the wall is wetted where the splashes are, and grows more moss where they're more frequent.
 - That tabs follow each other's pieces, moss and fresh starts, even after a save that's late, missed or damaged, and that a tab saves as it's left.
-- That a tap only selects a piece, that keys in a menu or a dialog change none, and that none can be dragged while the GPU is away. The N key does still select one then.
+- That a tap only selects a piece, that keys in a menu or a dialog change none, and that losing the GPU lets go of the selected piece and withdraws an offer to start afresh.
 - The controls, the figures, saving, and the picture. The tests read pixels to find each kind of piece, the water, damp, moss, ferns, ripples, koi, lanterns and fireflies.
 - Which pitches the knocks and bells have. No test listens to them.
 

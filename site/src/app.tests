@@ -612,7 +612,7 @@ test "a piece that's in hand as the GPU goes is let go, and none can be dragged 
   tab.set_gpu_drawing(false)
   point_at(tab, 131.0, 28.0)
   tab.pointer_down()
-  tab.lose_gpu(missing_for: 1m)
+  tab.lose_gpu(missing_for: 1s)
   wait(500ms)
   point_at(tab, 80.0, 30.0)
   tab.pointer_up()
@@ -620,10 +620,13 @@ test "a piece that's in hand as the GPU goes is let go, and none can be dragged 
     drag(tab, (F64(one.peg().x), F64(one.peg().y)), (80.0, 30.0))
   }
 
-  for key in editing_keys {
+  for key in editing_keys[..] + ["n"] {
     tab.press(key)
     expect saved_in(tab).fittings == test_garden
   }
+
+  wait(2s)
+  expect tab.is_visible("Gardens") and not tab.is_visible("Take it down")
 }
 
 test "the keys change nothing in a browser that has no GPU" {

@@ -73,6 +73,12 @@ action offer(layout: Layout) {
   }
 }
 
+task withdraw_offer {
+  run while stage.has_gpu != true
+
+  offer.stop()
+}
+
 view Gardens() {
   <Menu class="ghost small">
     view label() { <Icon name={icons.sprout}/>"Gardens" }

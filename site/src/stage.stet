@@ -41,7 +41,7 @@ pub fn tinker(change: pure fn(edit Hand, edit World)) {
     identical(@scene, old @scene) and identical(@visitor, old @visitor)
   }
 
-  change(edit @visitor, edit @scene)
+  if @has_gpu == true { change(edit @visitor, edit @scene) }
 }
 
 pub fn deselect() {
@@ -52,6 +52,7 @@ pub fn start_afresh(layout: Layout) {
   claim if old @has_gpu == true { @scene.wall_number > old @scene.wall_number }
   claim if old @has_gpu != true { identical(@scene, old @scene) }
 
+  if @has_gpu != true { return }
   deselect()
   @scene.start_afresh(layout.fittings())
 }
