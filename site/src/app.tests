@@ -205,6 +205,19 @@ test "a tap on a low stone doesn't press the button that appears under the finge
   expect saved_in(tab).fittings == []
 }
 
+test "a low stone that's been tapped can be tapped again, and dragged from the same spot" {
+  set_time_limit(8m)
+  stone = Fitting { kind: :stone, x: 113, y: 97 }
+  tab = open_on_phone([stone])
+  for _ in 0..2 { tap_at(tab, 444.0, 253.0) }
+  expect saved_in(tab).fittings == [stone] and tab.is_visible("Take it down")
+
+  tab.finger_down(css("canvas"), 444.0, 253.0)
+  tab.finger_move(css("canvas"), 370.0, 170.0)
+  tab.finger_up()
+  expect saved_in(tab).fittings == [Fitting { ..stone, x: 80, y: 60 }]
+}
+
 test "a tap only selects a piece, whatever it is, all along the foot of the wall" {
   set_time_limit(8m)
   tab = open_on_phone([])
