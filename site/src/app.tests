@@ -1,7 +1,8 @@
 import codec
 import json
 import shading { vec2 }
-import test_tabs { BrowserTab, becomes_true, css, open_blank_tab, open_tab, wait }
+import test_tabs { BoundingBox, BrowserTab, becomes_true, css, open_blank_tab, open_tab, wait }
+import ./camera
 import ./hand { Grip }
 import ./keepsake { Keepsake }
 import ./picture/lanterns
@@ -178,10 +179,10 @@ test "a dragged piece moves and is outlined, and a press on bare wall holds up a
 }
 
 // On a phone that's on its side, the selected piece's buttons cover the foot of the wall.
-fn open_on_phone(fittings: List<Fitting>) -> BrowserTab {
+fn open_on_phone(fittings: List<Fitting>, has_touch: Bool = true) -> BrowserTab {
   tab = open_blank_tab()
   tab.add_gpu()
-  tab.add_touch_screen()
+  if has_touch { tab.add_touch_screen() }
   tab.set_gpu_drawing(false)
   tab.resize(740, 340)
   tab.set_frame_rate(4)
@@ -229,6 +230,119 @@ test "a tap only selects a piece, whatever it is, all along the foot of the wall
       // A cell is 2.24 pixels wide here, and the wall begins 191 pixels in.
       tap_at(tab, 191.0 + F64(x) * 2.24, 253.0)
       expect saved_in(tab).fittings == [piece] and tab.is_visible("Take it down")
+    }
+  }
+}
+
+// Each has its own weight, by which a test can tell which one is selected.
+const outermost_tubes: List<Fitting> = [
+  Fitting { kind: :tube, x: 8, y: 20, notch: 1 },
+  Fitting { kind: :tube, x: 152, y: 20, notch: 2 },
+  Fitting { kind: :tube, x: 8, y: 102, notch: 3 },
+  Fitting { kind: :tube, x: 80, y: 102, notch: 4 },
+  Fitting { kind: :tube, x: 152, y: 102, notch: 5 },
+]
+
+const full_wall: List<Fitting> = outermost_tubes
+  + List.filled_by(23, k => Fitting { kind: fitting.Kind.all[k % 6], x: 30 + k * 4, y: 60 })
+
+// In the window's pixels.
+fn place_of(tab: BrowserTab, peg: shading.Vec2) -> (F64, F64) {
+  canvas = tab.bounding_box(css("canvas"))
+  size = vec2(F32(canvas.width), F32(canvas.height))
+  shown = camera.for_window(size)
+  at = (peg - shown.top_left) / shown.size * size
+  (F64(at.x), F64(at.y))
+}
+
+// This takes in the spouts' pegs too.
+fn box_of_pegs(tab: BrowserTab) -> BoundingBox {
+  ((x, y), (right, bottom)) = (place_of(tab, vec2(8, 11)), place_of(tab, vec2(152, 102)))
+  BoundingBox { x, y, width: right - x, height: bottom - y }
+}
+
+fn is_inside(inner: BoundingBox, outer: BoundingBox) -> Bool {
+  outer.x <= inner.x
+    and inner.x + inner.width <= outer.x + outer.width
+    and outer.y <= inner.y
+    and inner.y + inner.height <= outer.y + outer.height
+}
+
+fn expect_nothing_covered(tab: BrowserTab) {
+  canvas = tab.bounding_box(css("canvas"))
+  panels = tab.bounding_boxes(css(".bar, .tally"))
+  boxes = panels + [box_of_pegs(tab)]
+  for k, one in boxes {
+    expect is_inside(one, canvas) and not boxes[..k].any(other => other.overlaps(one))
+  }
+
+  for button in tab.bounding_boxes(css("button")) {
+    expect panels.any(panel => is_inside(button, panel))
+  }
+}
+
+test "each outermost peg and each of a tube's buttons can be pressed in a small window" {
+  set_time_limit(8m)
+  tab = open_on_phone(full_wall)
+  (width, height) = each((740, 340), (640, 340), (640, 450), (360, 640), (1280, 600))
+  tab.resize(width, height)
+  pegs = box_of_pegs(tab)
+  tab.press("n")
+  for tube in reverse outermost_tubes {
+    (x, y) = place_of(tab, tube.peg())
+    tap_at(tab, x, y)
+    expect tab.attribute("Weight {tube.notch}", "aria-pressed") == "true"
+    expect saved_in(tab).fittings == full_wall and box_of_pegs(tab) == pegs
+  }
+
+  for notch in reverse 1..=5 {
+    tab.tap("Weight {notch}")
+    expect saved_in(tab).fittings[0].notch == notch
+  }
+
+  for scale in fitting.Scale.all {
+    tab.tap("Make it {scale.name}")
+    expect saved_in(tab).fittings[0].scale == scale
+  }
+
+  tab.tap("Turn it around")
+  expect saved_in(tab).fittings[0].facing == :left
+  tab.tap("Take it down")
+  expect saved_in(tab).fittings == full_wall[1..] and box_of_pegs(tab) == pegs
+}
+
+test "nothing covers a peg or a button in any window, and no button shrinks to fit" {
+  set_time_limit(8m)
+  has_touch = each(true, false)
+  tab = open_on_phone(full_wall, has_touch: has_touch)
+  tab.press("n")
+  tab.resize(1280, 800)
+  roomy = tab.bounding_boxes(css("button"))
+  expect roomy.all(button => button.height >= if has_touch { 36.0 } else { 26.0 })
+
+  // These include both sides of each size at which style.css changes the layout.
+  for width in [360, 479, 480, 639, 640, 740, 767, 768, 831, 832, 854, 1280, 1920] {
+    for height in [340, 384, 385, 450, 512, 513, 600, 640, 1000] {
+      if width < 640 and height < 640 { continue }
+      tab.resize(width, height)
+      expect_nothing_covered(tab)
+      for k, button in tab.bounding_boxes(css("button")) {
+        expect button.width >= roomy[k].width and button.height >= roomy[k].height
+      }
+    }
+  }
+}
+
+test "no kind of piece covers a peg with its buttons, or moves the wall by being selected" {
+  set_time_limit(8m)
+  tab = open_on_phone(full_wall.reversed())
+  for (width, height) in [(640, 340), (640, 450), (360, 640)] {
+    tab.resize(width, height)
+    pegs = box_of_pegs(tab)
+    for key in ["n", "n", "n", "n", "n", "n", "escape"] {
+      tab.press(key)
+      expect_nothing_covered(tab)
+      expect box_of_pegs(tab) == pegs
     }
   }
 }
