@@ -9,10 +9,29 @@ canvas.can-grab:active { cursor: grabbing; }
 
 .notice { position: fixed; inset: 40% 1rem auto; text-align: center; color: #f3eedb; }
 
-/* The controls float over the pool, which can still be touched between them. */
+/* The wall is drawn in the clearing, and the controls stay out of it. They always have room for a
+   tube's buttons and a full wall's, so that selecting a piece never moves the wall. */
+#clearing { position: fixed; inset: 0 var(--side) var(--foot); pointer-events: none; }
+
+main {
+  --rows: 6;
+  --row-height: 1.775rem;
+  --foot: min(var(--rows) * var(--row-height) + 3.1rem, 50vh);
+  --side: 0px;
+}
+
+@media (pointer: coarse) { main { --row-height: 2.4rem; } }
+@media (min-width: 30rem) { main { --rows: 4; } }
+@media (min-width: 40rem) { main { --rows: 3; } }
+@media (min-width: 52rem), (min-width: 48rem) and (not (pointer: coarse)) { main { --rows: 2; } }
+
+/* The controls float over the pool, which can still be touched between them. If a tiny window or a
+   wide font leaves them short of room, they scroll. */
 main > footer {
   position: fixed;
   inset: auto 0.5rem 0.4rem;
+  max-height: calc(var(--foot) - 0.4rem);
+  overflow-y: auto;
   display: grid;
   justify-items: center;
   gap: 0.3rem;
@@ -50,3 +69,26 @@ main > footer {
 .tally { display: flex; gap: 0.35rem; }
 .tally dt { color: #bfd3cd; font-weight: normal; }
 .tally dd { min-width: 2.4rem; margin: 0; text-align: left; }
+
+/* A short, wide window has its room beside the wall, so there the bars stand over the grove. */
+@media (max-height: 32rem) and (min-aspect-ratio: 8/5) {
+  main { --side: 8.75rem; --foot: 1.75rem; }
+
+  main > footer {
+    top: 0.4rem;
+    max-height: none;
+    grid-template-rows: minmax(0, 1fr) auto;
+    grid-template-columns: calc(var(--side) - 0.75rem) minmax(0, 1fr) calc(var(--side) - 0.75rem);
+  }
+
+  .bar { align-self: center; max-height: 100%; overflow-y: auto; row-gap: 0; }
+  .supplies { grid-area: 1 / 1 / 3; }
+  .supplies > button:not(.icon) { width: 100%; justify-content: start; }
+  .inspector { grid-area: 1 / 3 / 3; row-gap: 0.4rem; text-align: center; }
+  .choice { flex-wrap: wrap; justify-content: center; }
+  .choice small { width: 100%; margin: 0; }
+  .balance { width: 100%; margin: 0.4rem 0.3rem 0; white-space: normal; }
+  .balance span { display: inline-block; width: 100%; white-space: nowrap; }
+  .hint { grid-area: 1 / 2; align-self: end; line-height: 1.2; }
+  .tally { grid-area: 2 / 2; }
+}

@@ -60,6 +60,7 @@ view Page() {
       // Otherwise a tap goes on to click whichever button has just appeared under the finger.
       on.touchend={event.prevent_default()}
     ></canvas>
+    <div id="clearing"></div>
     if stage.has_gpu == true { <Controls/> }
     if stage.has_gpu == false {
       <p class="notice">"This garden needs a browser that has WebGPU."</p>

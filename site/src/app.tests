@@ -178,7 +178,7 @@ test "a dragged piece moves and is outlined, and a press on bare wall holds up a
   expect color_of(tab, 60.0, 39.0).is_green() and color_of(tab, 80.0, 22.7).r < 180
 }
 
-// On a phone that's on its side, the selected piece's buttons cover the foot of the wall.
+// A phone that's on its side has no room for the buttons below the wall.
 fn open_on_phone(fittings: List<Fitting>, has_touch: Bool = true) -> BrowserTab {
   tab = open_blank_tab()
   tab.add_gpu()
@@ -250,7 +250,12 @@ const full_wall: List<Fitting> = outermost_tubes
 fn place_of(tab: BrowserTab, peg: shading.Vec2) -> (F64, F64) {
   canvas = tab.bounding_box(css("canvas"))
   size = vec2(F32(canvas.width), F32(canvas.height))
-  shown = camera.for_window(size)
+  box = tab.bounding_box(css("#clearing"))
+  shown = camera.for_window(size, camera.Clearing {
+    top_left: vec2(F32(box.x), F32(box.y)),
+    size: vec2(F32(box.width), F32(box.height)),
+  })
+
   at = (peg - shown.top_left) / shown.size * size
   (F64(at.x), F64(at.y))
 }
@@ -276,6 +281,9 @@ fn expect_nothing_covered(tab: BrowserTab) {
     expect is_inside(one, canvas) and not boxes[..k].any(other => other.overlaps(one))
   }
 
+  // Nor has anything been scrolled out of sight.
+  footer = tab.bounding_box(css("footer"))
+  expect tab.bounding_boxes(css("footer > *")).all(part => is_inside(part, footer))
   for button in tab.bounding_boxes(css("button")) {
     expect panels.any(panel => is_inside(button, panel))
   }
@@ -321,8 +329,8 @@ test "nothing covers a peg or a button in any window, and no button shrinks to f
   expect roomy.all(button => button.height >= if has_touch { 36.0 } else { 26.0 })
 
   // These include both sides of each size at which style.css changes the layout.
-  for width in [360, 479, 480, 639, 640, 740, 767, 768, 831, 832, 854, 1280, 1920] {
-    for height in [340, 384, 385, 450, 512, 513, 600, 640, 1000] {
+  for width in [360, 479, 480, 639, 640, 740, 767, 768, 820, 831, 832, 1280, 1920] {
+    for height in [340, 400, 401, 450, 512, 513, 600, 640, 1000] {
       if width < 640 and height < 640 { continue }
       tab.resize(width, height)
       expect_nothing_covered(tab)
@@ -344,6 +352,19 @@ test "no kind of piece covers a peg with its buttons, or moves the wall by being
       expect_nothing_covered(tab)
       expect box_of_pegs(tab) == pegs
     }
+  }
+}
+
+test "a wall that has made room for the buttons is drawn where the pointer finds it" {
+  set_time_limit(8m)
+  tab = open_on_phone(test_garden)
+  tab.set_gpu_drawing(true)
+  tab.resize(640, 450)
+  wait(250ms)
+  for ring in [vec2(20.8, 54.2), vec2(140.4, 32.2)] {
+    (x, y) = place_of(tab, ring)
+    seen = tab.color_at(css("canvas"), x, y)
+    expect Color { r: seen.r, g: seen.g, b: seen.b }.is_red()
   }
 }
 

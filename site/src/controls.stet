@@ -1,4 +1,4 @@
-// The buttons and figures that float over the pool.
+// The buttons and figures that float over the pool, or beside the wall.
 import icons { Icon }
 import widgets/dialog
 import widgets/menus { Menu, MenuItem }
@@ -37,7 +37,7 @@ pub view Controls() {
     } else if not session.has_touched {
       <p class="hint">"Drag a piece to move it. Press on the wall to hold a leaf in the water."</p>
     }
-    <div class="bar">
+    <div class="bar supplies">
       for kind in Kind.all {
         <button
           class="ghost small"
@@ -89,7 +89,7 @@ view Gardens() {
 }
 
 view Inspector(held: Fitting) {
-  <div class="bar" role="group" aria-label="The selected {held.kind.name}">
+  <div class="bar inspector" role="group" aria-label="The selected {held.kind.name}">
     if stage.selected?.tube is some(hung) {
       <Balance leverage={hung.leverage()} counterweight={hung.counterweight()}/>
     }
@@ -138,7 +138,7 @@ view Tool(label: Str, icon: icons.Drawing, ...button) {
 
 view Balance(leverage: Int, counterweight: Int) {
   <div class="balance">
-    <small>"Leverage {leverage} of {counterweight}"</small>
+    <small>"Leverage " <span>"{leverage} of {counterweight}"</span></small>
     <div class="gauge">
       <div style.width="{(leverage * 100 / counterweight).clamp(0, 100)}%"></div>
     </div>

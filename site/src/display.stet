@@ -3,6 +3,8 @@
 import browser
 import gpu
 import graphics
+import shading { Camera2d, Vec2, vec2 }
+import ./camera { Clearing }
 import ./picture/painter { Painter }
 import ./stage
 import ./world { steps_a_second }
@@ -27,7 +29,7 @@ pub WebGpu is Display {
 
   fn play(self, canvas: HTMLCanvasElement) -> Display.play {
     graphics.resize_to_display(canvas)
-    var artist = Painter(canvas)
+    var artist = Painter(canvas, framing(size_of(canvas)))
     var last_frame = await Window.next_frame(), steps_due = 0.25
     loop {
       now = await Window.next_frame()
@@ -41,8 +43,23 @@ pub WebGpu is Display {
       }
 
       graphics.resize_to_display(canvas)
-      if not artist.fits(canvas) { artist = Painter(canvas) }
+      shown = framing(size_of(canvas))
+      if not artist.fits(canvas, shown) { artist = Painter(canvas, shown) }
       artist.draw(canvas, stage.scene, stage.visitor.selected)
     }
   }
+}
+
+fn size_of(canvas: HTMLCanvasElement) -> Vec2 {
+  vec2(F32(canvas.client_width), F32(canvas.client_height))
+}
+
+// What the window shows now. style.css places the clearing, since it knows the controls' sizes.
+pub fn framing(window_size: Vec2) -> Camera2d {
+  clearing = document.get_element_by_id("clearing") else panic("the page has no clearing")
+  box = clearing.get_bounding_client_rect()
+  camera.for_window(window_size, Clearing {
+    top_left: vec2(F32(box.x), F32(box.y)),
+    size: vec2(F32(box.width), F32(box.height)),
+  })
 }

@@ -1,6 +1,6 @@
 // What the pointer, the keys and the buttons do to the world.
 import shading { Vec2, vec2 }
-import ./camera
+import ./display
 import ./hand { piece_near }
 import ./rules/fitting { Fitting, Kind, Notch, Scale }
 import ./rules/layouts { Layout }
@@ -16,7 +16,7 @@ var pointer_id = 0
 
 fn place_of(event: PointerEvent) -> Vec2 {
   window = vec2(F32(event.width), F32(event.height)).max(vec2(1, 1))
-  shown = camera.for_window(window)
+  shown = display.framing(window)
   shown.top_left + vec2(F32(event.x), F32(event.y)) / window * shown.size
 }
 

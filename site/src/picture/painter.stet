@@ -3,8 +3,7 @@
 import browser
 import gpu
 import graphics as g
-import shading { Rgb, Vec2, black, transparent, vec2, white }
-import ../camera
+import shading { Camera2d, Rgb, Vec2, black, transparent, vec2, white }
 import ../world { World }
 import ./brush { Brush }
 import ./cells
@@ -21,15 +20,15 @@ import ./pool
 import ./spring
 import ./wall
 
-// The parts of the picture that never change are made once, for a canvas of one size.
+// The parts of the picture that never change are made once, for one camera and size of canvas.
 pub type Painter {
+  shown: Camera2d,
   stonework: g.Texture,
   far_plants: gpu.Buffer<Leaf>,
   near_plants: gpu.Buffer<Leaf>,
 }
 
-fn brush_for(canvas: HTMLCanvasElement, time: F32) -> Brush {
-  shown = camera.for_window(vec2(F32(canvas.width), F32(canvas.height)))
+fn brush_for(canvas: HTMLCanvasElement, shown: Camera2d, time: F32) -> Brush {
   Brush { camera: shown, pixel: shown.size.y / F32(max(canvas.height, 1)), time }
 }
 
@@ -37,25 +36,26 @@ fn size_of(canvas: HTMLCanvasElement) -> (g.Extent, g.Extent) {
   (Int(canvas.width).clamp(1, 8192), Int(canvas.height).clamp(1, 8192))
 }
 
-pub fn Painter.new(canvas: HTMLCanvasElement) -> Painter {
+pub fn Painter.new(canvas: HTMLCanvasElement, shown: Camera2d) -> Painter {
   (width, height) = size_of(canvas)
-  brush = brush_for(canvas, 0)
+  brush = brush_for(canvas, shown, 0)
   Painter {
+    shown,
     stonework: wall.stonework(brush, width, height),
     far_plants: leaves.in_view(brush, grove.behind() + maple.wood()),
     near_plants: leaves.in_view(brush, grove.in_front() + maple.foliage()),
   }
 }
 
-pub fn Painter.fits(self, canvas: HTMLCanvasElement) -> Bool {
-  (@stonework.width, @stonework.height) == size_of(canvas)
+pub fn Painter.fits(self, canvas: HTMLCanvasElement, shown: Camera2d) -> Bool {
+  @shown == shown and (@stonework.width, @stonework.height) == size_of(canvas)
 }
 
 // What the last pass is put together from.
 data Layers { solids: g.Texture, air: g.Texture, stains: g.Texture }
 
 pub fn Painter.draw(self, canvas: HTMLCanvasElement, world: World, selected: Size?) {
-  (brush, stains) = (brush_for(canvas, world.seconds()), wall.stains(world.wall))
+  (brush, stains) = (brush_for(canvas, @shown, world.seconds()), wall.stains(world.wall))
   var frame = g.Frame.new(canvas)
   air = drops.field(edit frame, brush, world.garden.air)
   solids = frame.render_to_texture(frame.width, frame.height, transparent, (edit pass) => {
