@@ -646,6 +646,44 @@ test "a late save of the old wall doesn't undo a fresh start" with Display = Pre
   expect saved_in(tab) == mine
 }
 
+const garden_notice = "Your saved garden couldn't be read, so a new one was started."
+const moss_notice = "Part of your save couldn't be read, so the moss was lost."
+
+test "an unreadable save is set aside, with a notice that stays until it's dismissed" {
+  set_time_limit(8m)
+  damaged = `{"fittings":[{"kind":"spout","x":30},{"kind":"tube","x":23},{"kind":"stone","x":200}]}`
+  tab = open_undrawn(damaged)
+  expect tab.has_text(css("[aria-live], [role=status], [role=alert]"), garden_notice)
+  expect tab.stored(:local, "garden.unread") == damaged
+
+  wait(11s)
+  expect saved_in(tab).fittings == layouts.cascade and saved_in(tab).moss() != moss.bare()
+  expect tab.is_visible(garden_notice)
+  tab.click("Dismiss")
+  wait(11s)
+  expect not tab.is_visible(garden_notice)
+  tab.reload()
+  expect not tab.is_visible(garden_notice) and tab.stored(:local, "garden.unread") == damaged
+}
+
+test "a person is told once that their moss was lost, and keeps their pieces" {
+  tab = open_still(Keepsake { fittings: test_garden, cover: "?" })
+  expect saved_now(tab) == Keepsake { fittings: test_garden, cover: moss_of(0, 0) }
+  expect tab.is_visible(moss_notice)
+  tab.reload()
+  expect not tab.is_visible(moss_notice)
+}
+
+test "there's no notice on a first visit, or in a tab that hears of a damaged save" {
+  tab = open_tab("/")
+  for damaged in [`{"fittings":[],"cover":"?"}`, "not a garden"] {
+    expect not tab.is_visible("Dismiss")
+    tab.store(:local, "garden", damaged)
+  }
+
+  expect not tab.is_visible("Dismiss")
+}
+
 test "starting a new garden asks first, and then replaces the pieces and the moss" {
   set_time_limit(8m)
   tab = open_garden(cover: moss_of(30, 30))
