@@ -684,6 +684,40 @@ test "there's no notice on a first visit, or in a tab that hears of a damaged sa
   expect not tab.is_visible("Dismiss")
 }
 
+type PieceCount = Int where 0 <= it <= 40
+type Damage = unharmed | cut_short(u16) | stray_peg(u8) | moss_cut_short(u16) | moss_smudged(u16)
+
+fn damaged_text(kept: Keepsake, damage: Damage) -> Text {
+  (text, cover) = (json.encode(kept), kept.cover)
+  match damage {
+    :unharmed => text
+    :cut_short(at) => text.first_bytes(at % text.size)
+    :stray_peg(beyond) => text.replace(`"x":50`, `"x":` + "{153 + Int(beyond)}")
+    :moss_cut_short(at) => text.replace(cover, cover.first_bytes(1 + at % (cover.size - 4)))
+    :moss_smudged(at) => text.replace(cover, cover.first_bytes(at % cover.size) + "?")
+  }
+}
+
+test "whatever a save loses on being opened, a notice names it" (
+  count: PieceCount,
+  damage: Damage,
+) {
+  set_time_limit(8m)
+  fittings = List.filled_by(count, k => Fitting { kind: :stone, x: 50 + k })
+  mine = Keepsake { fittings, cover: moss_of(90, 10) }
+  tab = open_blank_tab()
+  tab.store(:local, "garden", damaged_text(mine, damage))
+  tab.visit("/")
+
+  (opened, notice) = (saved_now(tab), tab.texts(css(".toast")).join(""))
+  expect notice.is_empty() == (opened == mine)
+  expect notice.contains("a new one was started") == (opened.fittings == layouts.cascade)
+  if opened.fittings != layouts.cascade {
+    expect notice.contains("moss was lost") == (opened.cover != mine.cover)
+    expect notice.contains("pieces") == (opened.fittings != fittings)
+  }
+}
+
 test "starting a new garden asks first, and then replaces the pieces and the moss" {
   set_time_limit(8m)
   tab = open_garden(cover: moss_of(30, 30))
