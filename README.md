@@ -7,7 +7,9 @@ Bamboo tubes hang on a stone wall beneath a spring. Water falls cell by cell and
 - Press on the wall to hold a leaf in the water, or on the pool to call the koi. The keys L and K do the same, and the arrows move the leaf.
 - Turn on the sound, or start afresh from one of five gardens. The help button lists the keys.
 
-The browser keeps the pieces and the moss for the next visit, and tabs share them. They're saved after each change, every ten seconds, and as a tab is hidden, closed or reloaded. The water and the time of day aren't kept: they start again after a reload, or when another tab changes the pieces. If a save can't be read, the page opens the first garden, and sets the old text aside as `garden.unread`. It needs WebGPU.
+The browser keeps the pieces and the moss for the next visit, and tabs share them. They're saved after each change, every ten seconds, and as a tab is hidden, closed or reloaded. The water and the time of day aren't kept: they start again after a reload, or when another tab changes the pieces. It needs WebGPU.
+
+If a save can't be read, the page opens the first garden, and sets the old text aside as `garden.unread`. If only its moss can't be read, its pieces hang on a bare wall, and if it has more than 28, the rest are left out. In each case a notice says what was lost, until it's dismissed or the page is left.
 
     stet run      # serves it, and prints its address
     stet prove    # proves the claims
@@ -41,7 +43,8 @@ These are only tested too:
 - That a tube comes back to rest within five seconds once water stops reaching it, however it was filled, and that all is still within two minutes of the spout stopping, whatever crowds a tube's lip.
 - That the wall is wetted where the splashes are, and grows more moss where they're more frequent.
 - That tabs follow each other's pieces, moss and fresh starts, even after a save that's late, missed or damaged, and that a tab saves as it's left.
-- That no button or bar lies over a peg, and every button is on the screen at its full size, in windows from 640 by 340 or 360 by 640 up. Their room is set aside beforehand, so selecting a piece never moves the wall. In a short, wide window they stand beside it. The wall moves up to make room, and shrinks only if that isn't enough. In a smaller window the bars may have to be scrolled.
+- That a notice names what a damaged save has lost, and that there's none on a first visit or in a tab that's already open. It's in a live region, but no real screen reader has been tried.
+- That no button, bar or notice lies over a peg, and every button is on the screen at its full size, in windows from 640 by 340 or 360 by 640 up. Their room is set aside beforehand, so selecting a piece never moves the wall. In a short, wide window they stand beside it. The wall moves up to make room, and shrinks only if that isn't enough. In a smaller window the bars may have to be scrolled.
 - That a tap only selects a piece, that keys in a menu or a dialog change none, and that losing the GPU lets go of the selected piece and withdraws an offer to start afresh.
 - The controls, the figures, saving, and the picture. The tests read pixels to find each kind of piece, the water, damp, moss, ferns, ripples, koi, lanterns and fireflies.
 - Which pitches the knocks and bells have. No test listens to them.
@@ -61,4 +64,4 @@ It's all in site/src.
 | app.stet, session.stet, controls.stet, keys.stet | The page and its handlers |
 | keepsake.stet, tones.stet, sound.stet | Saving and sound |
 
-The controls use Stet's look, icons, dialogs, menus, tooltips and shortcuts.
+The controls use Stet's look, icons, dialogs, menus, toasts, tooltips and shortcuts.

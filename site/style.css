@@ -11,13 +11,14 @@ canvas.can-grab:active { cursor: grabbing; }
 
 /* The wall is drawn in the clearing, and the controls stay out of it. They always have room for a
    tube's buttons and a full wall's, so that selecting a piece never moves the wall. */
-#clearing { position: fixed; inset: 0 var(--side) var(--foot); pointer-events: none; }
+#clearing { position: fixed; inset: var(--head) var(--side) var(--foot); pointer-events: none; }
 
 main {
   --rows: 6;
   --row-height: 1.775rem;
   --foot: min(var(--rows) * var(--row-height) + 3.1rem, 50vh);
   --side: 0px;
+  --head: 0px;
 }
 
 @media (pointer: coarse) { main { --row-height: 2.4rem; } }
@@ -48,10 +49,14 @@ main > footer {
   justify-content: center;
   gap: 0.15rem;
   padding: 0.2rem 0.5rem;
+  pointer-events: auto;
+}
+
+.bar, .toast {
   border: 1px solid #ffffff1c;
   border-radius: 1.2rem;
   background: #071c20c0;
-  pointer-events: auto;
+  color: #f3eedb;
 }
 
 .bar button.ghost { border-radius: 1rem; color: inherit; }
@@ -69,6 +74,18 @@ main > footer {
 .tally { display: flex; gap: 0.35rem; }
 .tally dt { color: #bfd3cd; font-weight: normal; }
 .tally dd { min-width: 2.4rem; margin: 0; text-align: left; }
+
+/* The notice of a lost save hangs in the sky, clear of the wall and the bars. */
+main:has(.toast) { --head: 3rem; }
+
+.toasts { --toasts-inset: 0.25rem calc(var(--side) + 0.5rem) auto; width: fit-content; margin: 0 auto; }
+
+.toast {
+  align-items: center;
+  padding: 0.15rem 0.4rem 0.15rem 0.9rem;
+  font-size: 0.8rem;
+  line-height: 1.2;
+}
 
 /* A short, wide window has its room beside the wall, so there the bars stand over the grove. */
 @media (max-height: 32rem) and (min-aspect-ratio: 8/5) {

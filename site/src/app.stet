@@ -1,6 +1,7 @@
 // The page: it runs the garden for as long as there's a GPU to draw it.
 import browser
 import widgets/dialog { ConfirmDialog }
+import widgets/toasts { ToastList }
 import widgets/tooltips { Tooltips }
 import ./controls { Controls }
 import ./display { Display, WebGpu }
@@ -66,6 +67,7 @@ view Page() {
       <p class="notice">"This garden needs a browser that has WebGPU."</p>
     }
     <ConfirmDialog/>
+    <ToastList/>
     <Tooltips/>
   </main>
 }

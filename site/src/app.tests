@@ -179,14 +179,14 @@ test "a dragged piece moves and is outlined, and a press on bare wall holds up a
 }
 
 // A phone that's on its side has no room for the buttons below the wall.
-fn open_on_phone(fittings: List<Fitting>, has_touch: Bool = true) -> BrowserTab {
+fn open_on_phone(fittings: List<Fitting>, cover: Str = "", has_touch: Bool = true) -> BrowserTab {
   tab = open_blank_tab()
   tab.add_gpu()
   if has_touch { tab.add_touch_screen() }
   tab.set_gpu_drawing(false)
   tab.resize(740, 340)
   tab.set_frame_rate(4)
-  tab.store(:local, "garden", json.encode(Keepsake { fittings }))
+  tab.store(:local, "garden", json.encode(Keepsake { fittings, cover }))
   tab.visit("/")
   tab
 }
@@ -275,7 +275,7 @@ fn is_inside(inner: BoundingBox, outer: BoundingBox) -> Bool {
 
 fn expect_nothing_covered(tab: BrowserTab) {
   canvas = tab.bounding_box(css("canvas"))
-  panels = tab.bounding_boxes(css(".bar, .tally"))
+  panels = tab.bounding_boxes(css(".bar, .tally, .toast"))
   boxes = panels + [box_of_pegs(tab)]
   for k, one in boxes {
     expect is_inside(one, canvas) and not boxes[..k].any(other => other.overlaps(one))
@@ -682,6 +682,19 @@ test "there's no notice on a first visit, or in a tab that hears of a damaged sa
   }
 
   expect not tab.is_visible("Dismiss")
+}
+
+test "the notice covers no peg and no button, and stays while a piece is selected and let go" {
+  set_time_limit(8m)
+  tab = open_on_phone(full_wall, cover: "?")
+  for (width, height) in [(740, 340), (640, 340), (640, 401), (640, 450), (360, 640), (1280, 600)] {
+    tab.resize(width, height)
+    for key in ["n", "escape"] {
+      tab.press(key)
+      expect tab.is_visible(moss_notice)
+      expect_nothing_covered(tab)
+    }
+  }
 }
 
 type PieceCount = Int where 0 <= it <= 40

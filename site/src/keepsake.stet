@@ -29,6 +29,23 @@ pub fn Keepsake.to_world(self) -> World {
   World(@fittings, @moss(), wall_number: @wall_number)
 }
 
+// What a person has to be told that they've lost, as a save is opened.
+pub table Loss    | notice: Str {
+  garden          | "Your saved garden couldn't be read, so a new one was started."
+  moss            | "Part of your save couldn't be read, so the moss was lost."
+  pieces          | "Some of your saved pieces didn't fit on the wall."
+  pieces_and_moss | "Some of your saved pieces didn't fit, and the moss was lost."
+}
+
+pub fn Keepsake.loss(self) -> Loss? {
+  lost_moss = not @cover.is_empty() and @read_cover() is none
+  if @fittings.size > most_pieces {
+    return if lost_moss { :pieces_and_moss } else { :pieces }
+  }
+
+  if lost_moss { :moss } else { none }
+}
+
 // The wall is bare if there's no moss, or none that can be read.
 pub fn Keepsake.moss(self) -> Cover { @read_cover() else moss.bare() }
 

@@ -1,8 +1,9 @@
 // The world that the page shows, and its saves. No other file can write these vars, so whatever a
 // person does to the world goes through `tinker` or `start_afresh`.
 import storage
+import widgets/toasts
 import ./hand { Hand }
-import ./keepsake { Keepsake }
+import ./keepsake { Keepsake, Loss }
 import ./rules/garden { Garden }
 import ./rules/layouts { Layout }
 import ./sound
@@ -61,6 +62,20 @@ pub fn start_afresh(layout: Layout) {
 
 // This is only for opening the page. Later, it would lose the moss that's grown since a save.
 fn last_visit() -> World { @kept.value.to_world() }
+
+// This runs only as the page opens. A tab that hears of a damaged save later still has its garden.
+task tell_of_loss {
+  // The slot would set the text aside too, but not until its first save.
+  if @kept.is_unreadable {
+    _ = Storage.set(:local, "garden.unread", Storage.get(:local, "garden"))
+  }
+
+  loss = if @kept.is_unreadable { Loss.garden } else { @kept.value.loss() else return }
+
+  // A screen reader announces only what's added after the page has been drawn.
+  for _ in 0..2 { _ = await Window.next_frame() }
+  toasts.show(loss.notice, duration: 0s)
+}
 
 pub fn save() {
   // A tab that was frozen hasn't heard what the others saved meanwhile.
