@@ -44,7 +44,7 @@ These are only tested too:
 - That the wall is wetted where the splashes are, and grows more moss where they're more frequent.
 - That tabs follow each other's pieces, moss and fresh starts, even after a save that's late, missed or damaged, and that a tab saves as it's left.
 - That a notice names what a damaged save has lost, and that there's none on a first visit or in a tab that's already open. It's in a live region, but no real screen reader has been tried.
-- That no button, bar or notice lies over a peg, and every button is on the screen at its full size, in windows from 640 by 340 or 360 by 640 up. Their room is set aside beforehand, so selecting a piece never moves the wall. In a short, wide window they stand beside it. The wall moves up to make room, and shrinks only if that isn't enough. In a smaller window the bars may have to be scrolled.
+- That no button, bar or notice lies over a peg, and every button is on the screen at its full size, in windows from 640 by 340 or 360 by 640 up. Their room is set aside beforehand, so selecting a piece never moves the wall. In a short, wide window they stand beside it. The wall moves up to make room, and shrinks only if that isn't enough. A bar can still cover the end of a long piece that juts out past the wall. In a smaller window the bars may have to be scrolled.
 - That a tap only selects a piece, that keys in a menu or a dialog change none, and that losing the GPU lets go of the selected piece and withdraws an offer to start afresh.
 - The controls, the figures, saving, and the picture. The tests read pixels to find each kind of piece, the water, damp, moss, ferns, ripples, koi, lanterns and fireflies.
 - Which pitches the knocks and bells have. No test listens to them.

@@ -234,6 +234,19 @@ test "a tap only selects a piece, whatever it is, all along the foot of the wall
   }
 }
 
+test "a tap only selects a piece that juts out past the wall, to where its buttons will be" {
+  set_time_limit(8m)
+  tab = open_on_phone([])
+  tab.resize(640, 340)
+  for y in 42..=102 by 10 {
+    chute = Fitting { kind: :chute, x: 152, y, scale: :large, notch: 1 }
+    tab.store(:local, "garden", json.encode(Keepsake { fittings: [chute] }))
+    (across, down) = place_of(tab, chute.peg() + vec2(18, 2))
+    tap_at(tab, across, down)
+    expect saved_in(tab).fittings == [chute] and tab.is_visible("Take it down")
+  }
+}
+
 // Each has its own weight, by which a test can tell which one is selected.
 const outermost_tubes: List<Fitting> = [
   Fitting { kind: :tube, x: 8, y: 20, notch: 1 },
