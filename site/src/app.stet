@@ -24,6 +24,9 @@ claim never uses World.take_moss except [stage.follow_other_tab]
 // The water starts over only with a new world, or with another tab's pieces.
 claim never uses Garden.new except [World.new, stage.follow_other_tab]
 
+// No handler can make out that the garden is being drawn.
+claim never uses stage.set_has_gpu except [find_gpu]
+
 with Display = WebGpu {}
 
 var screen: HTMLCanvasElement? = none
@@ -32,10 +35,7 @@ var screen: HTMLCanvasElement? = none
 task find_gpu {
   loop {
     stage.set_has_gpu(await Display.find_gpu() is :found)
-    if stage.has_gpu == true and await Display.wait_for_loss() is :lost {
-      stage.deselect()
-      stage.set_has_gpu(none)
-    }
+    if stage.has_gpu == true and await Display.wait_for_loss() is :lost { stage.set_has_gpu(none) }
 
     await sleep(2s)
   }

@@ -26,7 +26,13 @@ pub var has_gpu: Bool? = none
 
 var saved_fittings = @kept.value.fittings
 
-pub fn set_has_gpu(has_gpu: Bool?) { @has_gpu = has_gpu }
+pub fn set_has_gpu(has_gpu: Bool?) {
+  // Whatever is held is let go as the GPU goes, since it can't be afterward.
+  claim if old @has_gpu == true and has_gpu != true { @visitor == Hand {} and @scene.leaf is none }
+
+  if has_gpu != true { deselect() }
+  @has_gpu = has_gpu
+}
 
 pub fn step() {
   sound.play(@scene.step())
