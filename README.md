@@ -9,7 +9,7 @@ Bamboo tubes hang on a stone wall beneath a spring. Water falls cell by cell and
 
 The browser keeps the pieces and the moss for the next visit, and tabs share them. They're saved after each change, every ten seconds, and as a tab is hidden, closed or reloaded. The water and the time of day aren't kept: they start again after a reload, or when another tab changes the pieces. It needs WebGPU.
 
-If a save can't be read, the page opens the first garden, and sets the old text aside as `garden.unread`. If only its moss can't be read, its pieces hang on a bare wall, and if it has more than 28, the rest are left out. In each case a notice says what was lost, until it's dismissed or the page is left.
+If a save can't be read, the page opens the first garden, and sets the old text aside as `garden.unread`. If only its moss can't be read, its pieces hang on a bare wall, and if it has more than 28, the rest are left out. In each case a notice says what was lost, until it's dismissed or the page is left. In a short window the wall makes room for it, and goes back afterward.
 
     stet run      # serves it, and prints its address
     stet prove    # proves the claims
@@ -24,7 +24,7 @@ These are proved, for any arrangement of pieces:
 - **A tube tips only when the leverage of its water beats its counterweight.** Leverage is the sum of each cell's distance from the pivot, which is negative behind it. At each step a tube's mouth goes down if the water wins, and otherwise comes back up, until it reaches the end of its swing. So an empty tube never tips, and a full one always does. A flood can hold a light tube down for as long as it lasts, since its water goes on winning.
 - **Tinkering tips nothing.** A tube that's moved, turned or weighted keeps its tilt and its water. One that's resized starts again at rest, and its water joins the air, as it does if the tube is taken down. Hanging, changing or taking down a piece leaves the other pieces, the falling drops, the spring, the pool and the moss just as they were.
 - **Moss never dies back, and never grows on a dry patch.** That holds for each whole step, and a dry wall stays dry while no water falls. A save holds the moss exactly. When another tab's moss is taken in for the same wall, each patch keeps the thicker of the two, even if it's dry in this tab. Starting afresh brings a new, bare wall, and happens only after a person has agreed to it.
-- **The pointer, the keys and the buttons leave the moss as it was,** unless they start afresh. They can only change the world through `tinker` in stage.stet, and each change that's passed to it is proved to keep the wall, so none can put back an earlier one.
+- **The pointer, the keys and the buttons take no moss away,** unless they start afresh. Otherwise they can only change the world through `tinker` in stage.stet, and each change that's passed to it is proved to keep the wall, so none can put back an earlier one. The save that follows a change is only tested.
 - **A person can't change a garden that can't be seen.** While the page has no GPU, no key, button or touch selects, changes or takes down a piece, holds a leaf, calls the koi or starts afresh. That the page notices the GPU going and coming back is only tested.
 - **A save has every piece,** with its peg and its settings, and a garden that's made from it has the same ones. Writing it to the browser and reading it back are only tested.
 
