@@ -5,17 +5,41 @@ Bamboo tubes hang on a stone wall beneath a spring. Water falls cell by cell and
 - Hang up to 28 tubes, chutes, stones, wheels, bells and spouts, and drag them about.
 - Select a piece to size it, turn it, or set its weight, slope, note or flow. A tube shows its leverage as it fills.
 - Press on the wall to hold a leaf in the water, or on the pool to call the koi. The keys L and K do the same, and the arrows move the leaf.
-- Turn on the sound, or start afresh from one of five gardens. The help button lists the keys.
+- Turn on the sound, or open the shelf of gardens. The help button lists the keys.
 
-The browser keeps the pieces and the moss for the next visit, and tabs share them. They're saved after each change, every ten seconds, and as a tab is hidden, closed or reloaded. The water and the time of day aren't kept: they start again after a reload, or when another tab changes the pieces. It needs WebGPU.
+It needs WebGPU.
 
-If a save can't be read, the page opens the first garden, and sets the old text aside as `garden.unread`. If only its moss can't be read, its pieces hang on a bare wall, and if it has more than 28, the rest are left out. In each case a notice says what was lost, until it's dismissed or the page is left. In a short window the wall makes room for it, and goes back afterward.
+## The shelf
+
+"Gardens" opens a shelf of up to eight, oldest first, each with its name and a small picture of its pieces and moss. The open one is marked. The shelf closes when a garden is opened or added, and it closes with its questions if the GPU goes.
+
+- **Open** a garden, and its pieces and moss are as they were left. The water and the time of day start again, the wall is dry, and nothing is selected or held. A garden that no tab shows grows no moss. Opening the open one changes nothing.
+- **Add** one of the five starting gardens, or the open garden's pieces on a bare wall. It goes last, and opens. It takes its source's name, and if that's in use in any letter case, a space and the lowest free number from 2. The name is cut short to fit, and loses any space that's left at the cut. A full shelf refuses, and says why.
+- **Rename** takes 1 to 24 characters, once outer spaces are dropped, and refuses another garden's name in any letter case. A character is what a reader sees as one, such as a letter with its accent, or a flag.
+- **Remove** asks first. If the garden was open, the first that's left opens. An only garden can't be removed.
+
+**Tabs** share the shelf, but each has its own open garden. A page starts on the garden that was last opened in any tab, or else the first. Tabs on the same garden share its pieces and moss, and the water starts again when another tab changes the pieces. Nothing else that another tab does disturbs the water or the selection, unless it removes the open garden. Then the first that's left opens, and a notice says why. A removed garden stays removed. If tabs add or rename at once, every garden is kept, even past eight or under one name. Whenever none is left, Cascade is started.
+
+**Saves.** The browser keeps each garden by itself, so damage to one costs no other. They're saved after each change, every ten seconds, and as a tab is hidden, closed or reloaded. A first visit has one garden, "Cascade", and the save from before there was a shelf is "My garden". If the browser refuses a save, a notice says so, and the page keeps every garden and tries again at each save.
+
+- A garden that can't be read is left off the shelf, and its text is set aside under its key with `.unread` added. If only its moss can't be read, its pieces hang on a bare wall, and if it has more than 28, the rest are left out. In each case a notice names the garden, if its name can be read, and says what was lost.
+- A tab that's already open puts a damaged garden back at its next save. A Cascade that another tab has started meanwhile is a garden of its own, so both are kept. There's no notice in that tab unless it was hidden, when it may have slept through changes that are now lost.
+- A garden whose name can't be read is called "My garden".
+- A notice stays until it's dismissed or the page is left. In a short window the wall makes room for it, and goes back afterward.
+
+## Running it
 
     stet run      # serves it, and prints its address
     stet prove    # proves the claims
     stet test     # runs the tests, which take some minutes, since they draw in software
 
 ## Its rules
+
+Three must always hold:
+
+- Nothing done to one garden changes another's pieces or moss.
+- No garden, and none of its moss, is lost unless a person agreed to remove it, or is told that it couldn't be read or saved.
+- Every drop is in the spring, the air, a tube or the pool, whichever garden is open.
 
 These are proved, for any arrangement of pieces:
 
