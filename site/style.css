@@ -70,7 +70,16 @@ main > footer {
 .gauge { height: 4px; margin-top: 2px; border-radius: 2px; background: #c8492c; overflow: hidden; }
 .gauge > div { height: 100%; background: #7fd8f2; }
 
-.hint, .tally { margin: 0; font-size: 0.8rem; text-align: center; text-shadow: 0 1px 3px #001014; }
+/* Their backing is dark enough to be read on when a white koi or a lily is behind it. */
+.hint, .tally {
+  margin: 0;
+  padding: 0 0.6rem;
+  border-radius: 0.7rem;
+  background: #071c20e0;
+  font-size: 0.8rem;
+  text-align: center;
+}
+
 .tally { display: flex; gap: 0.35rem; }
 .tally dt { color: #bfd3cd; font-weight: normal; }
 .tally dd { min-width: 2.4rem; margin: 0; text-align: left; }
@@ -89,7 +98,7 @@ main:has(.toast) { --head: 3rem; }
 
 /* A short, wide window has its room beside the wall, so there the bars stand over the grove. */
 @media (max-height: 32rem) and (min-aspect-ratio: 8/5) {
-  main { --side: 8.75rem; --foot: 1.75rem; }
+  main { --side: 8.75rem; --foot: 3.75rem; }
 
   main > footer {
     top: 0.4rem;

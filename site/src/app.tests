@@ -5,6 +5,7 @@ import test_tabs { BoundingBox, BrowserTab, becomes_true, css, open_blank_tab, o
 import ./camera
 import ./hand { Grip }
 import ./keepsake { Keepsake }
+import ./picture/ferns
 import ./picture/lanterns
 import ./rules/fitting { Fitting }
 import ./rules/layouts
@@ -27,12 +28,12 @@ const test_garden: List<Fitting> = [
 ]
 
 // In a window of this size a cell is four pixels wide, and the wall's corner is at (80, 64).
-fn open_garden(cover: Str = "") -> BrowserTab {
+fn open_garden(cover: Str = "", fittings: List<Fitting> = test_garden) -> BrowserTab {
   tab = open_blank_tab()
   tab.add_gpu()
   tab.resize(800, 608)
   tab.set_frame_rate(4)
-  tab.store(:local, "garden", json.encode(Keepsake { fittings: test_garden, cover }))
+  tab.store(:local, "garden", json.encode(Keepsake { fittings, cover }))
   tab.visit("/")
   wait(50ms)
   let_run(tab, 700ms)
@@ -79,6 +80,26 @@ test "splashed stone darkens and then grows moss, and dry stone does neither" {
   let_run(tab, 60s)
   expect color_of(tab, 33.0, 19.0).is_green()
   expect color_of(tab, 75.0, 28.0).is_stone()
+}
+
+test "a hung stone under a full spout darkens, and still stands out from the wet wall" {
+  set_time_limit(8m)
+  tab = open_garden(fittings: [
+    Fitting { kind: :spout, x: 50, notch: 5 },
+    Fitting { kind: :stone, x: 50, y: 50 },
+    Fitting { kind: :stone, x: 120, y: 50 },
+  ])
+
+  let_run(tab, 8s)
+  (wet, dry) = (color_of(tab, 50.0, 50.0), color_of(tab, 120.0, 50.0))
+  expect wet.g < dry.g - 45 and wet.b < dry.b - 45
+
+  // It's warmer than the wall and the spray around it, and paler than the wall that it shelters.
+  for beside in [color_of(tab, 43.5, 50.0), color_of(tab, 56.5, 50.0)] {
+    expect wet.r - wet.b > beside.r - beside.b + 50
+  }
+
+  expect wet.r > color_of(tab, 50.0, 56.5).r + 50
 }
 
 test "each kind of piece is drawn where it hangs" {
@@ -288,7 +309,7 @@ fn is_inside(inner: BoundingBox, outer: BoundingBox) -> Bool {
 
 fn expect_nothing_covered(tab: BrowserTab) {
   canvas = tab.bounding_box(css("canvas"))
-  panels = tab.bounding_boxes(css(".bar, .tally, .toast"))
+  panels = tab.bounding_boxes(css(".bar, .hint, .tally, .toast"))
   boxes = panels + [box_of_pegs(tab)]
   for k, one in boxes {
     expect is_inside(one, canvas) and not boxes[..k].any(other => other.overlaps(one))
@@ -441,6 +462,20 @@ test "moss that was saved is drawn, with ferns that reach out over bare stone" {
   expect greens_along(tab, 42.0) > 40
     and greens_along(tab, 33.0) > 1
     and greens_along(tab, 24.0) == 0
+}
+
+test "ferns are plainly paler than the moss that they grow from" {
+  set_time_limit(8m)
+  tab = open_garden(cover: moss_of(255, 255), fittings: [])
+  fronds = ferns.growing_in(List.filled(moss.patch_count, u8(255)))
+    .filter(leaf => leaf.shape == :frond and 20 < leaf.root.x < 140 and 30 < leaf.root.y < 90)
+  on_ferns = fronds[..30].map(frond => {
+    at = frond.root + frond.span * 0.3
+    color_of(tab, F64(at.x), F64(at.y)).g
+  })
+
+  anywhere = List.filled_by(30, k => color_of(tab, 20.0 + F64(k) * 4.0, 30.0 + F64(k) * 2.0).g)
+  expect on_ferns.sorted()[15] > anywhere.sorted()[15] + 50
 }
 
 fn greens_along(tab: BrowserTab, y: F64) -> Int {

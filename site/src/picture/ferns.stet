@@ -29,8 +29,9 @@ pub fn growing_in(cover: Cover) -> List<Leaf> {
   ferns + flowers
 }
 
+// It's paler than any moss, and stands in front of its own shadow.
 fn fern(root: Vec2, growth: F32, seed: Int) -> List<Leaf> {
-  List.filled_by(5, k => {
+  fronds = List.filled_by(5, k => {
     luck = scatter(seed * 5 + k)
     size = growth * (0.7 + luck.y * 0.5)
     Leaf {
@@ -38,8 +39,14 @@ fn fern(root: Vec2, growth: F32, seed: Int) -> List<Leaf> {
       root,
       span: direction((F32(k) + luck.x - 2.5) * 0.7 - pi / 2) * (size * 6.5),
       width: size * 1.4,
-      color: rgb(0.05, 0.2, 0.06).mix(rgb(0.16, 0.38, 0.1), luck.x),
+      color: rgb(0.24, 0.54, 0.16).mix(rgb(0.42, 0.68, 0.2), luck.x),
       sway: vec2(0, size * 0.4),
     }
   })
+
+  fronds.map(shadow_of) + fronds
+}
+
+fn shadow_of(frond: Leaf) -> Leaf {
+  Leaf { ..frond, shape: :blade, root: frond.root + vec2(0.15, 0.3), color: rgb(0.01, 0.04, 0.02) }
 }

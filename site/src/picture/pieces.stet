@@ -105,19 +105,21 @@ fn Figure.color_at(self, brush: Brush, at: Vec2, stains: g.Texture) -> Rgba {
   }
 }
 
-// A pale river stone, which grows its moss on top. It weathers less than the wall does, so that it
-// doesn't get lost against it.
+// A pale river stone, which grows its moss on top. Water turns it a glossy russet, and not the
+// wall's slate, so that it doesn't get lost against it.
 fn stone_at(brush: Brush, at: Vec2, radius: F32, stain: Vec2) -> Rgba {
   outline = at.length() - radius - (noise(at * 0.3 + radius) - 0.5) * 0.9
   if outline > 1 { return transparent }
   slope = at / (radius + 0.5)
   light = 0.3 + sqrt(saturate(1 - slope.length_squared())) * 0.6 - slope.dot(vec2(0.14, 0.3))
   dry = rgb(0.78, 0.6, 0.42) * (max(light, 0.08) * (0.75 + mottle(at * 1.2) * 0.5))
+  gloss = smoothstep(0.24, 0.06, (slope + vec2(0.34, 0.42)).length())
+  soaked = (dry * rgb(0.48, 0.28, 0.16)).mix(rgb(0.8, 0.8, 0.8), gloss * 0.6)
   color = wall.weathered(
-    dry,
+    dry.mix(soaked, smoothstep(0.05, 0.4, sqrt(stain.x))),
     light + 0.4,
     mottle(at * 0.6) * 0.6 - slope.y * 0.3,
-    stain * vec2(0.02, 0.5),
+    stain * vec2(0, 0.5),
     at,
   )
   brush.paint(brush.paint(transparent, dry * 0.05, outline - 0.25), color, outline)
