@@ -14,9 +14,13 @@ const steps_between_growth = 60
 // The picture's clock goes round in twelve hours, which is a whole number of the garden's days.
 const steps_on_the_clock = 12 * 3600 * steps_a_second
 
+// Which of the shelf's gardens a world is. It's also the key that the garden is saved under.
+pub type GardenId = Text
+
 // `wall_number` counts the fresh starts, and `leaf` is one that a person is holding up to the
 // water.
 pub type World {
+  pub readonly id: GardenId,
   pub garden: Garden,
   pub readonly wall: Wall,
   pub readonly wall_number: Size,
@@ -30,8 +34,8 @@ pub type World {
       and grew_only_where_damp(old @wall.moss, @wall)
   }
 
-pub fn World.new(fittings: [Fitting], take cover: Cover, wall_number: Size = 0) -> World {
-  World { garden: Garden(fittings), wall: Wall(cover), wall_number }
+pub fn World.new(fittings: [Fitting], take cover: Cover, wall_number: Size = 0, id: GardenId = "") -> World {
+  World { id, garden: Garden(fittings), wall: Wall(cover), wall_number }
 }
 
 pub fn World.start_afresh(edit self, fittings: [Fitting]) {

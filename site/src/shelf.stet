@@ -1,0 +1,144 @@
+// The gardens that a person keeps. No other module can write a Shelf's fields.
+import ./names { Name }
+import ./rules/fitting { Fitting }
+import ./rules/garden { most_pieces }
+import ./rules/moss { Cover, is_merged, keeps_moss }
+import ./world { GardenId, World }
+
+pub const most_gardens = 8
+
+pub type Arrangement = List<Fitting> where it.size <= most_pieces
+
+// A garden as it stands on the shelf, without its water.
+pub data Plot { name: Name, fittings: Arrangement, moss: Cover }
+
+pub type Shelf {
+  pub readonly plots: Map<GardenId, Plot> = Map(),
+  pub readonly removed: Set<GardenId> = Set(),
+}
+  // A removed garden stays removed.
+  claim every id, _ in @plots { not @removed.has(id) }
+  claim every method {
+    every id in old @removed { @removed.has(id) }
+  }
+
+  // No garden, and none of its moss, is lost unless it's removed.
+  claim every method except [remove, take_removal] {
+    every id, was in old @plots {
+      @plots.get(id) is some(now) and keeps_moss(was.moss, now.moss)
+    }
+  }
+
+// Every garden but this one has the name, the pieces and the moss that it had.
+spec fn changed_only(before: Shelf, after: Shelf, changed: GardenId) -> Bool {
+  every id: GardenId { id == changed or after.plots.get(id) == before.plots.get(id) }
+}
+
+pub fn Shelf.new() -> Shelf { Shelf {} }
+
+// Oldest first, since that's how ids sort.
+pub fn Shelf.ids(self) -> List<GardenId> { @plots.keys().sorted() }
+
+// Tabs that add at once can leave it with more.
+pub fn Shelf.is_full(self) -> Bool { @plots.size >= most_gardens }
+
+pub fn Shelf.names_besides(self, own: GardenId) -> List<Name> {
+  @plots.filter_map((id, plot) => if id == own { none } else { copy plot.name })
+}
+
+// ## What a person does
+
+// Returns false if the shelf is full, or the id has been used.
+pub fn Shelf.add(edit self, id: GardenId, source: Name, fittings: Arrangement) -> Bool {
+  claim result == (old @plots.size < 8 and not (old @plots).has(id) and not @removed.has(id))
+  claim if result { changed_only(old self, self, id) } else { identical(self, old self) }
+  claim if result {
+    @plots.get(id) is some(added)
+      and added.fittings == fittings
+      and every thickness in added.moss { thickness == 0 }
+  }
+
+  if @is_full() or @plots.has(id) or @removed.has(id) { return false }
+  name = names.for_copy(source, @names_besides(id))
+  @plots[id] = Plot { name, fittings, moss: moss.bare() }
+  true
+}
+
+pub fn Shelf.rename(edit self, id: GardenId, typed: Str) {
+  claim changed_only(old self, self, id)
+  claim if fails { identical(self, old self) }
+  claim every other, was in old @plots {
+    @plots.get(other) is some(now) and now.fittings == was.fittings and now.moss == was.moss
+  }
+
+  name = names.from_typed(typed, @names_besides(id))
+  if edit @plots.get(id) is some(plot) { plot.name = name }
+}
+
+pub fn Shelf.remove(edit self, id: GardenId) {
+  claim changed_only(old self, self, id)
+  claim if old @plots.size > 1 { @removed.has(id) } else { identical(self, old self) }
+
+  if @plots.size > 1 { @take_removal(id) }
+}
+
+// Puts the pieces and the moss of a world back in the garden that it came from.
+pub fn Shelf.keep(edit self, scene: World) {
+  claim changed_only(old self, self, scene.id)
+  claim if (old @plots).get(scene.id) is some(was) {
+    @plots.get(scene.id) is some(now)
+      and now.name == was.name
+      and scene.garden.is_hung_with(now.fittings)
+      and is_merged(was.moss, scene.wall.moss, now.moss)
+  }
+
+  edit plot = @plots.get(scene.id) else return
+  plot.fittings = scene.garden.pieces.map(hung => hung.fitting)
+  plot.moss = thicker(plot.moss, scene.wall.moss)
+}
+
+// ## What's been saved
+
+// Takes in a garden as it was saved, by another tab or on another visit.
+pub fn Shelf.take_in(edit self, id: GardenId, theirs: Plot) {
+  claim changed_only(old self, self, id)
+  claim if not @removed.has(id) {
+    @plots.get(id) is some(now)
+      and now.name == theirs.name
+      and now.fittings == theirs.fittings
+      and if (old @plots).get(id) is some(was) {
+        is_merged(was.moss, theirs.moss, now.moss)
+      } else {
+        now.moss == theirs.moss
+      }
+  }
+
+  if @removed.has(id) { return }
+  cover = if @plots.get(id) is some(mine) { thicker(mine.moss, theirs.moss) } else { theirs.moss }
+  @plots[id] = Plot { ..theirs, moss: cover }
+}
+
+// Another tab may have removed what's now the only garden, so this doesn't refuse.
+pub fn Shelf.take_removal(edit self, id: GardenId) {
+  claim changed_only(old self, self, id) and @removed.has(id)
+
+  @plots.swap_remove(id)
+  @removed.add(id)
+}
+
+fn thicker(one: Cover, other: Cover) -> Cover {
+  claim is_merged(one, other, result)
+
+  List.filled_by(moss.patch_count, patch => max(one[patch], other[patch]))
+}
+
+// ## Opening a garden
+
+pub fn Shelf.world_of(self, id: GardenId) -> World {
+  require @plots.has(id)
+  claim result.id == id and result.garden.is_hung_with(@plots[id].fittings)
+  claim result.wall.moss == @plots[id].moss
+  claim result.wall.is_dry() and result.leaf is none
+
+  World(@plots[id].fittings, @plots[id].moss, id: id)
+}
