@@ -2,9 +2,11 @@
 // again from the spring.
 import codec
 import json { Json }
+import ./names { Name }
 import ./rules/fitting { Fitting }
 import ./rules/garden { most_pieces }
 import ./rules/moss { Cover }
+import ./shelf { Plot }
 import ./world { World }
 
 // `cover` has a byte for each patch of moss, in base64.
@@ -29,12 +31,26 @@ pub fn Keepsake.to_world(self) -> World {
   World(@fittings, @moss(), wall_number: @wall_number)
 }
 
+pub fn Keepsake.from_plot(plot: Plot, wall_number: Size) -> Keepsake {
+  claim result.to_plot(plot.name) == plot
+
+  Keepsake { fittings: plot.fittings, cover: codec.base64(plot.moss), wall_number }
+}
+
+pub fn Keepsake.to_plot(self, name: Name) -> Plot {
+  claim result.moss == @moss()
+  claim if @fittings.size <= most_pieces { result.fittings == @fittings }
+
+  Plot { name, fittings: @fittings[..min(@fittings.size, most_pieces)], moss: @moss() }
+}
+
 // What a person has to be told that they've lost, as a save is opened.
 pub table Loss    | notice: Str {
   garden          | "Your saved garden couldn't be read, so a new one was started."
   moss            | "Part of your save couldn't be read, so the moss was lost."
   pieces          | "Some of your saved pieces didn't fit on the wall."
   pieces_and_moss | "Some of your saved pieces didn't fit, and the moss was lost."
+  latest_changes  | "Your saved garden couldn't be read, so it's as this tab last saw it."
 }
 
 pub fn Keepsake.loss(self) -> Loss? {

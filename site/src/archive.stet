@@ -1,0 +1,177 @@
+// The shelf as the browser stores it. A browser has no lock on its storage, so whatever one tab can
+// change by itself has its own key, and tabs that act at once don't write over each other:
+//
+//     ID          a garden's pieces and moss
+//     ID.name     its name
+//     ID.removed  a mark that outlasts it, so that no late save can bring it back
+//     ID.unread   the last text under ID that couldn't be read
+//
+// An ID is "garden/" and a UUID that sorts by time, or just "garden" for the save from before there
+// was a shelf.
+import json
+import uuid
+import ./keepsake { Keepsake, Loss }
+import ./names { Name }
+import ./rules/layouts { Layout }
+import ./shelf { Plot, Shelf }
+import ./world { GardenId }
+
+// Every key starts with this.
+pub const prefix = "garden"
+const oldest_id = "garden"
+const last_opened_key = "gardens.last_opened"
+
+const usual_name: Name = "My garden"
+
+// `texts` is what the browser held when this tab last read or wrote it. Whatever the shelf has
+// besides is still to be saved. `notices` are for the page to show.
+pub type Archive {
+  pub shelf: Shelf = Shelf(),
+  pub last_opened: GardenId = "",
+  pub notices: List<Text> = [],
+  texts: Map<Text, Text> = Map(),
+}
+
+pub fn Archive.new() -> Archive { Archive {} }
+
+fn uuid_in(key: Str) -> uuid.Uuid? { uuid.parse(try key.strip_prefix("garden/")) }
+fn is_id(key: Str) -> Bool { key == oldest_id or uuid_in(key) is not none }
+
+// It sorts after every garden on the shelf, even if the clock has been set back.
+pub fn Archive.new_id(self, now: Moment, random: [u8]) -> GardenId {
+  "garden/{uuid.v7_after(uuid_in(@shelf.ids().last() else ""), now, random)}"
+}
+
+pub fn Archive.first_id(self) -> GardenId {
+  @shelf.ids().first() else panic("a shelf that's been read has a garden")
+}
+
+pub fn Archive.starting_id(self) -> GardenId {
+  if @shelf.plots.has(@last_opened) { @last_opened } else { @first_id() }
+}
+
+// ## Reading
+
+// Takes in whatever has changed in the browser. If no garden is left, Cascade starts as `new_id`.
+pub fn Archive.read(edit self, texts: Map<Text, Text>, new_id: GardenId, may_have_slept: Bool) {
+  before = replace(edit @texts, texts)
+  for key, _ in texts {
+    if key.strip_suffix(".removed") is some(id) { @shelf.take_removal(id) }
+  }
+
+  var losses = List<(GardenId, Loss)>()
+  for key, text in texts {
+    if before.get(key) == text or @shelf.removed.has(key) { continue }
+    if key == last_opened_key {
+      @last_opened = text
+    } else if key.strip_suffix(".name") is some(id) {
+      @read_name(id)
+    } else if is_id(key) {
+      has_copy = @shelf.plots.has(key)
+      loss = @read_garden(key, keepsake_in(before, key)) else continue
+
+      // A tab that has heard every save has a copy with all that the damaged one had.
+      if not has_copy { losses.push((key, loss)) }
+      if has_copy and may_have_slept { losses.push((key, :latest_changes)) }
+    }
+  }
+
+  is_empty = @shelf.plots.is_empty()
+  for (id, loss) in losses { @notices.push(notice_of(loss, @subject_for(id), is_empty)) }
+  if is_empty {
+    _ = @shelf.add(new_id, Layout.cascade.title, layouts.cascade)
+  }
+}
+
+fn keepsake_in(texts: Map<Text, Text>, id: Str) -> Keepsake? {
+  json.try_decode<Keepsake>(try texts.get(id))
+}
+
+fn Archive.saved_name(self, id: Str) -> Name? { json.try_decode<Name>(try @texts.get("{id}.name")) }
+
+fn Archive.read_name(edit self, id: Str) {
+  mine = @shelf.plots.get(id) else return
+  @shelf.take_in(id, Plot { ..mine, name: @saved_name(id) else return })
+}
+
+fn Archive.read_garden(edit self, id: Str, before: Keepsake?) -> Loss? {
+  kept = keepsake_in(@texts, id) else return :garden
+  var theirs = kept.to_plot(@saved_name(id) else usual_name)
+
+  // A save that only adds moss mustn't undo a change that this tab hasn't been able to save.
+  if @shelf.plots.get(id) is some(mine) {
+    theirs.name = mine.name
+    if before?.fittings == kept.fittings { theirs.fittings = mine.fittings }
+  }
+
+  @shelf.take_in(id, theirs)
+  kept.loss()
+}
+
+fn Archive.subject_for(self, id: Str) -> Text {
+  if @shelf.plots.get(id) is some(plot) { return "“{plot.name}”" }
+  if id == oldest_id and not @texts.has("{id}.name") { return "“{usual_name}”" }
+  if @saved_name(id) is some(name) { "“{name}”" } else { "A saved garden" }
+}
+
+table notice_of(loss: Loss, garden: Str, is_shelf_empty: Bool) -> Text {
+  :garden          | _ | true  => "{garden} couldn't be read, so a new one was started."
+  :garden          | _ | false => "{garden} couldn't be read, so it was left off the shelf."
+  :moss            | _ | _     => "Part of {garden} couldn't be read, so the moss was lost."
+  :pieces          | _ | _     => "Some pieces of {garden} didn't fit on the wall."
+  :pieces_and_moss | _ | _     => "Some pieces of {garden} didn't fit, and the moss was lost."
+  :latest_changes  | _ | _     => "{garden} couldn't be read, so it's as this tab last saw it."
+}
+
+// ## Writing
+
+// Saves whatever the browser lacks, and returns false if any of it was refused. `store` sets a key,
+// or with none removes it.
+pub fn Archive.write(edit self, store: fn(Str, Str?) -> Bool) -> Bool {
+  var is_saved = true
+  for (key, text) in @wanted() {
+    if @texts.get(key) == text { continue }
+
+    // Text that can't be read is set aside before it's replaced, unless its garden was removed.
+    if is_id(key) and not @shelf.removed.has(key) and not @set_aside(key, store) {
+      is_saved = false
+    } else if not store(key, text) {
+      is_saved = false
+    } else if text is some(stored) {
+      @texts[key] = stored
+    } else {
+      @texts.swap_remove(key)
+    }
+  }
+
+  is_saved
+}
+
+fn Archive.set_aside(self, id: Str, store: fn(Str, Str?) -> Bool) -> Bool {
+  text = @texts.get(id) else return true
+  keepsake_in(@texts, id) is not none or store("{id}.unread", text)
+}
+
+// What each key should hold. Removals come first, since they make room for the rest.
+fn Archive.wanted(self) -> List<(Text, Text?)> {
+  var wanted = List<(Text, Text?)>()
+  for id in @shelf.removed {
+    wanted.extend([(id, none), ("{id}.name", none), ("{id}.removed", "true")])
+  }
+
+  for key, _ in @texts {
+    if is_id(key) and not @shelf.plots.has(key) { wanted.push((key, none)) }
+  }
+
+  for id, plot in @shelf.plots {
+    // A name that only stands in for a damaged one isn't saved, since another tab may know better.
+    if plot.name != (@saved_name(id) else usual_name) {
+      wanted.push(("{id}.name", json.encode(plot.name)))
+    }
+
+    wall_number = keepsake_in(@texts, id)?.wall_number else 0
+    wanted.push((id, json.encode(Keepsake.from_plot(plot, wall_number))))
+  }
+
+  wanted + [(last_opened_key, @last_opened)]
+}
