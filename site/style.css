@@ -96,6 +96,27 @@ main:has(.toast) { --head: 3rem; }
   line-height: 1.2;
 }
 
+/* The shelf may cover the wall, but it keeps below the notices. */
+dialog.shelf { width: min(100vw - 1rem, 46rem); max-width: none; padding: 1rem; }
+.shelf h2, .shelf h3, .shelf p { margin: 0; }
+.shelf header { justify-content: space-between; }
+
+.plots {
+  display: grid;
+  grid-template-columns: repeat(auto-fill, minmax(8.5rem, 1fr));
+  gap: 0.75rem;
+  margin: 0;
+  padding: 0;
+  list-style: none;
+}
+
+.plots > li { display: grid; grid-template-rows: 1fr auto; border-radius: 0.6rem; background: #ffffff10; }
+.plots > li:has([aria-current="true"]) { box-shadow: 0 0 0 2px #e3c56f; }
+.plots button.plain { display: grid; align-content: start; border-radius: 0.6rem; text-align: start; }
+.plots strong { padding: 0.35rem 0.5rem 0; overflow-wrap: anywhere; }
+.plots .row { --gap: 0; justify-content: end; padding: 0 0.2rem 0.2rem 0.5rem; }
+.plots .badge { margin-right: auto; }
+
 /* A short, wide window has its room beside the wall, so there the bars stand over the grove. */
 @media (max-height: 32rem) and (min-aspect-ratio: 8/5) {
   main { --side: 8.75rem; --foot: 3.75rem; }

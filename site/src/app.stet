@@ -9,20 +9,25 @@ import ./keys
 import ./rules/garden { Garden }
 import ./rules/tube { Tube }
 import ./session
+import ./shelf { Shelf }
 import ./stage
 import ./world { World }
 
 // No handler can swing a tube, except by letting a step pass.
 claim never uses Tube.swing except [Garden.step]
 
-// A world is made only as the page opens, or once a person has agreed to start afresh. Only another
-// tab's save brings in moss that didn't grow here.
-claim never uses World.new except [stage.last_visit, World.start_afresh]
-claim before World.start_afresh(_, _) { dialog.confirm returned true }
-claim never uses World.take_moss except [stage.follow_other_tab]
+// A world is made only from a garden on the shelf, as the page opens or by `stage.show`, which puts
+// the last one back first. Only that garden's saves bring in moss that didn't grow here.
+claim never uses World.new except [Shelf.world_of]
+claim never uses Shelf.world_of except [stage.last_visit, stage.show]
+claim never uses World.take_moss except [stage.catch_up]
 
 // The water starts over only with a new world, or with another tab's pieces.
-claim never uses Garden.new except [World.new, stage.follow_other_tab]
+claim never uses Garden.new except [World.new, stage.catch_up]
+
+// The page never starts its shelf over, and writes to the browser only to save it.
+claim never uses Shelf.new except [stage.first_reading]
+claim never uses Storage.set except [stage.save]
 
 // No handler can make out that the garden is being drawn.
 claim never uses stage.set_has_gpu except [find_gpu]

@@ -4,6 +4,7 @@ import shading { vec2 }
 import test_tabs { BoundingBox, BrowserTab, becomes_true, css, open_blank_tab, open_tab, wait }
 import ./camera
 import ./hand { Grip }
+import ./helpers { PretendGpu, moss_of, saved_in }
 import ./keepsake { Keepsake }
 import ./picture/ferns
 import ./picture/lanterns
@@ -482,10 +483,6 @@ fn greens_along(tab: BrowserTab, y: F64) -> Int {
   List.filled_by(50, k => color_of(tab, 55.0 + F64(k), y)).count(seen => seen.is_green())
 }
 
-fn saved_in(tab: BrowserTab) -> Keepsake {
-  json.decode<Keepsake>(tab.stored(:local, "garden") else "")
-}
-
 test "a second tab follows the first, and doesn't save over its changes" {
   set_time_limit(8m)
   (first, second) = (open_garden(), open_garden())
@@ -495,7 +492,7 @@ test "a second tab follows the first, and doesn't save over its changes" {
   first.close()
   wait(11s)
   kept = saved_in(second)
-  expect kept.fittings.size == test_garden.size + 1 and kept.to_world().wall.moss != moss.bare()
+  expect kept.fittings.size == test_garden.size + 1 and kept.moss() != moss.bare()
 }
 
 test "the moss that grew just before a reload is kept" {
@@ -548,20 +545,6 @@ test "the moss that grows during a long hold is still there after letting go" {
   for patch, thickness in before { expect after[patch] >= thickness }
 }
 
-// Moss of one thickness on the upper half of the wall, and of another on the lower.
-fn moss_of(upper: u8, lower: u8) -> Text {
-  codec.base64(List.filled(moss.patch_count / 2, upper) + List.filled(moss.patch_count / 2, lower))
-}
-
-// With this the keys work in the simulated browser, which is much quicker than Chromium.
-data PretendGpu {}
-
-PretendGpu is Display {
-  fn find_gpu(self) -> Display.find_gpu { :found }
-  fn wait_for_loss(self) -> Display.wait_for_loss { :canceled }
-  fn play(self, _canvas: HTMLCanvasElement) -> Display.play { :canceled }
-}
-
 // With no GPU, or a pretend one, no time passes, so this tab grows no moss of its own.
 fn open_still(kept: Keepsake) -> BrowserTab {
   tab = open_blank_tab()
@@ -591,8 +574,6 @@ test "a save that's gone or can't be read costs an open tab nothing" with Displa
   expect garden_in(tab) == mine
   bad_moss = json.encode(Keepsake { ..mine, cover: "?" })
   tab.store(:local, "garden", each(none, "not a garden", bad_moss))
-
-  // A slot doesn't write over text that it can't read until it has something new to save.
   for key in ["n", "backspace"] { tab.press(key) }
   expect saved_in(tab) == Keepsake { ..mine, fittings: test_garden[1..] }
 }
@@ -676,26 +657,8 @@ test "three tabs that take turns lose no moss, and undo none of each other's cha
   for tab in tabs { expect garden_in(tab) == agreed }
 }
 
-test "a fresh start in another tab scrubs this one's wall, even if the pieces are the same"
-    with Display = PretendGpu {} {
-  tab = open_still(Keepsake { fittings: test_garden, cover: moss_of(90, 10), wall_number: 2 })
-  fittings = each(test_garden, [])
-  tab.press("n")
-  tab.store(:local, "garden", json.encode(Keepsake { fittings, wall_number: 3 }))
-  expect garden_in(tab) == Keepsake { fittings, cover: moss_of(0, 0), wall_number: 3 }
-}
-
-test "a late save of the old wall doesn't undo a fresh start" with Display = PretendGpu {} {
-  mine = Keepsake { fittings: test_garden, cover: moss_of(0, 5), wall_number: 1 }
-  tab = open_still(mine)
-  expect garden_in(tab) == mine
-  late = Keepsake { fittings: layouts.cascade, cover: moss_of(90, 90) }
-  tab.store(:local, "garden", json.encode(late))
-  expect saved_in(tab) == mine
-}
-
-const garden_notice = "Your saved garden couldn't be read, so a new one was started."
-const moss_notice = "Part of your save couldn't be read, so the moss was lost."
+const garden_notice = "“My garden” couldn't be read, so a new one was started."
+const moss_notice = "Part of “My garden” couldn't be read, so the moss was lost."
 
 test "an unreadable save is set aside, with a notice that stays until it's dismissed" {
   set_time_limit(8m)
@@ -726,7 +689,7 @@ test "there's no notice on a first visit, or in a tab that hears of a damaged sa
   tab = open_tab("/")
   for damaged in [`{"fittings":[],"cover":"?"}`, "not a garden"] {
     expect not tab.is_visible("Dismiss")
-    tab.store(:local, "garden", damaged)
+    tab.store(:local, tab.stored(:local, "gardens.last_opened") else "", damaged)
   }
 
   expect not tab.is_visible("Dismiss")
@@ -776,21 +739,6 @@ test "whatever a save loses on being opened, a notice names it" (
   if opened.fittings != layouts.cascade {
     expect notice.contains("moss was lost") == (opened.cover != mine.cover)
     expect notice.contains("pieces") == (opened.fittings != fittings)
-  }
-}
-
-test "starting a new garden asks first, and then replaces the pieces and the moss" {
-  set_time_limit(8m)
-  tab = open_garden(cover: moss_of(30, 30))
-  tab.set_gpu_drawing(false)
-  tab.click("Add a bell")
-  for (answer, pieces) in [("Cancel", test_garden.size + 1), ("Start afresh", 1)] {
-    tab.click("Gardens")
-    tab.click("Bare wall")
-    tab.click(answer)
-    expect saved_in(tab).fittings.size == pieces
-    expect saved_in(tab).moss().min() == if answer == "Cancel" { 30 } else { 0 }
-    expect saved_in(tab).wall_number == if answer == "Cancel" { 0 } else { 1 }
   }
 }
 
@@ -853,7 +801,7 @@ test "the help has a key for each thing that a pointer can do to the garden" {
   expect grips.filter(grip => not tab.is_visible(command_for(grip))) == []
 }
 
-test "correcting what's been typed in the menu doesn't take down a piece" {
+test "correcting what's been typed on the shelf doesn't take down a piece" {
   set_time_limit(8m)
   tab = open_on_phone(test_garden)
   tab.press("n")
@@ -871,11 +819,11 @@ test "a swipe over the notice that there's no GPU doesn't move a piece" {
 
 const editing_keys = ["left", "right", "up", "down", "home", "end", "backspace", "delete", "f"]
 
-test "no key that's pressed in a menu or a dialog changes the selected piece" {
+test "no key that's pressed in a dialog changes the selected piece" {
   set_time_limit(8m)
   tab = open_on_phone(test_garden)
   for key in ["n", "n"] { tab.press(key) }
-  for clicks in ["Gardens", "Help", "Gardens,Cascade"] {
+  for clicks in ["Gardens", "Help"] {
     for target in clicks.split(',') { tab.click(target) }
     for key in editing_keys[..] + ["escape"] {
       tab.press(key)
@@ -930,20 +878,19 @@ test "the keys stop while the GPU is lost, and work again once it's back" {
   }
 }
 
-test "an offer to start afresh can't be taken once the GPU has gone" {
+test "no garden can be added from the shelf once the GPU has gone" {
   set_time_limit(8m)
   tab = open_undrawn(none)
   tab.click("Gardens")
-  tab.click("Bare wall")
-  tab.focus("Start afresh")
+  tab.focus("Add Bare wall")
   tab.lose_gpu(missing_for: 1s)
   wait(500ms)
-  expect not tab.is_visible("Start afresh")
+  expect not tab.is_visible("Add Bare wall")
   tab.press("enter")
   expect saved_now(tab).fittings == layouts.cascade
 
   wait(2s)
-  for target in ["Gardens", "Bare wall", "Start afresh"] { tab.click(target) }
+  for target in ["Gardens", "Add Bare wall"] { tab.click(target) }
   expect saved_in(tab).fittings.size == 1
 }
 

@@ -26,13 +26,13 @@ const usual_name: Name = "My garden"
 // `texts` is what the browser held when this tab last read or wrote it. Whatever the shelf has
 // besides is still to be saved. `notices` are for the page to show.
 pub type Archive {
-  pub shelf: Shelf = Shelf(),
+  pub shelf: Shelf,
   pub last_opened: GardenId = "",
   pub notices: List<Text> = [],
   texts: Map<Text, Text> = Map(),
 }
 
-pub fn Archive.new() -> Archive { Archive {} }
+pub fn Archive.new() -> Archive { Archive { shelf: Shelf() } }
 
 fn uuid_in(key: Str) -> uuid.Uuid? { uuid.parse(try key.strip_prefix("garden/")) }
 fn is_id(key: Str) -> Bool { key == oldest_id or uuid_in(key) is not none }

@@ -2,7 +2,7 @@ import ./rules/fitting { Fitting }
 import ./rules/moss
 
 // A tab, without its page.
-data Tab { archive: Archive = Archive(), seed: u8, ids_made: u8 = 0 }
+data Tab { archive: Archive, seed: u8, ids_made: u8 = 0 }
 
 data Browser { texts: Map<Text, Text> = Map(), is_full: Bool = false }
 
@@ -32,7 +32,7 @@ fn Tab.save(edit self, edit browser: Browser) -> ignorable Bool {
 }
 
 fn open(edit browser: Browser, seed: u8) -> Tab {
-  var tab = Tab { seed }
+  var tab = Tab { archive: Archive(), seed }
   tab.save(edit browser)
   tab
 }

@@ -1,11 +1,9 @@
 // The buttons and figures that float over the pool, or beside the wall.
 import icons { Icon }
-import widgets/dialog
-import widgets/menus { Menu, MenuItem }
+import ./gardens { Gardens }
 import ./keys { Help }
 import ./rules/fitting { Fitting, Kind, Scale }
 import ./rules/garden { most_pieces }
-import ./rules/layouts { Layout }
 import ./session
 import ./sound
 import ./stage
@@ -29,7 +27,14 @@ table notch_name(kind: Kind) -> Str? {
 
 pub view Controls() {
   var shows_help = false
+  var shows_shelf = false
   live is_full = stage.scene.garden.pieces.size == most_pieces
+
+  // The shelf shows the gardens as they were last saved.
+  fn open_shelf() {
+    stage.save()
+    @shows_shelf = true
+  }
 
   <footer>
     if stage.selected?.fitting is some(held) {
@@ -49,7 +54,9 @@ pub view Controls() {
         </button>
       }
       if @is_full { <small>"The wall is full."</small> }
-      <Gardens/>
+      <button class="ghost small" aria-haspopup="dialog" on.click={open_shelf()}>
+        <Icon name={icons.sprout}/>"Gardens"
+      </button>
       <Tool
         label="Sound"
         icon={if sound.is_on { icons.volume_2 } else { icons.volume_x }}
@@ -60,32 +67,8 @@ pub view Controls() {
     </div>
     <Tally/>
   </footer>
+  if @shows_shelf { <Gardens on.close={@shows_shelf = false}/> }
   if @shows_help { <Help on.close={@shows_help = false}/> }
-}
-
-action offer(layout: Layout) {
-  skip if running
-
-  question = "Change to “{layout.title}”?"
-  detail = "This takes down your pieces, and scrubs the moss from the wall."
-  if await dialog.confirm(question, detail: detail, accept: "Start afresh") {
-    session.start_afresh(layout)
-  }
-}
-
-task withdraw_offer {
-  run while stage.has_gpu != true
-
-  offer.stop()
-}
-
-view Gardens() {
-  <Menu class="ghost small">
-    view label() { <Icon name={icons.sprout}/>"Gardens" }
-    for layout in Layout.all {
-      <MenuItem on.click={offer(layout)}>{layout.title}</MenuItem>
-    }
-  </Menu>
 }
 
 view Inspector(held: Fitting) {

@@ -7,29 +7,12 @@ import ./rules/fitting { Fitting }
 import ./rules/garden { most_pieces }
 import ./rules/moss { Cover }
 import ./shelf { Plot }
-import ./world { World }
 
-// `cover` has a byte for each patch of moss, in base64.
+// `cover` has a byte for each patch of moss, in base64. `wall_number` is only handed on: a page
+// from before the shelf counts its fresh starts there, and would undo a save that had a lower
+// number.
 pub data Keepsake { fittings: List<Fitting>, cover: Text = "", wall_number: Size = 0 }
-pub Keepsake is Json
-
-pub fn Keepsake.of(scene: World) -> Keepsake {
-  claim result.moss() == scene.wall.moss and result.wall_number == scene.wall_number
-  claim scene.garden.is_hung_with(result.fittings)
-
-  Keepsake {
-    fittings: scene.garden.pieces.map(hung => hung.fitting),
-    cover: codec.base64(scene.wall.moss),
-    wall_number: scene.wall_number,
-  }
-}
-
-pub fn Keepsake.to_world(self) -> World {
-  claim result.wall.moss == @moss() and result.wall_number == @wall_number
-  claim if @fittings.size <= most_pieces { result.garden.is_hung_with(@fittings) }
-
-  World(@fittings, @moss(), wall_number: @wall_number)
-}
+pub Keepsake is Json { is_saved = true }
 
 pub fn Keepsake.from_plot(plot: Plot, wall_number: Size) -> Keepsake {
   claim result.to_plot(plot.name) == plot
@@ -45,13 +28,7 @@ pub fn Keepsake.to_plot(self, name: Name) -> Plot {
 }
 
 // What a person has to be told that they've lost, as a save is opened.
-pub table Loss    | notice: Str {
-  garden          | "Your saved garden couldn't be read, so a new one was started."
-  moss            | "Part of your save couldn't be read, so the moss was lost."
-  pieces          | "Some of your saved pieces didn't fit on the wall."
-  pieces_and_moss | "Some of your saved pieces didn't fit, and the moss was lost."
-  latest_changes  | "Your saved garden couldn't be read, so it's as this tab last saw it."
-}
+pub type Loss = garden | moss | pieces | pieces_and_moss | latest_changes
 
 pub fn Keepsake.loss(self) -> Loss? {
   lost_moss = not @cover.is_empty() and @read_cover() is none

@@ -1,16 +1,24 @@
 import ./rules/layouts
+import ./shelf { Shelf }
 
 test "a garden's pieces and moss come back as they were saved" {
-  var scene = World(layouts.cascade, moss.bare())
+  var gardens = Shelf()
+  expect gardens.add("one", "Cascade", layouts.cascade)
+  var scene = gardens.world_of("one")
   for _ in 0..600 { scene.step() }
-  restored = json.decode<Keepsake>(json.encode(Keepsake.of(scene))).to_world()
+  gardens.keep(scene)
+
+  var later = Shelf()
+  text = json.encode(Keepsake.from_plot(gardens.plots["one"], 0))
+  later.take_in("one", json.decode<Keepsake>(text).to_plot("Cascade"))
+  restored = later.world_of("one")
   expect restored.garden.pieces.map(hung => hung.fitting) == layouts.cascade
   expect restored.wall.moss == scene.wall.moss and scene.wall.moss != moss.bare()
 }
 
 test "damaged moss doesn't cost a garden its pieces" {
-  restored = Keepsake { fittings: layouts.cascade, cover: each("AAAA", "?") }.to_world()
-  expect restored.garden.pieces.size == layouts.cascade.size and restored.wall.moss == moss.bare()
+  restored = Keepsake { fittings: layouts.cascade, cover: each("AAAA", "?") }.to_plot("Cascade")
+  expect restored.fittings == layouts.cascade and restored.moss == moss.bare()
 }
 
 test "a garden that was saved before walls had numbers is on the first wall" {

@@ -22,8 +22,8 @@ const commands: List<Command<Move>> = [
 var listener = shortcuts.Listener()
 
 pub fn press(event: KeyEvent) {
-  // A menu lets through the keys that it has no use for, such as Backspace.
-  if not Window.find("[role=menu]:focus-within", "role").is_empty() { return }
+  // A dialog keeps its keys to itself only while something in it has the focus.
+  if not Window.find("dialog", "class").is_empty() { return }
 
   move = @listener.press(event, commands) else return
   match move {

@@ -3,7 +3,6 @@ import shading { Vec2, vec2 }
 import ./display
 import ./hand { piece_near }
 import ./rules/fitting { Fitting, Kind, Notch, Scale }
-import ./rules/layouts { Layout }
 import ./stage { save, tinker }
 
 pub var is_over_piece = false
@@ -45,11 +44,6 @@ pub fn release(event: PointerEvent) {
 }
 
 // ## The keys and the buttons
-
-pub fn start_afresh(layout: Layout) {
-  stage.start_afresh(layout)
-  save()
-}
 
 pub fn hang(kind: Kind) {
   tinker((edit visitor, edit scene) => visitor.hang(edit scene, kind))

@@ -1,30 +1,32 @@
-// The world that the page shows, and its saves. No other file can write these vars, so whatever a
-// person does to the world goes through `tinker` or `start_afresh`.
+// The world that the page shows, and the shelf that it came from. No other file can write these
+// vars, so whatever a person does goes through `tinker`, or the functions under "The shelf".
 import storage
 import widgets/toasts
+import ./archive { Archive }
 import ./hand { Hand }
-import ./keepsake { Keepsake, Loss }
+import ./names { Name }
 import ./rules/garden { Garden }
-import ./rules/layouts { Layout }
+import ./rules/moss { keeps_moss }
+import ./shelf { Arrangement }
 import ./sound
-import ./world { World, steps_a_second }
+import ./world { GardenId, World, steps_a_second }
 
 const steps_between_saves = 10 * steps_a_second
 
-live kept = storage.slot(
-  "garden",
-  Keepsake { fittings: layouts.cascade },
-  on.outside_change: follow_other_tab(),
-)
+var kept = first_reading()
+pub live gardens = @kept.shelf
+live other_tabs = storage.watch(archive.prefix, on.outside_change: follow_other_tab())
 
 pub var scene = last_visit()
+pub live open_id = @scene.id
 pub var visitor = Hand {}
 pub live selected = @visitor.selected.map(index => @scene.garden.pieces[index])
 
 // The garden can be seen only while this is true. It's none while the page is looking for a GPU.
 pub var has_gpu: Bool? = none
 
-var saved_fittings = @kept.value.fittings
+var may_have_slept = false
+var is_saved = true
 
 pub fn set_has_gpu(has_gpu: Bool?) {
   // Whatever is held is let go as the GPU goes, since it can't be afterward.
@@ -41,7 +43,7 @@ pub fn step() {
 
 pub fn tinker(change: pure fn(edit Hand, edit World)) {
   // This is proved of each change that's passed in, so none can put back an earlier world.
-  claim @scene.wall == old @scene.wall and @scene.wall_number == old @scene.wall_number
+  claim @scene.wall == old @scene.wall and @scene.id == old @scene.id
 
   // Nothing is selected, held or changed in a garden that can't be seen.
   claim if old @has_gpu != true {
@@ -55,62 +57,139 @@ pub fn deselect() {
   tinker((edit visitor, edit scene) => visitor.select(edit scene, none))
 }
 
-pub fn start_afresh(layout: Layout) {
-  claim if old @has_gpu == true { @scene.wall_number > old @scene.wall_number }
-  claim if old @has_gpu != true { identical(@scene, old @scene) }
+// ## The shelf
 
-  if @has_gpu != true { return }
-  deselect()
-  @scene.start_afresh(layout.fittings())
+pub fn open(id: GardenId) {
+  claim if old @has_gpu != true or id == old @scene.id {
+    identical(@scene, old @scene) and identical(@visitor, old @visitor)
+  }
+
+  if @has_gpu != true or id == @scene.id { return }
+  catch_up()
+  if @kept.shelf.plots.has(id) { show(id) }
+  save()
+}
+
+// Returns false if the shelf refuses, as it does once it's full.
+pub fn add(source: Name, fittings: Arrangement) -> Bool {
+  claim if old @has_gpu != true {
+    identical(@scene, old @scene) and identical(@kept, old @kept)
+  }
+
+  if @has_gpu != true { return false }
+  catch_up()
+  id = new_id(@kept)
+  is_added = @kept.shelf.add(id, source, fittings)
+  if is_added { show(id) }
+  save()
+  is_added
+}
+
+// Once the page is open, this is the only way from one garden to another.
+fn show(id: GardenId) {
+  spec left = old @scene
+
+  // The garden that's left goes back on the shelf with its pieces and all of its moss.
+  claim if (old @kept).shelf.plots.has(left.id) {
+    @kept.shelf.plots.get(left.id) is some(plot)
+      and left.garden.is_hung_with(plot.fittings)
+      and keeps_moss(left.wall.moss, plot.moss)
+  }
+
+  // The other opens as it was left, on a dry wall, with nothing selected or held.
+  claim if id != left.id and (old @kept).shelf.plots.get(id) is some(plot) {
+    @scene.garden.is_hung_with(plot.fittings) and @scene.wall.moss == plot.moss
+  }
+
+  claim @scene.id == id and @scene.wall.is_dry() and @scene.leaf is none and @visitor == Hand {}
+
+  @kept.shelf.keep(@scene)
+  (@scene, @visitor) = (@kept.shelf.world_of(id), Hand {})
+  @kept.last_opened = id
 }
 
 // ## Saving
 
-// This is only for opening the page. Later, it would lose the moss that's grown since a save.
-fn last_visit() -> World { @kept.value.to_world() }
-
-// This runs only as the page opens. A tab that hears of a damaged save later still has its garden.
-task tell_of_loss {
-  // The slot would set the text aside too, but not until its first save.
-  if @kept.is_unreadable {
-    _ = Storage.set(:local, "garden.unread", Storage.get(:local, "garden"))
-  }
-
-  loss = if @kept.is_unreadable { Loss.garden } else { @kept.value.loss() else return }
-
-  // A screen reader announces only what's added after the page has been drawn.
-  for _ in 0..2 { _ = await Window.next_frame() }
-  toasts.show(loss.notice, duration: 0s)
+fn stored_texts() -> Map<Text, Text> {
+  keys = Storage.keys(:local).filter(key => key.starts_with(archive.prefix))
+  Map.of_pairs(keys.filter_map(key => (copy key, try Storage.get(:local, key))))
 }
+
+fn new_id(kept: Archive) -> GardenId { kept.new_id(Clock.now(), Random.bytes(16)) }
+
+fn first_reading() -> Archive {
+  var found = Archive()
+  found.read(stored_texts(), new_id(found), false)
+  found.last_opened = found.starting_id()
+  found
+}
+
+// This is only for opening the page. Later, it would lose the moss that's grown since a save.
+fn last_visit() -> World { @kept.shelf.world_of(@kept.last_opened) }
 
 pub fn save() {
   // A tab that was frozen hasn't heard what the others saved meanwhile.
-  @kept.read_again()
-  current = Keepsake.of(@scene)
-  @saved_fittings = current.fittings
-  @kept.set(current)
+  catch_up()
+  @kept.shelf.keep(@scene)
+  @is_saved = @kept.write((key, text) => Storage.set(:local, key, text))
 }
 
-// A tab saves as it's hidden, since a phone may then end it without warning. It saves as it's shown
-// too, and so catches up with the other tabs before a person can change an old garden.
+// A tab saves as it opens, so that the next one finds its Cascade, and as it's hidden, since a
+// phone may then end it without warning. It saves as it's shown too, and so catches up with the
+// other tabs before a person can change an old garden.
 task save_on_coming_and_going {
   loop {
-    await Window.wait_for(["visibilitychange", "pagehide"])
     save()
+    @may_have_slept = not Window.is_visible()
+    await Window.wait_for(["visibilitychange", "pagehide"])
   }
+}
+
+fn follow_other_tab() {
+  shown = copy @scene.id
+  catch_up()
+
+  // The garden that has opened in its place may be a new Cascade, which no other tab knows of.
+  if @scene.id != shown { save() }
 }
 
 // Without this, a tab that was left open would save its old garden over a newer one.
-fn follow_other_tab() {
-  theirs = @kept.found else return
-
-  // A tab that hasn't heard of a fresh start mustn't undo it.
-  if theirs.wall_number < @scene.wall_number { return save() }
-
-  if theirs.wall_number > @scene.wall_number or theirs.fittings != @saved_fittings {
-    deselect()
-    (@scene.garden, @saved_fittings) = (Garden(theirs.fittings), theirs.fittings)
+fn catch_up() {
+  mine = copy @kept.shelf.plots[@scene.id]
+  @kept.read(stored_texts(), new_id(@kept), @may_have_slept)
+  theirs = @kept.shelf.plots.get(@scene.id) else {
+    show(@kept.first_id())
+    @kept.notices.push("“{mine.name}” was removed in another tab.")
+    return
   }
 
-  @scene.take_moss(theirs.moss(), theirs.wall_number)
+  if theirs.fittings != mine.fittings {
+    deselect()
+    @scene.garden = Garden(theirs.fittings)
+  }
+
+  @scene.take_moss(theirs.moss)
+}
+
+// ## Notices
+
+// A screen reader announces only what's added after the page has been drawn.
+fn wait_until_drawn() {
+  for _ in 0..2 { _ = await Window.next_frame() }
+}
+
+task show_notices {
+  run while not @kept.notices.is_empty()
+
+  await wait_until_drawn()
+  for notice in replace(edit @kept.notices, []) { toasts.show(notice, duration: 0s) }
+}
+
+// This notice goes by itself once a save has worked.
+task tell_of_refusal {
+  run while not @is_saved
+
+  await wait_until_drawn()
+  notice = "Your gardens couldn't be saved. Keep this page open."
+  while await toasts.show_with_button(notice, "Try again", duration: 0s) { save() }
 }

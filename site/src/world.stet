@@ -17,51 +17,27 @@ const steps_on_the_clock = 12 * 3600 * steps_a_second
 // Which of the shelf's gardens a world is. It's also the key that the garden is saved under.
 pub type GardenId = Text
 
-// `wall_number` counts the fresh starts, and `leaf` is one that a person is holding up to the
-// water.
+// `leaf` is one that a person is holding up to the water.
 pub type World {
   pub readonly id: GardenId,
   pub garden: Garden,
   pub readonly wall: Wall,
-  pub readonly wall_number: Size,
   pub pond: Pond = Pond {},
   pub leaf: Body? = none,
 }
-  // For as long as it's the same wall, moss never dies back, and never grows on a dry patch.
-  claim every method except [start_afresh, take_moss] {
-    @wall_number == old @wall_number
-      and keeps_moss(old @wall.moss, @wall.moss)
-      and grew_only_where_damp(old @wall.moss, @wall)
-  }
+  // It stays the same garden. Its moss never dies back, and never grows on a dry patch.
+  claim every method { @id == old @id and keeps_moss(old @wall.moss, @wall.moss) }
+  claim every method except [take_moss] { grew_only_where_damp(old @wall.moss, @wall) }
 
-pub fn World.new(fittings: [Fitting], take cover: Cover, wall_number: Size = 0, id: GardenId = "") -> World {
-  World { id, garden: Garden(fittings), wall: Wall(cover), wall_number }
+pub fn World.new(fittings: [Fitting], take cover: Cover, id: GardenId = "") -> World {
+  World { id, garden: Garden(fittings), wall: Wall(cover) }
 }
 
-pub fn World.start_afresh(edit self, fittings: [Fitting]) {
-  claim @wall_number > old @wall_number
-  claim @wall.is_dry() and every thickness in @wall.moss { thickness == 0 }
+// Takes in the moss that another tab has grown in this garden.
+pub fn World.take_moss(edit self, cover: Cover) {
+  claim is_merged(old @wall.moss, cover, @wall.moss) and @wall.damp == old @wall.damp
 
-  self = World(fittings, moss.bare(), wall_number: @wall_number + 1)
-}
-
-// Takes in the moss that another tab has grown on the wall with this number.
-pub fn World.take_moss(edit self, cover: Cover, wall_number: Size) {
-  claim @wall_number == max(wall_number, old @wall_number)
-  claim if wall_number > old @wall_number { @wall.moss == cover }
-  claim if wall_number == old @wall_number { is_merged(old @wall.moss, cover, @wall.moss) }
-  claim if wall_number < old @wall_number { @wall.moss == old @wall.moss }
-
-  // No patch loses moss or damp, unless that tab has started afresh.
-  claim if wall_number <= old @wall_number {
-    keeps_moss(old @wall.moss, @wall.moss) and @wall.damp == old @wall.damp
-  }
-
-  if wall_number == @wall_number {
-    @wall.merge(cover)
-  } else if wall_number > @wall_number {
-    (@wall, @wall_number) = (Wall(cover), wall_number)
-  }
+  @wall.merge(cover)
 }
 
 pub fn World.seconds(self) -> F32 {

@@ -1,0 +1,145 @@
+import json
+import test_tabs { BrowserTab, css, open_blank_tab, open_tab, wait }
+import ./display { Display }
+import ./helpers { PretendGpu, moss_of, saved_in }
+import ./keepsake { Keepsake }
+import ./rules/fitting { Fitting }
+import ./rules/moss
+
+with test_tabs
+
+const todays_save = Keepsake {
+  fittings: [Fitting { kind: :spout, x: 50 }, Fitting { kind: :stone, x: 50, y: 50 }],
+  cover: moss_of(90, 10),
+}
+
+fn open_on(saved: Keepsake?) -> BrowserTab {
+  tab = open_blank_tab()
+  tab.store(:local, "garden", saved.map(kept => json.encode(kept)))
+  tab.visit("/")
+  tab
+}
+
+// Time passes in this tab, but nothing is drawn. A cell is four pixels wide, and the wall's corner
+// is at (80, 64).
+fn open_running(saved: Keepsake? = none) -> BrowserTab {
+  tab = open_blank_tab()
+  tab.add_gpu()
+  tab.set_gpu_drawing(false)
+  tab.resize(800, 608)
+  tab.set_frame_rate(4)
+  if saved is some(kept) { tab.store(:local, "garden", json.encode(kept)) }
+  tab.visit("/")
+  tab
+}
+
+fn choose(tab: BrowserTab, target: Str) {
+  tab.click("Gardens")
+  tab.click(target)
+}
+
+// The shelf's names, with a star after the one that's marked as open.
+fn shelf_in(tab: BrowserTab) -> Text {
+  was_closed = not tab.is_visible("Close the shelf")
+  if was_closed { tab.click("Gardens") }
+  marks = tab.texts(css(".plots li")).map(card => if card.contains("Open now") { "*" } else { "" })
+  listed = tab.texts(css(".plots strong"))
+  expect tab.texts(css(".plots [aria-current=true]")) == [listed[marks.find("*") else 0]]
+  if was_closed { tab.click("Close the shelf") }
+  List.filled_by(listed.size, k => "{listed[k]}{marks[k]}").join(", ")
+}
+
+// Whether the open garden is the one that was last opened or not, this is its save.
+fn saved_as(tab: BrowserTab, name: Str) -> Keepsake {
+  json.decode<Keepsake>(tab.stored(:local, key_of(tab, name)) else "")
+}
+
+fn key_of(tab: BrowserTab, name: Str) -> Text {
+  key = tab.stored_keys(:local)
+    .first_where(one => tab.stored(:local, one) == json.encode(copy name))
+  key?.strip_suffix(".name") else "garden"
+}
+
+fn tally_in(tab: BrowserTab) -> List<Int> {
+  tab.texts(css(".tally dd")).filter_map(text => text.to_int())
+}
+
+fn take_down_a_piece(tab: BrowserTab) {
+  for key in ["n", "backspace"] { tab.press(key) }
+}
+
+test "today's save is My garden, which waits as it was left while another one runs" {
+  set_time_limit(8m)
+  tab = open_running(todays_save)
+  expect shelf_in(tab) == "My garden*" and saved_in(tab) == todays_save
+
+  // It's left between two of its regular saves, with moss that neither had.
+  wait(8s)
+  tab.press("n")
+  choose(tab, "Add Bell choir")
+  left = saved_as(tab, "My garden")
+  expect left.fittings == todays_save.fittings and left.cover != todays_save.cover
+  expect saved_in(tab).fittings.size == 19 and saved_in(tab).moss() == moss.bare()
+  expect tally_in(tab) == [300, 0, 0, 4200] and not tab.is_visible("Take it down")
+
+  wait(60s)
+  expect tally_in(tab).sum() == 4500 and tally_in(tab)[1] > 0
+  choose(tab, "Open My garden")
+  expect saved_in(tab) == left and tally_in(tab) == [300, 0, 0, 4200]
+  expect saved_as(tab, "Bell choir").moss() != moss.bare()
+  tab.reload()
+  expect shelf_in(tab) == "My garden*, Bell choir"
+}
+
+test "a copy has the same pieces on a bare wall, and what's done to it leaves the original alone" {
+  set_time_limit(8m)
+  tab = open_running()
+  take_down_a_piece(tab)
+  wait(60s)
+  choose(tab, "These pieces on a bare wall")
+  original = saved_as(tab, "Cascade")
+  expect original.fittings.size == 15 and original.moss() != moss.bare()
+  expect saved_as(tab, "Cascade 2") == Keepsake { ..original, cover: moss_of(0, 0) }
+
+  tab.point_at(css("canvas"), 564.0, 268.0)
+  tab.pointer_down()
+  tab.point_at(css("canvas"), 480.0, 200.0)
+  tab.pointer_up()
+  take_down_a_piece(tab)
+  wait(11s)
+  expect saved_in(tab).fittings.size == 14
+  expect saved_in(tab).fittings.has(Fitting { kind: :stone, x: 100, y: 34 })
+  expect saved_as(tab, "Cascade") == original
+
+  choose(tab, "Add Cascade")
+  expect shelf_in(tab) == "Cascade, Cascade 2, Cascade 3*" and saved_in(tab).fittings.size == 16
+}
+
+test "a tab's water and selection outlast opening its own garden, and what's done to another" {
+  set_time_limit(8m)
+  (tab, other) = (open_running(), open_running())
+  for key in ["n", "n"] { tab.press(key) }
+  wait(3s)
+  before = tally_in(tab)
+  choose(tab, "Open Cascade")
+  choose(other, "Add Mill race")
+  take_down_a_piece(other)
+  expect tally_in(tab) == before and before[1] > 0 and tab.is_visible("Weight 3")
+  expect shelf_in(tab) == "Cascade*, Mill race" and shelf_in(other) == "Cascade, Mill race*"
+
+  choose(tab, "Open Mill race")
+  take_down_a_piece(tab)
+  expect saved_as(tab, "Mill race").fittings.size == 10
+  expect saved_as(tab, "Cascade").fittings.size == 16
+}
+
+test "a page starts on the garden that was last opened in any tab" with Display = PretendGpu {} {
+  (tab, other) = (open_on(todays_save), open_tab("/"))
+  choose(other, "Add Twin stairs")
+  choose(tab, "Open My garden")
+  tab.reload()
+  expect shelf_in(tab) == "My garden, Twin stairs*"
+  choose(other, "Open My garden")
+  tab.close()
+  expect shelf_in(open_tab("/")) == "My garden*, Twin stairs"
+}
