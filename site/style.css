@@ -117,6 +117,17 @@ dialog.shelf { width: min(100vw - 1rem, 46rem); max-width: none; padding: 1rem; 
 .plots .row { --gap: 0; justify-content: end; padding: 0 0.2rem 0.2rem 0.5rem; }
 .plots .badge { margin-right: auto; }
 
+.sketch { width: 100%; border-radius: 0.6rem 0.6rem 0 0; background: #656c71; fill: none; stroke-linecap: round; }
+.sketch .moss { stroke: #3c7a1e; stroke-width: 2.6; opacity: 0.45; }
+.sketch .moss:first-child { opacity: 0.15; }
+.sketch .spring { stroke: #7fd8f2; stroke-width: 4; }
+.sketch .pool { stroke: #2a7078; stroke-width: 10; }
+.sketch .piece { stroke: #e3cf7a; }
+.sketch .stone { stroke: #dcd0bd; }
+.sketch .bell { stroke: #e8a23a; }
+.sketch .wheel { stroke: #c9a56a; }
+.sketch .hub { stroke: #4a4238; }
+
 /* A short, wide window has its room beside the wall, so there the bars stand over the grove. */
 @media (max-height: 32rem) and (min-aspect-ratio: 8/5) {
   main { --side: 8.75rem; --foot: 3.75rem; }

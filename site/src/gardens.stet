@@ -4,6 +4,7 @@ import widgets/dialog { Dialog }
 import ./names { Name }
 import ./rules/layouts { Layout }
 import ./shelf { Arrangement, Plot }
+import ./sketch { Sketch }
 import ./stage
 import ./world { GardenId }
 
@@ -62,6 +63,7 @@ view Card(id: GardenId, plot: Plot, on.open) {
 
   <li>
     <button class="plain" aria-label="Open {plot.name}" aria-current={@is_open} on.click={open()}>
+      <Sketch plot={plot}/>
       <strong>{plot.name}</strong>
     </button>
     <div class="row">

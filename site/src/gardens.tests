@@ -143,3 +143,20 @@ test "a page starts on the garden that was last opened in any tab" with Display 
   tab.close()
   expect shelf_in(open_tab("/")) == "My garden*, Twin stairs"
 }
+
+test "each garden's picture has its own pieces and moss" with Display = PretendGpu {} {
+  tab = open_on(todays_save)
+  choose(tab, "Add Bell choir")
+  take_down_a_piece(tab)
+  tab.click("Gardens")
+  (mine, choir) = (".plots li:nth-child(1) .sketch", ".plots li:nth-child(2) .sketch")
+  expect tab.count(css("{mine} .piece")) == 2 and tab.count(css("{choir} .piece")) == 18
+  expect tab.attribute(css("{mine} .stone"), "d") == "M50.0 50.0L50.0 50.0"
+
+  // The thick moss covers the upper 28 rows, and the thin all 56.
+  for (layer, rows) in [(1, 56), (3, 28)] {
+    path = tab.attribute(css("{mine} .moss:nth-child({layer})"), "d") else ""
+    expect path.split('M').list().size == rows + 1 and path.starts_with("M1 1h158M1 3h158")
+    expect tab.attribute(css("{choir} .moss:nth-child({layer})"), "d") == ""
+  }
+}
