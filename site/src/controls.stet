@@ -113,7 +113,7 @@ view Inspector(held: Fitting) {
   </div>
 }
 
-view Tool(label: Str, icon: icons.Drawing, ...button) {
+pub view Tool(label: Str, icon: icons.Drawing, ...button) {
   <button class="ghost small icon" aria-label={label} data-tip={label} ...>
     <Icon name={icon}/>
   </button>

@@ -1,6 +1,8 @@
 // The shelf, as a person sees it.
+import browser
 import icons { Icon }
 import widgets/dialog { Dialog }
+import ./controls { Tool }
 import ./names { Name }
 import ./rules/layouts { Layout }
 import ./shelf { Arrangement, Plot }
@@ -54,6 +56,7 @@ pub view Gardens(on.close) {
 }
 
 view Card(id: GardenId, plot: Plot, on.open) {
+  var is_renaming = false
   live is_open = id == stage.open_id
 
   fn open() {
@@ -68,6 +71,46 @@ view Card(id: GardenId, plot: Plot, on.open) {
     </button>
     <div class="row">
       if @is_open { <span class="badge primary">"Open now"</span> }
+      <Tool label="Rename {plot.name}" icon={icons.pencil} on.click={@is_renaming = true}/>
     </div>
+    if @is_renaming {
+      <Renaming id={id} name={plot.name} on.close={@is_renaming = false}/>
+    }
   </li>
+}
+
+view Renaming(id: GardenId, name: Name, on.close) {
+  var typed: Text = name
+  var refusal: names.Refusal? = none
+
+  fn submit() {
+    stage.rename(id, @typed) catch reason {
+      @refusal = reason
+      return
+    }
+
+    on.close()
+  }
+
+  <Dialog class="renaming" aria-label="Rename {name}" on.close={on.close()}>
+    <form on.submit={submit()}>
+      <label>
+        "A new name for “{name}”"
+        <input
+          aria-label="New name"
+          aria-invalid={@refusal is not none}
+          autocomplete="off"
+          autofocus
+          value={edit @typed}
+          on.input={@refusal = none}
+          on.mount={element.select()}
+        />
+      </label>
+      if @refusal is some(shown) { <p class="danger" role="alert">{shown.reason}</p> }
+      <footer>
+        <button type="button" on.click={on.close()}>"Cancel"</button>
+        <button class="primary">"Rename"</button>
+      </footer>
+    </form>
+  </Dialog>
 }

@@ -160,3 +160,63 @@ test "each garden's picture has its own pieces and moss" with Display = PretendG
     expect tab.attribute(css("{choir} .moss:nth-child({layer})"), "d") == ""
   }
 }
+
+fn rename(tab: BrowserTab, name: Str, typed: Str) {
+  tab.click("Rename {name}")
+  tab.type("New name", typed)
+  tab.click("Rename")
+}
+
+test "a garden is renamed by typing over its name, which changes no piece" {
+  set_time_limit(8m)
+  tab = open_running()
+  for target in ["Add Mill race", "Open Cascade"] { choose(tab, target) }
+  for key in ["n", "n"] { tab.press(key) }
+  wait(2s)
+  before = tally_in(tab)
+  choose(tab, "Rename Cascade")
+  for key in "space space F e r n space f a l l x backspace s space enter".split(' ') {
+    tab.press(key)
+  }
+
+  expect shelf_in(tab) == "Fern falls*, Mill race"
+  tab.press("escape")
+  expect saved_as(tab, "Fern falls").fittings == layouts.cascade
+  expect tab.is_visible("Weight 3") and tally_in(tab) == before
+}
+
+test "a name that's blank, too long or another garden's is refused, with a reason"
+    with Display = PretendGpu {} {
+  tab = open_on(none)
+  for target in ["Add Mill race", "Open Cascade"] { choose(tab, target) }
+  tab.click("Gardens")
+  for (typed, reason) in [
+    ("", "A garden needs a name."),
+    ("   ", "A garden needs a name."),
+    ("abcdefghijklmnopqrstuvwxy", "A name can have at most 24 characters."),
+    ("MILL RACE", "Another garden already has that name."),
+  ] {
+    rename(tab, "Cascade", typed)
+    expect tab.texts(css("form [role=alert]")) == [reason]
+    tab.click("Cancel")
+    expect shelf_in(tab) == "Cascade*, Mill race"
+  }
+
+  rename(tab, "Cascade", "Fern falls")
+  rename(tab, "Fern falls", "FERN FALLS")
+  rename(tab, "FERN FALLS", "abcdefghijklmnopqrstuvwx")
+  tab.click("These pieces on a bare wall")
+  tab.reload()
+  expect shelf_in(tab) == "abcdefghijklmnopqrstuvwx, Mill race, abcdefghijklmnopqrstuv 2*"
+}
+
+test "a garden that another tab renames keeps its water and its selection" {
+  set_time_limit(8m)
+  (tab, other) = (open_running(), open_running())
+  for key in ["n", "n"] { tab.press(key) }
+  wait(3s)
+  before = tally_in(tab)
+  other.click("Gardens")
+  rename(other, "Cascade", "Fern falls")
+  expect shelf_in(tab) == "Fern falls*" and tally_in(tab) == before and tab.is_visible("Weight 3")
+}

@@ -85,6 +85,17 @@ pub fn add(source: Name, fittings: Arrangement) -> Bool {
   is_added
 }
 
+pub fn rename(id: GardenId, typed: Str) {
+  claim if old @has_gpu != true {
+    identical(@scene, old @scene) and identical(@kept, old @kept)
+  }
+
+  if @has_gpu != true { return }
+  catch_up()
+  @kept.shelf.rename(id, typed)
+  save()
+}
+
 // Once the page is open, this is the only way from one garden to another.
 fn show(id: GardenId) {
   spec left = old @scene
