@@ -113,7 +113,8 @@ dialog.shelf { width: min(100vw - 1rem, 46rem); max-width: none; padding: 1rem; 
 .plots > li { display: grid; grid-template-rows: 1fr auto; border-radius: 0.6rem; background: #ffffff10; }
 .plots > li:has([aria-current="true"]) { box-shadow: 0 0 0 2px #e3c56f; }
 .plots button.plain { display: grid; align-content: start; border-radius: 0.6rem; text-align: start; }
-.plots strong { padding: 0.35rem 0.5rem 0; overflow-wrap: anywhere; }
+.plots strong { padding: 0.35rem 0.5rem 0; }
+.plots strong, .renaming label, .confirm h2, .toast { overflow-wrap: anywhere; }
 .plots .row { --gap: 0; justify-content: end; padding: 0 0.2rem 0.2rem 0.5rem; }
 .plots .badge { margin-right: auto; }
 

@@ -3,6 +3,7 @@ import browser
 import widgets/dialog { ConfirmDialog }
 import widgets/toasts { ToastList }
 import widgets/tooltips { Tooltips }
+import ./archive { Archive }
 import ./controls { Controls }
 import ./display { Display, WebGpu }
 import ./keys
@@ -24,6 +25,10 @@ claim never uses World.take_moss except [stage.catch_up]
 
 // The water starts over only with a new world, or with another tab's pieces.
 claim never uses Garden.new except [World.new, stage.catch_up]
+
+// A garden is removed only once a person has agreed, here or in the tab that left its mark.
+claim before Shelf.remove(_, _) { dialog.confirm returned true }
+claim never uses Shelf.take_removal except [Shelf.remove, Archive.read]
 
 // The page never starts its shelf over, and writes to the browser only to save it.
 claim never uses Shelf.new except [stage.first_reading]

@@ -823,7 +823,7 @@ test "no key that's pressed in a dialog changes the selected piece" {
   set_time_limit(8m)
   tab = open_on_phone(test_garden)
   for key in ["n", "n"] { tab.press(key) }
-  for clicks in ["Gardens", "Help"] {
+  for clicks in ["Gardens", "Help", "Gardens,Rename My garden"] {
     for target in clicks.split(',') { tab.click(target) }
     for key in editing_keys[..] + ["escape"] {
       tab.press(key)
@@ -831,6 +831,7 @@ test "no key that's pressed in a dialog changes the selected piece" {
     }
   }
 
+  tab.click("Close the shelf")
   tab.press("backspace")
   expect saved_in(tab).fittings == test_garden[..1] + test_garden[2..]
 }

@@ -30,7 +30,7 @@ pub view Gardens(on.close) {
           <Icon name={icons.x}/>
         </button>
       </header>
-      <ul class="plots">
+      <ul class="plots" tabindex="-1">
         for id in stage.gardens.ids() {
           <Card id={id} plot={stage.gardens.plots[id]} on.open={on.close()}/>
         }
@@ -57,11 +57,26 @@ pub view Gardens(on.close) {
 
 view Card(id: GardenId, plot: Plot, on.open) {
   var is_renaming = false
+  var is_removing = false
   live is_open = id == stage.open_id
 
   fn open() {
     stage.open(id)
     if stage.open_id == id { on.open() }
+  }
+
+  // A task stops with its view, so the question goes if the GPU is lost, or if another tab removes
+  // the garden.
+  task ask_to_remove {
+    run while @is_removing
+
+    question = "Remove “{plot.name}”?"
+    detail = "Its pieces and its moss will be gone for good."
+    if await dialog.confirm(question, detail: detail, accept: "Remove", is_destructive: true) {
+      stage.remove(id)
+    }
+
+    @is_removing = false
   }
 
   <li>
@@ -72,6 +87,12 @@ view Card(id: GardenId, plot: Plot, on.open) {
     <div class="row">
       if @is_open { <span class="badge primary">"Open now"</span> }
       <Tool label="Rename {plot.name}" icon={icons.pencil} on.click={@is_renaming = true}/>
+      <Tool
+        label="Remove {plot.name}"
+        icon={icons.trash_2}
+        disabled={stage.gardens.plots.size == 1}
+        on.click={@is_removing = true}
+      />
     </div>
     if @is_renaming {
       <Renaming id={id} name={plot.name} on.close={@is_renaming = false}/>

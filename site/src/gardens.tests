@@ -1,5 +1,5 @@
 import json
-import test_tabs { BrowserTab, css, open_blank_tab, open_tab, wait }
+import test_tabs { BrowserTab, css, open_blank_tab, open_tab, role, wait }
 import ./display { Display }
 import ./helpers { PretendGpu, moss_of, saved_in }
 import ./keepsake { Keepsake }
@@ -60,6 +60,10 @@ fn key_of(tab: BrowserTab, name: Str) -> Text {
   key?.strip_suffix(".name") else "garden"
 }
 
+fn remove(tab: BrowserTab, name: Str) {
+  for target in ["Gardens", "Remove {name}"[..], "Remove", "Close the shelf"] { tab.click(target) }
+}
+
 fn tally_in(tab: BrowserTab) -> List<Int> {
   tab.texts(css(".tally dd")).filter_map(text => text.to_int())
 }
@@ -113,6 +117,9 @@ test "a copy has the same pieces on a bare wall, and what's done to it leaves th
 
   choose(tab, "Add Cascade")
   expect shelf_in(tab) == "Cascade, Cascade 2, Cascade 3*" and saved_in(tab).fittings.size == 16
+  remove(tab, "Cascade 2")
+  choose(tab, "Add Cascade")
+  expect shelf_in(tab) == "Cascade, Cascade 3, Cascade 2*"
 }
 
 test "a tab's water and selection outlast opening its own garden, and what's done to another" {
@@ -126,6 +133,9 @@ test "a tab's water and selection outlast opening its own garden, and what's don
   take_down_a_piece(other)
   expect tally_in(tab) == before and before[1] > 0 and tab.is_visible("Weight 3")
   expect shelf_in(tab) == "Cascade*, Mill race" and shelf_in(other) == "Cascade, Mill race*"
+  choose(other, "Add Bare wall")
+  remove(other, "Bare wall")
+  expect tally_in(tab) == before and tab.is_visible("Weight 3")
 
   choose(tab, "Open Mill race")
   take_down_a_piece(tab)
@@ -219,4 +229,209 @@ test "a garden that another tab renames keeps its water and its selection" {
   other.click("Gardens")
   rename(other, "Cascade", "Fern falls")
   expect shelf_in(tab) == "Fern falls*" and tally_in(tab) == before and tab.is_visible("Weight 3")
+}
+
+const full_notice = "The shelf is full. Remove a garden to make room."
+
+fn fill_shelf(tab: BrowserTab) {
+  for _ in 2..=8 { choose(tab, "Add Cascade") }
+}
+
+test "a full shelf refuses, and removing a garden asks first" with Display = PretendGpu {} {
+  tab = open_on(none)
+  fill_shelf(tab)
+  choose(tab, "Open Cascade 3")
+  tab.click("Gardens")
+  expect tab.is_visible(full_notice) and tab.is_disabled("These pieces on a bare wall")
+  expect Layout.all.all(layout => tab.is_disabled("Add {layout.title}"))
+
+  tab.click("Remove Cascade 3")
+  expect tab.is_visible("Remove “Cascade 3”?")
+  tab.click("Cancel")
+  expect tab.count(css(".plots li")) == 8 and shelf_in(tab).contains("Cascade 3*")
+  for target in ["Remove Cascade 3", "Remove"] { tab.click(target) }
+  expect shelf_in(tab).starts_with("Cascade*, Cascade 2, Cascade 4")
+  expect tab.count(css(".plots li")) == 7 and not tab.is_visible(full_notice)
+  tab.click("Add Bare wall")
+  expect shelf_in(tab).ends_with("Cascade 8, Bare wall*") and not tab.is_visible("Dismiss")
+}
+
+test "an only garden can't be removed, even if there were two when the question was asked"
+    with Display = PretendGpu {} {
+  (tab, other) = (open_on(todays_save), open_tab("/"))
+  choose(other, "Add Mill race")
+  choose(tab, "Remove My garden")
+  remove(other, "Mill race")
+  tab.click("Remove")
+  expect shelf_in(tab) == "My garden*" and tab.is_disabled("Remove My garden")
+  expect saved_in(tab) == todays_save
+}
+
+test "a question goes if another tab removes its garden, and no key then reaches the wall"
+    with Display = PretendGpu {} {
+  (tab, other) = (open_on(todays_save), open_tab("/"))
+  choose(other, "Add Mill race")
+  tab.press("n")
+  choose(tab, each("Remove Mill race", "Rename Mill race"))
+  expect tab.is_visible("Cancel")
+  remove(other, "Mill race")
+  expect not tab.is_visible("Cancel")
+  tab.press("backspace")
+  expect saved_as(tab, "My garden") == todays_save
+}
+
+// The tab is frozen while another one does this, in a browser that starts with the same saves.
+fn sleep_through(tab: BrowserTab, deed: fn(BrowserTab)) {
+  tab.hide()
+  other = open_blank_tab(browser: "twin")
+  for key in tab.stored_keys(:local) { other.store(:local, key, tab.stored(:local, key)) }
+  other.visit("/")
+  deed(other)
+  other.hide()
+  for key in tab.stored_keys(:local) + other.stored_keys(:local) {
+    tab.store(:local, key, other.stored(:local, key), is_heard: false)
+  }
+}
+
+test "a tab whose garden is removed opens the first and says why, even if it was asleep"
+    with Display = PretendGpu {} {
+  (tab, other) = (open_on(none), open_tab("/"))
+  choose(other, "Add Mill race")
+  take_down_a_piece(other)
+  choose(tab, "Open Mill race")
+  tab.click("Gardens")
+  expect tab.count(css(".plots li:has([aria-current=true]) .piece")) == 11
+  for key in ["escape", "n"] { tab.press(key) }
+  if each(true, false) {
+    sleep_through(tab, twin => remove(twin, "Mill race"))
+    tab.show()
+  } else {
+    remove(other, "Mill race")
+  }
+
+  expect tab.is_visible("“Mill race” was removed in another tab, so the first garden was opened.")
+  expect not tab.is_visible("Take it down")
+  for one in [tab, other] {
+    expect shelf_in(one) == "Cascade*"
+    one.reload()
+    expect shelf_in(one) == "Cascade*" and saved_in(one).fittings == layouts.cascade
+  }
+}
+
+test "a late save doesn't bring back a garden that was removed" with Display = PretendGpu {} {
+  tab = open_on(todays_save)
+  choose(tab, "Add Mill race")
+  remove(tab, "My garden")
+  tab.store(:local, "garden", json.encode(todays_save))
+  expect shelf_in(tab) == "Mill race*" and shelf_in(open_tab("/")) == "Mill race*"
+}
+
+test "a tab that has slept can't add a ninth garden, or take a name that's now in use"
+    with Display = PretendGpu {} {
+  tab = open_on(todays_save)
+  tab.click("Gardens")
+  sleep_through(tab, twin => fill_shelf(twin))
+  tab.show()
+  expect tab.is_visible(full_notice) and tab.count(css(".plots li")) == 8
+  rename(tab, "My garden", "cascade 7")
+  expect tab.is_visible("Another garden already has that name.")
+}
+
+// Eight gardens, in a phone's window, with the first of them open.
+fn open_full_on_phone(width: Int, height: Int) -> BrowserTab {
+  tab = open_blank_tab()
+  tab.add_gpu()
+  tab.add_touch_screen()
+  tab.set_gpu_drawing(false)
+  tab.resize(width, height)
+  tab.set_frame_rate(4)
+  for k in 1..=8 {
+    id = "garden/00000000-0000-7000-8000-00000000000{k}"
+    tab.store(:local, id, json.encode(todays_save))
+    tab.store(:local, "{id}.name", json.encode("Garden {k}"))
+  }
+
+  tab.visit("/")
+  tab
+}
+
+fn is_on_screen(tab: BrowserTab, target: Str) -> Bool {
+  (box, window) = (tab.bounding_box(target), tab.bounding_box(css("canvas")))
+  box.x >= 0.0
+    and box.y >= 0.0
+    and box.x + box.width <= window.width
+    and box.y + box.height <= window.height
+}
+
+test "in a phone's window, the last of eight gardens can be opened, renamed and removed by touch" {
+  set_time_limit(8m)
+  (width, height) = each((360, 640), (640, 340))
+  tab = open_full_on_phone(width, height)
+  tab.tap("Gardens")
+  expect is_on_screen(tab, css(".shelf")) and not tab.overflows_horizontally(css(".shelf"))
+  expect tab.bounding_boxes(css(".shelf button")).all(box => min(box.width, box.height) >= 36.0)
+
+  // A swipe that begins on a garden scrolls the shelf, and opens nothing.
+  top = tab.bounding_box("Open Garden 8").y
+  tab.finger_down("Open Garden 1", 60.0, 90.0)
+  tab.finger_move("Open Garden 1", 60.0, -60.0)
+  tab.finger_up()
+  expect tab.bounding_box("Open Garden 8").y < top - 50.0
+
+  for target in ["Open Garden 8", "Gardens", "Rename Garden 8"] { tab.tap(target) }
+  expect is_on_screen(tab, css(".renaming")) and is_on_screen(tab, "Rename")
+  tab.type("New name", "W".repeat(24))
+  tab.tap("Rename")
+  expect shelf_in(tab).ends_with("Garden 7, {"W".repeat(24)}*")
+  expect not tab.overflows_horizontally(css(".shelf"))
+
+  tab.tap("Remove {"W".repeat(24)}")
+  expect is_on_screen(tab, "Remove") and not tab.overflows_horizontally(css(".confirm"))
+  tab.tap("Remove")
+  expect shelf_in(tab).starts_with("Garden 1*") and shelf_in(tab).ends_with("Garden 7")
+}
+
+fn press_by_keys(tab: BrowserTab, label: Str) {
+  target = role(:button, label)
+  for _ in 0..40 {
+    if tab.is_focused(target) { break }
+    tab.press("tab")
+  }
+
+  expect tab.is_focused(target) and is_on_screen(tab, target)
+  tab.press("enter")
+}
+
+test "in a phone's window, the last of eight gardens can be opened, renamed and removed by keys" {
+  set_time_limit(8m)
+  (width, height) = each((360, 640), (640, 340))
+  tab = open_full_on_phone(width, height)
+  for target in ["Gardens", "Open Garden 8"] { press_by_keys(tab, target) }
+  expect tab.is_focused("Gardens")
+  for target in ["Gardens", "Rename Garden 8"] { press_by_keys(tab, target) }
+  for key in ["Z", "enter"] { tab.press(key) }
+  expect shelf_in(tab).ends_with("Garden 7, Z*") and tab.is_focused(role(:button, "Rename Z"))
+
+  for target in ["Remove Z", "Remove"] { press_by_keys(tab, target) }
+  expect shelf_in(tab).starts_with("Garden 1*") and shelf_in(tab).ends_with("Garden 7")
+  expect tab.count(css(".shelf:focus-within")) == 1
+  press_by_keys(tab, "Add Mill race")
+  expect shelf_in(tab).ends_with("Garden 7, Mill race*")
+}
+
+test "the shelf and its questions close if the GPU goes, and Enter then answers none of them" {
+  set_time_limit(8m)
+  tab = open_full_on_phone(640, 340)
+  before = shelf_in(tab)
+  for question in ["Remove", "Rename"] {
+    choose(tab, "{question} Garden 8")
+    if question == "Rename" { tab.type("New name", "Z") }
+    tab.focus(question)
+    tab.lose_gpu(missing_for: 1s)
+    wait(500ms)
+    expect tab.count(css("dialog")) == 0
+    tab.press("enter")
+    wait(2s)
+    expect tab.count(css("dialog")) == 0 and shelf_in(tab) == before
+  }
 }

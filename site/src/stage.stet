@@ -96,6 +96,18 @@ pub fn rename(id: GardenId, typed: Str) {
   save()
 }
 
+pub fn remove(id: GardenId) {
+  claim if old @has_gpu != true {
+    identical(@scene, old @scene) and identical(@kept, old @kept)
+  }
+
+  if @has_gpu != true { return }
+  catch_up()
+  @kept.shelf.remove(id)
+  if not @kept.shelf.plots.has(@scene.id) { show(@kept.first_id()) }
+  save()
+}
+
 // Once the page is open, this is the only way from one garden to another.
 fn show(id: GardenId) {
   spec left = old @scene
@@ -170,7 +182,7 @@ fn catch_up() {
   @kept.read(stored_texts(), new_id(@kept), @may_have_slept)
   theirs = @kept.shelf.plots.get(@scene.id) else {
     show(@kept.first_id())
-    @kept.notices.push("“{mine.name}” was removed in another tab.")
+    @kept.notices.push("“{mine.name}” was removed in another tab, so the first garden was opened.")
     return
   }
 
