@@ -80,23 +80,35 @@ main > footer {
   text-align: center;
 }
 
-.tally { display: flex; gap: 0.35rem; }
+.tally { display: flex; align-items: baseline; gap: 0.35rem; }
 .tally dt { color: #bfd3cd; font-weight: normal; }
 .tally dd { min-width: 2.4rem; margin: 0; text-align: left; }
 
-/* The notice of a lost save hangs in the sky, clear of the wall and the bars. */
-main:has(.toast) { --head: 3rem; }
+/* Notices hang in the sky, clear of the wall, the bars and any dialog. If there are more than fit
+   there, they scroll. */
+main:has(.toast) { --notices: 1; --head: min(var(--notices) * 3rem, 36vh); }
+main:has(.toast:nth-child(2)) { --notices: 2; }
+main:has(.toast:nth-child(3)) { --notices: 3; }
+main:has(.toast:nth-child(4)) { --notices: 4; }
+main:has(.toast) dialog { top: var(--head); max-height: calc(100dvh - var(--head) - 1rem); }
 
-.toasts { --toasts-inset: 0.25rem calc(var(--side) + 0.5rem) auto; width: fit-content; margin: 0 auto; }
+.toasts {
+  --toasts-inset: 0.25rem calc(var(--side) + 0.5rem) auto;
+  width: fit-content;
+  max-height: calc(var(--head) - 0.25rem) !important; /* The widget sets its own on the element. */
+  margin: 0 auto;
+  overflow-y: auto;
+}
 
 .toast {
   align-items: center;
+  margin: 0.25rem 0 0;
+  box-shadow: none;
   padding: 0.15rem 0.4rem 0.15rem 0.9rem;
   font-size: 0.8rem;
   line-height: 1.2;
 }
 
-/* The shelf may cover the wall, but it keeps below the notices. */
 dialog.shelf { width: min(100vw - 1rem, 46rem); max-width: none; padding: 1rem; }
 .shelf h2, .shelf h3, .shelf p { margin: 0; }
 .shelf header { justify-content: space-between; }
@@ -104,21 +116,42 @@ dialog.shelf { width: min(100vw - 1rem, 46rem); max-width: none; padding: 1rem; 
 .plots {
   display: grid;
   grid-template-columns: repeat(auto-fill, minmax(8.5rem, 1fr));
-  gap: 0.75rem;
+  gap: 0.9rem 0.75rem;
   margin: 0;
   padding: 0;
   list-style: none;
 }
 
-.plots > li { display: grid; grid-template-rows: 1fr auto; border-radius: 0.6rem; background: #ffffff10; }
+.plots > li {
+  position: relative;
+  display: grid;
+  grid-template-rows: 1fr auto;
+  border-radius: 0.6rem;
+  background: #ffffff10;
+}
+
 .plots > li:has([aria-current="true"]) { box-shadow: 0 0 0 2px #e3c56f; }
 .plots button.plain { display: grid; align-content: start; border-radius: 0.6rem; text-align: start; }
 .plots strong { padding: 0.35rem 0.5rem 0; }
 .plots strong, .renaming label, .confirm h2, .toast { overflow-wrap: anywhere; }
-.plots .row { --gap: 0; justify-content: end; padding: 0 0.2rem 0.2rem 0.5rem; }
-.plots .badge { margin-right: auto; }
+.plots .row { --gap: 0; justify-content: end; padding: 0.2rem; }
+.plots .badge {
+  position: absolute;
+  inset: -0.6rem auto auto 0.5rem;
+  background: #e3c56f;
+  color: #1c1a10;
+  font-size: 0.75rem;
+  pointer-events: none;
+}
 
-.sketch { width: 100%; border-radius: 0.6rem 0.6rem 0 0; background: #656c71; fill: none; stroke-linecap: round; }
+.sketch {
+  width: 100%;
+  border-radius: 0.6rem 0.6rem 0 0;
+  background: #656c71;
+  fill: none;
+  stroke-linecap: round;
+}
+
 .sketch .moss { stroke: #3c7a1e; stroke-width: 2.6; opacity: 0.45; }
 .sketch .moss:first-child { opacity: 0.15; }
 .sketch .spring { stroke: #7fd8f2; stroke-width: 4; }

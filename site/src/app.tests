@@ -708,6 +708,33 @@ test "the notice covers no peg and no button, and stays while a piece is selecte
   }
 }
 
+test "however many notices there are, they cover no peg, no button and none of the shelf" {
+  set_time_limit(8m)
+  tab = open_on_phone(full_wall, cover: "?")
+  for k in 1..=each(1, 7) {
+    id = "garden/00000000-0000-7000-8000-00000000000{k}"
+    tab.store(:local, "{id}.name", json.encode("Garden with a long name{k}"))
+    tab.store(:local, id, "junk")
+  }
+
+  for (width, height) in [(640, 340), (640, 401), (360, 640), (1280, 600)] {
+    tab.resize(width, height)
+    (sky, notices) = (tab.bounding_box(css(".toasts")), tab.bounding_boxes(css(".toast")))
+    expect notices.size >= 2 and notices[..2].all(notice => is_inside(notice, sky))
+    tab.click("Gardens")
+    boxes = tab.bounding_boxes(css(".bar, .hint, .tally, .shelf")) + [box_of_pegs(tab)]
+    expect not boxes.any(box => box.overlaps(sky))
+    expect is_inside(tab.bounding_box(css(".shelf")), tab.bounding_box(css("canvas")))
+    tab.click("Close the shelf")
+  }
+
+  // Those that don't fit can be scrolled to.
+  tab.scroll_by(css(".toast:first-child"), 0.0, 1000.0)
+  wait(1s)
+  oldest = tab.bounding_box(css(".toast:last-child"))
+  expect oldest.y + oldest.height < tab.bounding_box(css("#clearing")).y + 1.0
+}
+
 type PieceCount = Int where 0 <= it <= 40
 type Damage = unharmed | cut_short(u16) | stray_peg(u8) | moss_cut_short(u16) | moss_smudged(u16)
 

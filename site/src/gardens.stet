@@ -84,8 +84,8 @@ view Card(id: GardenId, plot: Plot, on.open) {
       <Sketch plot={plot}/>
       <strong>{plot.name}</strong>
     </button>
+    if @is_open { <span class="badge">"Open now"</span> }
     <div class="row">
-      if @is_open { <span class="badge primary">"Open now"</span> }
       <Tool label="Rename {plot.name}" icon={icons.pencil} on.click={@is_renaming = true}/>
       <Tool
         label="Remove {plot.name}"

@@ -435,3 +435,102 @@ test "the shelf and its questions close if the GPU goes, and Enter then answers 
     expect tab.count(css("dialog")) == 0 and shelf_in(tab) == before
   }
 }
+
+// Oldest first.
+fn notices_in(tab: BrowserTab) -> List<Text> {
+  tab.texts(css(".toast")).map(text => text.replace(" ×", "")).reversed()
+}
+
+// Three gardens are saved, and the second was last open. Their page has been left.
+fn leave_three(tab: BrowserTab) {
+  for target in ["Add Cascade", "Add Mill race", "Open Cascade"] { choose(tab, target) }
+  tab.close()
+}
+
+test "a garden that can't be read is named, set aside and left off, and costs no other"
+    with Display = PretendGpu {} {
+  leave_three(open_on(todays_save))
+  tab = open_blank_tab()
+  (key, third) = (key_of(tab, "Cascade"), saved_as(tab, "Mill race"))
+  whole = tab.stored(:local, key) else ""
+  damaged = each(whole.replace(`"x":121`, `"x":200`), whole.first_bytes(40), "")
+  tab.store(:local, key, damaged)
+  tab.visit("/")
+  expect shelf_in(tab) == "My garden*, Mill race"
+  expect notices_in(tab) == ["“Cascade” couldn't be read, so it was left off the shelf."]
+  expect saved_in(tab) == todays_save and saved_as(tab, "Mill race") == third
+  expect tab.stored(:local, "{key}.unread") == damaged
+
+  tab.reload()
+  expect shelf_in(tab) == "My garden*, Mill race" and notices_in(tab) == []
+}
+
+test "each garden that has lost moss or pieces is named, whether it's the open one or not"
+    with Display = PretendGpu {} {
+  leave_three(open_on(todays_save))
+  tab = open_blank_tab()
+  crowded = Keepsake { fittings: layouts.cascade + layouts.cascade }
+  tab.store(:local, key_of(tab, "Mill race"), json.encode(crowded))
+  smudged = Keepsake { fittings: layouts.cascade, cover: "?" }
+  tab.store(:local, key_of(tab, "Cascade"), json.encode(smudged))
+  tab.visit("/")
+  expect shelf_in(tab) == "My garden, Cascade*, Mill race"
+  expect saved_in(tab) == Keepsake { ..smudged, cover: moss_of(0, 0) }
+  expect saved_as(tab, "My garden") == todays_save
+  expect notices_in(tab) == [
+    "Part of “Cascade” couldn't be read, so the moss was lost.",
+    "Some pieces of “Mill race” didn't fit on the wall.",
+  ]
+}
+
+test "a Cascade that's started after damage doesn't replace the garden that an older tab shows"
+    with Display = PretendGpu {} {
+  older = open_on(each(todays_save, none))
+  wait(1s)
+  take_down_a_piece(older)
+  (name, mine, is_heard) = (shelf_in(older).replace("*", ""), saved_in(older), each(true, false))
+  for key in older.stored_keys(:local) { older.store(:local, key, "junk", is_heard: is_heard) }
+
+  newer = open_tab("/")
+  subject = if name == "My garden" { "“My garden”" } else { "A saved garden" }
+  expect shelf_in(newer) == "Cascade*" and saved_in(newer).fittings == layouts.cascade
+  expect notices_in(newer) == ["{subject} couldn't be read, so a new one was started."]
+
+  expect shelf_in(older) == "{name}*, Cascade" and shelf_in(newer) == "{name}, Cascade*"
+  expect saved_as(older, name) == mine and notices_in(older) == []
+}
+
+test "a tab that wakes to a damaged garden says that it has put back its own copy"
+    with Display = PretendGpu {} {
+  tab = open_on(todays_save)
+  choose(tab, "Add Mill race")
+  tab.hide()
+  tab.store(:local, "garden", "junk", is_heard: false)
+  tab.show()
+  expect notices_in(tab) == ["“My garden” couldn't be read, so it's as this tab last saw it."]
+  expect saved_as(tab, "My garden") == todays_save
+}
+
+const refusal_notice = "Your gardens couldn't be saved. Keep this page open."
+
+test "if the browser refuses a save, the page says so and keeps every garden"
+    with Display = PretendGpu {} {
+  tab = open_on(todays_save)
+  tab.set_storage_full(true)
+  choose(tab, "Add Mill race")
+  take_down_a_piece(tab)
+  choose(tab, "Add Bell choir")
+  tab.click("Gardens")
+  rename(tab, "Mill race", "Weir")
+  tab.click("Open My garden")
+  tab.click("Try again")
+  expect tab.is_visible(refusal_notice) and notices_in(tab).size == 1
+  expect shelf_in(tab) == "My garden*, Weir, Bell choir"
+
+  tab.set_storage_full(false)
+  choose(tab, "Open Weir")
+  expect not tab.is_visible(refusal_notice)
+  tab.reload()
+  expect shelf_in(tab) == "My garden, Weir*, Bell choir" and saved_in(tab).fittings.size == 11
+  expect saved_as(tab, "My garden") == todays_save
+}
