@@ -13,6 +13,7 @@ import uuid
 import ./keepsake { Keepsake, Loss }
 import ./names { Name }
 import ./rules/layouts { Layout }
+import ./rules/moss { keeps_moss }
 import ./shelf { Plot, Shelf }
 import ./world { GardenId }
 
@@ -54,6 +55,15 @@ pub fn Archive.starting_id(self) -> GardenId {
 
 // Takes in whatever has changed in the browser. If no garden is left, Cascade starts as `new_id`.
 pub fn Archive.read(edit self, texts: Map<Text, Text>, new_id: GardenId, may_have_slept: Bool) {
+  // Whatever the browser holds, this tab loses no garden and no moss, except by a mark of removal.
+  claim every id, was in old @shelf.plots {
+    @shelf.removed.has(id) or (@shelf.plots.get(id) is some(now) and keeps_moss(was.moss, now.moss))
+  }
+
+  claim every id in @shelf.removed {
+    (old @shelf).removed.has(id) or any key, _ in texts { key.strip_suffix(".removed") == id }
+  }
+
   before = replace(edit @texts, texts)
   for key, _ in texts {
     if key.strip_suffix(".removed") is some(id) { @shelf.take_removal(id) }
@@ -128,6 +138,8 @@ table notice_of(loss: Loss, garden: Str, is_shelf_empty: Bool) -> Text {
 // Saves whatever the browser lacks, and returns false if any of it was refused. `store` sets a key,
 // or with none removes it.
 pub fn Archive.write(edit self, store: fn(Str, Str?) -> Bool) -> Bool {
+  claim identical(@shelf, old @shelf)
+
   var is_saved = true
   for (key, text) in @wanted() {
     if @texts.get(key) == text { continue }

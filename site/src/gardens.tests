@@ -49,7 +49,6 @@ fn shelf_in(tab: BrowserTab) -> Text {
   List.filled_by(listed.size, k => "{listed[k]}{marks[k]}").join(", ")
 }
 
-// Whether the open garden is the one that was last opened or not, this is its save.
 fn saved_as(tab: BrowserTab, name: Str) -> Keepsake {
   json.decode<Keepsake>(tab.stored(:local, key_of(tab, name)) else "")
 }
@@ -509,6 +508,15 @@ test "a tab that wakes to a damaged garden says that it has put back its own cop
   tab.show()
   expect notices_in(tab) == ["“My garden” couldn't be read, so it's as this tab last saw it."]
   expect saved_as(tab, "My garden") == todays_save
+}
+
+test "a key can't reach the wall after a notice is dismissed over the shelf" {
+  set_time_limit(8m)
+  tab = open_running(Keepsake { ..todays_save, cover: "?" })
+  tab.press("n")
+  choose(tab, "Dismiss")
+  tab.press("backspace")
+  expect tab.is_visible("Close the shelf") and saved_in(tab).fittings == todays_save.fittings
 }
 
 const refusal_notice = "Your gardens couldn't be saved. Keep this page open."

@@ -1,4 +1,5 @@
 // The gardens that a person keeps. No other module can write a Shelf's fields.
+import unicode
 import ./names { Name }
 import ./rules/fitting { Fitting }
 import ./rules/garden { most_pieces }
@@ -54,6 +55,7 @@ pub fn Shelf.add(edit self, id: GardenId, source: Name, fittings: Arrangement) -
   claim if result { changed_only(old self, self, id) } else { identical(self, old self) }
   claim if result {
     @plots.get(id) is some(added)
+      and not names.is_taken(added.name, old @names_besides(id))
       and added.fittings == fittings
       and every thickness in added.moss { thickness == 0 }
   }
@@ -71,12 +73,16 @@ pub fn Shelf.rename(edit self, id: GardenId, typed: Str) {
     @plots.get(other) is some(now) and now.fittings == was.fittings and now.moss == was.moss
   }
 
+  claim if succeeds and @plots.get(id) is some(plot) {
+    plot.name == unicode.trim(typed) and not names.is_taken(plot.name, old @names_besides(id))
+  }
+
   name = names.from_typed(typed, @names_besides(id))
   if edit @plots.get(id) is some(plot) { plot.name = name }
 }
 
 pub fn Shelf.remove(edit self, id: GardenId) {
-  claim changed_only(old self, self, id)
+  claim changed_only(old self, self, id) and @plots.size >= min(old @plots.size, 1)
   claim if old @plots.size > 1 { @removed.has(id) } else { identical(self, old self) }
 
   if @plots.size > 1 { @take_removal(id) }
