@@ -147,13 +147,10 @@ dialog.shelf { width: min(100vw - 1rem, 46rem); max-width: none; padding: 1rem; 
 .sketch {
   width: 100%;
   border-radius: 0.6rem 0.6rem 0 0;
-  background: #656c71;
   fill: none;
   stroke-linecap: round;
 }
 
-.sketch .moss { stroke: #3c7a1e; stroke-width: 2.6; opacity: 0.45; }
-.sketch .moss:first-child { opacity: 0.15; }
 .sketch .spring { stroke: #7fd8f2; stroke-width: 4; }
 .sketch .pool { stroke: #2a7078; stroke-width: 10; }
 .sketch .piece { stroke: #e3cf7a; }

@@ -1,3 +1,4 @@
+import codec
 import json
 import test_tabs { BrowserTab, css, open_blank_tab, open_tab, role, wait }
 import ./display { Display }
@@ -162,11 +163,10 @@ test "each garden's picture has its own pieces and moss" with Display = PretendG
   expect tab.count(css("{mine} .piece")) == 2 and tab.count(css("{choir} .piece")) == 18
   expect tab.attribute(css("{mine} .stone"), "d") == "M50.0 50.0L50.0 50.0"
 
-  // The thick moss covers the upper 28 rows, and the thin all 56.
-  for (layer, rows) in [(1, 56), (3, 28)] {
-    path = tab.attribute(css("{mine} .moss:nth-child({layer})"), "d") else ""
-    expect path.split('M').list().size == rows + 1 and path.starts_with("M1 1h158M1 3h158")
-    expect tab.attribute(css("{choir} .moss:nth-child({layer})"), "d") == ""
+  // A picture's file ends with its pixels.
+  for (sketch, cover) in [(mine, todays_save.moss()), (choir, moss.bare())] {
+    address = tab.attribute(css("{sketch} image"), "href") else ""
+    expect (codec.from_base64(address.cut(',').1 else "") else []).ends_with(cover)
   }
 }
 

@@ -1,18 +1,14 @@
 // A small picture of a garden, for the shelf. It's measured in cells, as the wall is.
+import codec
 import shading { Vec2, vec2 }
 import ./rules/fitting { Fitting }
-import ./rules/moss { Cover, columns, patch_size, rows }
+import ./rules/moss { Cover, columns, rows }
 import ./rules/piece { Piece }
 import ./shelf { Plot }
 
-// Moss is drawn in layers, each over the patches that are at least this thick.
-const layers: List<u8> = [1, 20, 70, 150]
-
 pub view Sketch(plot: Plot) {
   <svg class="sketch" viewBox="0 0 160 112" aria-hidden="true">
-    for least in layers {
-      <path class="moss" d={moss_path(plot.moss, least)}/>
-    }
+    <image href={moss_picture(plot.moss)} width="160" height="112"/>
     <path class="spring" d="M5 7H155"/>
     <path class="pool" d="M0 112H160"/>
     for k, hung in plot.fittings key k {
@@ -24,23 +20,27 @@ pub view Sketch(plot: Plot) {
   </svg>
 }
 
-// A line through each run of such patches in a row.
-fn moss_path(cover: Cover, least: u8) -> Text {
-  var path = ""
-  for row in 0..rows {
-    var run = 0
-    for column in 0..=columns {
-      if column < columns and cover[row * columns + column] >= least {
-        run += 1
-      } else if run > 0 {
-        (x, y) = ((column - run) * patch_size + 1, row * patch_size + 1)
-        path.add("M{x} {y}h{(run - 1) * patch_size}")
-        run = 0
-      }
-    }
+// A color for each thickness of moss, from bare stone to deep green, as blue, green, red and a 0.
+const shades: List<u8> = List.filled_by(256, k => shade(k)).flat_map(color => color)
+
+fn shade(thickness: Int) -> List<u8> {
+  green = (F64(min(thickness, 150)) / 150.0).sqrt()
+  stone_and_moss = [(113.0, 26.0), (108.0, 118.0), (101.0, 52.0), (0.0, 0.0)]
+  stone_and_moss.map(((bare, lush)) => u8((bare + (lush - bare) * green).to_int_clamped(0, 255)))
+}
+
+// A BMP file with a pixel for each patch. As shapes, speckled moss would take seconds to draw.
+fn moss_picture(cover: Cover) -> Url {
+  start = 54 + shades.size
+  var file = concat(["BM"])
+
+  // A negative height puts the top row first. 0x80001 is one plane, of eight bits to a pixel.
+  for word in [start + cover.size, 0, start, 40, columns, -rows, 0x8_0001, 0, 0, 0, 0, 0, 0] {
+    file.put_le32(u32.wrap(word))
   }
 
-  path
+  Url.picture("data:image/bmp;base64,{codec.base64(file + shades + cover)}")
+    else panic("it's a BMP")
 }
 
 // Every piece is a rod with round ends, so it's drawn as one thick line.
