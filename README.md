@@ -18,14 +18,15 @@ It needs WebGPU.
 - **Rename** takes 1 to 24 characters, once outer spaces are dropped, and refuses another garden's name in any letter case. A character is what a reader sees as one, such as a letter with its accent, or a flag.
 - **Remove** asks first. If the garden was open, the first that's left opens. An only garden can't be removed.
 
-**Tabs** share the shelf, but each has its own open garden. A page starts on the garden that was last opened in any tab, or else the first. Tabs on the same garden share its pieces and moss, and the water starts again when another tab changes the pieces. Nothing else that another tab does disturbs the water or the selection, unless it removes the open garden. Then the first that's left opens, and a notice says why. A removed garden stays removed. If tabs add or rename at once, every garden is kept, even past eight or under one name. Whenever none is left, Cascade is started.
+**Tabs** share the shelf, but each has its own open garden. A page starts on the garden that was last opened in any tab, or else the first. Tabs on the same garden share its pieces and moss, and the water starts again when another tab changes the pieces. Nothing else that another tab does disturbs the water or the selection, unless it removes the open garden. Then the first that's left opens, and a notice says why. That counts as opening it. A removed garden stays removed. If tabs add or rename at once, every garden is kept, even past eight or under one name. Whenever none is left, Cascade is started.
 
 **Saves.** The browser keeps each garden by itself, so damage to one costs no other. They're saved after each change, every ten seconds, and as a tab is hidden, closed or reloaded. A first visit has one garden, "Cascade", and the save from before there was a shelf is "My garden". If the browser refuses a save, a notice says so, and the page keeps every garden and tries again at each save.
 
 - A garden that can't be read is left off the shelf, and its text is set aside under its key with `.unread` added. If only its moss can't be read, its pieces hang on a bare wall, and if it has more than 28, the rest are left out. In each case a notice names the garden, if its name can be read, and says what was lost.
 - A tab that's already open puts a damaged garden back at its next save. A Cascade that another tab has started meanwhile is a garden of its own, so both are kept. There's no notice in that tab unless it was hidden, when it may have slept through changes that are now lost.
-- A garden whose name can't be read is called "My garden".
-- A notice stays until it's dismissed or the page is left. In a short window the wall makes room for it, and goes back afterward.
+- A garden whose name can't be read is called "My garden", with no notice.
+- A page from before the shelf that's still open goes on sharing "My garden". If it starts afresh, that replaces the pieces, but a newer tab keeps the moss.
+- A notice stays until it's dismissed or the page is left, except that one about a refused save goes once a save has worked. In a short window the wall makes room for it, and goes back afterward.
 
 ## Running it
 
@@ -47,18 +48,23 @@ These are proved, for any arrangement of pieces:
 - **A swing crushes nothing.** It leaves each cell of water where it was in its tube, and no tube holds more than fits in it. In each step, a falling drop leaves the air only at the waterline or by a tube's mouth, and anything else that it meets can only move it. No other water gets to the pool or into a tube, and none runs out of a tube whose mouth is up.
 - **A tube tips only when the leverage of its water beats its counterweight.** Leverage is the sum of each cell's distance from the pivot, which is negative behind it. At each step a tube's mouth goes down if the water wins, and otherwise comes back up, until it reaches the end of its swing. So an empty tube never tips, and a full one always does. A flood can hold a light tube down for as long as it lasts, since its water goes on winning.
 - **Tinkering tips nothing.** A tube that's moved, turned or weighted keeps its tilt and its water. One that's resized starts again at rest, and its water joins the air, as it does if the tube is taken down. Hanging, changing or taking down a piece leaves the other pieces, the falling drops, the spring, the pool and the moss just as they were.
-- **Moss never dies back, and never grows on a dry patch.** That holds for each whole step, and a dry wall stays dry while no water falls. A save holds the moss exactly. When another tab's moss is taken in for the same wall, each patch keeps the thicker of the two, even if it's dry in this tab. Starting afresh brings a new, bare wall, and happens only after a person has agreed to it.
-- **The pointer, the keys and the buttons take no moss away,** unless they start afresh. Otherwise they can only change the world through `tinker` in stage.stet, and each change that's passed to it is proved to keep the wall, so none can put back an earlier one. The save that follows a change is only tested.
-- **A person can't change a garden that can't be seen.** While the page has no GPU, no key, button or touch selects, changes or takes down a piece, holds a leaf, calls the koi or starts afresh. That the page notices the GPU going and coming back is only tested.
+- **Moss never dies back, and never grows on a dry patch.** That holds for each whole step, and a dry wall stays dry while no water falls. A save holds the moss exactly. When another tab's moss is taken in, each patch keeps the thicker of the two, even if it's dry in this tab.
+- **The pointer, the keys and the buttons take no moss from the open garden.** They can only change it through `tinker` in stage.stet, and each change that's passed to it is proved to keep the wall, so none can put back an earlier one. The save that follows a change is only tested.
+- **Nothing done to one garden on a tab's shelf changes another.** Adding, renaming or removing one, putting the open one back, or taking in a save of one leaves every other's name, pieces and moss alone. Renaming changes only the name.
+- **A tab loses no garden from its shelf, and no moss, unless that garden is removed,** whatever the browser holds or refuses. It's removed only after a person has said yes to a question, or when the browser has a mark of its removal, and then it never comes back to that tab. A person can't remove the only one. That the question names the right garden, and that it's the one that's marked, is only tested.
+- **A garden opens as it was left.** The one that was open goes back on the shelf with its pieces and all of its moss. The other has just the pieces and moss that the shelf has for it, on a dry wall, with nothing selected or held. Opening the open one changes neither its world nor the selection.
+- **A shelf of eight or more refuses another.** One that's added has the pieces that it was given, and no moss. A typed name is accepted just when it has 1 to 24 characters without its outer spaces, and isn't among the others' in any letter case, and a copy's name isn't among them either. Listing the others' names, and which number a copy gets, are only tested.
+- **A person can't change a garden that can't be seen.** While the page has no GPU, no key, button or touch selects, changes or takes down a piece, holds a leaf, calls the koi, or opens, adds, renames or removes a garden. That the page notices the GPU going and coming back is only tested.
 - **A save has every piece,** with its peg and its settings, and a garden that's made from it has the same ones. Writing it to the browser and reading it back are only tested.
 
 Where the proofs stop:
 
 - The claims and the code share their geometry: the tubes' sizes and weights, the pieces' outlines, and where a mouth begins and ends. That's only tested, as is where poured or spilled water enters the air. A tube's outline stops short of its lip, so water from below can get into the last two or three cells of its mouth. The waterline is proved to stay at the foot of the wall.
 - They say where water may go, and where moss may grow. That a tube does fill and empty, and that moss does grow, is only tested.
-- Only stage.stet can write the variable that holds the world, and the claims in app.stet limit which code may make a world or a garden, swing a tube or take in moss. That stage.stet's own code keeps the moss as it runs the clock, saves and follows another tab is only tested.
+- Only stage.stet can write the variables that hold the world and the shelf, and the claims in app.stet limit which code may make a world or a garden, swing a tube, take in moss, remove a garden or write to the browser. That stage.stet's own code keeps the moss as it runs the clock, saves and follows another tab is only tested, as is that each button acts on its own garden.
+- They're about one tab's shelf. What archive.stet writes under each key, and so what another tab or a later visit finds, is only tested.
 
-A piece's index is checked at run time, whenever the piece is changed or taken down. So are a saved garden's pegs and settings, as it's read.
+A piece's index is checked at run time, whenever the piece is changed or taken down. So are a saved garden's name, pegs and settings, as it's read, the length of a copy's name, and that a garden is on the shelf as it's opened.
 
 These are only tested too:
 
@@ -66,11 +72,13 @@ These are only tested too:
 - That a tube of each size and weight goes all the way over under a drip, empties and comes back, and that every tube, bell and wheel in the starting gardens gets its turn.
 - That a tube comes back to rest within five seconds once water stops reaching it, however it was filled, and that all is still within two minutes of the spout stopping, whatever crowds a tube's lip.
 - That the wall is wetted where the splashes are, and grows more moss where they're more frequent.
-- That tabs follow each other's pieces, moss and fresh starts, even after a save that's late, missed or damaged, and that a tab saves as it's left.
-- That a notice names what a damaged save has lost, and that there's none on a first visit or in a tab that's already open. It's in a live region, but no real screen reader has been tried.
-- That no button, bar or notice lies over a peg, and every button is on the screen at its full size, in windows from 640 by 340 or 360 by 640 up. Their room is set aside beforehand, so selecting a piece never moves the wall. In a short, wide window they stand beside it. The wall moves up to make room, and shrinks only if that isn't enough. A bar can still cover the end of a long piece that juts out past the wall. In a smaller window the bars may have to be scrolled.
-- That a tap only selects a piece, that keys in a menu or a dialog change none, and that losing the GPU lets go of the selected piece and withdraws an offer to start afresh.
-- The controls, the figures, saving, and the picture. The tests read pixels to find each kind of piece, the water, damp, moss, ferns, ripples, koi, lanterns and fireflies.
+- That tabs follow each other's pieces, moss, names and removals, even after a save that's late, missed, refused or damaged, and that a tab saves as it's left. Three tabs race on generated steps, and must end with the same shelf and all of its moss.
+- The shelf's order and pictures, which garden a page starts on, that Cascade starts when none is left, and that what's done to another garden leaves a tab's water and selection alone.
+- That a notice names what a damaged save has lost, or says that a save was refused, and that there's none on a first visit or in a tab that has stayed in view. It's in a live region, but no real screen reader has been tried.
+- That the shelf works by touch and by keys at 360 by 640 and at 640 by 340.
+- That no button, bar, hint or notice lies over a peg, and every button is on the screen at its full size, in windows from 640 by 340 or 360 by 640 up. Their room is set aside beforehand, so selecting a piece never moves the wall. In a short, wide window they stand beside it. The wall moves up to make room, and shrinks only if that isn't enough. A bar can still cover the end of a long piece that juts out past the wall. In a smaller window the bars may have to be scrolled, and so may the notices if there are many.
+- That a tap only selects a piece, that keys in a dialog change none, and that losing the GPU lets go of the selected piece and closes the shelf and its questions.
+- The controls, the figures, saving, and the picture. The tests read pixels to find each kind of piece, the water, damp, moss, ferns, ripples, koi, lanterns and fireflies, and to see that a wet stone darkens and that ferns stand out. The backing of the hint and the tally has only been looked at.
 - Which pitches the knocks and bells have. No test listens to them.
 
 Pieces don't collide with each other, and nor do drops in the air. Where pieces overlap, a press picks up the one in front. Water that a tube has poured can only get into a tube on a lower peg, so it can't go round in a circle. The page has been run only on Chromium's software GPU.
@@ -84,8 +92,11 @@ It's all in site/src.
 | rules/ | The water, the pieces and the moss, with their claims. Start with tube.stet and garden.stet. trip.stet says what may become of a falling drop. |
 | world.stet, pond.stet, hand.stet | What follows from the water, and what a person can do to it |
 | picture/ | The shaders. painter.stet puts them in order. There are no images. |
+| shelf.stet, names.stet | The shelf and its gardens' names, with their claims |
 | stage.stet, display.stet | The world that's shown, and when it's stepped, drawn and saved |
 | app.stet, session.stet, controls.stet, keys.stet | The page and its handlers |
-| keepsake.stet, tones.stet, sound.stet | Saving and sound |
+| gardens.stet, sketch.stet | The shelf as a person sees it |
+| archive.stet, keepsake.stet | What the browser stores, and how tabs share it |
+| tones.stet, sound.stet | Sound |
 
-The controls use Stet's look, icons, dialogs, menus, toasts, tooltips and shortcuts.
+The controls use Stet's look, icons, dialogs, toasts, tooltips and shortcuts. The shelf is a plain list of cards, and not extra/data_table or extra/sortable, since it has no columns and its order is fixed.
