@@ -22,7 +22,7 @@ It needs WebGPU.
 
 **Saves.** The browser keeps each garden by itself, so damage to one costs no other. They're saved after each change, every ten seconds, and as a tab is hidden, closed or reloaded. A first visit has one garden, "Cascade", and the save from before there was a shelf is "My garden". If the browser refuses a save, a notice says so, and the page keeps every garden and tries again at each save.
 
-- A garden that can't be read is left off the shelf, and its text is set aside under its key with `.unread` added. If only its moss can't be read, its pieces hang on a bare wall, and if it has more than 28, the rest are left out. In each case a notice names the garden, if its name can be read, and says what was lost.
+- A garden that can't be read is left off the shelf, and its text is set aside under its key with `.unread` added. If only its moss can't be read, its pieces hang on a bare wall, and if it has more than 28, the rest are left out. In each case a notice names the garden, if its name can be read, and says what was lost. The damaged save stays as it is until that notice has been shown.
 - A tab that's already open puts a damaged garden back at its next save. A Cascade that another tab has started meanwhile is a garden of its own, so both are kept. There's no notice in that tab unless it was hidden, when it may have slept through changes that are now lost.
 - A garden whose name can't be read is called "My garden", with no notice.
 - A page from before the shelf that's still open goes on sharing "My garden". If it starts afresh, that replaces the pieces, but a newer tab keeps the moss.

@@ -25,11 +25,13 @@ const last_opened_key = "gardens.last_opened"
 const usual_name: Name = "My garden"
 
 // `texts` is what the browser held when this tab last read or wrote it. Whatever the shelf has
-// besides is still to be saved. `notices` are for the page to show.
+// besides is still to be saved. `notices` are for the page to show, and `untold` has the damaged
+// gardens that they're about, if this tab had no copy.
 pub type Archive {
   pub shelf: Shelf,
   pub last_opened: GardenId = "",
   pub notices: List<Text> = [],
+  untold: Set<GardenId> = Set(),
   texts: Map<Text, Text> = Map(),
 }
 
@@ -81,8 +83,9 @@ pub fn Archive.read(edit self, texts: Map<Text, Text>, new_id: GardenId, may_hav
       loss = @read_garden(key, keepsake_in(before, key)) else continue
 
       // A tab that has heard every save has a copy with all that the damaged one had.
-      if not has_copy { losses.push((key, loss)) }
-      if has_copy and may_have_slept { losses.push((key, :latest_changes)) }
+      if has_copy and not may_have_slept { continue }
+      losses.push((key, if has_copy { :latest_changes } else { loss }))
+      if not has_copy { @untold.add(key) }
     }
   }
 
@@ -118,6 +121,11 @@ fn Archive.read_garden(edit self, id: Str, before: Keepsake?) -> Loss? {
   kept.loss()
 }
 
+pub fn Archive.take_notices(edit self) -> List<Text> {
+  @untold = Set()
+  replace(edit @notices, [])
+}
+
 fn Archive.subject_for(self, id: Str) -> Text {
   if @shelf.plots.get(id) is some(plot) { return "“{plot.name}”" }
   if id == oldest_id and not @texts.has("{id}.name") { return "“{usual_name}”" }
@@ -142,7 +150,8 @@ pub fn Archive.write(edit self, store: fn(Str, Str?) -> Bool) -> Bool {
 
   var is_saved = true
   for (key, text) in @wanted() {
-    if @texts.get(key) == text { continue }
+    // Damage stays until its notice is shown, since a tab in the background may never be seen.
+    if @texts.get(key) == text or @untold.has(key) { continue }
 
     // Text that can't be read is set aside before it's replaced, unless its garden was removed.
     if is_id(key) and not @shelf.removed.has(key) and not @set_aside(key, store) {

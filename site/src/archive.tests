@@ -136,11 +136,11 @@ test "what the browser refused outlasts another tab's save, and is saved once th
 test "text that can't be read stays where it is until it has been set aside" {
   var browser = Browser { texts: Map.of_pairs([("garden", "junk")]), is_full: true }
   var tab = open(edit browser, 1)
-  expect browser.texts.get("garden") == "junk"
+  expect tab.archive.take_notices() == ["“My garden” couldn't be read, so a new one was started."]
+  expect not tab.save(edit browser) and browser.texts.get("garden") == "junk"
   browser.is_full = false
   tab.save(edit browser)
   expect browser.texts.get("garden.unread") == "junk" and not browser.texts.has("garden")
-  expect tab.archive.notices == ["“My garden” couldn't be read, so a new one was started."]
 }
 
 test "a damaged name costs only the name, and a tab that knows it puts it back" {

@@ -482,6 +482,17 @@ test "each garden that has lost moss or pieces is named, whether it's the open o
   ]
 }
 
+test "a tab that's never seen leaves the damage for the next one to tell of"
+    with Display = PretendGpu {} {
+  unseen = open_blank_tab()
+  unseen.store(:local, "garden", each("junk", json.encode(Keepsake { ..todays_save, cover: "?" })))
+  unseen.hide()
+  unseen.visit("/")
+  expect notices_in(unseen) == []
+  unseen.close()
+  expect open_tab("/").has_text(css(".toast"), "“My garden” couldn't be read")
+}
+
 test "a Cascade that's started after damage doesn't replace the garden that an older tab shows"
     with Display = PretendGpu {} {
   older = open_on(each(todays_save, none))

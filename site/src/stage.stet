@@ -204,8 +204,11 @@ fn wait_until_drawn() {
 task show_notices {
   run while not @kept.notices.is_empty()
 
-  await wait_until_drawn()
-  for notice in replace(edit @kept.notices, []) { toasts.show(notice, duration: 0s) }
+  loop {
+    await wait_until_drawn()
+    for notice in @kept.take_notices() { toasts.show(notice, duration: 0s) }
+    save()
+  }
 }
 
 // This notice goes by itself once a save has worked.
