@@ -4,10 +4,20 @@ Bamboo tubes hang on a stone wall beneath a spring. Water falls cell by cell and
 
 - Hang up to 28 tubes, chutes, stones, wheels, bells and spouts, and drag them about.
 - Select a piece to size it, turn it, or set its weight, slope, note or flow. A tube shows its leverage as it fills.
+- Put back the last piece that you took down, with its button or the key P.
 - Press on the wall to hold a leaf in the water, or on the pool to call the koi. The keys L and K do the same, and the arrows move the leaf.
 - Turn on the sound, or open the shelf of gardens. The help button lists the keys.
 
 It needs WebGPU.
+
+## Putting a piece back
+
+"Put back the stone", or P, hangs the last piece that was taken down in this tab, on its peg and with its settings, in front of and behind the same pieces. It's then selected, and whatever was held is let go. A tube comes back empty and at rest, since its water fell as it was taken down. The piece can be put back once, until the page is left or reloaded, and nothing else is undone.
+
+- The button gives way to a selected piece's buttons, though P still works. On a full wall it's disabled, and P does nothing.
+- A piece goes back only into the garden that it came from. While another is open there's no button, and P does nothing. The piece waits until its garden is opened again, unless that's removed or another piece is taken down, in any garden.
+- Pieces that have been hung since are in front of it. If another tab changes the pieces meanwhile, it keeps its place among those that are left.
+- If another tab's save undoes the taking down, so that the piece is hanging as it was, there's nothing to put back.
 
 ## The shelf
 
@@ -18,7 +28,7 @@ It needs WebGPU.
 - **Rename** takes 1 to 24 characters, once outer spaces are dropped, and refuses another garden's name in any letter case. A character is what a reader sees as one, such as a letter with its accent, or a flag.
 - **Remove** asks first. If the garden was open, the first that's left opens. An only garden can't be removed.
 
-**Tabs** share the shelf, but each has its own open garden. A page starts on the garden that was last opened in any tab, or else the first. Tabs on the same garden share its pieces and moss, and the water starts again when another tab changes the pieces. Nothing else that another tab does disturbs the water or the selection, unless it removes the open garden. Then the first that's left opens, and a notice says why. That counts as opening it. A removed garden stays removed. If tabs add or rename at once, every garden is kept, even past eight or under one name. Whenever none is left, Cascade is started.
+**Tabs** share the shelf, but each has its own open garden. A page starts on the garden that was last opened in any tab, or else the first. Tabs on the same garden share its pieces and moss, and the water starts again when another tab changes the pieces. Nothing else that another tab does disturbs the water or the selection, unless it removes the open garden. Then the first that's left opens, and a notice says why. That counts as opening it. A removed garden stays removed, and the mark of its removal is never cleared. If tabs add or rename at once, every garden is kept, even past eight or under one name. Whenever none is left, Cascade is started, and if two tabs start one in the same instant, both are kept.
 
 **Saves.** The browser keeps each garden by itself, so damage to one costs no other. They're saved after each change, every ten seconds, and as a tab is hidden, closed or reloaded. A first visit has one garden, "Cascade", and the save from before there was a shelf is "My garden". If the browser refuses a save, a notice says so, and the page keeps every garden and tries again at each save.
 
@@ -36,11 +46,13 @@ It needs WebGPU.
 
 ## Its rules
 
-Three must always hold:
+Five must always hold:
 
 - Nothing done to one garden changes another's pieces or moss.
 - No garden, and none of its moss, is lost unless a person agreed to remove it, or is told that it couldn't be read or saved.
 - Every drop is in the spring, the air, a tube or the pool, whichever garden is open.
+- Taking a piece down and putting it straight back leaves the same arrangement, in the same order.
+- Putting a piece back hangs just that piece, once, and takes no moss away.
 
 These are proved, for any arrangement of pieces:
 
