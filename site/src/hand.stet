@@ -1,9 +1,10 @@
 // What a person does to the world: picking pieces up, hanging new ones, and playing with the water.
 import shading { Vec2, vec2 }
+import ./gap { Gap }
 import ./rules/body { Body, Pose }
 import ./rules/fitting { Fitting, Kind, wall_width }
 import ./rules/piece { Piece, handled_gently }
-import ./world { World }
+import ./world { GardenId, World }
 
 // A press may miss a piece by this many cells, and still pick it up.
 const grasp: F32 = 3.5
@@ -11,8 +12,18 @@ const grasp: F32 = 3.5
 // A piece is held at an offset from its peg, so that it doesn't jump to the pointer.
 pub type Grip = nothing | piece(offset: Vec2) | leaf | pool
 
-// `selected` is an index into the garden's pieces.
-pub data Hand { grip: Grip = :nothing, selected: Size? = none }
+// `selected` is an index into the garden's pieces. `gap` is that of the last piece that was taken
+// down, which may have been in another garden.
+pub type Hand {
+  pub grip: Grip = :nothing,
+  pub selected: Size? = none,
+  pub readonly gap: Gap? = none,
+}
+  claim every method except [take_down, put_back] { @gap == old @gap }
+
+pub fn Hand.new() -> Hand { Hand {} }
+
+pub spec fn Hand.is_empty(self) -> Bool { @grip == :nothing and @selected is none }
 
 // The wall is as it was, and so is every piece but `chosen`, which has been handled gently.
 spec fn touched_only(before: World, after: World, chosen: Size?) -> Bool {
@@ -133,8 +144,60 @@ pub fn Hand.take_down(edit self, edit scene: World) {
     },
   )
 
-  scene.garden.take_down(@selected else return)
+  // Only the last piece is remembered.
+  claim if old @selected is some(index) and index < was.size {
+    @gap == Gap { garden: scene.id, fitting: was[index].fitting, index }
+  } else {
+    @gap == old @gap
+  }
+
+  index = @selected else return
+  @gap = Gap { garden: scene.id, fitting: scene.garden.pieces[index].fitting, index }
+  scene.garden.take_down(index)
   @select(edit scene, none)
+}
+
+// A piece goes back only into the garden that it came from.
+pub fn Hand.gap_in(self, garden: GardenId) -> Gap? {
+  if @gap?.garden == garden { @gap } else { none }
+}
+
+pub fn Hand.put_back(edit self, edit scene: World) {
+  spec was = old scene.garden.pieces
+  claim scene.wall == old scene.wall
+  claim if old @gap is some(left) and left.garden == scene.id and was.size < 28 {
+    left.index <= was.size
+      and identical(
+        scene.garden.pieces,
+        was[..left.index] + [Piece(left.fitting)] + was[left.index..],
+      )
+      and self == Hand { grip: :nothing, selected: left.index, gap: none }
+      and scene.leaf is none
+  } else {
+    identical(scene, old scene) and identical(self, old self)
+  }
+
+  left = @gap_in(scene.id) else return
+  if scene.garden.hang_at(left.index, left.fitting) {
+    @select(edit scene, left.index)
+    @gap = none
+  }
+}
+
+// A slip costs nothing: the arrangement is as it was, however often the piece is put back.
+pub proof fn putting_back_mends_a_slip(hand: Hand, before: World) {
+  require hand.selected is some(index) and index < before.garden.pieces.size
+  claim after_a_slip(hand, before).garden
+    .is_hung_with(before.garden.pieces.map(hung => hung.fitting))
+  claim after_a_slip(hand, before).wall == before.wall
+}
+
+spec fn after_a_slip(hand: Hand, before: World) -> World {
+  var visitor = hand, scene = before
+  visitor.take_down(edit scene)
+  visitor.put_back(edit scene)
+  visitor.put_back(edit scene)
+  scene
 }
 
 // A new piece goes where there's room for it, and otherwise as near the middle as it can.

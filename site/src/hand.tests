@@ -59,3 +59,50 @@ test "a leaf that's held by a key starts below the selected piece, and stays on 
   hand.call_koi(edit scene)
   expect scene.leaf?.pose.origin == vec2(160, 0) and scene.pond.lure.x == 160
 }
+
+fn fittings_in(scene: World) -> List<Fitting> { scene.garden.pieces.map(hung => hung.fitting) }
+
+test "any piece that's taken down and put straight back leaves the same arrangement" (
+  fittings: List<Fitting>,
+) {
+  var scene = World(fittings, moss.bare())
+  before = fittings_in(scene)
+  for index in 0..before.size {
+    var hand = Hand { selected: index }
+    hand.take_down(edit scene)
+    for _ in 0..2 { hand.put_back(edit scene) }
+    expect fittings_in(scene) == before and hand == Hand { selected: index }
+  }
+}
+
+test "a press still picks up the small stone in front of a large one that's been put back" {
+  large = Fitting { kind: :stone, x: 100, y: 50, scale: :large }
+  small = Fitting { ..large, x: 102, scale: :small }
+  var scene = World([large, small], moss.bare()), hand = Hand { selected: 0 }
+  hand.take_down(edit scene)
+  hand.put_back(edit scene)
+  hand.press(edit scene, vec2(102, 50))
+  expect fittings_in(scene) == [large, small] and hand.selected == 1
+}
+
+test "putting a piece back ends a drag, or lets go of the leaf" {
+  var scene = small_world(), hand = Hand { selected: 0 }
+  hand.take_down(edit scene)
+  hand.press(edit scene, each(vec2(40, 50), vec2(100, 80)))
+  hand.put_back(edit scene)
+  hand.move(edit scene, vec2(65, 58))
+  expect fittings_in(scene) == fittings_in(small_world())
+  expect hand.selected == 0 and scene.leaf is none
+}
+
+test "a tube comes back empty, and the water that it had is still in the air" {
+  tube = Fitting { kind: :tube, x: 90, y: 40 }
+  var scene = World([tube, Fitting { kind: :spout, x: 100 }], moss.bare())
+  var hand = Hand { selected: 0 }
+  for _ in 0..200 { scene.step() }
+  (held, falling) = (scene.garden.pieces[0].water(), scene.garden.air.size)
+  hand.take_down(edit scene)
+  hand.put_back(edit scene)
+  expect held > 10 and scene.garden.pieces[0].water() == 0
+  expect scene.garden.air.size == falling + held
+}

@@ -19,7 +19,7 @@ live other_tabs = storage.watch(archive.prefix, on.outside_change: follow_other_
 
 pub var scene = last_visit()
 pub live open_id = @scene.id
-pub var visitor = Hand {}
+pub var visitor = Hand()
 pub live selected = @visitor.selected.map(index => @scene.garden.pieces[index])
 
 // The garden can be seen only while this is true. It's none while the page is looking for a GPU.
@@ -30,7 +30,7 @@ var is_saved = true
 
 pub fn set_has_gpu(has_gpu: Bool?) {
   // Whatever is held is let go as the GPU goes, since it can't be afterward.
-  claim if old @has_gpu == true and has_gpu != true { @visitor == Hand {} and @scene.leaf is none }
+  claim if old @has_gpu == true and has_gpu != true { @visitor.is_empty() and @scene.leaf is none }
 
   if has_gpu != true { deselect() }
   @has_gpu = has_gpu
@@ -124,10 +124,14 @@ fn show(id: GardenId) {
     @scene.garden.is_hung_with(plot.fittings) and @scene.wall.moss == plot.moss
   }
 
-  claim @scene.id == id and @scene.wall.is_dry() and @scene.leaf is none and @visitor == Hand {}
+  claim @scene.id == id and @scene.wall.is_dry() and @scene.leaf is none and @visitor.is_empty()
+
+  // A piece that was taken down can still be put back, whenever its garden is open.
+  claim @visitor.gap == old @visitor.gap
 
   @kept.shelf.keep(@scene)
-  (@scene, @visitor) = (@kept.shelf.world_of(id), Hand {})
+  @scene = @kept.shelf.world_of(id)
+  @visitor.select(edit @scene, none)
   @kept.last_opened = id
 }
 

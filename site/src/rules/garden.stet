@@ -79,8 +79,22 @@ pub fn Garden.hang(edit self, wanted: Fitting) -> Bool {
   // The other pieces are just as they were.
   claim every k, other in old @pieces { identical(@pieces[k], other) }
 
+  @hang_at(@pieces.size, wanted)
+}
+
+// Hangs it in front of the first `index` pieces, and behind the rest.
+pub fn Garden.hang_at(edit self, index: Size, wanted: Fitting) -> Bool {
+  require index <= @pieces.size
+  spec was = old @pieces
+  claim result == (was.size < most_pieces)
+  claim if result {
+    identical(@pieces, was[..index] + [Piece(wanted)] + was[index..])
+  } else {
+    identical(self, old self)
+  }
+
   if @pieces.size == most_pieces { return false }
-  @pieces.push(Piece(wanted))
+  @pieces.insert(index, Piece(wanted))
   true
 }
 
