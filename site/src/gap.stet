@@ -3,5 +3,65 @@ import ./rules/fitting { Fitting }
 import ./world { GardenId }
 
 // `index` is how many of the garden's pieces lie behind it. Nothing that's done in this tab changes
-// that, since a new piece goes in front, and taking down another leaves a new gap.
-pub data Gap { garden: GardenId, fitting: Fitting, index: Size }
+// that, since a new piece goes in front, and taking down another leaves a new gap. `once_behind`
+// has those that another tab has since taken from behind it, and may yet put back.
+pub data Gap { garden: GardenId, fitting: Fitting, index: Size, once_behind: List<Fitting> = [] }
+
+// The same gap, once another tab has changed its garden's pieces from `was` to `now`. It's none if
+// that has undone the taking down, as a save can that was made without hearing of it.
+pub fn Gap.followed(self, was: [Fitting], now: [Fitting], is_saved: Bool = true) -> Gap? {
+  require @index <= was.size
+  claim if result is some(moved) {
+    moved.garden == @garden and moved.fitting == @fitting and moved.index <= now.size
+  } else {
+    now.has(@fitting)
+  }
+
+  if now == was { return self }
+  (behind, in_front) = (was[..@index], was[@index..])
+
+  // A tab that could see it gone may have hung one just like it, but that would be in front of all.
+  may_be_new = is_saved and in_front.is_empty()
+  gain = likeness(behind + [@fitting] + in_front, now) - likeness(was, now)
+  if not may_be_new and now.has(@fitting) and gain == unchanged { return none }
+
+  // Of the places that fit equally well, the first is kept, so that new pieces are in front.
+  var index = 0, best = (0, 0)
+  for place in 0..=now.size {
+    fit = (
+      likeness(behind, now[..place]) + likeness(in_front, now[place..]),
+      now[..place].count(one => @once_behind.has(one)),
+    )
+
+    if fit > best { (index, best) = (place, fit) }
+  }
+
+  Gap { ..self, index, once_behind: (@once_behind + behind).filter(one => not now.has(one)) }
+}
+
+// A piece that hasn't changed at all counts for more than a whole wall of those that have.
+const unchanged = 100
+
+// A save doesn't say which piece is which, and a tab may have slept through many changes. But
+// pieces keep their order and their kind, so this pairs them off in order, and scores the best way
+// to.
+fn likeness(was: [Fitting], now: [Fitting]) -> Int {
+  // `best[k]` is the score of the first k of `now`, against as many of `was` as have been seen.
+  var best = List.filled(now.size + 1, 0)
+  for one in was {
+    without_one = copy best
+    for k, other in now {
+      best[k + 1] = max(max(best[k], without_one[k + 1]), without_one[k] + resemblance(one, other))
+    }
+  }
+
+  best[now.size]
+}
+
+fn resemblance(one: Fitting, other: Fitting) -> Int {
+  if one == other { return unchanged }
+  if one.kind != other.kind { return 0 }
+  is_only_set = one.peg() == other.peg()
+  is_only_moved = Fitting { ..one, x: other.x, y: other.y } == other
+  if is_only_set or is_only_moved { 2 } else { 1 }
+}

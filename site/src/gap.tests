@@ -1,0 +1,65 @@
+import ./rules/fitting { Kind }
+
+fn stone(x: Int) -> Fitting { Fitting { kind: :stone, x } }
+fn bell(x: Int) -> Fitting { Fitting { kind: :bell, x } }
+fn gap_at(index: Size) -> Gap { Gap { garden: "", fitting: stone(99), index } }
+
+test "a gap keeps its place through many changes that are heard of at once" {
+  was = [stone(10), bell(20), stone(30), stone(40), bell(50)]
+  expect gap_at(3).followed(was, [stone(30), stone(40), stone(60), stone(70)])?.index == 1
+  expect gap_at(3).followed(was, [bell(21), stone(31), stone(41), bell(51), bell(60)])?.index == 2
+  expect gap_at(3).followed(was, [Fitting { ..stone(30), scale: :large }])?.index == 1
+  expect gap_at(3).followed(was, [Fitting { ..stone(40), scale: :large }])?.index == 0
+  expect gap_at(5).followed(was, was[..] + [bell(50)])?.index == 5
+  expect gap_at(5).followed(was, [])?.index == 0
+}
+
+test "a gap closes if a save has its piece again, but not for one that's just like it" {
+  was = [stone(10), stone(20)]
+  expect gap_at(1).followed(was, [stone(11), stone(99), stone(20)]) is none
+  expect gap_at(1).followed(was, [stone(10), stone(99)])?.index == 1
+  expect gap_at(1).followed(was, [stone(10), stone(20), stone(99)])?.index == 1
+  expect gap_at(2).followed(was, [stone(10), stone(20), stone(99)])?.index == 2
+  expect gap_at(2).followed(was, [stone(11), stone(20), stone(99)], is_saved: false) is none
+}
+
+// The model knows which piece is which, and leaves each in its place while it's down.
+data Known { fitting: Fitting, is_hanging: Bool = true }
+
+type Change = hang(Kind) | move(u8) | set(u8) | take_down(u8) | put_back
+type Kinds = List<Kind> where 1 <= it.size <= 8
+type Changes = List<Change> where it.size <= 20
+
+fn hanging(pieces: [Known]) -> List<Fitting> {
+  pieces.filter(one => one.is_hanging).map(one => one.fitting)
+}
+
+test "whatever another tab does, a gap stays between the same pieces" (
+  kinds: Kinds,
+  chosen: u8,
+  changes: Changes,
+) {
+  var pieces =
+    List.filled_by(kinds.size, k => Known { fitting: Fitting { kind: kinds[k], x: 10 + k } })
+  mine = chosen % pieces.size
+  pieces[mine].is_hanging = false
+  var left = Gap { garden: "", fitting: pieces[mine].fitting, index: mine }, theirs: Int? = none
+  for turn, change in changes {
+    (was, x) = (hanging(pieces), 30 + turn)
+    match change {
+      :hang(kind) => pieces.push(Known { fitting: Fitting { kind, x } })
+      :move(k) if pieces[k % pieces.size].is_hanging => pieces[k % pieces.size].fitting.x = x
+      :set(k) if pieces[k % pieces.size].is_hanging =>
+        pieces[k % pieces.size].fitting.notch = 1 + turn % 5
+      :take_down(k) if pieces[k % pieces.size].is_hanging => {
+        pieces[k % pieces.size].is_hanging = false
+        theirs = k % pieces.size
+      }
+      :put_back => if theirs.take() is some(k) { pieces[k].is_hanging = true }
+      else => {}
+    }
+
+    left = left.followed(was, hanging(pieces)) else panic("the gap closed")
+    expect left.index == hanging(pieces[..mine]).size
+  }
+}
