@@ -2,7 +2,7 @@ import codec
 import json
 import test_tabs { BrowserTab, css, open_blank_tab, open_tab, role, wait }
 import ./display { Display }
-import ./helpers { PretendGpu, moss_of, saved_in }
+import ./helpers { PretendGpu, choose, moss_of, open_on, open_running, saved_in, tally_in }
 import ./keepsake { Keepsake }
 import ./rules/fitting { Fitting }
 import ./rules/moss
@@ -12,31 +12,6 @@ with test_tabs
 const todays_save = Keepsake {
   fittings: [Fitting { kind: :spout, x: 50 }, Fitting { kind: :stone, x: 50, y: 50 }],
   cover: moss_of(90, 10),
-}
-
-fn open_on(saved: Keepsake?) -> BrowserTab {
-  tab = open_blank_tab()
-  tab.store(:local, "garden", saved.map(kept => json.encode(kept)))
-  tab.visit("/")
-  tab
-}
-
-// Time passes in this tab, but nothing is drawn. A cell is four pixels wide, and the wall's corner
-// is at (80, 64).
-fn open_running(saved: Keepsake? = none) -> BrowserTab {
-  tab = open_blank_tab()
-  tab.add_gpu()
-  tab.set_gpu_drawing(false)
-  tab.resize(800, 608)
-  tab.set_frame_rate(4)
-  if saved is some(kept) { tab.store(:local, "garden", json.encode(kept)) }
-  tab.visit("/")
-  tab
-}
-
-fn choose(tab: BrowserTab, target: Str) {
-  tab.click("Gardens")
-  tab.click(target)
 }
 
 // The shelf's names, with a star after the one that's marked as open.
@@ -62,10 +37,6 @@ fn key_of(tab: BrowserTab, name: Str) -> Text {
 
 fn remove(tab: BrowserTab, name: Str) {
   for target in ["Gardens", "Remove {name}"[..], "Remove", "Close the shelf"] { tab.click(target) }
-}
-
-fn tally_in(tab: BrowserTab) -> List<Int> {
-  tab.texts(css(".tally dd")).filter_map(text => text.to_int())
 }
 
 fn take_down_a_piece(tab: BrowserTab) {

@@ -4,6 +4,7 @@ import ./gap { Gap }
 import ./rules/body { Body, Pose }
 import ./rules/fitting { Fitting, Kind, wall_width }
 import ./rules/piece { Piece, handled_gently }
+import ./shelf { Shelf }
 import ./world { GardenId, World }
 
 // A press may miss a piece by this many cells, and still pick it up.
@@ -19,7 +20,7 @@ pub type Hand {
   pub selected: Size? = none,
   pub readonly gap: Gap? = none,
 }
-  claim every method except [take_down, put_back] { @gap == old @gap }
+  claim every method except [take_down, put_back, follow, forget] { @gap == old @gap }
 
 pub fn Hand.new() -> Hand { Hand {} }
 
@@ -183,6 +184,23 @@ pub fn Hand.put_back(edit self, edit scene: World) {
     @gap = none
   }
 }
+
+// Keeps the gap in its place, as another tab's saves turn one shelf into the other.
+pub fn Hand.follow(edit self, before: Shelf, after: Shelf, is_saved: Bool) {
+  claim if @gap is some(now) {
+    old @gap is some(was) and now.garden == was.garden and now.fitting == was.fitting
+  }
+
+  left = @gap else return
+  (was, now) = (before.plots.get(left.garden), after.plots.get(left.garden))
+  @gap = if was is some(mine) and now is some(theirs) {
+    left.followed(mine.fittings, theirs.fittings, is_saved: is_saved)
+  } else {
+    none
+  }
+}
+
+pub fn Hand.forget(edit self) { @gap = none }
 
 // A slip costs nothing: the arrangement is as it was, however often the piece is put back.
 pub proof fn putting_back_mends_a_slip(hand: Hand, before: World) {

@@ -1,10 +1,39 @@
 import browser
 import codec
 import json
-import test_tabs { BrowserTab }
+import test_tabs { BrowserTab, css, open_blank_tab }
 import ./display { Display }
 import ./keepsake { Keepsake }
 import ./rules/moss
+
+pub fn open_on(saved: Keepsake?) -> BrowserTab {
+  tab = open_blank_tab()
+  tab.store(:local, "garden", saved.map(kept => json.encode(kept)))
+  tab.visit("/")
+  tab
+}
+
+// Time passes in this tab, but nothing is drawn. A cell is four pixels wide, and the wall's corner
+// is at (80, 64).
+pub fn open_running(saved: Keepsake? = none) -> BrowserTab {
+  tab = open_blank_tab()
+  tab.add_gpu()
+  tab.set_gpu_drawing(false)
+  tab.resize(800, 608)
+  tab.set_frame_rate(4)
+  if saved is some(kept) { tab.store(:local, "garden", json.encode(kept)) }
+  tab.visit("/")
+  tab
+}
+
+pub fn choose(tab: BrowserTab, target: Str) {
+  tab.click("Gardens")
+  tab.click(target)
+}
+
+pub fn tally_in(tab: BrowserTab) -> List<Int> {
+  tab.texts(css(".tally dd")).filter_map(text => text.to_int())
+}
 
 // The save of the garden that was last opened.
 pub fn saved_in(tab: BrowserTab) -> Keepsake {

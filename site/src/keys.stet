@@ -4,7 +4,7 @@ import widgets/shortcuts { Command }
 import ./session
 import ./stage
 
-type Move = next | leaf | left | right | up | down | flip | take_down | let_go | koi
+type Move = next | leaf | left | right | up | down | flip | take_down | put_back | let_go | koi
 
 const commands: List<Command<Move>> = [
   Command { id: :next, label: "Select the next piece", keys: "n" },
@@ -15,6 +15,7 @@ const commands: List<Command<Move>> = [
   Command { id: :down, label: "Move it down", keys: "down" },
   Command { id: :flip, label: "Turn it around", keys: "f" },
   Command { id: :take_down, label: "Take it down", keys: "backspace" },
+  Command { id: :put_back, label: "Put back the last piece taken down", keys: "p" },
   Command { id: :let_go, label: "Let it go", keys: "escape" },
   Command { id: :koi, label: "Call the koi", keys: "k" },
 ]
@@ -35,6 +36,7 @@ pub fn press(event: KeyEvent) {
     :down => session.nudge(0, 1)
     :flip => session.flip()
     :take_down => session.take_down()
+    :put_back => session.put_back()
     :let_go => stage.deselect()
     :koi => session.call_koi()
   }

@@ -3,7 +3,7 @@ import shading { Vec2, vec2 }
 import ./display
 import ./hand { piece_near }
 import ./rules/fitting { Fitting, Kind, Notch, Scale }
-import ./stage { save, tinker }
+import ./stage { catch_up, save, tinker }
 
 pub var is_over_piece = false
 pub var has_touched = false
@@ -50,8 +50,17 @@ pub fn hang(kind: Kind) {
   save()
 }
 
+// These two catch up first. A save that this tab hadn't heard of would otherwise undo them, and
+// leave a piece both hanging and remembered, or neither.
 pub fn take_down() {
+  catch_up()
   tinker((edit visitor, edit scene) => visitor.take_down(edit scene))
+  save()
+}
+
+pub fn put_back() {
+  catch_up()
+  tinker((edit visitor, edit scene) => visitor.put_back(edit scene))
   save()
 }
 

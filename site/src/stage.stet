@@ -172,6 +172,14 @@ task save_on_coming_and_going {
   }
 }
 
+// A browser may keep a page that's been left, and show it again as it was.
+task forget_on_leaving {
+  loop {
+    await Window.wait_for(["pagehide"])
+    @visitor.forget()
+  }
+}
+
 fn follow_other_tab() {
   shown = copy @scene.id
   catch_up()
@@ -181,9 +189,11 @@ fn follow_other_tab() {
 }
 
 // Without this, a tab that was left open would save its old garden over a newer one.
-fn catch_up() {
-  mine = copy @kept.shelf.plots[@scene.id]
+pub fn catch_up() {
+  before = copy @kept.shelf
+  mine = before.plots[@scene.id]
   @kept.read(stored_texts(), new_id(@kept), @may_have_slept)
+  @visitor.follow(before, @kept.shelf, @is_saved)
   theirs = @kept.shelf.plots.get(@scene.id) else {
     show(@kept.first_id())
     @kept.notices.push("“{mine.name}” was removed in another tab, so the first garden was opened.")

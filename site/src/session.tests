@@ -1,0 +1,201 @@
+// Putting a piece back, as a person does it.
+import json
+import test_tabs { BrowserTab, css, open_blank_tab, open_tab, wait }
+import ./display { Display }
+import ./helpers { PretendGpu, choose, open_on, open_running, saved_in, tally_in }
+import ./keepsake { Keepsake }
+import ./rules/layouts { cascade }
+import ./rules/moss
+
+with test_tabs
+
+// These are indexes into Cascade.
+const stone = 12
+const bell = 13
+
+fn without(fittings: [Fitting], index: Size) -> List<Fitting> {
+  fittings[..index] + fittings[index + 1..]
+}
+
+fn select(tab: BrowserTab, index: Size) {
+  tab.press("escape")
+  for _ in 0..=index { tab.press("n") }
+}
+
+fn take_down_at(tab: BrowserTab, index: Size) {
+  select(tab, index)
+  tab.press("backspace")
+}
+
+fn after_p(tab: BrowserTab) -> List<Fitting> {
+  tab.press("p")
+  saved_in(tab).fittings
+}
+
+fn selected_in(tab: BrowserTab) -> Text? { tab.attribute(css(".inspector"), "aria-label") }
+
+fn point_at(tab: BrowserTab, x: F64, y: F64) {
+  tab.point_at(css("canvas"), 80.0 + x * 4.0, 64.0 + y * 4.0)
+}
+
+fn drag(tab: BrowserTab, from: (F64, F64), to: (F64, F64)) {
+  point_at(tab, from.0, from.1)
+  tab.pointer_down()
+  point_at(tab, to.0, to.1)
+  tab.pointer_up()
+}
+
+fn take_down_on(tab: BrowserTab, peg: (F64, F64)) {
+  drag(tab, peg, peg)
+  tab.click("Take it down")
+}
+
+test "a piece comes back as it was set, a minute later, and the moss that grew is kept" {
+  set_time_limit(8m)
+  spout = Fitting { kind: :spout, x: 20, notch: 5 }
+  tube = Fitting { kind: :tube, x: 110, y: 50, facing: :left, scale: :large, notch: 5 }
+  tab = open_running(Keepsake { fittings: [spout, tube] })
+  take_down_on(tab, (110.0, 50.0))
+  wait(1m)
+  tab.press("left")
+  before = saved_in(tab)
+  expect before.fittings == [spout] and before.moss() != moss.bare()
+  expect after_p(tab) == [spout, tube] and saved_in(tab).cover == before.cover
+  expect tab.is_visible("Leverage 0 of 408")
+
+  take_down_on(tab, (20.0, 11.0))
+  wait(5s)
+  expect tally_in(tab)[1] == 0 and after_p(tab) == [spout, tube]
+  wait(500ms)
+  expect tally_in(tab)[1] == 10 and tally_in(tab).sum() == 4500
+}
+
+test "only the last piece comes back, and what's been moved or hung since stays as it is" {
+  set_time_limit(8m)
+  tab = open_running()
+  for peg in [(108.0, 64.0), (125.0, 95.0)] { take_down_on(tab, peg) }
+  drag(tab, (68.0, 98.0), (60.0, 90.0))
+  tab.click("Add a chute")
+  var expected = without(cascade, bell) + saved_in(tab).fittings[14..]
+  expected[9] = Fitting { kind: :stone, x: 60, y: 90 }
+  expect expected.size == 16 and selected_in(tab) == "The selected chute"
+  for _ in 0..2 {
+    expect after_p(tab) == expected and selected_in(tab) == "The selected wheel"
+  }
+}
+
+test "P does nothing in a dialog or while the GPU is lost, and the piece waits" {
+  set_time_limit(8m)
+  tab = open_running()
+  take_down_at(tab, stone)
+  tab.click("Help")
+  expect tab.is_visible("Put back the last piece taken down") and after_p(tab).size == 15
+  tab.press("escape")
+  choose(tab, "Rename Cascade")
+  expect after_p(tab).size == 15 and tab.value("New name") == "p"
+  tab.click("Cancel")
+  expect after_p(tab).size == 15
+  tab.click("Close the shelf")
+
+  tab.lose_gpu(missing_for: 1s)
+  wait(500ms)
+  expect after_p(tab).size == 15
+  wait(2s)
+  expect after_p(tab) == cascade
+}
+
+test "a piece waits for its own garden, and is never hung in another" with Display = PretendGpu {} {
+  (tab, other) = (open_on(none), open_tab("/"))
+  take_down_at(tab, stone)
+  choose(tab, "These pieces on a bare wall")
+  expect after_p(tab) == without(cascade, stone)
+
+  // Its garden changes while it's on the shelf.
+  take_down_at(other, 0)
+  choose(tab, "Open Cascade")
+  expect after_p(tab) == cascade[1..]
+  choose(tab, "Open Cascade 2")
+  expect saved_in(tab).fittings == without(cascade, stone)
+}
+
+test "a piece is forgotten once one is taken down in another garden" with Display = PretendGpu {} {
+  tab = open_on(none)
+  take_down_at(tab, stone)
+  choose(tab, "Add Bare wall")
+  take_down_at(tab, 0)
+  choose(tab, "Open Cascade")
+  expect after_p(tab) == without(cascade, stone)
+  choose(tab, "Open Bare wall")
+  expect after_p(tab).size == 1
+}
+
+test "a piece goes with its garden, whichever tab removes that" with Display = PretendGpu {} {
+  (tab, other) = (open_on(none), open_tab("/"))
+  choose(tab, "Add Cascade")
+  take_down_at(tab, stone)
+  remover = if each(true, false) { tab } else { other }
+  for target in ["Gardens", "Remove Cascade 2", "Remove", "Close the shelf"] {
+    remover.click(target)
+  }
+
+  expect after_p(tab) == cascade
+  choose(tab, "Add Cascade")
+  expect after_p(tab) == cascade
+}
+
+test "a piece outlasts hiding the tab, but not leaving the page" with Display = PretendGpu {} {
+  tab = open_on(none)
+  take_down_at(tab, stone)
+  tab.hide()
+  tab.show()
+  expect after_p(tab) == cascade
+
+  take_down_at(tab, stone)
+  tab.visit("/?elsewhere")
+  tab.back()
+  expect after_p(tab) == without(cascade, stone)
+}
+
+test "two tabs each put back their own piece, in its own place" with Display = PretendGpu {} {
+  tabs = [open_on(none), open_tab("/")]
+  take_down_at(tabs[0], 15)
+  take_down_at(tabs[1], 3)
+  first = each(0, 1)
+  expect after_p(tabs[first]) == without(cascade, if first == 0 { 3 } else { 15 })
+  expect after_p(tabs[1 - first]) == cascade and after_p(tabs[first]) == cascade
+}
+
+fn save_unheard(tab: BrowserTab, fittings: List<Fitting>) {
+  tab.store(:local, "garden", json.encode(Keepsake { fittings }), is_heard: false)
+}
+
+test "a save that a tab hasn't heard of neither loses its piece nor doubles it"
+    with Display = PretendGpu {} {
+  tab = open_on(Keepsake { fittings: cascade })
+  take_down_at(tab, stone)
+  save_unheard(tab, without(cascade, stone)[2..])
+  expect after_p(tab) == cascade[2..]
+
+  // This save lets go of the piece before it can be taken down.
+  select(tab, 0)
+  moved = [Fitting { ..cascade[2], x: 40 }] + cascade[3..]
+  save_unheard(tab, moved)
+  tab.press("backspace")
+  expect after_p(tab) == moved
+
+  // This one was made in the same instant, and undoes the taking down.
+  take_down_at(tab, 0)
+  save_unheard(tab, moved)
+  expect after_p(tab) == moved
+}
+
+test "a piece whose taking down was refused, and then undone by another tab, isn't doubled"
+    with Display = PretendGpu {} {
+  tab = open_on(Keepsake { fittings: cascade })
+  tab.set_storage_full(true)
+  take_down_at(tab, each(stone, 15))
+  expect saved_in(tab).fittings == cascade
+  tab.set_storage_full(false)
+  save_unheard(tab, cascade[1..])
+  expect after_p(tab) == cascade[1..]
+}
