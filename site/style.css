@@ -63,6 +63,13 @@ main > footer {
 .bar button.ghost[aria-pressed="true"] { background: #e3c56f; color: #1c1a10; }
 .bar small { color: #bfd3cd; }
 
+/* These have the room that's set aside for a selected piece's buttons. */
+.offers { display: flex; flex-wrap: wrap; align-items: end; justify-content: center; gap: 0.3rem; }
+
+/* It's narrow enough to stand beside the wall, and takes a second line there if the font is wide. */
+.put-back { padding-inline: 0.1rem; }
+.put-back button { padding-inline: 0.4rem; font-size: 0.8rem; white-space: normal; }
+
 .choice { display: flex; align-items: center; }
 .choice small { margin: 0 0.4rem 0 0.7rem; }
 
@@ -178,6 +185,8 @@ dialog.shelf { width: min(100vw - 1rem, 46rem); max-width: none; padding: 1rem; 
   .choice small { width: 100%; margin: 0; }
   .balance { width: 100%; margin: 0.4rem 0.3rem 0; white-space: normal; }
   .balance span { display: inline-block; width: 100%; white-space: nowrap; }
-  .hint { grid-area: 1 / 2; align-self: end; line-height: 1.2; }
+  .offers { display: grid; grid-area: 1 / 2 / 3 / 4; grid-template: subgrid / subgrid; }
+  .hint { grid-area: 1 / 1; justify-self: center; line-height: 1.2; }
+  .put-back { grid-area: 1 / 2 / 3; }
   .tally { grid-area: 2 / 2; }
 }

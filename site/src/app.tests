@@ -354,6 +354,18 @@ test "each outermost peg and each of a tube's buttons can be pressed in a small 
   expect saved_in(tab).fittings == full_wall[1..] and box_of_pegs(tab) == pegs
 }
 
+// These include both sides of each size at which style.css changes the layout.
+fn window_sizes() -> List<(Int, Int)> {
+  var sizes = List<(Int, Int)>()
+  for width in [360, 479, 480, 639, 640, 740, 767, 768, 820, 831, 832, 1280, 1920] {
+    for height in [340, 400, 401, 450, 512, 513, 600, 640, 1000] {
+      if width >= 640 or height >= 640 { sizes.push((width, height)) }
+    }
+  }
+
+  sizes
+}
+
 test "nothing covers a peg or a button in any window, and no button shrinks to fit" {
   set_time_limit(8m)
   has_touch = each(true, false)
@@ -363,15 +375,11 @@ test "nothing covers a peg or a button in any window, and no button shrinks to f
   roomy = tab.bounding_boxes(css("button"))
   expect roomy.all(button => button.height >= if has_touch { 36.0 } else { 26.0 })
 
-  // These include both sides of each size at which style.css changes the layout.
-  for width in [360, 479, 480, 639, 640, 740, 767, 768, 820, 831, 832, 1280, 1920] {
-    for height in [340, 400, 401, 450, 512, 513, 600, 640, 1000] {
-      if width < 640 and height < 640 { continue }
-      tab.resize(width, height)
-      expect_nothing_covered(tab)
-      for k, button in tab.bounding_boxes(css("button")) {
-        expect button.width >= roomy[k].width and button.height >= roomy[k].height
-      }
+  for (width, height) in window_sizes() {
+    tab.resize(width, height)
+    expect_nothing_covered(tab)
+    for k, button in tab.bounding_boxes(css("button")) {
+      expect button.width >= roomy[k].width and button.height >= roomy[k].height
     }
   }
 }
@@ -388,6 +396,53 @@ test "no kind of piece covers a peg with its buttons, or moves the wall by being
       expect box_of_pegs(tab) == pegs
     }
   }
+}
+
+test "a stone is taken down and put back by touch in a small window, and the wall stays still" {
+  set_time_limit(8m)
+  tab = open_on_phone(layouts.cascade)
+  (width, height) = each((360, 640), (640, 340))
+  tab.resize(width, height)
+  (pegs, (x, y)) = (box_of_pegs(tab), place_of(tab, vec2(121, 51)))
+  tap_at(tab, x, y)
+  tab.tap("Take it down")
+  expect saved_in(tab).fittings.size == 15 and box_of_pegs(tab) == pegs
+  expect_nothing_covered(tab)
+  tab.tap("Put back the stone")
+  expect saved_in(tab).fittings == layouts.cascade and box_of_pegs(tab) == pegs
+}
+
+test "the button that puts a piece back is whole in any window, beside the hint on a full wall" {
+  set_time_limit(8m)
+  has_touch = each(true, false)
+  tab = open_on_phone([Fitting { kind: :wheel, x: 80 }] + full_wall[1..], has_touch: has_touch)
+  for key in ["n", "backspace"] { tab.press(key) }
+  tab.click("Add a bell")
+  tab.press("escape")
+  tab.resize(1280, 800)
+  roomy = tab.bounding_box("Put back the wheel")
+  expect roomy.height >= (if has_touch { 36.0 } else { 26.0 }) and tab.is_visible(css(".hint"))
+  for (width, height) in window_sizes() {
+    tab.resize(width, height)
+    expect_nothing_covered(tab)
+    expect is_inside(tab.bounding_box(css(".put-back")), tab.bounding_box(css("footer")))
+    button = tab.bounding_box("Put back the wheel")
+    expect button.width >= roomy.width and button.height >= roomy.height
+  }
+}
+
+test "a piece that's put back is drawn again, behind the one that was in front of it" {
+  set_time_limit(8m)
+  stone = Fitting { kind: :stone, x: 100, y: 50, scale: :large }
+  tab = open_garden(fittings: [stone, Fitting { kind: :chute, x: 100, y: 50, notch: 1 }])
+  (bare, overlap) = (color_of(tab, 99.0, 46.0), color_of(tab, 100.0, 50.0))
+  for key in ["n", "backspace"] { tab.press(key) }
+  wait(250ms)
+  expect bare.r > 175 and color_of(tab, 99.0, 46.0).r < 160
+  for key in ["p", "escape"] { tab.press(key) }
+  wait(250ms)
+  expect color_of(tab, 99.0, 46.0).r > 175
+  expect overlap.is_bamboo() and color_of(tab, 100.0, 50.0).is_bamboo()
 }
 
 test "a wall that has made room for the buttons is drawn where the pointer finds it" {

@@ -39,8 +39,21 @@ pub view Controls() {
   <footer>
     if stage.selected?.fitting is some(held) {
       <Inspector held={held}/>
-    } else if not session.has_touched {
-      <p class="hint">"Drag a piece to move it. Press on the wall to hold a leaf in the water."</p>
+    } else {
+      <div class="offers">
+        if not session.has_touched {
+          <p class="hint">
+            "Drag a piece to move it. Press on the wall to hold a leaf in the water."
+          </p>
+        }
+        if stage.visitor.gap_in(stage.open_id) is some(left) {
+          <div class="bar put-back">
+            <button class="ghost small" disabled={@is_full} on.click={session.put_back()}>
+              "Put back the {left.fitting.kind.name}"
+            </button>
+          </div>
+        }
+      </div>
     }
     <div class="bar supplies">
       for kind in Kind.all {

@@ -192,8 +192,8 @@ pub fn Hand.follow(edit self, before: Shelf, after: Shelf, is_saved: Bool) {
   }
 
   left = @gap else return
-  (was, now) = (before.plots.get(left.garden), after.plots.get(left.garden))
-  @gap = if was is some(mine) and now is some(theirs) {
+  id = left.garden
+  @gap = if before.plots.get(id) is some(mine) and after.plots.get(id) is some(theirs) {
     left.followed(mine.fittings, theirs.fittings, is_saved: is_saved)
   } else {
     none

@@ -4,6 +4,7 @@ import test_tabs { BrowserTab, css, open_blank_tab, open_tab, wait }
 import ./display { Display }
 import ./helpers { PretendGpu, choose, open_on, open_running, saved_in, tally_in }
 import ./keepsake { Keepsake }
+import ./rules/fitting
 import ./rules/layouts { cascade }
 import ./rules/moss
 
@@ -32,7 +33,13 @@ fn after_p(tab: BrowserTab) -> List<Fitting> {
   saved_in(tab).fittings
 }
 
-fn selected_in(tab: BrowserTab) -> Text? { tab.attribute(css(".inspector"), "aria-label") }
+fn selected_in(tab: BrowserTab) -> Text? {
+  if tab.is_visible(css(".inspector")) {
+    tab.attribute(css(".inspector"), "aria-label")
+  } else {
+    none
+  }
+}
 
 fn point_at(tab: BrowserTab, x: F64, y: F64) {
   tab.point_at(css("canvas"), 80.0 + x * 4.0, 64.0 + y * 4.0)
@@ -48,6 +55,70 @@ fn drag(tab: BrowserTab, from: (F64, F64), to: (F64, F64)) {
 fn take_down_on(tab: BrowserTab, peg: (F64, F64)) {
   drag(tab, peg, peg)
   tab.click("Take it down")
+}
+
+fn offers_in(tab: BrowserTab) -> List<Text> { tab.texts(css(".put-back button")) }
+
+test "a stone that's been taken down is put back by its button, once, and is saved" {
+  set_time_limit(8m)
+  tab = open_running()
+  expect offers_in(tab) == [] and after_p(tab) == cascade and selected_in(tab) is none
+  take_down_on(tab, (121.0, 51.0))
+  expect saved_in(tab).fittings == without(cascade, stone)
+  tab.click("Put back the stone")
+  expect saved_in(tab).fittings == cascade and selected_in(tab) == "The selected stone"
+  tab.press("escape")
+  expect offers_in(tab) == [] and after_p(tab) == cascade and selected_in(tab) is none
+  tab.reload()
+  expect after_p(tab) == cascade
+}
+
+test "the button names the last piece, and gives way to a selected one's"
+    with Display = PretendGpu {} {
+  tab = open_on(none)
+  for kind in fitting.Kind.all {
+    tab.click("Add a {kind.name}")
+    expect offers_in(tab) == []
+    tab.press("backspace")
+    expect offers_in(tab) == ["Put back the {kind.name}"] and tab.count(css(".hint")) == 1
+  }
+}
+
+test "on a full wall the button is disabled, and P does nothing until there's room"
+    with Display = PretendGpu {} {
+  (tab, other) = (open_on(Keepsake { fittings: cascade + cascade[..12] }), open_tab("/"))
+  take_down_at(tab, stone)
+  tab.click("Add a bell")
+  full = saved_in(tab).fittings
+  expect after_p(tab) == full and full.size == 28 and selected_in(tab) == "The selected bell"
+  tab.press("escape")
+  expect tab.is_disabled("Put back the stone") and after_p(tab) == full
+
+  take_down_at(other, 27)
+  tab.click("Put back the stone")
+  expect saved_in(tab).fittings == cascade + cascade[..12]
+}
+
+fn count_shown(tab: BrowserTab) -> Int {
+  tab.click("Gardens")
+  count = tab.count(css(".plots .piece"))
+  tab.click("Close the shelf")
+  count
+}
+
+test "another tab follows, but has nothing to put back, and nor has one that's reloaded"
+    with Display = PretendGpu {} {
+  (tab, other) = (open_on(none), open_tab("/"))
+  take_down_at(tab, stone)
+  expect count_shown(other) == 15 and offers_in(other) == [] and after_p(other).size == 15
+  tab.click("Put back the stone")
+  select(other, stone)
+  expect selected_in(other) == "The selected stone"
+  expect count_shown(tab) == 16 and count_shown(other) == 16
+
+  take_down_at(tab, stone)
+  tab.reload()
+  expect count_shown(tab) == 15 and offers_in(tab) == [] and after_p(tab).size == 15
 }
 
 test "a piece comes back as it was set, a minute later, and the moss that grew is kept" {
@@ -108,12 +179,12 @@ test "a piece waits for its own garden, and is never hung in another" with Displ
   (tab, other) = (open_on(none), open_tab("/"))
   take_down_at(tab, stone)
   choose(tab, "These pieces on a bare wall")
-  expect after_p(tab) == without(cascade, stone)
+  expect offers_in(tab) == [] and after_p(tab) == without(cascade, stone)
 
   // Its garden changes while it's on the shelf.
   take_down_at(other, 0)
   choose(tab, "Open Cascade")
-  expect after_p(tab) == cascade[1..]
+  expect offers_in(tab) == ["Put back the stone"] and after_p(tab) == cascade[1..]
   choose(tab, "Open Cascade 2")
   expect saved_in(tab).fittings == without(cascade, stone)
 }
