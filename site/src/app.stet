@@ -6,6 +6,7 @@ import widgets/tooltips { Tooltips }
 import ./archive { Archive }
 import ./controls { Controls }
 import ./display { Display, WebGpu }
+import ./hand { Hand }
 import ./keys
 import ./rules/garden { Garden }
 import ./rules/tube { Tube }
@@ -33,6 +34,10 @@ claim never uses Shelf.take_removal except [Shelf.remove, Archive.read]
 // The page never starts its shelf over, and writes to the browser only to save it.
 claim never uses Shelf.new except [stage.first_reading]
 claim never uses Storage.set except [stage.save]
+
+// A piece that was taken down isn't forgotten by accident.
+claim never uses Hand.forget except [stage.forget_on_leaving]
+claim never uses Hand.follow except [stage.catch_up]
 
 // No handler can make out that the garden is being drawn.
 claim never uses stage.set_has_gpu except [find_gpu]

@@ -214,8 +214,11 @@ test "a piece goes with its garden, whichever tab removes that" with Display = P
   expect after_p(tab) == cascade
 }
 
-test "a piece outlasts hiding the tab, but not leaving the page" with Display = PretendGpu {} {
-  tab = open_on(none)
+test "a piece outlasts hiding the tab, but not leaving the page" {
+  set_time_limit(8m)
+
+  // Only a real browser keeps a page to go back to.
+  tab = open_running()
   take_down_at(tab, stone)
   tab.hide()
   tab.show()
