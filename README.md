@@ -16,7 +16,7 @@ It needs WebGPU.
 
 - The button gives way to a selected piece's buttons, though P still works. On a full wall it's disabled, and P does nothing.
 - A piece goes back only into the garden that it came from. While another is open there's no button, and P does nothing. The piece waits until its garden is opened again, unless that's removed or another piece is taken down, in any garden.
-- Pieces that have been hung since are in front of it. If another tab changes the pieces meanwhile, it keeps its place among those that are left.
+- Pieces that have been hung since are in front of it. If another tab changes the pieces meanwhile, it keeps its place among those that are left. A save doesn't say which piece is which, so they're told apart by their order, kind, peg and settings. If two tabs each have one of two neighbors in that order down, the one that was taken down first may come back on the other side.
 - If another tab's save undoes the taking down, so that the piece is hanging as it was, there's nothing to put back.
 
 ## The shelf
@@ -60,13 +60,15 @@ These are proved, for any arrangement of pieces:
 - **A swing crushes nothing.** It leaves each cell of water where it was in its tube, and no tube holds more than fits in it. In each step, a falling drop leaves the air only at the waterline or by a tube's mouth, and anything else that it meets can only move it. No other water gets to the pool or into a tube, and none runs out of a tube whose mouth is up.
 - **A tube tips only when the leverage of its water beats its counterweight.** Leverage is the sum of each cell's distance from the pivot, which is negative behind it. At each step a tube's mouth goes down if the water wins, and otherwise comes back up, until it reaches the end of its swing. So an empty tube never tips, and a full one always does. A flood can hold a light tube down for as long as it lasts, since its water goes on winning.
 - **Tinkering tips nothing.** A tube that's moved, turned or weighted keeps its tilt and its water. One that's resized starts again at rest, and its water joins the air, as it does if the tube is taken down. Hanging, changing or taking down a piece leaves the other pieces, the falling drops, the spring, the pool and the moss just as they were.
+- **Taking a piece down and putting it straight back leaves the same arrangement,** in the same order, on the same wall.
+- **Putting a piece back hangs just that piece, once.** It has the peg and the settings of the last one that was taken down, and goes only into that garden. The other pieces keep their order, their water and their tilt, and the moss is as it was. It's then selected, nothing is held, and it's no longer remembered. With nothing to put back, or on a full wall, neither the world nor the selection changes. Selecting, moving, setting or hanging a piece, or opening another garden, leaves what's remembered alone. Finding its place after another tab's changes is only tested.
 - **Moss never dies back, and never grows on a dry patch.** That holds for each whole step, and a dry wall stays dry while no water falls. A save holds the moss exactly. When another tab's moss is taken in, each patch keeps the thicker of the two, even if it's dry in this tab.
 - **The pointer, the keys and the buttons take no moss from the open garden.** They can only change it through `tinker` in stage.stet, and each change that's passed to it is proved to keep the wall, so none can put back an earlier one. The save that follows a change is only tested.
 - **Nothing done to one garden on a tab's shelf changes another.** Adding, renaming or removing one, putting the open one back, or taking in a save of one leaves every other's name, pieces and moss alone. Renaming changes only the name.
 - **A tab loses no garden from its shelf, and no moss, unless that garden is removed,** whatever the browser holds or refuses. It's removed only after a person has said yes to a question, or when the browser has a mark of its removal, and then it never comes back to that tab. A person can't remove the only one. That the question names the right garden, and that it's the one that's marked, is only tested.
 - **A garden opens as it was left.** The one that was open goes back on the shelf with its pieces and all of its moss. The other has just the pieces and moss that the shelf has for it, on a dry wall, with nothing selected or held. Opening the open one changes neither its world nor the selection.
 - **A shelf of eight or more refuses another.** One that's added has the pieces that it was given, and no moss. A typed name is accepted just when it has 1 to 24 characters without its outer spaces, and isn't among the others' in any letter case, and a copy's name isn't among them either. Listing the others' names, and which number a copy gets, are only tested.
-- **A person can't change a garden that can't be seen.** While the page has no GPU, no key, button or touch selects, changes or takes down a piece, holds a leaf, calls the koi, or opens, adds, renames or removes a garden. That the page notices the GPU going and coming back is only tested.
+- **A person can't change a garden that can't be seen.** While the page has no GPU, no key, button or touch selects, changes, takes down or puts back a piece, holds a leaf, calls the koi, or opens, adds, renames or removes a garden. That the page notices the GPU going and coming back is only tested.
 - **A save has every piece,** with its peg and its settings, and a garden that's made from it has the same ones. Writing it to the browser and reading it back are only tested.
 
 Where the proofs stop:
@@ -76,7 +78,7 @@ Where the proofs stop:
 - Only stage.stet can write the variables that hold the world and the shelf, and the claims in app.stet limit which code may make a world or a garden, swing a tube, take in moss, remove a garden or write to the browser. That stage.stet's own code keeps the moss as it runs the clock, saves and follows another tab is only tested, as is that each button acts on its own garden.
 - They're about one tab's shelf. What archive.stet writes under each key, and so what another tab or a later visit finds, is only tested.
 
-A piece's index is checked at run time, whenever the piece is changed or taken down. So are a saved garden's name, pegs and settings, as it's read, the length of a copy's name, and that a garden is on the shelf as it's opened.
+A piece's index is checked at run time, whenever the piece is changed, taken down or put back. So are a saved garden's name, pegs and settings, as it's read, the length of a copy's name, and that a garden is on the shelf as it's opened.
 
 These are only tested too:
 
@@ -85,6 +87,7 @@ These are only tested too:
 - That a tube comes back to rest within five seconds once water stops reaching it, however it was filled, and that all is still within two minutes of the spout stopping, whatever crowds a tube's lip.
 - That the wall is wetted where the splashes are, and grows more moss where they're more frequent.
 - That tabs follow each other's pieces, moss, names and removals, even after a save that's late, missed, refused or damaged, and that a tab saves as it's left. Three tabs race on generated steps, and must end with the same shelf and all of its moss.
+- That a piece that's put back is saved and drawn, that its button shows when it should, and that it outlasts a wait, a hidden tab or a lost GPU, but not leaving the page. That it keeps its place as another tab changes the pieces is compared with a model on generated steps. A save that's missed, late or refused has examples.
 - The shelf's order and pictures, which garden a page starts on, that Cascade starts when none is left, and that what's done to another garden leaves a tab's water and selection alone.
 - That a notice names what a damaged save has lost, or says that a save was refused, and that there's none on a first visit or in a tab that has stayed in view. It's in a live region, but no real screen reader has been tried.
 - That the shelf works by touch and by keys at 360 by 640 and at 640 by 340.
@@ -103,6 +106,7 @@ It's all in site/src.
 |-|-|
 | rules/ | The water, the pieces and the moss, with their claims. Start with tube.stet and garden.stet. trip.stet says what may become of a falling drop. |
 | world.stet, pond.stet, hand.stet | What follows from the water, and what a person can do to it |
+| gap.stet | Where a piece that was taken down goes back |
 | picture/ | The shaders. painter.stet puts them in order. There are no images. |
 | shelf.stet, names.stet | The shelf and its gardens' names, with their claims |
 | stage.stet, display.stet | The world that's shown, and when it's stepped, drawn and saved |
@@ -111,4 +115,4 @@ It's all in site/src.
 | archive.stet, keepsake.stet | What the browser stores, and how tabs share it |
 | tones.stet, sound.stet | Sound |
 
-The controls use Stet's look, icons, dialogs, toasts, tooltips and shortcuts. The shelf is a plain list of cards, and not extra/data_table or extra/sortable, since it has no columns and its order is fixed.
+The controls use Stet's look, icons, dialogs, toasts, tooltips and shortcuts. "Put back" is a button among the controls and not a toast, since a notice can move the wall. The shelf is a plain list of cards, and not extra/data_table or extra/sortable, since it has no columns and its order is fixed.
