@@ -54,31 +54,32 @@ Five must always hold:
 - Taking a piece down and putting it straight back leaves the same arrangement, in the same order.
 - Putting a piece back hangs just that piece, once, and takes no moss away.
 
-These are proved, for any arrangement of pieces:
+These are proved for any arrangement of pieces, within the limits that follow the list:
 
 - **Every drop is in the spring, the air, a tube or the pool.** Those always add up to 4,500, as time passes and as pieces are moved, resized or taken down. Water that's running over a chute counts as in the air, and the pool seeps back to the spring.
 - **A swing crushes nothing.** It leaves each cell of water where it was in its tube, and no tube holds more than fits in it. In each step, a falling drop leaves the air only at the waterline or by a tube's mouth, and anything else that it meets can only move it. No other water gets to the pool or into a tube, and none runs out of a tube whose mouth is up.
 - **A tube tips only when the leverage of its water beats its counterweight.** Leverage is the sum of each cell's distance from the pivot, which is negative behind it. At each step a tube's mouth goes down if the water wins, and otherwise comes back up, until it reaches the end of its swing. So an empty tube never tips, and a full one always does. A flood can hold a light tube down for as long as it lasts, since its water goes on winning.
 - **Tinkering tips nothing.** A tube that's moved, turned or weighted keeps its tilt and its water. One that's resized starts again at rest, and its water joins the air, as it does if the tube is taken down. Hanging, changing or taking down a piece leaves the other pieces, the falling drops, the spring, the pool and the moss just as they were.
-- **Taking a piece down and putting it straight back leaves the same arrangement,** in the same order, on the same wall.
-- **Putting a piece back hangs just that piece, once.** It has the peg and the settings of the last one that was taken down, and goes only into that garden. The other pieces keep their order, their water and their tilt, and the moss is as it was. It's then selected, nothing is held, and it's no longer remembered. With nothing to put back, or on a full wall, neither the world nor the selection changes. Selecting, moving, setting or hanging a piece, or opening another garden, leaves what's remembered alone. Finding its place after another tab's changes is only tested.
-- **Moss never dies back, and never grows on a dry patch.** That holds for each whole step, and a dry wall stays dry while no water falls. A save holds the moss exactly. When another tab's moss is taken in, each patch keeps the thicker of the two, even if it's dry in this tab.
-- **The pointer, the keys and the buttons take no moss from the open garden.** They can only change it through `tinker` in stage.stet, and each change that's passed to it is proved to keep the wall, so none can put back an earlier one. The save that follows a change is only tested.
-- **Nothing done to one garden on a tab's shelf changes another.** Adding, renaming or removing one, putting the open one back, or taking in a save of one leaves every other's name, pieces and moss alone. Renaming changes only the name.
-- **A tab loses no garden from its shelf, and no moss, unless that garden is removed,** whatever the browser holds or refuses. It's removed only after a person has said yes to a question, or when the browser has a mark of its removal, and then it never comes back to that tab. A person can't remove the only one. That the question names the right garden, and that it's the one that's marked, is only tested.
-- **A garden opens as it was left.** The one that was open goes back on the shelf with its pieces and all of its moss. The other has just the pieces and moss that the shelf has for it, on a dry wall, with nothing selected or held. Opening the open one changes neither its world nor the selection.
-- **A shelf of eight or more refuses another.** One that's added has the pieces that it was given, and no moss. A typed name is accepted just when it has 1 to 24 characters without its outer spaces, and isn't among the others' in any letter case, and a copy's name isn't among them either. Listing the others' names, and which number a copy gets, are only tested.
+- **Taking a piece down and putting it straight back leaves the same arrangement,** in the same order, with the same moss.
+- **Putting a piece back hangs just that piece, once.** It has the peg and the settings of the last one that was taken down, and goes only into that garden. The other pieces keep their order, their water and their tilt, and the moss is as it was. It's then selected, nothing is held, and it's no longer remembered. With nothing to put back, or on a full wall, neither the garden nor the selection changes. It isn't proved that the piece is still down: if another tab's save has brought it back, P can hang a second one (see REVIEWS.md).
+- **Moss never dies back, and never grows on a dry patch.** A dry wall stays dry while no water falls. A save holds the moss exactly. When another tab's moss is taken in, each patch keeps the thicker of the two, even if it's dry in this tab.
+- **The pointer, the keys and the buttons take no moss from the open garden.**
+- **Nothing done to one garden on a tab's shelf changes another.** Adding, renaming or removing one, returning the open one to the shelf, or taking in a save of one leaves every other's name, pieces and moss alone. Renaming changes only the name.
+- **A tab loses no garden from its shelf, and no moss, unless that garden is removed,** whatever the browser holds or refuses. This doesn't cover its pieces: another tab's change to them replaces this tab's, even any that couldn't be saved. A garden is removed only after a person has said yes to a question, or when the browser has a mark of its removal, and then it never comes back to that tab. A person can't remove the only one. That the question names the right garden, and that it's the one that's marked, is only tested.
+- **A garden opens as it was left.** The one that was open goes back on the shelf with its pieces and all of its moss. The other has just the pieces and moss that the shelf has for it, on a dry wall, with nothing selected or held. Opening the open one changes neither the garden nor the selection.
+- **A shelf of eight or more refuses another.** One that's added has the pieces that it was given, and no moss. A typed name is accepted just when it has 1 to 24 characters without its outer spaces, and isn't taken. A copy never gets a name that's taken. Telling whether another garden has a name, in any letter case, is only tested, as is which number a copy gets.
 - **A person can't change a garden that can't be seen.** While the page has no GPU, no key, button or touch selects, changes, takes down or puts back a piece, holds a leaf, calls the koi, or opens, adds, renames or removes a garden. That the page notices the GPU going and coming back is only tested.
-- **A save has every piece,** with its peg and its settings, and a garden that's made from it has the same ones. Writing it to the browser and reading it back are only tested.
+- **A save has every piece,** with its peg and its settings, and a garden that's made from it has the same ones.
 
 Where the proofs stop:
 
 - The claims and the code share their geometry: the tubes' sizes and weights, the pieces' outlines, and where a mouth begins and ends. That's only tested, as is where poured or spilled water enters the air. A tube's outline stops short of its lip, so water from below can get into the last two or three cells of its mouth. The waterline is proved to stay at the foot of the wall.
 - They say where water may go, and where moss may grow. That a tube does fill and empty, and that moss does grow, is only tested.
-- Only stage.stet can write the variables that hold the world and the shelf, and the claims in app.stet limit which code may make a world or a garden, swing a tube, take in moss, remove a garden or write to the browser. That stage.stet's own code keeps the moss as it runs the clock, saves and follows another tab is only tested, as is that each button acts on its own garden.
-- They're about one tab's shelf. What archive.stet writes under each key, and so what another tab or a later visit finds, is only tested.
+- They cover each change, but not the save that follows it. Every save, even in a lone tab, first looks for other tabs' changes, and works out again where the piece that's down belongs. So it's only tested that the piece is still remembered, in the right place, when P is pressed, even straight after it was taken down. It's also only tested that saving and following another tab keep the open garden's pieces, water and moss as they should.
+- They're about one tab. Writing gardens to the browser and reading them back are only tested, and so is what another tab or a later visit finds.
+- They limit which code may make a garden, swing a tube, take in moss, remove a garden or write to the browser. That each button and key does its own job, on its own garden, and that the page's clock keeps the moss as it runs, is only tested.
 
-A piece's index is checked at run time, whenever the piece is changed, taken down or put back. So are a saved garden's name, pegs and settings, as it's read, the length of a copy's name, and that a garden is on the shelf as it's opened.
+Some things are checked as the page runs: that a piece which is changed, taken down or put back has a place in the garden's order, that a saved garden's name, pegs and settings are allowed, that a copy's name isn't too long, and that a garden is on the shelf as it's opened.
 
 These are only tested too:
 
