@@ -524,3 +524,36 @@ test "if the browser refuses a save, the page says so and keeps every garden"
   expect shelf_in(tab) == "My garden, Weir*, Bell choir" and saved_in(tab).fittings.size == 11
   expect saved_as(tab, "My garden") == todays_save
 }
+
+fn refusals_in(tab: BrowserTab) -> Int {
+  notices_in(tab).count(notice => notice.starts_with(refusal_notice))
+}
+
+test "a dismissed refusal comes back with the next change, but not with time or a click" {
+  set_time_limit(8m)
+  tab = open_running()
+  tab.set_storage_full(true)
+  tab.click("Add a tube")
+  tab.click("Dismiss")
+  wait(30s)
+  tab.point_at(css("canvas"), 564.0, 268.0)
+  tab.pointer_down()
+  tab.pointer_up()
+  wait(1s)
+  expect tab.is_visible(role(:group, "The selected stone")) and refusals_in(tab) == 0
+
+  choose(tab, "Add Mill race")
+  expect refusals_in(tab) == 1
+  tab.click("Add a bell")
+  expect refusals_in(tab) == 1
+  tab.click("Dismiss")
+  expect refusals_in(tab) == 0
+  tab.press("left")
+  expect refusals_in(tab) == 1
+
+  tab.set_storage_full(false)
+  wait(11s)
+  expect refusals_in(tab) == 0
+  tab.reload()
+  expect saved_as(tab, "Mill race").fittings.size == 13
+}
