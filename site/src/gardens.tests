@@ -557,3 +557,69 @@ test "a dismissed refusal comes back with the next change, but not with time or 
   tab.reload()
   expect saved_as(tab, "Mill race").fittings.size == 13
 }
+
+// Each is the buttons and keys that a person presses. Some change nothing, or only at times.
+table Deed    | steps: Str {
+  hang        | "Add a bell"
+  select      | "n"
+  move        | "left"
+  turn        | "f"
+  take_down   | "backspace"
+  put_back    | "p"
+  hold_leaf   | "l"
+  add         | "Gardens,Add Bare wall"
+  open_first  | "Gardens,Open My garden"
+  rename_weir | "Gardens,Rename Weir,Z,enter,Close the shelf"
+  keep_name   | "Gardens,Rename My garden,enter,Close the shelf"
+  remove_weir | "Gardens,Remove Weir,Remove,Close the shelf"
+}
+
+type Deeds = List<(Deed, Bool)> where it.size <= 6
+
+fn carry_out(tab: BrowserTab, deed: Deed) {
+  if deed.steps.contains("Weir") and not shelf_in(tab).contains("Weir") { return }
+  for step in deed.steps.split(',') {
+    if step.size > 1 and step[0] is 'A'..='Z' { tab.click(step) } else { tab.press(step) }
+  }
+}
+
+// The gardens that a browser holds. No moss grows with a pretend GPU.
+fn work_in(tab: BrowserTab) -> List<(Text?, Text?)> {
+  tab.stored_keys(:local)
+    .filter(key => key != "gardens.last_opened")
+    .sorted()
+    .map(key => (copy key, tab.stored(:local, key)))
+}
+
+// The twin's browser refuses nothing, so its saves show which deeds were changes.
+test "while saves are refused, one notice shows just if there's been a change since the last" (
+  deeds: Deeds,
+) with Display = PretendGpu {} {
+  set_time_limit(8m)
+  (tab, twin) = (open_tab("/"), open_tab("/", browser: "twin"))
+  for one in [tab, twin] {
+    one.click("Gardens")
+    rename(one, "Cascade", "My garden")
+    one.click("Add Mill race")
+  }
+
+  tab.set_storage_full(true)
+  for one in [tab, twin] {
+    one.click("Gardens")
+    rename(one, "Mill race", "Weir")
+    one.click("These pieces on a bare wall")
+  }
+
+  var is_owed = true
+  for (deed, dismisses) in deeds {
+    if dismisses and is_owed {
+      tab.click("Dismiss")
+      is_owed = false
+    }
+
+    before = work_in(twin)
+    for one in [tab, twin] { carry_out(one, deed) }
+    is_owed = is_owed or work_in(twin) != before
+    expect refusals_in(tab) == if is_owed { 1 } else { 0 }
+  }
+}
