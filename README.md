@@ -30,7 +30,7 @@ It needs WebGPU.
 
 **Tabs** share the shelf, but each has its own open garden. A page starts on the garden that was last opened in any tab, or else the first. Tabs on the same garden share its pieces and moss, and the water starts again when another tab changes the pieces. Nothing else that another tab does disturbs the water or the selection, unless it removes the open garden. Then the first that's left opens, and a notice says why. That counts as opening it. A removed garden stays removed, and the mark of its removal is never cleared. If tabs add or rename at once, every garden is kept, even past eight or under one name. Whenever none is left, Cascade is started, and if two tabs start one in the same instant, both are kept.
 
-**Saves.** The browser keeps each garden by itself, so damage to one costs no other. They're saved after each change, every ten seconds, and as a tab is hidden, closed or reloaded. A first visit has one garden, "Cascade", and the save from before there was a shelf is "My garden". If the browser refuses a save, a notice says so, and the page keeps every garden and tries again at each save.
+**Saves.** The browser keeps each garden by itself, so damage to one costs no other. They're saved after each change, every ten seconds, and as a tab is hidden, closed or reloaded. A first visit has one garden, "Cascade", and the save from before there was a shelf is "My garden". If the browser refuses a save, a notice says so, and the page keeps every garden and tries again at each save. If that notice is dismissed, it comes back whenever a piece is changed in this tab, or a garden is added, renamed or removed, and the save is refused again. Time passing, selecting a piece and opening a garden don't bring it back, and it never shows twice at once.
 
 - A garden that can't be read is left off the shelf, and its text is set aside under its key with `.unread` added. If only its moss can't be read, its pieces hang on a bare wall, and if it has more than 28, the rest are left out. In each case a notice names the garden, if its name can be read, and says what was lost. The damaged save stays as it is until that notice has been shown.
 - A tab that's already open puts a damaged garden back at its next save. A Cascade that another tab has started meanwhile is a garden of its own, so both are kept. There's no notice in that tab unless it was hidden, when it may have slept through changes that are now lost.
@@ -46,10 +46,11 @@ It needs WebGPU.
 
 ## Its rules
 
-Five must always hold:
+Six must always hold:
 
 - Nothing done to one garden changes another's pieces or moss.
 - No garden, and none of its moss, is lost unless a person agreed to remove it, or is told that it couldn't be read or saved.
+- No change that a person makes goes unsaved without their being told.
 - Every drop is in the spring, the air, a tube or the pool, whichever garden is open.
 - Taking a piece down and putting it straight back leaves the same arrangement, in the same order.
 - Putting a piece back hangs just that piece, once, and takes no moss away.

@@ -577,14 +577,21 @@ table Deed    | steps: Str {
 type Deeds = List<(Deed, Bool)> where it.size <= 6
 
 fn carry_out(tab: BrowserTab, deed: Deed) {
-  if deed.steps.contains("Weir") and not shelf_in(tab).contains("Weir") { return }
   for step in deed.steps.split(',') {
     if step.size > 1 and step[0] is 'A'..='Z' { tab.click(step) } else { tab.press(step) }
   }
 }
 
+fn open_with_weir(browser: Str) -> BrowserTab {
+  (tab, weir) = (open_blank_tab(browser: browser), "garden/00000000-0000-7000-8000-000000000001")
+  for id in ["garden", weir] { tab.store(:local, id, json.encode(todays_save)) }
+  tab.store(:local, "{weir}.name", json.encode("Weir"))
+  tab.visit("/")
+  tab
+}
+
 // The gardens that a browser holds. No moss grows with a pretend GPU.
-fn work_in(tab: BrowserTab) -> List<(Text?, Text?)> {
+fn work_in(tab: BrowserTab) -> List<(Text, Text?)> {
   tab.stored_keys(:local)
     .filter(key => key != "gardens.last_opened")
     .sorted()
@@ -596,19 +603,9 @@ test "while saves are refused, one notice shows just if there's been a change si
   deeds: Deeds,
 ) with Display = PretendGpu {} {
   set_time_limit(8m)
-  (tab, twin) = (open_tab("/"), open_tab("/", browser: "twin"))
-  for one in [tab, twin] {
-    one.click("Gardens")
-    rename(one, "Cascade", "My garden")
-    one.click("Add Mill race")
-  }
-
+  (tab, twin) = (open_with_weir("tab"), open_with_weir("twin"))
   tab.set_storage_full(true)
-  for one in [tab, twin] {
-    one.click("Gardens")
-    rename(one, "Mill race", "Weir")
-    one.click("These pieces on a bare wall")
-  }
+  for one in [tab, twin] { choose(one, "Add Bare wall") }
 
   var is_owed = true
   for (deed, dismisses) in deeds {
@@ -618,8 +615,26 @@ test "while saves are refused, one notice shows just if there's been a change si
     }
 
     before = work_in(twin)
+    if deed.steps.contains("Weir") and not before.any(((_, text)) => text == `"Weir"`) { continue }
     for one in [tab, twin] { carry_out(one, deed) }
     is_owed = is_owed or work_in(twin) != before
     expect refusals_in(tab) == if is_owed { 1 } else { 0 }
   }
+}
+
+test "another tab's change doesn't bring a refusal back, but a new run of refusals does"
+    with Display = PretendGpu {} {
+  tab = open_on(todays_save)
+  tab.set_storage_full(true)
+  choose(tab, "Add Mill race")
+  tab.click("Dismiss")
+  tab.store(:local, "garden", json.encode(Keepsake { fittings: layouts.cascade }))
+  choose(tab, "Open My garden")
+  expect refusals_in(tab) == 0
+
+  tab.set_storage_full(false)
+  choose(tab, "Open Mill race")
+  tab.set_storage_full(true)
+  choose(tab, "Open My garden")
+  expect refusals_in(tab) == 1
 }

@@ -13,9 +13,11 @@ pub type Arrangement = List<Fitting> where it.size <= most_pieces
 // A garden as it stands on the shelf, without its water.
 pub data Plot { name: Name, fittings: Arrangement, moss: Cover }
 
+// `changes` counts those that were made in this tab, to a piece, a name or the list of gardens.
 pub type Shelf {
   pub readonly plots: Map<GardenId, Plot> = Map(),
   pub readonly removed: Set<GardenId> = Set(),
+  pub readonly changes: Size = 0,
 }
   // A removed garden stays removed.
   claim every id, _ in @plots { not @removed.has(id) }
@@ -29,6 +31,18 @@ pub type Shelf {
       @plots.get(id) is some(now) and keeps_moss(was.moss, now.moss)
     }
   }
+
+  // Every change is counted, unless it's another tab's. Moss that grows isn't one.
+  claim every method except [take_in, take_removal] {
+    @changes == old @changes + (if is_same_but_for_moss(old self, self) { 0 } else { 1 })
+  }
+
+spec fn is_same_but_for_moss(before: Shelf, after: Shelf) -> Bool {
+  every id: GardenId {
+    after.plots.get(id)?.name == before.plots.get(id)?.name
+      and after.plots.get(id)?.fittings == before.plots.get(id)?.fittings
+  }
+}
 
 // Every garden but this one has the name, the pieces and the moss that it had.
 spec fn changed_only(before: Shelf, after: Shelf, changed: GardenId) -> Bool {
@@ -63,6 +77,7 @@ pub fn Shelf.add(edit self, id: GardenId, source: Name, fittings: Arrangement) -
   if @is_full() or @plots.has(id) or @removed.has(id) { return false }
   name = names.for_copy(source, @names_besides(id))
   @plots[id] = Plot { name, fittings, moss: moss.bare() }
+  @changes += 1
   true
 }
 
@@ -78,14 +93,18 @@ pub fn Shelf.rename(edit self, id: GardenId, typed: Str) {
   }
 
   name = names.from_typed(typed, @names_besides(id))
-  if edit @plots.get(id) is some(plot) { plot.name = name }
+  edit plot = @plots.get(id) else return
+  if plot.name != name { @changes += 1 }
+  plot.name = name
 }
 
 pub fn Shelf.remove(edit self, id: GardenId) {
   claim changed_only(old self, self, id) and @plots.size >= min(old @plots.size, 1)
   claim if old @plots.size > 1 { @removed.has(id) } else { identical(self, old self) }
 
-  if @plots.size > 1 { @take_removal(id) }
+  if @plots.size <= 1 { return }
+  if @plots.has(id) { @changes += 1 }
+  @take_removal(id)
 }
 
 // Puts the pieces and the moss of a world back in the garden that it came from.
@@ -99,7 +118,9 @@ pub fn Shelf.keep(edit self, scene: World) {
   }
 
   edit plot = @plots.get(scene.id) else return
-  plot.fittings = scene.garden.pieces.map(hung => hung.fitting)
+  fittings = scene.garden.pieces.map(hung => hung.fitting)
+  if plot.fittings != fittings { @changes += 1 }
+  plot.fittings = fittings
   plot.moss = thicker(plot.moss, scene.wall.moss)
 }
 
@@ -107,7 +128,7 @@ pub fn Shelf.keep(edit self, scene: World) {
 
 // Takes in a garden as it was saved, by another tab or on another visit.
 pub fn Shelf.take_in(edit self, id: GardenId, theirs: Plot) {
-  claim changed_only(old self, self, id)
+  claim changed_only(old self, self, id) and @changes == old @changes
   claim if not @removed.has(id) {
     @plots.get(id) is some(now)
       and now.name == theirs.name
@@ -126,7 +147,7 @@ pub fn Shelf.take_in(edit self, id: GardenId, theirs: Plot) {
 
 // Another tab may have removed what's now the only garden, so this doesn't refuse.
 pub fn Shelf.take_removal(edit self, id: GardenId) {
-  claim changed_only(old self, self, id) and @removed.has(id)
+  claim changed_only(old self, self, id) and @removed.has(id) and @changes == old @changes
 
   @plots.swap_remove(id)
   @removed.add(id)

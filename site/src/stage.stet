@@ -28,6 +28,9 @@ pub var has_gpu: Bool? = none
 var may_have_slept = false
 var is_saved = true
 
+// The shelf's count of changes when a refusal's notice was dismissed, if no save has worked since.
+var dismissed_at: Size? = none
+
 pub fn set_has_gpu(has_gpu: Bool?) {
   // Whatever is held is let go as the GPU goes, since it can't be afterward.
   claim if old @has_gpu == true and has_gpu != true { @visitor.is_empty() and @scene.leaf is none }
@@ -159,6 +162,7 @@ pub fn save() {
   catch_up()
   @kept.shelf.keep(@scene)
   @is_saved = @kept.write((key, text) => Storage.set(:local, key, text))
+  if @is_saved { @dismissed_at = none }
 }
 
 // A tab saves as it opens, so that the next one finds its Cascade, and as it's hidden, since a
@@ -225,11 +229,15 @@ task show_notices {
   }
 }
 
-// This notice goes by itself once a save has worked.
+// This notice goes by itself once a save has worked. Dismissing it answers only for the
+// changes so far.
 task tell_of_refusal {
-  run while not @is_saved
+  run while not @is_saved and @dismissed_at != @kept.shelf.changes
 
-  await wait_until_drawn()
   notice = "Your gardens couldn't be saved. Keep this page open."
-  while await toasts.show_with_button(notice, "Try again", duration: 0s) { save() }
+  loop {
+    await wait_until_drawn()
+    while await toasts.show_with_button(notice, "Try again", duration: 0s) { save() }
+    @dismissed_at = @kept.shelf.changes
+  }
 }
