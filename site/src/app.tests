@@ -4,7 +4,7 @@ import shading { vec2 }
 import test_tabs { BoundingBox, BrowserTab, becomes_true, css, open_blank_tab, open_tab, wait }
 import ./camera
 import ./hand { Grip }
-import ./helpers { PretendGpu, moss_of, saved_in }
+import ./helpers { PretendGpu, moss_of, open_running, saved_in }
 import ./keepsake { Keepsake }
 import ./picture/ferns
 import ./picture/lanterns
@@ -266,6 +266,47 @@ test "a tap only selects a piece that juts out past the wall, to where its butto
     (across, down) = place_of(tab, chute.peg() + vec2(18, 2))
     tap_at(tab, across, down)
     expect saved_in(tab).fittings == [chute] and tab.is_visible("Take it down")
+  }
+}
+
+const lone_stone = Fitting { kind: :stone, x: 80, y: 56 }
+
+test "a finger that slides up to 8 pixels only selects, and after that can reach any peg" {
+  set_time_limit(8m)
+  tab = open_on_phone([])
+  tab.resize(360, 640)
+  for (slides, x) in [([2.0][..], 80), ([7.0], 80), ([8.0], 80), ([26.0], 92), ([26.0, 2.0], 81)] {
+    tab.store(:local, "garden", json.encode(Keepsake { fittings: [lone_stone] }))
+    tab.press("escape")
+    tab.finger_down(css("canvas"), 180.0, 250.0)
+    for slide in slides { tab.finger_move(css("canvas"), 180.0 + slide, 250.0) }
+    tab.finger_up()
+    expect saved_in(tab).fittings == [Fitting { ..lone_stone, x }]
+    expect tab.is_visible("Take it down")
+  }
+}
+
+test "a mouse that moves up to 3 pixels only selects" {
+  set_time_limit(8m)
+  tab = open_running(Keepsake { fittings: [lone_stone] })
+  for (pixels, x) in [(2.0, 80), (3.0, 80), (4.0, 81)] {
+    drag(tab, (80.0, 56.0), (80.0 + pixels / 4.0, 56.0))
+    expect saved_in(tab).fittings == [Fitting { ..lone_stone, x }]
+    expect tab.is_visible("Take it down")
+  }
+}
+
+test "a click on any piece, even one that's just been added, leaves the saved pieces alone" {
+  set_time_limit(8m)
+  tab = open_running()
+  for kind in fitting.Kind.all { tab.click("Add a {kind.name}") }
+  before = saved_in(tab).fittings
+  expect before.size == 22
+  for one in before {
+    peg = (F64(one.peg().x), F64(one.peg().y))
+    drag(tab, peg, peg)
+    expect tab.attribute(css(".inspector"), "aria-label") == "The selected {one.kind.name}"
+    expect saved_in(tab).fittings == before
   }
 }
 
