@@ -10,6 +10,11 @@ import ./world { GardenId, World }
 // A press may miss a piece by this many cells, and still pick it up.
 const grasp: F32 = 3.5
 
+pub type Tip = mouse | finger | pen
+
+// `at` is in the garden's cells, and `pixel` is the same place in the window.
+pub data Pointer { tip: Tip, at: Vec2, pixel: Vec2 }
+
 // A piece is held at an offset from its peg, so that it doesn't jump to the pointer.
 pub type Grip = nothing | piece(offset: Vec2) | leaf | pool
 
@@ -46,9 +51,10 @@ pub fn piece_near(pieces: [Piece], at: Vec2) -> Size? {
   if least <= grasp { distances.find(least) } else { none }
 }
 
-pub fn Hand.press(edit self, edit scene: World, at: Vec2) {
+pub fn Hand.press(edit self, edit scene: World, pointer: Pointer) {
   claim touched_only(old scene, scene, @selected)
 
+  at = pointer.at
   @selected = piece_near(scene.garden.pieces, at)
   @grip = if @selected is some(index) {
     :piece(at - scene.garden.pieces[index].fitting.peg())
@@ -58,21 +64,39 @@ pub fn Hand.press(edit self, edit scene: World, at: Vec2) {
     :pool
   }
 
-  @move(edit scene, at)
+  @move(edit scene, pointer)
 }
 
-pub fn Hand.move(self, edit scene: World, at: Vec2) {
+pub fn Hand.move(self, edit scene: World, pointer: Pointer) {
   claim touched_only(old scene, scene, @selected)
 
   // Dragging a tube spills none of its water.
   claim scene.garden.air.size == old scene.garden.air.size
 
+  at = pointer.at
   match @grip {
     :nothing => {}
     :piece(offset) => @adjust(edit scene, held => held.moved_to(at - offset))
     :leaf => scene.leaf = leaf_at(at)
     :pool => scene.pond.touch(vec2(at.x, max(at.y - scene.shore(), 0)))
   }
+}
+
+// A tap leaves every piece and every drop as it was, however it wobbles near where it landed.
+pub proof fn a_tap_only_selects(hand: Hand, before: World, landed: Pointer, wobbles: [Pointer]) {
+  require every wobble in wobbles {
+    (wobble.pixel - landed.pixel).length() <= if landed.tip == :mouse { 3 } else { 8 }
+  }
+
+  claim identical(after_a_tap(hand, before, landed, wobbles).garden, before.garden)
+}
+
+spec fn after_a_tap(hand: Hand, before: World, landed: Pointer, wobbles: [Pointer]) -> World {
+  var visitor = hand, scene = before
+  visitor.press(edit scene, landed)
+  for wobble in wobbles { visitor.move(edit scene, wobble) }
+  visitor.let_go(edit scene)
+  scene
 }
 
 fn leaf_at(at: Vec2) -> Body {

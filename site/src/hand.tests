@@ -4,20 +4,25 @@ fn small_world() -> World {
   World([Fitting { kind: :spout, x: 100 }, Fitting { kind: :tube, x: 40, y: 50 }], moss.bare())
 }
 
+// A cell is four pixels wide.
+fn mouse_at(x: F32, y: F32) -> Pointer {
+  Pointer { tip: :mouse, at: vec2(x, y), pixel: vec2(x, y) * 4 }
+}
+
 test "a piece follows the hand from where it was picked up, and stops at the wall's edge" {
   var scene = small_world(), hand = Hand {}
-  hand.press(edit scene, vec2(45, 48))
-  hand.move(edit scene, vec2(65, 58))
+  hand.press(edit scene, mouse_at(45, 48))
+  hand.move(edit scene, mouse_at(65, 58))
   expect scene.garden.pieces[1].fitting.peg() == vec2(60, 60)
-  hand.move(edit scene, vec2(-500, 500))
+  hand.move(edit scene, mouse_at(-500, 500))
   hand.let_go(edit scene)
-  hand.move(edit scene, vec2(65, 58))
+  hand.move(edit scene, mouse_at(65, 58))
   expect scene.garden.pieces[1].fitting.peg() == vec2(8, 102)
 }
 
 test "a leaf in the stream scatters it, until it's let go" {
   var scene = small_world(), hand = Hand {}
-  hand.press(edit scene, vec2(100, 50))
+  hand.press(edit scene, mouse_at(100, 50))
   for _ in 0..200 { scene.step() }
   expect hand.selected is none and scene.garden.air.any(falling => falling.at.x > 110)
   hand.let_go(edit scene)
@@ -37,9 +42,9 @@ test "new pieces are selected, and keep clear of each other" {
 
 test "taking down a piece in the middle of a drag ends the drag" {
   var scene = small_world(), hand = Hand {}
-  hand.press(edit scene, vec2(100, 11))
+  hand.press(edit scene, mouse_at(100, 11))
   hand.take_down(edit scene)
-  hand.move(edit scene, vec2(65, 58))
+  hand.move(edit scene, mouse_at(65, 58))
   hand.take_down(edit scene)
   expect scene.garden.pieces.map(hung => hung.fitting.peg()) == [vec2(40, 50)]
 }
@@ -47,7 +52,7 @@ test "taking down a piece in the middle of a drag ends the drag" {
 test "a bell that's been dropped on a wheel can be picked up again" {
   wheel = Fitting { kind: :wheel, x: 80, y: 50 }
   var scene = World([wheel, Fitting { kind: :bell, x: 83, y: 50 }], moss.bare()), hand = Hand {}
-  hand.press(edit scene, vec2(83, 50))
+  hand.press(edit scene, mouse_at(83, 50))
   expect hand.selected == 1
 }
 
@@ -81,16 +86,16 @@ test "a press still picks up the small stone in front of a large one that's been
   var scene = World([large, small], moss.bare()), hand = Hand { selected: 0 }
   hand.take_down(edit scene)
   hand.put_back(edit scene)
-  hand.press(edit scene, vec2(102, 50))
+  hand.press(edit scene, mouse_at(102, 50))
   expect fittings_in(scene) == [large, small] and hand.selected == 1
 }
 
 test "putting a piece back ends a drag, or lets go of the leaf" {
   var scene = small_world(), hand = Hand { selected: 0 }
   hand.take_down(edit scene)
-  hand.press(edit scene, each(vec2(40, 50), vec2(100, 80)))
+  hand.press(edit scene, each(mouse_at(40, 50), mouse_at(100, 80)))
   hand.put_back(edit scene)
-  hand.move(edit scene, vec2(65, 58))
+  hand.move(edit scene, mouse_at(65, 58))
   expect fittings_in(scene) == fittings_in(small_world())
   expect hand.selected == 0 and scene.leaf is none
 }

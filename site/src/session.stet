@@ -1,7 +1,7 @@
 // What the pointer, the keys and the buttons do to the world.
 import shading { Vec2, vec2 }
 import ./display
-import ./hand { piece_near }
+import ./hand { Pointer, piece_near }
 import ./rules/fitting { Fitting, Kind, Notch, Scale }
 import ./stage { catch_up, save, tinker }
 
@@ -13,27 +13,31 @@ var pointer_id = 0
 
 // ## The pointer
 
-fn place_of(event: PointerEvent) -> Vec2 {
+fn tip_of(event: PointerEvent) -> hand.Tip {
+  if event.touch { :finger } else if event.pen { :pen } else { :mouse }
+}
+
+fn pointer_of(event: PointerEvent) -> Pointer {
   window = vec2(F32(event.width), F32(event.height)).max(vec2(1, 1))
-  shown = display.framing(window)
-  shown.top_left + vec2(F32(event.x), F32(event.y)) / window * shown.size
+  (shown, pixel) = (display.framing(window), vec2(F32(event.x), F32(event.y)))
+  Pointer { tip: tip_of(event), at: shown.top_left + pixel / window * shown.size, pixel }
 }
 
 pub fn press(event: PointerEvent) {
   if event.button != 0 { return }
   (@pointer_id, @has_touched) = (event.id, true)
-  at = place_of(event)
+  pointer = pointer_of(event)
   tinker((edit visitor, edit scene) => {
     visitor.let_go(edit scene)
-    visitor.press(edit scene, at)
+    visitor.press(edit scene, pointer)
   })
 }
 
 pub fn move(event: PointerEvent) {
-  at = place_of(event)
-  @is_over_piece = piece_near(stage.scene.garden.pieces, at) is not none
+  pointer = pointer_of(event)
+  @is_over_piece = piece_near(stage.scene.garden.pieces, pointer.at) is not none
   if event.id == @pointer_id {
-    tinker((edit visitor, edit scene) => visitor.move(edit scene, at))
+    tinker((edit visitor, edit scene) => visitor.move(edit scene, pointer))
   }
 }
 
