@@ -2,7 +2,7 @@
 
 Bamboo tubes hang on a stone wall beneath a spring. Water falls cell by cell and gathers in each tube until its leverage beats the red rings on the tail. Then the tube swings, empties into whatever lies below, and comes back with a knock. Splashed stone darkens, and over some minutes grows moss, ferns and flowers. A day lasts five minutes, and at night fireflies gather over the moss.
 
-- Hang up to 28 tubes, chutes, stones, wheels, bells and spouts, and drag them about.
+- Hang up to 28 tubes, chutes, stones, wheels, bells and spouts, and drag them about. A finger or a pen that stays within 8 pixels of where it landed, or a mouse within 3, only selects. Once it has gone farther, the piece follows it to any peg.
 - Select a piece to size it, turn it, or set its weight, slope, note or flow. A tube shows its leverage as it fills.
 - Put back the last piece that you took down, with its button or the key P.
 - Press on the wall to hold a leaf in the water, or on the pool to call the koi. The keys L and K do the same, and the arrows move the leaf.
@@ -46,12 +46,13 @@ It needs WebGPU.
 
 ## Its rules
 
-Six must always hold:
+Seven must always hold:
 
 - Nothing done to one garden changes another's pieces or moss.
 - No garden, and none of its moss, is lost unless a person agreed to remove it, or is told that it couldn't be read or saved.
 - No change that a person makes goes unsaved without their being told.
 - Every drop is in the spring, the air, a tube or the pool, whichever garden is open.
+- A tap or a click on a piece leaves every saved piece exactly as it was.
 - Taking a piece down and putting it straight back leaves the same arrangement, in the same order.
 - Putting a piece back hangs just that piece, once, and takes no moss away.
 
@@ -61,6 +62,7 @@ These are proved for any arrangement of pieces, within the limits that follow th
 - **A swing crushes nothing.** It leaves each cell of water where it was in its tube, and no tube holds more than fits in it. In each step, a falling drop leaves the air only at the waterline or by a tube's mouth, and anything else that it meets can only move it. No other water gets to the pool or into a tube, and none runs out of a tube whose mouth is up.
 - **A tube tips only when the leverage of its water beats its counterweight.** Leverage is the sum of each cell's distance from the pivot, which is negative behind it. At each step a tube's mouth goes down if the water wins, and otherwise comes back up, until it reaches the end of its swing. So an empty tube never tips, and a full one always does. A flood can hold a light tube down for as long as it lasts, since its water goes on winning.
 - **Tinkering tips nothing.** A tube that's moved, turned or weighted keeps its tilt and its water. One that's resized starts again at rest, and its water joins the air, as it does if the tube is taken down. Hanging, changing or taking down a piece leaves the other pieces, the falling drops, the spring, the pool and the moss just as they were.
+- **A tap changes no piece and no drop,** however a finger or a pen wobbles within 8 pixels of where it landed, or a mouse within 3. Reading the pointer's kind and pixel from the browser is only tested, as is that a piece follows a pointer that has gone farther.
 - **Taking a piece down and putting it straight back leaves the same arrangement,** in the same order, with the same moss.
 - **Putting a piece back hangs just that piece, once.** It has the peg and the settings of the last one that was taken down, and goes only into that garden. The other pieces keep their order, their water and their tilt, and the moss is as it was. It's then selected, nothing is held, and it's no longer remembered. With nothing to put back, or on a full wall, neither the garden nor the selection changes. It isn't proved that the piece is still down: if another tab's save has brought it back, P can hang a second one (see REVIEWS.md).
 - **Moss never dies back, and never grows on a dry patch.** A dry wall stays dry while no water falls. A save holds the moss exactly. When another tab's moss is taken in, each patch keeps the thicker of the two, even if it's dry in this tab.
@@ -94,7 +96,7 @@ These are only tested too:
 - That a notice names what a damaged save has lost, or says that a save was refused, and that there's none on a first visit or in a tab that has stayed in view. It's in a live region, but no real screen reader has been tried.
 - That the shelf works by touch and by keys at 360 by 640 and at 640 by 340.
 - That no button, bar, hint or notice lies over a peg, and every button is on the screen at its full size, in windows from 640 by 340 or 360 by 640 up. Their room is set aside beforehand, so selecting a piece never moves the wall. In a short, wide window they stand beside it. The wall moves up to make room, and shrinks only if that isn't enough. A bar can still cover the end of a long piece that juts out past the wall. In a smaller window the bars may have to be scrolled, and so may the notices if there are many.
-- That a tap only selects a piece, that keys in a dialog change none, and that losing the GPU lets go of the selected piece and closes the shelf and its questions.
+- That a tap selects a piece and presses no button, that keys in a dialog change none, and that losing the GPU lets go of the selected piece and closes the shelf and its questions.
 - The controls, the figures, saving, and the picture. The tests read pixels to find each kind of piece, the water, damp, moss, ferns, ripples, koi, lanterns and fireflies, and to see that a wet stone darkens and that ferns stand out. The backing of the hint and the tally has only been looked at.
 - Which pitches the knocks and bells have. No test listens to them.
 

@@ -910,17 +910,19 @@ test "the keyboard can hold a leaf, move it and let it go, and can touch the poo
 
 // A new use for the pointer won't compile until it has a row here.
 table command_for(grip: Grip) -> Str {
-  :nothing  => "Let it go"
-  :piece(_) => "Select the next piece"
-  :leaf     => "Hold up a leaf"
-  :pool     => "Call the koi"
+  :nothing   => "Let it go"
+  :tap(_, _) => "Select the next piece"
+  :piece(_)  => "Move it left"
+  :leaf      => "Hold up a leaf"
+  :pool      => "Call the koi"
 }
 
 test "the help has a key for each thing that a pointer can do to the garden" {
   set_time_limit(8m)
   tab = open_on_phone([])
   tab.click("Help")
-  grips: List<Grip> = [:nothing, :piece(vec2(0, 0)), :leaf, :pool]
+  landed = hand.Pointer { tip: :mouse, at: vec2(0, 0), pixel: vec2(0, 0) }
+  grips: List<Grip> = [:nothing, :tap(vec2(0, 0), landed), :piece(vec2(0, 0)), :leaf, :pool]
   expect grips.filter(grip => not tab.is_visible(command_for(grip))) == []
 }
 

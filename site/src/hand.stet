@@ -10,13 +10,18 @@ import ./world { GardenId, World }
 // A press may miss a piece by this many cells, and still pick it up.
 const grasp: F32 = 3.5
 
-pub type Tip = mouse | finger | pen
+// Until a pointer is more than `wobble` pixels from where it landed on a piece, it's only tapping.
+pub table Tip | wobble: F32 {
+  mouse       | 3
+  finger      | 8
+  pen         | 8
+}
 
 // `at` is in the garden's cells, and `pixel` is the same place in the window.
 pub data Pointer { tip: Tip, at: Vec2, pixel: Vec2 }
 
 // A piece is held at an offset from its peg, so that it doesn't jump to the pointer.
-pub type Grip = nothing | piece(offset: Vec2) | leaf | pool
+pub type Grip = nothing | tap(offset: Vec2, landed: Pointer) | piece(offset: Vec2) | leaf | pool
 
 // `selected` is an index into the garden's pieces. `gap` is that of the last piece that was taken
 // down, which may have been in another garden.
@@ -54,28 +59,28 @@ pub fn piece_near(pieces: [Piece], at: Vec2) -> Size? {
 pub fn Hand.press(edit self, edit scene: World, pointer: Pointer) {
   claim touched_only(old scene, scene, @selected)
 
-  at = pointer.at
-  @selected = piece_near(scene.garden.pieces, at)
-  @grip = if @selected is some(index) {
-    :piece(at - scene.garden.pieces[index].fitting.peg())
-  } else if at.y < scene.shore() {
-    :leaf
+  @selected = piece_near(scene.garden.pieces, pointer.at)
+  if @selected is some(index) {
+    @grip = :tap(pointer.at - scene.garden.pieces[index].fitting.peg(), pointer)
   } else {
-    :pool
+    @grip = if pointer.at.y < scene.shore() { :leaf } else { :pool }
+    @move(edit scene, pointer)
   }
-
-  @move(edit scene, pointer)
 }
 
-pub fn Hand.move(self, edit scene: World, pointer: Pointer) {
+pub fn Hand.move(edit self, edit scene: World, pointer: Pointer) {
   claim touched_only(old scene, scene, @selected)
 
   // Dragging a tube spills none of its water.
   claim scene.garden.air.size == old scene.garden.air.size
 
+  if @grip is :tap(offset, landed) and (pointer.pixel - landed.pixel).length() > landed.tip.wobble {
+    @grip = :piece(offset)
+  }
+
   at = pointer.at
   match @grip {
-    :nothing => {}
+    :nothing | :tap(_, _) => {}
     :piece(offset) => @adjust(edit scene, held => held.moved_to(at - offset))
     :leaf => scene.leaf = leaf_at(at)
     :pool => scene.pond.touch(vec2(at.x, max(at.y - scene.shore(), 0)))
@@ -83,18 +88,22 @@ pub fn Hand.move(self, edit scene: World, pointer: Pointer) {
 }
 
 // A tap leaves every piece and every drop as it was, however it wobbles near where it landed.
-pub proof fn a_tap_only_selects(hand: Hand, before: World, landed: Pointer, wobbles: [Pointer]) {
+pub spec fn after_a_tap(hand: Hand, before: World, landed: Pointer, wobbles: [Pointer]) -> World {
   require every wobble in wobbles {
     (wobble.pixel - landed.pixel).length() <= if landed.tip == :mouse { 3 } else { 8 }
   }
 
-  claim identical(after_a_tap(hand, before, landed, wobbles).garden, before.garden)
-}
+  claim identical(result.garden, before.garden)
 
-spec fn after_a_tap(hand: Hand, before: World, landed: Pointer, wobbles: [Pointer]) -> World {
   var visitor = hand, scene = before
   visitor.press(edit scene, landed)
-  for wobble in wobbles { visitor.move(edit scene, wobble) }
+  grip = visitor.grip
+  for wobble in wobbles {
+    invariant identical(visitor.grip, grip) and identical(scene.garden, before.garden)
+
+    visitor.move(edit scene, wobble)
+  }
+
   visitor.let_go(edit scene)
   scene
 }

@@ -20,6 +20,36 @@ test "a piece follows the hand from where it was picked up, and stops at the wal
   expect scene.garden.pieces[1].fitting.peg() == vec2(8, 102)
 }
 
+test "a piece stays put until the pointer strays, and then follows it even back to the next peg" {
+  (tip, limit) = each((Tip.mouse, F32(3)), (:finger, 8), (:pen, 8))
+  way = each(vec2(1, 0), vec2(0, -1), vec2(-0.6, 0.8))
+  var scene = small_world(), hand = Hand {}
+  peg = vec2(40, 50)
+
+  // A cell is one pixel wide here.
+  hand.press(edit scene, Pointer { tip, at: peg, pixel: peg })
+  for (slide, follows) in [
+    (limit - 0.1, false),
+    (-limit + 0.1, false),
+    (limit + 0.1, true),
+    (F32(1), true),
+  ] {
+    at = peg + way * slide
+    hand.move(edit scene, Pointer { tip, at, pixel: at })
+    expect scene.garden.pieces[1].fitting.peg() == if follows { at.map(shading.round) } else { peg }
+  }
+}
+
+test "the leaf and the koi follow the smallest move" {
+  var scene = small_world(), hand = Hand {}
+  hand.press(edit scene, mouse_at(100, 50))
+  hand.move(edit scene, mouse_at(100.25, 50))
+  expect scene.leaf?.pose.origin == vec2(100.25, 50)
+  hand.press(edit scene, mouse_at(100, 120))
+  hand.move(edit scene, mouse_at(100.25, 120))
+  expect scene.pond.lure.x == 100.25
+}
+
 test "a leaf in the stream scatters it, until it's let go" {
   var scene = small_world(), hand = Hand {}
   hand.press(edit scene, mouse_at(100, 50))

@@ -1,4 +1,4 @@
-// Putting a piece back, as a person does it.
+// The pointer, and putting a piece back as a person does it.
 import json
 import test_tabs { BrowserTab, css, open_blank_tab, open_tab, wait }
 import ./display { Display }
@@ -58,6 +58,11 @@ fn take_down_on(tab: BrowserTab, peg: (F64, F64)) {
 }
 
 fn offers_in(tab: BrowserTab) -> List<Text> { tab.texts(css(".put-back button")) }
+
+test "a pen isn't taken for a mouse" {
+  events = [PointerEvent {}, PointerEvent { touch: true }, PointerEvent { pen: true }]
+  expect events.map(tip_of) == [:mouse, :finger, :pen]
+}
 
 test "a stone that's been taken down is put back by its button, once, and is saved" {
   set_time_limit(8m)
