@@ -278,3 +278,52 @@ test "a piece whose taking down was refused, and then undone by another tab, isn
   save_unheard(tab, cascade[1..])
   expect after_p(tab) == cascade[1..]
 }
+
+test "a stone that another tab moves before its taking down is saved isn't offered again" {
+  set_time_limit(8m)
+  (tab, other) = (open_running(), open_running())
+  tab.set_storage_full(true)
+  take_down_on(tab, (121.0, 51.0))
+  tab.set_storage_full(false)
+  drag(other, (121.0, 51.0), (100.0, 40.0))
+  moved = saved_in(other).fittings
+  expect moved.size == 16 and moved[stone] == Fitting { kind: :stone, x: 100, y: 40 }
+  expect offers_in(tab) == [] and after_p(tab) == moved and count_shown(tab) == 16
+}
+
+test "a taking down that's refused, and then saved in time, can be undone"
+    with Display = PretendGpu {} {
+  (tab, other) = (open_on(none), open_tab("/"))
+  tab.set_storage_full(true)
+  take_down_at(tab, stone)
+  tab.set_storage_full(false)
+  tab.click("Try again")
+  expect count_shown(tab) == 15 and count_shown(other) == 15
+  expect after_p(tab) == cascade
+}
+
+test "a late save that brings back the frontmost piece leaves nothing to put back"
+    with Display = PretendGpu {} {
+  tab = open_on(Keepsake { fittings: cascade })
+  take_down_at(tab, 15)
+  tab.store(:local, "garden", json.encode(Keepsake { fittings: cascade }))
+  expect offers_in(tab) == [] and after_p(tab) == cascade
+}
+
+test "a wheel goes back behind one that another tab has hung elsewhere"
+    with Display = PretendGpu {} {
+  (tab, other) = (open_on(none), open_tab("/"))
+  take_down_at(tab, 15)
+  other.click("Add a wheel")
+  added = saved_in(other).fittings[15]
+  expect after_p(tab) == cascade + [added]
+}
+
+test "one of two stones that are just alike is still put back after a regular save" {
+  set_time_limit(8m)
+  twin = Fitting { kind: :stone, x: 80, y: 56 }
+  tab = open_running(Keepsake { fittings: [twin, twin] })
+  take_down_on(tab, (80.0, 56.0))
+  wait(11s)
+  expect saved_in(tab).fittings == [twin] and after_p(tab) == [twin, twin]
+}
