@@ -327,3 +327,50 @@ test "one of two stones that are just alike is still put back after a regular sa
   wait(11s)
   expect saved_in(tab).fittings == [twin] and after_p(tab) == [twin, twin]
 }
+
+type Saving = at_once | on_trying_again | refused_throughout
+type Change = nothing | move_it | move_another | take_down_another | hang_another
+
+// Each piece is the only one of its kind, so the test knows which is which, though no save says.
+const one_of_each: List<Fitting> =
+  List.filled_by(4, k => Fitting { kind: fitting.Kind.all[k], x: 30 + k * 30, y: 50 })
+
+test "whichever saves are refused, late or missed, P leaves its piece hanging just once" (
+  chosen: u8,
+  saving: Saving,
+  is_refused_later: Bool,
+  is_late: Bool,
+  change: Change,
+  is_heard: Bool,
+) with Display = PretendGpu {} {
+  set_time_limit(8m)
+  index = chosen % one_of_each.size
+  kind = one_of_each[index].kind
+
+  // README.md says that this can't be told from another tab hanging a new piece.
+  if is_late and change == :move_it and saving != :refused_throughout { return }
+
+  tab = open_on(Keepsake { fittings: one_of_each })
+  tab.set_storage_full(saving != :at_once)
+  take_down_at(tab, index)
+  tab.set_storage_full(false)
+  if saving == :on_trying_again { tab.click("Try again") }
+  if is_refused_later {
+    tab.set_storage_full(true)
+    for key in ["n", "down"] { tab.press(key) }
+    tab.set_storage_full(false)
+  }
+
+  var theirs = if is_late { one_of_each } else { saved_in(tab).fittings }
+  another = theirs.find_where(one => one.kind != kind) else panic("there are others")
+  match change {
+    :nothing => {}
+    :move_it => if theirs.find(one_of_each[index]) is some(k) { theirs[k].y = 80 }
+    :move_another => theirs[another].y = 80
+    :take_down_another => _ = theirs.remove(another)
+    :hang_another => theirs.push(Fitting { kind: :bell, x: 80 })
+  }
+
+  tab.store(:local, "garden", json.encode(Keepsake { fittings: theirs }), is_heard: is_heard)
+  expect after_p(tab).count(one => one.kind == kind) == 1
+}
