@@ -17,7 +17,8 @@ It needs WebGPU.
 - The button gives way to a selected piece's buttons, though P still works. On a full wall it's disabled, and P does nothing.
 - A piece goes back only into the garden that it came from. While another is open there's no button, and P does nothing. The piece waits until its garden is opened again, unless that's removed or another piece is taken down, in any garden.
 - Pieces that have been hung since are in front of it. If another tab changes the pieces meanwhile, it keeps its place among those that are left. A save doesn't say which piece is which, so they're told apart by their order, kind, peg and settings. If two tabs each have one of two neighbors in that order down, the one that was taken down first may come back on the other side.
-- If another tab's save undoes the taking down, so that the piece is hanging as it was, there's nothing to put back.
+- When another tab's pieces replace this tab's, there's nothing left to put back if the taking down had never been saved, or if they have more pieces just like it than this tab had. "Just like it" means the same kind, peg and settings. Only a tube or a chute has a facing that counts.
+- That rule can't tell everything apart. If the other tab hangs a new piece just like it, or moves or sets one to match, it's taken for the old one, which is forgotten. So is a piece whose taking down was never saved, even if the other tab hasn't got it. And if a late save undoes a taking down that was saved, but has the piece on another peg or with other settings, or has lost one just like it, P hangs a second one.
 
 ## The shelf
 
@@ -64,7 +65,7 @@ These are proved for any arrangement of pieces, within the limits that follow th
 - **Tinkering tips nothing.** A tube that's moved, turned or weighted keeps its tilt and its water. One that's resized starts again at rest, and its water joins the air, as it does if the tube is taken down. Hanging, changing or taking down a piece leaves the other pieces, the falling drops, the spring, the pool and the moss just as they were.
 - **A tap changes no piece and no drop,** however a finger or a pen wobbles within 8 pixels of where it landed, or a mouse within 3. Reading the pointer's kind and pixel from the browser is only tested, as is that a piece follows a pointer that has gone farther.
 - **Taking a piece down and putting it straight back leaves the same arrangement,** in the same order, with the same moss.
-- **Putting a piece back hangs just that piece, once.** It has the peg and the settings of the last one that was taken down, and goes only into that garden. The other pieces keep their order, their water and their tilt, and the moss is as it was. It's then selected, nothing is held, and it's no longer remembered. With nothing to put back, or on a full wall, neither the garden nor the selection changes. It isn't proved that the piece is still down: if another tab's save has brought it back, P can hang a second one (see REVIEWS.md).
+- **Putting a piece back hangs just that piece, once.** It has the peg and the settings of the last one that was taken down, and goes only into that garden. The other pieces keep their order, their water and their tilt, and the moss is as it was. It's then selected, nothing is held, and it's no longer remembered. With nothing to put back, or on a full wall, neither the garden nor the selection changes. When other pieces replace its garden's, it's kept just if its taking down was saved and they have no more that are just like it. Telling whether it was saved, and whether two pieces are alike, is only tested.
 - **Moss never dies back, and never grows on a dry patch.** A dry wall stays dry while no water falls. A save holds the moss exactly. When another tab's moss is taken in, each patch keeps the thicker of the two, even if it's dry in this tab.
 - **The pointer, the keys and the buttons take no moss from the open garden.**
 - **Nothing done to one garden on a tab's shelf changes another.** Adding, renaming or removing one, returning the open one to the shelf, or taking in a save of one leaves every other's name, pieces and moss alone. Renaming changes only the name.
@@ -91,7 +92,7 @@ These are only tested too:
 - That a tube comes back to rest within five seconds once water stops reaching it, however it was filled, and that all is still within two minutes of the spout stopping, whatever crowds a tube's lip.
 - That the wall is wetted where the splashes are, and grows more moss where they're more frequent.
 - That tabs follow each other's pieces, moss, names and removals, even after a save that's late, missed, refused or damaged, and that a tab saves as it's left. Three tabs race on generated steps, and must end with the same shelf and all of its moss.
-- That a piece that's put back is saved and drawn, that its button shows when it should, and that it outlasts a wait, a hidden tab or a lost GPU, but not leaving the page. That it keeps its place as another tab changes the pieces is compared with a model on generated steps. A save that's missed, late or refused has examples.
+- That a piece that's put back is saved and drawn, that its button shows when it should, and that it outlasts a wait, a hidden tab or a lost GPU, but not leaving the page. That it keeps its place as another tab changes the pieces is compared with a model on generated steps. So is that it ends up hanging just once, whichever saves are missed, late or refused, apart from what the rule can't tell apart.
 - The shelf's order and pictures, which garden a page starts on, that Cascade starts when none is left, and that what's done to another garden leaves a tab's water and selection alone.
 - That a notice names what a damaged save has lost, or says that a save was refused, and that there's none on a first visit or in a tab that has stayed in view. It's in a live region, but no real screen reader has been tried.
 - That the shelf works by touch and by keys at 360 by 640 and at 640 by 340.

@@ -39,6 +39,9 @@ claim never uses Storage.set except [stage.save]
 claim never uses Hand.forget except [stage.forget_on_leaving]
 claim never uses Hand.follow except [stage.catch_up]
 
+// Only a save can say that its taking down has been saved.
+claim never uses Hand.note_saved except [stage.save]
+
 // No handler can make out that the garden is being drawn.
 claim never uses stage.set_has_gpu except [find_gpu]
 

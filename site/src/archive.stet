@@ -168,6 +168,12 @@ pub fn Archive.write(edit self, store: fn(Str, Str?) -> Bool) -> Bool {
   is_saved
 }
 
+// Whether the browser has a garden's pieces and moss. It may, though it refused another's.
+pub fn Archive.has_saved(self, id: GardenId) -> Bool {
+  plot = @shelf.plots.get(id) else return false
+  keepsake_in(@texts, id)?.to_plot(plot.name) == plot
+}
+
 fn Archive.set_aside(self, id: Str, store: fn(Str, Str?) -> Bool) -> Bool {
   text = @texts.get(id) else return true
   keepsake_in(@texts, id) is not none or store("{id}.unread", text)

@@ -133,6 +133,15 @@ test "what the browser refused outlasts another tab's save, and is saved once th
   expect third.plot(id).fittings == [] and third.plot(id).moss[7] == 200
 }
 
+test "a garden counts as saved once the browser has it, even while another is refused" {
+  var browser = Browser {}, tab = open(edit browser, 1)
+  ids = [tab.archive.first_id(), tab.add("Mill race")]
+  tab.clear_wall(ids[0])
+  expect not ids.any(id => tab.archive.has_saved(id))
+  expect not tab.archive.write((key, _) => key == ids[0])
+  expect ids.map(id => tab.archive.has_saved(id)) == [true, false]
+}
+
 test "text that can't be read stays where it is until it has been set aside" {
   var browser = Browser { texts: Map.of_pairs([("garden", "junk")]), is_full: true }
   var tab = open(edit browser, 1)

@@ -119,7 +119,7 @@ view Inspector(held: Fitting) {
         }
       </div>
     }
-    if held.kind is :tube | :chute {
+    if held.can_turn() {
       <Tool label="Turn it around" icon={icons.arrow_left_right} on.click={session.flip()}/>
     }
     <Tool label="Take it down" icon={icons.trash_2} on.click={session.take_down()}/>

@@ -4,26 +4,31 @@ import ./world { GardenId }
 
 // `index` is how many of the garden's pieces lie behind it. Nothing that's done in this tab changes
 // that, since a new piece goes in front, and taking down another leaves a new gap. `once_behind`
-// has those that another tab has since taken from behind it, and may yet put back.
-pub data Gap { garden: GardenId, fitting: Fitting, index: Size, once_behind: List<Fitting> = [] }
+// has those that another tab has since taken from behind it, and may yet put back. `is_saved` is
+// true once the taking down has been saved, whatever becomes of later saves.
+pub data Gap {
+  garden: GardenId,
+  fitting: Fitting,
+  index: Size,
+  once_behind: List<Fitting> = [],
+  is_saved: Bool = false,
+}
 
 // The same gap, once another tab has changed its garden's pieces from `was` to `now`. It's none if
-// that has undone the taking down, as a save can that was made without hearing of it.
-pub fn Gap.followed(self, was: [Fitting], now: [Fitting], is_saved: Bool = true) -> Gap? {
+// the piece may be among them, since that tab never knew it was down, or has one more just like it.
+pub fn Gap.followed(self, was: [Fitting], now: [Fitting]) -> Gap? {
   require @index <= was.size
+  claim (result is not none) == (now == was or (@is_saved and @likes_in(now) <= @likes_in(was)))
   claim if result is some(moved) {
-    moved.garden == @garden and moved.fitting == @fitting and moved.index <= now.size
-  } else {
-    now.has(@fitting)
+    moved.garden == @garden
+      and moved.fitting == @fitting
+      and moved.is_saved == @is_saved
+      and moved.index <= now.size
   }
 
   if now == was { return self }
+  if not @is_saved or @likes_in(now) > @likes_in(was) { return none }
   (behind, in_front) = (was[..@index], was[@index..])
-
-  // A tab that could see it gone may have hung one just like it, but that would be in front of all.
-  may_be_new = is_saved and in_front.is_empty()
-  gain = likeness(behind + [@fitting] + in_front, now) - likeness(was, now)
-  if not may_be_new and now.has(@fitting) and gain == unchanged { return none }
 
   // Of the places that fit equally well, the first is kept, so that new pieces are in front.
   var index = 0, best = (0, 0)
@@ -38,6 +43,8 @@ pub fn Gap.followed(self, was: [Fitting], now: [Fitting], is_saved: Bool = true)
 
   Gap { ..self, index, once_behind: (@once_behind + behind).filter(one => not now.has(one)) }
 }
+
+fn Gap.likes_in(self, pieces: [Fitting]) -> Size { pieces.count(one => one.is_just_like(@fitting)) }
 
 // A piece that hasn't changed at all counts for more than a whole wall of those that have.
 const unchanged = 100

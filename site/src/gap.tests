@@ -2,7 +2,10 @@ import ./rules/fitting { Kind }
 
 fn stone(x: Int) -> Fitting { Fitting { kind: :stone, x } }
 fn bell(x: Int) -> Fitting { Fitting { kind: :bell, x } }
-fn gap_at(index: Size) -> Gap { Gap { garden: "", fitting: stone(99), index } }
+
+fn gap_at(index: Size) -> Gap {
+  Gap { garden: "", fitting: stone(99), index, is_saved: true }
+}
 
 test "a gap keeps its place through many changes that are heard of at once" {
   was = [stone(10), bell(20), stone(30), stone(40), bell(50)]
@@ -14,13 +17,35 @@ test "a gap keeps its place through many changes that are heard of at once" {
   expect gap_at(5).followed(was, [])?.index == 0
 }
 
-test "a gap closes if a save has its piece again, but not for one that's just like it" {
+test "a gap closes if a save has one more piece just like its own, wherever that is" {
   was = [stone(10), stone(20)]
   expect gap_at(1).followed(was, [stone(11), stone(99), stone(20)]) is none
-  expect gap_at(1).followed(was, [stone(10), stone(99)])?.index == 1
-  expect gap_at(1).followed(was, [stone(10), stone(20), stone(99)])?.index == 1
-  expect gap_at(2).followed(was, [stone(10), stone(20), stone(99)])?.index == 2
-  expect gap_at(2).followed(was, [stone(11), stone(20), stone(99)], is_saved: false) is none
+  expect gap_at(1).followed(was, [stone(10), stone(99)]) is none
+  expect gap_at(each(1, 2)).followed(was, [stone(10), stone(20), stone(99)]) is none
+  expect gap_at(1).followed([stone(99)], [stone(99), stone(99)]) is none
+  expect gap_at(1).followed([stone(99)], [stone(99), stone(20)])?.index == 1
+}
+
+test "a gap that was never saved closes at any change of the pieces" {
+  (left, was) = (Gap { ..gap_at(2), is_saved: false }, [stone(10), stone(20)])
+  expect left.followed(was, [stone(11), stone(20), stone(99)]) is none
+  expect left.followed(was, [stone(10)]) is none and left.followed(was, was) == left
+}
+
+test "a piece is just like another unless its kind, its peg or a setting that it has differs" {
+  mine = Fitting { kind: each(Kind.all), x: 96, y: 28 }
+  left = Gap { ..gap_at(0), fitting: mine }
+  for (theirs, is_alike) in [
+    (mine, true),
+    (Fitting { ..mine, kind: Kind.all[(Int(mine.kind) + 1) % 6] }, false),
+    (Fitting { ..mine, x: 97 }, false),
+    (Fitting { ..mine, y: 20 }, mine.kind == :spout),
+    (Fitting { ..mine, scale: :large }, false),
+    (Fitting { ..mine, notch: 4 }, false),
+    (mine.flipped(), mine.kind is :stone | :wheel | :bell | :spout),
+  ] {
+    expect (left.followed([], [theirs]) is none) == is_alike
+  }
 }
 
 // The model knows which piece is which, and leaves each in its place while it's down.
@@ -43,7 +68,7 @@ test "whatever another tab does, a gap stays between the same pieces" (
     List.filled_by(kinds.size, k => Known { fitting: Fitting { kind: kinds[k], x: 10 + k } })
   mine = chosen % pieces.size
   pieces[mine].is_hanging = false
-  var left = Gap { garden: "", fitting: pieces[mine].fitting, index: mine }, theirs: Int? = none
+  var left = Gap { ..gap_at(mine), fitting: pieces[mine].fitting }, theirs: Int? = none
   for turn, change in changes {
     (was, x) = (hanging(pieces), 30 + turn)
     match change {

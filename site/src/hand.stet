@@ -30,7 +30,7 @@ pub type Hand {
   pub selected: Size? = none,
   pub readonly gap: Gap? = none,
 }
-  claim every method except [take_down, put_back, follow, forget] { @gap == old @gap }
+  claim every method except [take_down, put_back, note_saved, follow, forget] { @gap == old @gap }
 
 pub fn Hand.new() -> Hand { Hand {} }
 
@@ -218,8 +218,14 @@ pub fn Hand.put_back(edit self, edit scene: World) {
   }
 }
 
+pub fn Hand.note_saved(edit self) {
+  claim @gap == (old @gap).map(left => Gap { ..left, is_saved: true })
+
+  if edit @gap is some(left) { left.is_saved = true }
+}
+
 // Keeps the gap in its place, as another tab's saves turn one shelf into the other.
-pub fn Hand.follow(edit self, before: Shelf, after: Shelf, is_saved: Bool) {
+pub fn Hand.follow(edit self, before: Shelf, after: Shelf) {
   claim if @gap is some(now) {
     old @gap is some(was) and now.garden == was.garden and now.fitting == was.fitting
   }
@@ -227,7 +233,7 @@ pub fn Hand.follow(edit self, before: Shelf, after: Shelf, is_saved: Bool) {
   left = @gap else return
   id = left.garden
   @gap = if before.plots.get(id) is some(mine) and after.plots.get(id) is some(theirs) {
-    left.followed(mine.fittings, theirs.fittings, is_saved: is_saved)
+    left.followed(mine.fittings, theirs.fittings)
   } else {
     none
   }

@@ -163,6 +163,7 @@ pub fn save() {
   @kept.shelf.keep(@scene)
   @is_saved = @kept.write((key, text) => Storage.set(:local, key, text))
   if @is_saved { @dismissed_at = none }
+  if @visitor.gap is some(left) and @kept.has_saved(left.garden) { @visitor.note_saved() }
 }
 
 // A tab saves as it opens, so that the next one finds its Cascade, and as it's hidden, since a
@@ -197,7 +198,7 @@ pub fn catch_up() {
   before = copy @kept.shelf
   mine = before.plots[@scene.id]
   @kept.read(stored_texts(), new_id(@kept), @may_have_slept)
-  @visitor.follow(before, @kept.shelf, @is_saved)
+  @visitor.follow(before, @kept.shelf)
   theirs = @kept.shelf.plots.get(@scene.id) else {
     show(@kept.first_id())
     @kept.notices.push("“{mine.name}” was removed in another tab, so the first garden was opened.")

@@ -37,6 +37,14 @@ pub fn Fitting.peg(self) -> Vec2 {
   vec2(F32(@x), F32(if @kind == :spout { spout_y } else { @y }))
 }
 
+pub fn Fitting.can_turn(self) -> Bool { @kind is :tube | :chute }
+
+// A spout's `y` makes no difference to it, and nor does the facing of a piece that can't turn.
+pub fn Fitting.is_just_like(self, other: Fitting) -> Bool {
+  (@kind, @peg(), @scale, @notch) == (other.kind, other.peg(), other.scale, other.notch)
+    and (@facing == other.facing or not @can_turn())
+}
+
 // The same fitting, on the nearest peg to this place.
 pub fn Fitting.moved_to(self, at: Vec2) -> Fitting {
   x = at.x.round().to_int_clamped(leftmost_peg, rightmost_peg)
