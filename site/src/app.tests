@@ -200,6 +200,25 @@ test "a dragged piece moves and is outlined, and a press on bare wall holds up a
   expect color_of(tab, 60.0, 39.0).is_green() and color_of(tab, 80.0, 22.7).r < 180
 }
 
+test "a press on the top of a chute, or the tip of a tube, doesn't go through to the piece behind" {
+  set_time_limit(8m)
+  tab = open_running(Keepsake {
+    fittings: [
+      Fitting { kind: :wheel, x: 40, y: 40 },
+      Fitting { kind: :chute, x: 40, y: 40 },
+      Fitting { kind: :stone, x: 100, y: 80, scale: :large },
+      Fitting { kind: :tube, x: 82, y: 87, scale: :large },
+    ],
+  })
+
+  selected = [(40.0, 38.5), (40.0, 44.0), (100.0, 81.5), (103.0, 78.0)].map(at => {
+    drag(tab, at, at)
+    tab.attribute(css(".inspector"), "aria-label") else ""
+  })
+
+  expect selected == ["chute", "wheel", "tube", "stone"].map(kind => "The selected {kind}")
+}
+
 // A phone that's on its side has no room for the buttons below the wall.
 fn open_on_phone(fittings: List<Fitting>, cover: Str = "", has_touch: Bool = true) -> BrowserTab {
   tab = open_blank_tab()
