@@ -3,6 +3,7 @@
 Bamboo tubes hang on a stone wall beneath a spring. Water falls cell by cell and gathers in each tube until its leverage beats the red rings on the tail. Then the tube swings, empties into whatever lies below, and comes back with a knock. Splashed stone darkens, and over some minutes grows moss, ferns and flowers. A day lasts five minutes, and at night fireflies gather over the moss.
 
 - Hang up to 28 tubes, chutes, stones, wheels, bells and spouts, and drag them about. A finger or a pen that stays within 8 pixels of where it landed, or a mouse within 3, only selects. Once it has gone farther, the piece follows it to any peg.
+- A press picks up the frontmost piece that's drawn there, or if it misses by a few cells, the nearest. A wheel counts as a whole disc, and a bell as hanging still. Shadows and the peg under a tube's tail count for nothing, and nor do a tube's water and pivot where they show through a piece in front.
 - Select a piece to size it, turn it, or set its weight, slope, note or flow. A tube shows its leverage as it fills.
 - Put back the last piece that you took down, with its button or the key P.
 - Press on the wall to hold a leaf in the water, or on the pool to call the koi. The keys L and K do the same, and the arrows move the leaf.
@@ -97,11 +98,12 @@ These are only tested too:
 - That a notice names what a damaged save has lost, or says that a save was refused, and that there's none on a first visit or in a tab that has stayed in view. It's in a live region, but no real screen reader has been tried.
 - That the shelf works by touch and by keys at 360 by 640 and at 640 by 340.
 - That no button, bar, hint or notice lies over a peg, and every button is on the screen at its full size, in windows from 640 by 340 or 360 by 640 up. Their room is set aside beforehand, so selecting a piece never moves the wall. In a short, wide window they stand beside it. The wall moves up to make room, and shrinks only if that isn't enough. A bar can still cover the end of a long piece that juts out past the wall. In a smaller window the bars may have to be scrolled, and so may the notices if there are many.
+- That a press picks up the frontmost piece that's drawn there, to within half a cell, and that a near miss picks up the nearest. Both are compared with the shaders' own paint, for each kind, and generated sizes, facings and tilts.
 - That a tap selects a piece and presses no button, that keys in a dialog change none, and that losing the GPU lets go of the selected piece and closes the shelf and its questions.
 - The controls, the figures, saving, and the picture. The tests read pixels to find each kind of piece, the water, damp, moss, ferns, ripples, koi, lanterns and fireflies, and to see that a wet stone darkens and that ferns stand out. The backing of the hint and the tally has only been looked at.
 - Which pitches the knocks and bells have. No test listens to them.
 
-Pieces don't collide with each other, and nor do drops in the air. Where pieces overlap, a press picks up the one in front. Water that a tube has poured can only get into a tube on a lower peg, so it can't go round in a circle. The page has been run only on Chromium's software GPU.
+Pieces don't collide with each other, and nor do drops in the air. Water that a tube has poured can only get into a tube on a lower peg, so it can't go round in a circle. The page has been run only on Chromium's software GPU.
 
 ## The code
 
@@ -112,7 +114,7 @@ It's all in site/src.
 | rules/ | The water, the pieces and the moss, with their claims. Start with tube.stet and garden.stet. trip.stet says what may become of a falling drop. |
 | world.stet, pond.stet, hand.stet | What follows from the water, and what a person can do to it |
 | gap.stet | Where a piece that was taken down goes back |
-| picture/ | The shaders. painter.stet puts them in order. There are no images. |
+| picture/ | The shaders. painter.stet puts them in order, and shapes.stet has the edges that they share with a press. There are no images. |
 | shelf.stet, names.stet | The shelf and its gardens' names, with their claims |
 | stage.stet, display.stet | The world that's shown, and when it's stepped, drawn and saved |
 | app.stet, session.stet, controls.stet, keys.stet | The page and its handlers |

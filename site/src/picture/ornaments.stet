@@ -3,6 +3,7 @@ import math { tau }
 import shading { Rgba, Vec2, direction, noise, rgb, round, smoothstep, transparent, vec2 }
 import ./bamboo { cut_edge, golden_cane, rounded, with_peg, wood }
 import ./brush { Brush, distance_to_box }
+import ./shapes
 
 const paddles = 12
 
@@ -22,17 +23,14 @@ pub fn wheel_at(brush: Brush, at: Vec2, radius: F32, angle: F32) -> Rgba {
 
 // A bronze bell, which swings from a peg at its crown.
 pub fn bell_at(brush: Brush, at: Vec2, radius: F32, angle: F32) -> Rgba {
-  crown = vec2(0, -radius - 0.4)
-  on_bell = ((at - crown).rotate(direction(-angle)) + crown) / radius
-  flare = 0.8 + smoothstep(0.1, 1.3, on_bell.y) * 0.35
-  dome = vec2(on_bell.x, min(on_bell.y + 0.2, 0)).length() - flare
-  outline = max(dome, on_bell.y - 0.85) * radius
+  crown = shapes.crown(radius)
+  unswung = (at - crown).rotate(direction(-angle)) + crown
+  (on_bell, outline) = (unswung / radius, shapes.bell(unswung, radius))
   band = smoothstep(0.08, 0.03, (on_bell.y - 0.5).abs())
   bronze = rgb(0.8, 0.46, 0.1).mix(rgb(0.12, 0.4, 0.3), max(band, noise(on_bell * 4) * 0.35))
 
-  var color =
-    brush.paint(transparent, wood, ((on_bell - vec2(angle, 0.95)).length() - 0.24) * radius)
-  color = brush.paint(color, wood * 0.25, outline - 0.2)
-  color = brush.paint(color, rounded(bronze, (on_bell.x / flare).clamp(-1, 1)), outline)
-  with_peg(brush, color, at - crown, 0.95)
+  var color = brush.paint(transparent, wood, shapes.clapper(unswung, radius, angle))
+  color = brush.paint(color, wood * 0.25, outline - shapes.border)
+  color = brush.paint(color, rounded(bronze, (on_bell.x / shapes.flare(on_bell.y)).clamp(-1, 1)), outline)
+  with_peg(brush, color, at - crown, shapes.crown_peg)
 }

@@ -1,9 +1,7 @@
 // The pieces that hang on the wall, with their shadows and their pegs.
 import gpu
 import graphics as g
-import shading {
-  Quad, Rgba, Vec2, black, noise, rgb, saturate, smoothstep, sqrt, transparent, vec2,
-}
+import shading { Quad, Rgba, Vec2, black, rgb, saturate, smoothstep, sqrt, transparent, vec2 }
 import ../rules/body { Body, Pose }
 import ../rules/fitting { Kind }
 import ../rules/piece { Piece }
@@ -11,6 +9,7 @@ import ../rules/tube { Build, at_rest, build_of, radian }
 import ./bamboo
 import ./brush { Brush, mottle }
 import ./ornaments
+import ./shapes
 import ./wall
 
 // What the GPU needs to know of a piece. `rest` is the peg that a tube's tail knocks on.
@@ -108,7 +107,7 @@ fn Figure.color_at(self, brush: Brush, at: Vec2, stains: g.Texture) -> Rgba {
 // A pale river stone, which grows its moss on top. Water turns it a glossy russet, and not the
 // wall's slate, so that it doesn't get lost against it.
 fn stone_at(brush: Brush, at: Vec2, radius: F32, stain: Vec2) -> Rgba {
-  outline = at.length() - radius - (noise(at * 0.3 + radius) - 0.5) * 0.9
+  outline = shapes.stone(at, radius)
   if outline > 1 { return transparent }
   slope = at / (radius + 0.5)
   light = 0.3 + sqrt(saturate(1 - slope.length_squared())) * 0.6 - slope.dot(vec2(0.14, 0.3))

@@ -3,6 +3,7 @@ import shading { Camera2d }
 import ../hand { piece_near }
 import ../rules/drop { Drop }
 import ../rules/fitting { Facing, Fitting, Notch, Scale }
+import ../rules/tube { fully_tipped }
 
 // How much of a pixel this wide the piece covers. A bell hangs still, and a wheel is the disc that
 // it sweeps.
@@ -105,4 +106,22 @@ test "a near miss picks up the piece whose paint is nearest, and a wide one pick
     if least < 3 { expect found is some(k) and misses[k] <= least + 1 }
     if least > 7 { expect found is none }
   }
+}
+
+test "those tests swing a tube of each size from its rest to its fullest tilt" {
+  tube = Fitting { kind: :tube, x: 80, y: 56, scale: each(Scale.all), notch: 1 }
+  tilts = List.filled_by(91, steps => swung(tube, steps).tilt())
+  expect tilts.min() == at_rest and tilts.max() == fully_tipped
+}
+
+test "a press that's just wide of a bell's corner goes to the nearer wheel" {
+  bell = Piece(Fitting { kind: :bell, x: 80, y: 50, scale: :large })
+  wheel = Piece(Fitting { kind: :wheel, x: 97, y: 56, scale: :small })
+  expect piece_near([wheel, bell], vec2(87, 56)) == 0
+}
+
+test "a press above a tube's open mouth still picks it up" {
+  tube = Piece(Fitting { kind: :tube, x: 80, y: 56, scale: :large })
+  at = tube.body().pose.to_garden(vec2(19, -5))
+  expect shapes.distance_to(tube, at) > 3.5 and piece_near([tube], at) == 0
 }
