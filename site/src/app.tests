@@ -945,6 +945,32 @@ test "the help has a key for each thing that a pointer can do to the garden" {
   expect grips.filter(grip => not tab.is_visible(command_for(grip))) == []
 }
 
+fn is_in_sight(tab: BrowserTab, target: Str) -> Bool {
+  box = tab.bounding_box(target)
+  [css("dialog"), css("canvas")].all(frame => is_inside(box, tab.bounding_box(frame)))
+}
+
+test "on a phone the help opens at its title each time, and its end can be reached" {
+  set_time_limit(8m)
+  tab = open_on_phone([])
+  (width, height) = each((360, 640), (640, 340))
+  tab.resize(width, height)
+  tab.tap("Help")
+  expect is_in_sight(tab, css("dialog h2"))
+  tab.scroll_by(css("dialog h2"), 0.0, 2000.0)
+  wait(1s)
+  expect is_in_sight(tab, "Back to the garden") and not is_in_sight(tab, css("dialog h2"))
+  tab.press("escape")
+  expect tab.count(css("dialog")) == 0
+
+  tab.press_in("Help", "enter")
+  expect is_in_sight(tab, css("dialog h2"))
+  tab.press("tab")
+  expect tab.is_focused("Back to the garden") and is_in_sight(tab, "Back to the garden")
+  tab.press("enter")
+  expect tab.count(css("dialog")) == 0 and tab.is_focused("Help")
+}
+
 test "correcting what's been typed on the shelf doesn't take down a piece" {
   set_time_limit(8m)
   tab = open_on_phone(test_garden)
