@@ -945,9 +945,9 @@ test "the help has a key for each thing that a pointer can do to the garden" {
   expect grips.filter(grip => not tab.is_visible(command_for(grip))) == []
 }
 
-fn is_in_sight(tab: BrowserTab, target: Str) -> Bool {
+fn is_in_sight(tab: BrowserTab, target: Str, frame: Str = "dialog") -> Bool {
   box = tab.bounding_box(target)
-  [css("dialog"), css("canvas")].all(frame => is_inside(box, tab.bounding_box(frame)))
+  [css(frame), css("canvas")].all(outer => is_inside(box, tab.bounding_box(outer)))
 }
 
 test "on a phone the help opens at its title each time, and its end can be reached" {
@@ -969,6 +969,27 @@ test "on a phone the help opens at its title each time, and its end can be reach
   expect tab.is_focused("Back to the garden") and is_in_sight(tab, "Back to the garden")
   tab.press("enter")
   expect tab.count(css("dialog")) == 0 and tab.is_focused("Help")
+}
+
+test "every dialog opens with its first words in sight, in any window, even under a notice" {
+  set_time_limit(8m)
+  tab = open_on_phone([], cover: each("", "?"))
+  for target in ["Gardens", "Add Bare wall"] { tab.click(target) }
+  for (width, height) in [(1280, 800), (1280, 600), (360, 640), (640, 340), (320, 240)] {
+    tab.resize(width, height)
+    for (opener, frame, start) in [
+      ("Help", "dialog", "h2"),
+      ("Gardens", ".shelf", "h2"),
+      ("Rename Bare wall", ".renaming", "label"),
+      ("Remove Bare wall", ".confirm", "h2"),
+    ] {
+      tab.press_in(opener, "enter")
+      expect is_in_sight(tab, css("{frame} {start}"), frame: frame)
+      if opener != "Gardens" { tab.press("escape") }
+    }
+
+    tab.press("escape")
+  }
 }
 
 test "correcting what's been typed on the shelf doesn't take down a piece" {
