@@ -96,6 +96,7 @@ These are only tested too:
 - That a piece that's put back is saved and drawn, that its button shows when it should, and that it outlasts a wait, a hidden tab or a lost GPU, but not leaving the page. That it keeps its place as another tab changes the pieces is compared with a model on generated steps. So is that it ends up hanging just once, whichever saves are missed, late or refused, apart from what the rule can't tell apart.
 - The shelf's order and pictures, which garden a page starts on, that Cascade starts when none is left, and that what's done to another garden leaves a tab's water and selection alone.
 - That a notice names what a damaged save has lost, or says that a save was refused, and that there's none on a first visit or in a tab that has stayed in view. It's in a live region, but no real screen reader has been tried.
+- That the help, the shelf and its questions open with their first words in sight, in windows down to 320 by 240.
 - That the shelf works by touch and by keys at 360 by 640 and at 640 by 340.
 - That no button, bar, hint or notice lies over a peg, and every button is on the screen at its full size, in windows from 640 by 340 or 360 by 640 up. Their room is set aside beforehand, so selecting a piece never moves the wall. In a short, wide window they stand beside it. The wall moves up to make room, and shrinks only if that isn't enough. A bar can still cover the end of a long piece that juts out past the wall. In a smaller window the bars may have to be scrolled, and so may the notices if there are many.
 - That a press picks up the frontmost piece that's drawn there, to within half a cell, and that a near miss picks up the nearest. Both are compared with the shaders' own paint, for each kind, and generated sizes, facings and tilts.

@@ -116,6 +116,9 @@ main:has(.toast) dialog { top: var(--head); max-height: calc(100dvh - var(--head
   line-height: 1.2;
 }
 
+/* A title takes the focus only so that its dialog opens there. */
+dialog h2:focus { outline: none; }
+
 dialog.shelf { width: min(100vw - 1rem, 46rem); max-width: none; padding: 1rem; }
 .shelf h2, .shelf h3, .shelf p { margin: 0; }
 .shelf header { justify-content: space-between; }

@@ -45,7 +45,8 @@ pub fn press(event: KeyEvent) {
 pub view Help(on.close) {
   <Dialog aria-label="About the garden" on.close={on.close()}>
     <div class="stack">
-      <h2>"Tipping Bamboo Water Garden"</h2>
+      // Otherwise the focus would start at the button, and scroll the help to its end.
+      <h2 tabindex="-1" autofocus>"Tipping Bamboo Water Garden"</h2>
       <p>
         "Each drop in a tube weighs on it by its distance from the pivot. When their leverage "
         "beats the red rings on its tail, the tube tips. Stone that's often splashed grows moss, "
