@@ -71,6 +71,7 @@ These are proved for any arrangement of pieces, within the limits that follow th
 - **The pointer, the keys and the buttons take no moss from the open garden.**
 - **Nothing done to one garden on a tab's shelf changes another.** Adding, renaming or removing one, returning the open one to the shelf, or taking in a save of one leaves every other's name, pieces and moss alone. Renaming changes only the name.
 - **A tab loses no garden from its shelf, and no moss, unless that garden is removed,** whatever the browser holds or refuses. This doesn't cover its pieces: another tab's change to them replaces this tab's, even any that couldn't be saved. A garden is removed only after a person has said yes to a question, or when the browser has a mark of its removal, and then it never comes back to that tab. A person can't remove the only one. That the question names the right garden, and that it's the one that's marked, is only tested.
+- **The shelf counts each change that's made in this tab** to a piece, a name or the list of gardens, and doesn't count moss or what it takes in from a save. That a dismissed notice comes back when the count goes up is only tested.
 - **A garden opens as it was left.** The one that was open goes back on the shelf with its pieces and all of its moss. The other has just the pieces and moss that the shelf has for it, on a dry wall, with nothing selected or held. Opening the open one changes neither the garden nor the selection.
 - **A shelf of eight or more refuses another.** One that's added has the pieces that it was given, and no moss. A typed name is accepted just when it has 1 to 24 characters without its outer spaces, and isn't taken. A copy never gets a name that's taken. Telling whether another garden has a name, in any letter case, is only tested, as is which number a copy gets.
 - **A person can't change a garden that can't be seen.** While the page has no GPU, no key, button or touch selects, changes, takes down or puts back a piece, holds a leaf, calls the koi, or opens, adds, renames or removes a garden. That the page notices the GPU going and coming back is only tested.
@@ -95,7 +96,7 @@ These are only tested too:
 - That tabs follow each other's pieces, moss, names and removals, even after a save that's late, missed, refused or damaged, and that a tab saves as it's left. Three tabs race on generated steps, and must end with the same shelf and all of its moss.
 - That a piece that's put back is saved and drawn, that its button shows when it should, and that it outlasts a wait, a hidden tab or a lost GPU, but not leaving the page. That it keeps its place as another tab changes the pieces is compared with a model on generated steps. So is that it ends up hanging just once, whichever saves are missed, late or refused, apart from what the rule can't tell apart.
 - The shelf's order and pictures, which garden a page starts on, that Cascade starts when none is left, and that what's done to another garden leaves a tab's water and selection alone.
-- That a notice names what a damaged save has lost, or says that a save was refused, and that there's none on a first visit or in a tab that has stayed in view. It's in a live region, but no real screen reader has been tried.
+- That a notice names what a damaged save has lost, or says that a save was refused, and that there's none on a first visit or in a tab that has stayed in view. Whether a dismissed refusal comes back is compared, on generated steps, with what a browser that refuses nothing has saved. A notice is in a live region, but no real screen reader has been tried.
 - That the help, the shelf and its questions open with their first words in sight, in windows down to 320 by 240.
 - That the shelf works by touch and by keys at 360 by 640 and at 640 by 340.
 - That no button, bar, hint or notice lies over a peg, and every button is on the screen at its full size, in windows from 640 by 340 or 360 by 640 up. Their room is set aside beforehand, so selecting a piece never moves the wall. In a short, wide window they stand beside it. The wall moves up to make room, and shrinks only if that isn't enough. A bar can still cover the end of a long piece that juts out past the wall. In a smaller window the bars may have to be scrolled, and so may the notices if there are many.
@@ -114,7 +115,7 @@ It's all in site/src.
 |-|-|
 | rules/ | The water, the pieces and the moss, with their claims. Start with tube.stet and garden.stet. trip.stet says what may become of a falling drop. |
 | world.stet, pond.stet, hand.stet | What follows from the water, and what a person can do to it |
-| gap.stet | Where a piece that was taken down goes back |
+| gap.stet | Whether a piece that was taken down can go back, and where |
 | picture/ | The shaders. painter.stet puts them in order, and shapes.stet has the edges that they share with a press. There are no images. |
 | shelf.stet, names.stet | The shelf and its gardens' names, with their claims |
 | stage.stet, display.stet | The world that's shown, and when it's stepped, drawn and saved |

@@ -1,5 +1,7 @@
 # Reviews
 
+The three bugs below have since been fixed, as have three of the things that were left to the owner: the dismissed notice, the tap that wobbles and the help. README.md has today's rules.
+
 ## 2027-01-08, of be848a8
 
 One bug was found, with two ways to reach it. Both need a second tab, and neither loses anything. None was found with a single tab.
