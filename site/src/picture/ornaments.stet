@@ -31,6 +31,7 @@ pub fn bell_at(brush: Brush, at: Vec2, radius: F32, angle: F32) -> Rgba {
 
   var color = brush.paint(transparent, wood, shapes.clapper(unswung, radius, angle))
   color = brush.paint(color, wood * 0.25, outline - shapes.border)
-  color = brush.paint(color, rounded(bronze, (on_bell.x / shapes.flare(on_bell.y)).clamp(-1, 1)), outline)
+  color =
+    brush.paint(color, rounded(bronze, (on_bell.x / shapes.flare(on_bell.y)).clamp(-1, 1)), outline)
   with_peg(brush, color, at - crown, shapes.crown_peg)
 }
