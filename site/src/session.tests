@@ -268,6 +268,15 @@ test "a save that a tab hasn't heard of neither loses its piece nor doubles it"
   expect after_p(tab) == moved
 }
 
+test "a piece that's hung isn't lost to a save that the tab hadn't heard of"
+    with Display = PretendGpu {} {
+  tab = open_on(Keepsake { fittings: cascade })
+  save_unheard(tab, cascade[2..])
+  tab.click("Add a bell")
+  kept = saved_in(tab).fittings
+  expect kept.size == 15 and kept[..14] == cascade[2..] and kept[14].kind == :bell
+}
+
 test "a piece whose taking down was refused, and then undone by another tab, isn't doubled"
     with Display = PretendGpu {} {
   tab = open_on(Keepsake { fittings: cascade })
