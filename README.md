@@ -30,9 +30,9 @@ It needs WebGPU.
 - **Rename** takes 1 to 24 characters, once outer spaces are dropped, and refuses another garden's name in any letter case. A character is what a reader sees as one, such as a letter with its accent, or a flag.
 - **Remove** asks first. If the garden was open, the first that's left opens. An only garden can't be removed.
 
-**Tabs** share the shelf, but each has its own open garden. A page starts on the garden that was last opened in any tab, or else the first. Tabs on the same garden share its pieces and moss, and the water starts again when another tab changes the pieces. Nothing else that another tab does disturbs the water or the selection, unless it removes the open garden. Then the first that's left opens, and a notice says why. That counts as opening it. A removed garden stays removed, and the mark of its removal is never cleared. If tabs add or rename at once, every garden is kept, even past eight or under one name. Whenever none is left, Cascade is started, and if two tabs start one in the same instant, both are kept.
+**Tabs** share the shelf, but each has its own open garden. A page starts on the garden that was last opened in any tab, or else the first. Tabs on the same garden share its pieces and moss, and the water starts again when another tab changes the pieces. That also lets go of the selected piece, which visibly ends a drag or a change to it that's under way. Nothing else that another tab does disturbs the water or the selection, unless it removes the open garden. Then the first that's left opens, and a notice says why. That counts as opening it. A removed garden stays removed, and the mark of its removal is never cleared. If tabs add or rename at once, every garden is kept, even past eight or under one name. Whenever none is left, Cascade is started, and if two tabs start one in the same instant, both are kept.
 
-**Saves.** The browser keeps each garden by itself, so damage to one costs no other. They're saved after each change, every ten seconds, and as a tab is hidden, closed or reloaded. A first visit has one garden, "Cascade", and the save from before there was a shelf is "My garden". If the browser refuses a save, a notice says so, and the page keeps every garden and tries again at each save. If that notice is dismissed, it comes back whenever a piece is changed in this tab, or a garden is added, renamed or removed, and the save is refused again. Time passing, selecting a piece and opening a garden don't bring it back, and it never shows twice at once.
+**Saves.** The browser keeps each garden by itself, so damage to one costs no other. They're saved after each change, every ten seconds, and as a tab is hidden, closed or reloaded. A first visit has one garden, "Cascade", and the save from before there was a shelf is "My garden". If the browser refuses a save, a notice says so, and the page keeps every garden and tries again at each save. If that notice is dismissed, it comes back whenever a piece is changed in this tab, or a garden is added, renamed or removed, and the save is refused again. Time passing, selecting a piece and opening a garden don't bring it back, unless a save has worked meanwhile, and it never shows twice at once.
 
 - A garden that can't be read is left off the shelf, and its text is set aside under its key with `.unread` added. If only its moss can't be read, its pieces hang on a bare wall, and if it has more than 28, the rest are left out. In each case a notice names the garden, if its name can be read, and says what was lost. The damaged save stays as it is until that notice has been shown.
 - A tab that's already open puts a damaged garden back at its next save. A Cascade that another tab has started meanwhile is a garden of its own, so both are kept. There's no notice in that tab unless it was hidden, when it may have slept through changes that are now lost.
@@ -66,7 +66,7 @@ These are proved for any arrangement of pieces, within the limits that follow th
 - **Tinkering tips nothing.** A tube that's moved, turned or weighted keeps its tilt and its water. One that's resized starts again at rest, and its water joins the air, as it does if the tube is taken down. Hanging, changing or taking down a piece leaves the other pieces, the falling drops, the spring, the pool and the moss just as they were.
 - **A tap changes no piece and no drop,** however a finger or a pen wobbles within 8 pixels of where it landed, or a mouse within 3. Reading the pointer's kind and pixel from the browser is only tested, as is that a piece follows a pointer that has gone farther.
 - **Taking a piece down and putting it straight back leaves the same arrangement,** in the same order, with the same moss.
-- **Putting a piece back hangs just that piece, once.** It has the peg and the settings of the last one that was taken down, and goes only into that garden. The other pieces keep their order, their water and their tilt, and the moss is as it was. It's then selected, nothing is held, and it's no longer remembered. With nothing to put back, or on a full wall, neither the garden nor the selection changes. When other pieces replace its garden's, it's kept just if its taking down was saved and they have no more that are just like it. Telling whether it was saved, and whether two pieces are alike, is only tested.
+- **Putting a piece back hangs just that piece, once.** It has the peg and the settings of the last one that was taken down, and goes only into that garden. The other pieces keep their order, their water and their tilt, and the moss is as it was. It's then selected, nothing is held, and it's no longer remembered. With nothing to put back, or on a full wall, neither the garden nor the selection changes. When other pieces replace its garden's, it's kept just if its taking down was saved and they have no more that are just like it. Telling whether it was saved, whether two pieces are alike, and that a save has replaced the pieces, is only tested.
 - **Moss never dies back, and never grows on a dry patch.** A dry wall stays dry while no water falls. A save holds the moss exactly. When another tab's moss is taken in, each patch keeps the thicker of the two, even if it's dry in this tab.
 - **The pointer, the keys and the buttons take no moss from the open garden.**
 - **Nothing done to one garden on a tab's shelf changes another.** Adding, renaming or removing one, returning the open one to the shelf, or taking in a save of one leaves every other's name, pieces and moss alone. Renaming changes only the name.

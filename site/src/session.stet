@@ -49,13 +49,14 @@ pub fn release(event: PointerEvent) {
 
 // ## The keys and the buttons
 
+// These three catch up first. A save that this tab hadn't heard of would otherwise undo them, and
+// lose a new piece, or leave one both hanging and remembered, or neither.
 pub fn hang(kind: Kind) {
+  catch_up()
   tinker((edit visitor, edit scene) => visitor.hang(edit scene, kind))
   save()
 }
 
-// These two catch up first. A save that this tab hadn't heard of would otherwise undo them, and
-// leave a piece both hanging and remembered, or neither.
 pub fn take_down() {
   catch_up()
   tinker((edit visitor, edit scene) => visitor.take_down(edit scene))
