@@ -1,10 +1,14 @@
 import codec
 import json
 import shading { vec2 }
-import test_tabs { BoundingBox, BrowserTab, becomes_true, css, open_blank_tab, open_tab, wait }
+import test_tabs { BoundingBox, BrowserTab, css, wait }
 import ./camera
 import ./hand { Grip }
-import ./helpers { PretendGpu, moss_of, open_running, saved_in }
+import ./helpers {
+  Device, PretendGpu, click_at, desktop, drag, every_kind, is_in_sight, is_inside, moss_of,
+  named_save, open_on, phone, point_at, saved_in, selected_in, simulator, store_garden,
+  take_down_a_piece, tally_in,
+}
 import ./keepsake { Keepsake }
 import ./picture/ferns
 import ./picture/lanterns
@@ -14,28 +18,11 @@ import ./rules/moss
 
 with test_tabs
 
-const test_garden: List<Fitting> = [
-  Fitting { kind: :spout, x: 30, notch: 4 },
-  Fitting { kind: :tube, x: 23, y: 27, scale: :small },
-  Fitting { kind: :tube, x: 30, y: 50 },
-  Fitting { kind: :chute, x: 54, y: 67, notch: 2 },
-  Fitting { kind: :tube, x: 86, y: 86, facing: :left, scale: :large, notch: 4 },
-  Fitting { kind: :spout, x: 122, notch: 4 },
-  Fitting { kind: :tube, x: 131, y: 28, facing: :left },
-  Fitting { kind: :stone, x: 114, y: 51 },
-  Fitting { kind: :tube, x: 118, y: 78 },
-  Fitting { kind: :wheel, x: 22, y: 85 },
-  Fitting { kind: :bell, x: 135, y: 97 },
-]
+// The garden has run for three quarters of a second, and its frames are drawn.
+fn open_drawn(fittings: List<Fitting> = every_kind, cover: Str = "") -> BrowserTab {
+  tab = open_on(Device { ..desktop, is_drawing: true }, Keepsake { fittings, cover })
 
-// In a window of this size a cell is four pixels wide, and the wall's corner is at (80, 64).
-fn open_garden(cover: Str = "", fittings: List<Fitting> = test_garden) -> BrowserTab {
-  tab = open_blank_tab()
-  tab.add_gpu()
-  tab.resize(800, 608)
-  tab.set_frame_rate(4)
-  tab.store(:local, "garden", json.encode(Keepsake { fittings, cover }))
-  tab.visit("/")
+  // The wall's stonework is painted just once, so the first frame can't be skipped.
   wait(50ms)
   let_run(tab, 700ms)
   tab
@@ -67,13 +54,13 @@ fn Color.is_pool(self) -> Bool { @g > @r + 25 and @b > @r + 25 and @b < 160 }
 fn Color.is_green(self) -> Bool { @g > @r + 12 and @g > @b + 20 }
 
 test "a browser with no GPU is told what it needs" {
-  tab = open_tab("/")
+  tab = open_on(simulator)
   expect tab.is_visible("This garden needs a browser that has WebGPU.")
 }
 
 test "splashed stone darkens and then grows moss, and dry stone does neither" {
   set_time_limit(8m)
-  tab = open_garden()
+  tab = open_drawn()
   dry = color_of(tab, 33.0, 31.0)
   expect dry.is_stone()
   let_run(tab, 12s)
@@ -85,7 +72,7 @@ test "splashed stone darkens and then grows moss, and dry stone does neither" {
 
 test "a hung stone under a full spout darkens, and still stands out from the wet wall" {
   set_time_limit(8m)
-  tab = open_garden(fittings: [
+  tab = open_drawn(fittings: [
     Fitting { kind: :spout, x: 50, notch: 5 },
     Fitting { kind: :stone, x: 50, y: 50 },
     Fitting { kind: :stone, x: 120, y: 50 },
@@ -105,7 +92,7 @@ test "a hung stone under a full spout darkens, and still stands out from the wet
 
 test "each kind of piece is drawn where it hangs" {
   set_time_limit(8m)
-  tab = open_garden()
+  tab = open_drawn()
   expect color_of(tab, 24.3, 52.0).is_bamboo()  // This is a tube's tail.
   expect color_of(tab, 20.8, 54.2).is_red()     // This is the first of its three rings.
   expect color_of(tab, 22.7, 53.3).is_red() and not color_of(tab, 23.8, 52.8).is_red()
@@ -118,7 +105,7 @@ test "each kind of piece is drawn where it hangs" {
 
 test "a tube is seen to fill, tip and come back empty" {
   set_time_limit(8m)
-  tab = open_garden()
+  tab = open_drawn()
   expect not color_of(tab, 126.5, 26.0).is_water()
   let_run(tab, 3.5s)
   expect color_of(tab, 126.5, 26.0).is_water()
@@ -142,14 +129,14 @@ fn has_drops_below(tab: BrowserTab, x: F64, y: F64) -> Bool {
 
 test "water lies in the spring, and falls from the spouts but not between them" {
   set_time_limit(8m)
-  tab = open_garden()
+  tab = open_drawn()
   expect color_of(tab, 70.5, 7.5).is_water()
   expect has_drops_below(tab, 122.0, 13.0) and not has_drops_below(tab, 100.0, 13.0)
 }
 
 test "night falls, the lanterns are lit, and the water can still be seen" {
   set_time_limit(8m)
-  tab = open_garden()
+  tab = open_drawn()
   expect color_of(tab, 80.0, -14.0).b > 180 and color_of(tab, -6.0, 83.2).r < 30
   let_run(tab, 190s)
   expect color_of(tab, -6.0, 83.2).r > 240
@@ -168,27 +155,16 @@ fn brightest_along(tab: BrowserTab, x: F64, y: F64) -> Int {
 
 test "the pool lies below the wall, and ripples where water lands" {
   set_time_limit(8m)
-  tab = open_garden()
+  tab = open_drawn()
   expect color_of(tab, 20.0, 102.0).is_stone() and color_of(tab, 20.0, 109.0).is_pool()
   calm = brightest_along(tab, 88.0, 107.5)
   let_run(tab, 6.5s)
   expect brightest_along(tab, 88.0, 107.5) > calm + 25
 }
 
-fn point_at(tab: BrowserTab, x: F64, y: F64) {
-  tab.point_at(css("canvas"), 80.0 + x * 4.0, 64.0 + y * 4.0)
-}
-
-fn drag(tab: BrowserTab, from: (F64, F64), to: (F64, F64)) {
-  point_at(tab, from.0, from.1)
-  tab.pointer_down()
-  point_at(tab, to.0, to.1)
-  tab.pointer_up()
-}
-
 test "a dragged piece moves and is outlined, and a press on bare wall holds up a leaf" {
   set_time_limit(8m)
-  tab = open_garden()
+  tab = open_drawn()
   drag(tab, (114.0, 51.0), (80.0, 30.0))
   wait(250ms)
   expect color_of(tab, 113.0, 49.0).is_stone() and color_of(tab, 79.0, 28.0).r > 175
@@ -202,7 +178,7 @@ test "a dragged piece moves and is outlined, and a press on bare wall holds up a
 
 test "a press on the top of a chute, or the tip of a tube, doesn't go through to the piece behind" {
   set_time_limit(8m)
-  tab = open_running(Keepsake {
+  tab = open_on(desktop, Keepsake {
     fittings: [
       Fitting { kind: :wheel, x: 40, y: 40 },
       Fitting { kind: :chute, x: 40, y: 40 },
@@ -212,24 +188,11 @@ test "a press on the top of a chute, or the tip of a tube, doesn't go through to
   })
 
   selected = [(40.0, 38.5), (40.0, 44.0), (100.0, 81.5), (103.0, 78.0)].map(at => {
-    drag(tab, at, at)
-    tab.attribute(css(".inspector"), "aria-label") else ""
+    click_at(tab, at)
+    selected_in(tab) else ""
   })
 
   expect selected == ["chute", "wheel", "tube", "stone"].map(kind => "The selected {kind}")
-}
-
-// A phone that's on its side has no room for the buttons below the wall.
-fn open_on_phone(fittings: List<Fitting>, cover: Str = "", has_touch: Bool = true) -> BrowserTab {
-  tab = open_blank_tab()
-  tab.add_gpu()
-  if has_touch { tab.add_touch_screen() }
-  tab.set_gpu_drawing(false)
-  tab.resize(740, 340)
-  tab.set_frame_rate(4)
-  tab.store(:local, "garden", json.encode(Keepsake { fittings, cover }))
-  tab.visit("/")
-  tab
 }
 
 fn tap_at(tab: BrowserTab, x: F64, y: F64) {
@@ -240,7 +203,7 @@ fn tap_at(tab: BrowserTab, x: F64, y: F64) {
 test "a tap on a low stone doesn't press the button that appears under the finger" {
   set_time_limit(8m)
   stone = Fitting { kind: :stone, x: 113, y: 97 }
-  tab = open_on_phone([stone])
+  tab = open_on(phone, Keepsake { fittings: [stone] })
   tap_at(tab, 444.0, 253.0)
   expect saved_in(tab).fittings == [stone] and tab.is_visible("Take it down")
   tab.tap("Take it down")
@@ -250,7 +213,7 @@ test "a tap on a low stone doesn't press the button that appears under the finge
 test "a low stone that's been tapped can be tapped again, and dragged from the same spot" {
   set_time_limit(8m)
   stone = Fitting { kind: :stone, x: 113, y: 97 }
-  tab = open_on_phone([stone])
+  tab = open_on(phone, Keepsake { fittings: [stone] })
   for _ in 0..2 { tap_at(tab, 444.0, 253.0) }
   expect saved_in(tab).fittings == [stone] and tab.is_visible("Take it down")
 
@@ -262,11 +225,11 @@ test "a low stone that's been tapped can be tapped again, and dragged from the s
 
 test "a tap only selects a piece, whatever it is, all along the foot of the wall" {
   set_time_limit(8m)
-  tab = open_on_phone([])
+  tab = open_on(phone, Keepsake { fittings: [] })
   for kind in fitting.Kind.all.filter(one => one != :spout) {
     for x in 8..=152 by 12 {
       piece = Fitting { kind, x, y: 97 }
-      tab.store(:local, "garden", json.encode(Keepsake { fittings: [piece] }))
+      store_garden(tab, Keepsake { fittings: [piece] })
 
       // A cell is 2.24 pixels wide here, and the wall begins 191 pixels in.
       tap_at(tab, 191.0 + F64(x) * 2.24, 253.0)
@@ -277,11 +240,11 @@ test "a tap only selects a piece, whatever it is, all along the foot of the wall
 
 test "a tap only selects a piece that juts out past the wall, to where its buttons will be" {
   set_time_limit(8m)
-  tab = open_on_phone([])
+  tab = open_on(phone, Keepsake { fittings: [] })
   tab.resize(640, 340)
   for y in 42..=102 by 10 {
     chute = Fitting { kind: :chute, x: 152, y, scale: :large, notch: 1 }
-    tab.store(:local, "garden", json.encode(Keepsake { fittings: [chute] }))
+    store_garden(tab, Keepsake { fittings: [chute] })
     (across, down) = place_of(tab, chute.peg() + vec2(18, 2))
     tap_at(tab, across, down)
     expect saved_in(tab).fittings == [chute] and tab.is_visible("Take it down")
@@ -292,10 +255,10 @@ const lone_stone = Fitting { kind: :stone, x: 80, y: 56 }
 
 test "a finger that slides up to 8 pixels only selects, and after that can reach any peg" {
   set_time_limit(8m)
-  tab = open_on_phone([])
+  tab = open_on(phone, Keepsake { fittings: [] })
   tab.resize(360, 640)
   for (slides, x) in [([2.0][..], 80), ([7.0], 80), ([8.0], 80), ([26.0], 92), ([26.0, 2.0], 81)] {
-    tab.store(:local, "garden", json.encode(Keepsake { fittings: [lone_stone] }))
+    store_garden(tab, Keepsake { fittings: [lone_stone] })
     tab.press("escape")
     tab.finger_down(css("canvas"), 180.0, 250.0)
     for slide in slides { tab.finger_move(css("canvas"), 180.0 + slide, 250.0) }
@@ -307,7 +270,7 @@ test "a finger that slides up to 8 pixels only selects, and after that can reach
 
 test "a mouse that moves up to 3 pixels only selects" {
   set_time_limit(8m)
-  tab = open_running(Keepsake { fittings: [lone_stone] })
+  tab = open_on(desktop, Keepsake { fittings: [lone_stone] })
   for (pixels, x) in [(2.0, 80), (3.0, 80), (4.0, 81)] {
     drag(tab, (80.0, 56.0), (80.0 + pixels / 4.0, 56.0))
     expect saved_in(tab).fittings == [Fitting { ..lone_stone, x }]
@@ -317,14 +280,14 @@ test "a mouse that moves up to 3 pixels only selects" {
 
 test "a click on any piece, even one that's just been added, leaves the saved pieces alone" {
   set_time_limit(8m)
-  tab = open_running()
+  tab = open_on(desktop)
   for kind in fitting.Kind.all { tab.click("Add a {kind.name}") }
   before = saved_in(tab).fittings
   expect before.size == 22
   for one in before {
     peg = (F64(one.peg().x), F64(one.peg().y))
-    drag(tab, peg, peg)
-    expect tab.attribute(css(".inspector"), "aria-label") == "The selected {one.kind.name}"
+    click_at(tab, peg)
+    expect selected_in(tab) == "The selected {one.kind.name}"
     expect saved_in(tab).fittings == before
   }
 }
@@ -361,13 +324,6 @@ fn box_of_pegs(tab: BrowserTab) -> BoundingBox {
   BoundingBox { x, y, width: right - x, height: bottom - y }
 }
 
-fn is_inside(inner: BoundingBox, outer: BoundingBox) -> Bool {
-  outer.x <= inner.x
-    and inner.x + inner.width <= outer.x + outer.width
-    and outer.y <= inner.y
-    and inner.y + inner.height <= outer.y + outer.height
-}
-
 fn expect_nothing_covered(tab: BrowserTab) {
   canvas = tab.bounding_box(css("canvas"))
   panels = tab.bounding_boxes(css(".bar, .hint, .tally, .toast"))
@@ -386,7 +342,7 @@ fn expect_nothing_covered(tab: BrowserTab) {
 
 test "each outermost peg and each of a tube's buttons can be pressed in a small window" {
   set_time_limit(8m)
-  tab = open_on_phone(full_wall)
+  tab = open_on(phone, Keepsake { fittings: full_wall })
   (width, height) = each((740, 340), (640, 340), (640, 450), (360, 640), (1280, 600))
   tab.resize(width, height)
   pegs = box_of_pegs(tab)
@@ -429,7 +385,7 @@ fn window_sizes() -> List<(Int, Int)> {
 test "nothing covers a peg or a button in any window, and no button shrinks to fit" {
   set_time_limit(8m)
   has_touch = each(true, false)
-  tab = open_on_phone(full_wall, has_touch: has_touch)
+  tab = open_on(Device { ..phone, has_touch }, Keepsake { fittings: full_wall })
   tab.press("n")
   tab.resize(1280, 800)
   roomy = tab.bounding_boxes(css("button"))
@@ -446,7 +402,7 @@ test "nothing covers a peg or a button in any window, and no button shrinks to f
 
 test "no kind of piece covers a peg with its buttons, or moves the wall by being selected" {
   set_time_limit(8m)
-  tab = open_on_phone(full_wall.reversed())
+  tab = open_on(phone, Keepsake { fittings: full_wall.reversed() })
   for (width, height) in [(640, 340), (640, 450), (360, 640)] {
     tab.resize(width, height)
     pegs = box_of_pegs(tab)
@@ -460,7 +416,7 @@ test "no kind of piece covers a peg with its buttons, or moves the wall by being
 
 test "a stone is taken down and put back by touch in a small window, and the wall stays still" {
   set_time_limit(8m)
-  tab = open_on_phone(layouts.cascade)
+  tab = open_on(phone, Keepsake { fittings: layouts.cascade })
   (width, height) = each((360, 640), (640, 340))
   tab.resize(width, height)
   (pegs, (x, y)) = (box_of_pegs(tab), place_of(tab, vec2(121, 51)))
@@ -475,8 +431,11 @@ test "a stone is taken down and put back by touch in a small window, and the wal
 test "the button that puts a piece back is whole in any window, beside the hint on a full wall" {
   set_time_limit(8m)
   has_touch = each(true, false)
-  tab = open_on_phone([Fitting { kind: :wheel, x: 80 }] + full_wall[1..], has_touch: has_touch)
-  for key in ["n", "backspace"] { tab.press(key) }
+  tab = open_on(
+    Device { ..phone, has_touch },
+    Keepsake { fittings: [Fitting { kind: :wheel, x: 80 }] + full_wall[1..] },
+  )
+  take_down_a_piece(tab)
   tab.click("Add a bell")
   tab.press("escape")
   tab.resize(1280, 800)
@@ -494,9 +453,9 @@ test "the button that puts a piece back is whole in any window, beside the hint 
 test "a piece that's put back is drawn again, behind the one that was in front of it" {
   set_time_limit(8m)
   stone = Fitting { kind: :stone, x: 100, y: 50, scale: :large }
-  tab = open_garden(fittings: [stone, Fitting { kind: :chute, x: 100, y: 50, notch: 1 }])
+  tab = open_drawn(fittings: [stone, Fitting { kind: :chute, x: 100, y: 50, notch: 1 }])
   (bare, overlap) = (color_of(tab, 99.0, 46.0), color_of(tab, 100.0, 50.0))
-  for key in ["n", "backspace"] { tab.press(key) }
+  take_down_a_piece(tab)
   wait(250ms)
   expect bare.r > 175 and color_of(tab, 99.0, 46.0).r < 160
   for key in ["p", "escape"] { tab.press(key) }
@@ -507,7 +466,7 @@ test "a piece that's put back is drawn again, behind the one that was in front o
 
 test "a wall that has made room for the buttons is drawn where the pointer finds it" {
   set_time_limit(8m)
-  tab = open_on_phone(test_garden)
+  tab = open_on(phone, Keepsake { fittings: every_kind })
   tab.set_gpu_drawing(true)
   tab.resize(640, 450)
   wait(250ms)
@@ -520,16 +479,16 @@ test "a wall that has made room for the buttons is drawn where the pointer finds
 
 test "the tally accounts for every drop, and the gauge reads the selected tube" {
   set_time_limit(8m)
-  tab = open_garden()
+  tab = open_drawn()
   tab.set_gpu_drawing(false)
-  drag(tab, (30.0, 50.0), (30.0, 50.0))
+  click_at(tab, (30.0, 50.0))
   expect tab.is_visible("Leverage 0 of 140")
   tab.click("Weight 5")
   expect tab.is_visible("Leverage 0 of 210")
 
   wait(2s)
   expect tab.texts(css(".tally dt")) == ["Spring", "Air", "Tubes", "Pool"]
-  counts = tab.texts(css(".tally dd")).filter_map(text => text.to_int())
+  counts = tally_in(tab)
   expect counts.sum() == 4500
 
   // Two spouts have each let fall 12 drops a second, and a drop takes half a second to land.
@@ -538,7 +497,7 @@ test "the tally accounts for every drop, and the gauge reads the selected tube" 
 
 test "a piece can be added, resized, turned around and taken down" {
   set_time_limit(8m)
-  tab = open_garden()
+  tab = open_drawn()
   tab.click("Add a tube")
   tab.click("Make it large")
   wait(250ms)
@@ -553,14 +512,14 @@ test "a piece can be added, resized, turned around and taken down" {
 
 test "a maple and a grove stand around the wall" {
   set_time_limit(8m)
-  tab = open_garden()
+  tab = open_drawn()
   expect color_of(tab, 168.0, -6.0).is_red()
   expect color_of(tab, -12.0, 100.0).is_green() and color_of(tab, 40.0, -1.0).is_green()
 }
 
 test "a changed garden outlasts the loss of the GPU, and a reload" {
   set_time_limit(8m)
-  tab = open_garden()
+  tab = open_drawn()
   drag(tab, (131.0, 28.0), (80.0, 44.0))
   tab.lose_gpu(missing_for: 1s)
   wait(2.5s)
@@ -574,7 +533,7 @@ test "moss that was saved is drawn, with ferns that reach out over bare stone" {
   set_time_limit(8m)
   lower_half =
     List.filled_by(moss.patch_count, k => u8(if k / moss.columns >= 18 { 255 } else { 0 }))
-  tab = open_garden(cover: codec.base64(lower_half))
+  tab = open_drawn(cover: codec.base64(lower_half))
   expect greens_along(tab, 42.0) > 40
     and greens_along(tab, 33.0) > 1
     and greens_along(tab, 24.0) == 0
@@ -582,7 +541,7 @@ test "moss that was saved is drawn, with ferns that reach out over bare stone" {
 
 test "ferns are plainly paler than the moss that they grow from" {
   set_time_limit(8m)
-  tab = open_garden(cover: moss_of(255, 255), fittings: [])
+  tab = open_drawn(fittings: [], cover: moss_of(255, 255))
   fronds = ferns.growing_in(List.filled(moss.patch_count, u8(255)))
     .filter(leaf => leaf.shape == :frond and 20 < leaf.root.x < 140 and 30 < leaf.root.y < 90)
   on_ferns = fronds[..30].map(frond => {
@@ -600,39 +559,27 @@ fn greens_along(tab: BrowserTab, y: F64) -> Int {
 
 test "a second tab follows the first, and doesn't save over its changes" {
   set_time_limit(8m)
-  (first, second) = (open_garden(), open_garden())
+  (first, second) = (open_drawn(), open_drawn())
   first.set_gpu_drawing(false)
   second.set_gpu_drawing(false)
   first.click("Add a bell")
   first.close()
   wait(11s)
   kept = saved_in(second)
-  expect kept.fittings.size == test_garden.size + 1 and kept.moss() != moss.bare()
+  expect kept.fittings.size == every_kind.size + 1 and kept.moss() != moss.bare()
 }
 
 test "the moss that grew just before a reload is kept" {
   set_time_limit(8m)
-  tab = open_garden()
+  tab = open_drawn()
   tab.set_gpu_drawing(false)
   wait(8s)
   tab.reload()
   expect saved_in(tab).moss().any(thickness => thickness > 0)
 }
 
-// The window is the same size as `open_garden`'s, and time passes, but nothing is drawn.
-fn open_undrawn(saved: Str?) -> BrowserTab {
-  tab = open_blank_tab()
-  tab.add_gpu()
-  tab.set_gpu_drawing(false)
-  tab.resize(800, 608)
-  tab.set_frame_rate(4)
-  tab.store(:local, "garden", saved)
-  tab.visit("/")
-  tab
-}
-
 // A tab saves as it's hidden, and that lets go of nothing.
-fn saved_now(tab: BrowserTab) -> Keepsake {
+fn saved_by_hiding(tab: BrowserTab) -> Keepsake {
   tab.hide()
   tab.show()
   saved_in(tab)
@@ -642,7 +589,7 @@ type Hold = leaf | piece | leaf_by_key
 
 test "the moss that grows during a long hold is still there after letting go" {
   set_time_limit(8m)
-  (tab, hold) = (open_undrawn(none), each(Hold.all))
+  (tab, hold) = (open_on(desktop), each(Hold.all))
   if hold == :leaf_by_key {
     tab.press("l")
   } else {
@@ -653,76 +600,68 @@ test "the moss that grows during a long hold is still there after letting go" {
 
   wait(30s)
   expect tab.is_visible("Take it down") == (hold == :piece)
-  before = saved_now(tab).moss()
+  before = saved_by_hiding(tab).moss()
   if hold == :leaf_by_key { tab.press("escape") } else { tab.pointer_up() }
-  after = saved_now(tab).moss()
+  after = saved_by_hiding(tab).moss()
   expect before.any(thickness => thickness > 0)
   for patch, thickness in before { expect after[patch] >= thickness }
 }
 
-// With no GPU, or a pretend one, no time passes, so this tab grows no moss of its own.
-fn open_still(kept: Keepsake) -> BrowserTab {
-  tab = open_blank_tab()
-  tab.store(:local, "garden", json.encode(kept))
-  tab.visit("/")
-  tab
-}
-
 // An arrow key saves the garden, even if there's no piece for it to move.
-fn garden_in(tab: BrowserTab) -> Keepsake {
+fn saved_by_key(tab: BrowserTab) -> Keepsake {
   tab.press("left")
   saved_in(tab)
 }
 
 test "another tab's save adds to this one's moss and takes none away, whatever its pieces"
     with Display = PretendGpu {} {
-  tab = open_still(Keepsake { fittings: test_garden, cover: moss_of(90, 10) })
-  expect garden_in(tab).cover == moss_of(90, 10)
-  fittings = each(test_garden, layouts.cascade)
-  tab.store(:local, "garden", json.encode(Keepsake { fittings, cover: moss_of(20, 70) }))
-  expect garden_in(tab) == Keepsake { fittings, cover: moss_of(90, 70) }
+  tab = open_on(simulator, Keepsake { fittings: every_kind, cover: moss_of(90, 10) })
+  expect saved_by_key(tab).cover == moss_of(90, 10)
+  fittings = each(every_kind, layouts.cascade)
+  store_garden(tab, Keepsake { fittings, cover: moss_of(20, 70) })
+  expect saved_by_key(tab) == Keepsake { fittings, cover: moss_of(90, 70) }
 }
 
 test "a save that's gone or can't be read costs an open tab nothing" with Display = PretendGpu {} {
-  mine = Keepsake { fittings: test_garden, cover: moss_of(90, 10) }
-  tab = open_still(mine)
-  expect garden_in(tab) == mine
+  mine = Keepsake { fittings: every_kind, cover: moss_of(90, 10) }
+  tab = open_on(simulator, mine)
+  expect saved_by_key(tab) == mine
   bad_moss = json.encode(Keepsake { ..mine, cover: "?" })
   tab.store(:local, "garden", each(none, "not a garden", bad_moss))
-  for key in ["n", "backspace"] { tab.press(key) }
-  expect saved_in(tab) == Keepsake { ..mine, fittings: test_garden[1..] }
+  take_down_a_piece(tab)
+  expect saved_in(tab) == Keepsake { ..mine, fittings: every_kind[1..] }
 }
 
 test "a tab that slept through another's save doesn't save over its moss or its pieces"
     with Display = PretendGpu {} {
-  tab = open_still(Keepsake { fittings: test_garden, cover: moss_of(90, 10) })
-  theirs = Keepsake { fittings: each(test_garden, layouts.cascade), cover: moss_of(20, 70) }
-  tab.store(:local, "garden", json.encode(theirs), is_heard: false)
-  expect garden_in(tab) == Keepsake { ..theirs, cover: moss_of(90, 70) }
+  tab = open_on(simulator, Keepsake { fittings: every_kind, cover: moss_of(90, 10) })
+  theirs = Keepsake { fittings: each(every_kind, layouts.cascade), cover: moss_of(20, 70) }
+  store_garden(tab, theirs, is_heard: false)
+  expect saved_by_key(tab) == Keepsake { ..theirs, cover: moss_of(90, 70) }
 }
 
 // The tab is frozen in the background while another one saves this.
-fn sleep_through(tab: BrowserTab, theirs: Keepsake) {
+fn miss_a_save(tab: BrowserTab, theirs: Keepsake) {
   tab.hide()
-  tab.store(:local, "garden", json.encode(theirs), is_heard: false)
+  store_garden(tab, theirs, is_heard: false)
   tab.show()
 }
 
 test "the first change that's made in a tab after it wakes is kept" with Display = PretendGpu {} {
-  tab = open_still(Keepsake { fittings: test_garden })
-  sleep_through(tab, Keepsake { fittings: layouts.cascade })
-  for key in ["n", "backspace"] { tab.press(key) }
+  tab = open_on(simulator, Keepsake { fittings: every_kind })
+  miss_a_save(tab, Keepsake { fittings: layouts.cascade })
+  take_down_a_piece(tab)
   expect saved_in(tab).fittings == layouts.cascade[1..]
 }
 
 type Leaving = reload | close | go_elsewhere | switch_apps
 
 test "however a tab is left, all of its moss has been saved" with Display = PretendGpu {} {
-  tab = open_still(Keepsake { fittings: test_garden, cover: moss_of(90, 10) })
+  tab = open_on(simulator, Keepsake { fittings: every_kind, cover: moss_of(90, 10) })
 
   // After this, only the tab knows of the thick moss on the upper half.
-  theirs = Keepsake { fittings: test_garden, cover: moss_of(20, 70) }
-  tab.store(:local, "garden", json.encode(theirs))
+  theirs = Keepsake { fittings: every_kind, cover: moss_of(20, 70) }
+  store_garden(tab, theirs)
   match each(Leaving.all) {
     :reload => tab.reload()
     :close => tab.close()
@@ -730,7 +669,7 @@ test "however a tab is left, all of its moss has been saved" with Display = Pret
     :switch_apps => tab.hide()
   }
 
-  expect saved_in(open_tab("/")) == Keepsake { ..theirs, cover: moss_of(90, 70) }
+  expect saved_in(open_on(simulator)) == Keepsake { ..theirs, cover: moss_of(90, 70) }
 }
 
 type Window = first | second | third
@@ -741,35 +680,31 @@ test "three tabs that take turns lose no moss, and undo none of each other's cha
     with Display = PretendGpu {} {
   set_time_limit(8m)
   var upper = u8(90), lower = u8(10)
-  var agreed = Keepsake { fittings: test_garden, cover: moss_of(upper, lower) }
-  tabs = [open_still(agreed), open_tab("/"), open_tab("/")]
+  var agreed = Keepsake { fittings: every_kind, cover: moss_of(upper, lower) }
+  tabs = [open_on(simulator, agreed), open_on(simulator), open_on(simulator)]
   for (window, deed) in deeds {
     tab = tabs[Int(window)]
     match deed {
       :take_down_a_piece => {
-        for key in ["n", "backspace"] { tab.press(key) }
+        take_down_a_piece(tab)
         agreed.fittings.remove(0)
       }
-      :save => expect garden_in(tab) == agreed
+      :save => expect saved_by_key(tab) == agreed
       :reload => tab.reload()
       :sleep_through_a_change => {
         agreed.fittings.reverse()
-        for sleeper in tabs { sleep_through(sleeper, agreed) }
+        for sleeper in tabs { miss_a_save(sleeper, agreed) }
       }
       :hear_of_moss(above, below) => {
-        tab.store(:local, "garden", json.encode(Keepsake {
-          ..agreed,
-          cover: moss_of(above, below),
-        }))
-
+        store_garden(tab, Keepsake { ..agreed, cover: moss_of(above, below) })
         (upper, lower) = (max(upper, above), max(lower, below))
         agreed.cover = moss_of(upper, lower)
-        expect garden_in(tab) == agreed
+        expect saved_by_key(tab) == agreed
       }
     }
   }
 
-  for tab in tabs { expect garden_in(tab) == agreed }
+  for tab in tabs { expect saved_by_key(tab) == agreed }
 }
 
 const garden_notice = "“My garden” couldn't be read, so a new one was started."
@@ -778,7 +713,7 @@ const moss_notice = "Part of “My garden” couldn't be read, so the moss was l
 test "an unreadable save is set aside, with a notice that stays until it's dismissed" {
   set_time_limit(8m)
   damaged = `{"fittings":[{"kind":"spout","x":30},{"kind":"tube","x":23},{"kind":"stone","x":200}]}`
-  tab = open_undrawn(damaged)
+  tab = open_on(desktop, stored: [("garden", damaged)])
   expect tab.has_text(css("[aria-live], [role=status], [role=alert]"), garden_notice)
   expect tab.stored(:local, "garden.unread") == damaged
 
@@ -793,15 +728,15 @@ test "an unreadable save is set aside, with a notice that stays until it's dismi
 }
 
 test "a person is told once that their moss was lost, and keeps their pieces" {
-  tab = open_still(Keepsake { fittings: test_garden, cover: "?" })
-  expect saved_now(tab) == Keepsake { fittings: test_garden, cover: moss_of(0, 0) }
+  tab = open_on(simulator, Keepsake { fittings: every_kind, cover: "?" })
+  expect saved_by_hiding(tab) == Keepsake { fittings: every_kind, cover: moss_of(0, 0) }
   expect tab.is_visible(moss_notice)
   tab.reload()
   expect not tab.is_visible(moss_notice)
 }
 
 test "there's no notice on a first visit, or in a tab that hears of a damaged save" {
-  tab = open_tab("/")
+  tab = open_on(simulator)
   for damaged in [`{"fittings":[],"cover":"?"}`, "not a garden"] {
     expect not tab.is_visible("Dismiss")
     tab.store(:local, tab.stored(:local, "gardens.last_opened") else "", damaged)
@@ -812,7 +747,7 @@ test "there's no notice on a first visit, or in a tab that hears of a damaged sa
 
 test "the notice covers no peg and no button, and stays while a piece is selected and let go" {
   set_time_limit(8m)
-  tab = open_on_phone(full_wall, cover: "?")
+  tab = open_on(phone, Keepsake { fittings: full_wall, cover: "?" })
   for (width, height) in [(740, 340), (640, 340), (640, 401), (640, 450), (360, 640), (1280, 600)] {
     tab.resize(width, height)
     for key in ["n", "escape"] {
@@ -825,11 +760,11 @@ test "the notice covers no peg and no button, and stays while a piece is selecte
 
 test "however many notices there are, they cover no peg, no button and none of the shelf" {
   set_time_limit(8m)
-  tab = open_on_phone(full_wall, cover: "?")
+  tab = open_on(phone, Keepsake { fittings: full_wall, cover: "?" })
   for k in 1..=each(1, 7) {
-    id = "garden/00000000-0000-7000-8000-00000000000{k}"
-    tab.store(:local, "{id}.name", json.encode("Garden with a long name{k}"))
-    tab.store(:local, id, "junk")
+    for (key, text) in named_save(k, "Garden with a long name{k}", "junk") {
+      tab.store(:local, key, text)
+    }
   }
 
   for (width, height) in [(640, 340), (640, 401), (360, 640), (1280, 600)] {
@@ -871,11 +806,9 @@ test "whatever a save loses on being opened, a notice names it" (
   set_time_limit(8m)
   fittings = List.filled_by(count, k => Fitting { kind: :stone, x: 50 + k })
   mine = Keepsake { fittings, cover: moss_of(90, 10) }
-  tab = open_blank_tab()
-  tab.store(:local, "garden", damaged_text(mine, damage))
-  tab.visit("/")
+  tab = open_on(simulator, stored: [("garden", damaged_text(mine, damage))])
 
-  (opened, notice) = (saved_now(tab), tab.texts(css(".toast")).join(""))
+  (opened, notice) = (saved_by_hiding(tab), tab.texts(css(".toast")).join(""))
   expect notice.is_empty() == (opened == mine)
   expect notice.contains("a new one was started") == (opened.fittings == layouts.cascade)
   if opened.fittings != layouts.cascade {
@@ -886,14 +819,14 @@ test "whatever a save loses on being opened, a notice names it" (
 
 test "koi and lilies are seen in the pool" {
   set_time_limit(8m)
-  tab = open_garden()
+  tab = open_drawn()
   expect color_of(tab, 22.0, 114.4).r > 170
   expect color_of(tab, 142.0, 111.0).is_pool() and color_of(tab, 158.7, 111.0).is_green()
 }
 
 test "the garden is silent until it's asked, and goes on running as it sounds" {
   set_time_limit(8m)
-  tab = open_garden()
+  tab = open_drawn()
   expect tab.attribute("Sound", "aria-pressed") == "false"
   tab.click("Sound")
   let_run(tab, 5s)
@@ -902,20 +835,20 @@ test "the garden is silent until it's asked, and goes on running as it sounds" {
 
 test "the keyboard can select, move, turn and take down a piece, as the help says" {
   set_time_limit(8m)
-  tab = open_garden()
+  tab = open_drawn()
   tab.set_gpu_drawing(false)
   for key in ["n", "backspace", "n", "right", "right", "down", "f", "escape", "left"] {
     tab.press(key)
   }
 
-  expect saved_in(tab).fittings[0] == Fitting { ..test_garden[1], x: 25, y: 28, facing: :left }
+  expect saved_in(tab).fittings[0] == Fitting { ..every_kind[1], x: 25, y: 28, facing: :left }
   tab.click("Help")
   expect tab.is_visible("Select the next piece")
 }
 
 test "the keyboard can hold a leaf, move it and let it go, and can touch the pool" {
   set_time_limit(8m)
-  tab = open_garden()
+  tab = open_drawn()
   for key in ["l", "up", "up", "up", "up", "up", "up"] { tab.press(key) }
   wait(250ms)
   expect color_of(tab, 80.0, 37.0).is_green() and not color_of(tab, 80.0, 43.0).is_green()
@@ -938,42 +871,39 @@ table command_for(grip: Grip) -> Str {
 
 test "the help has a key for each thing that a pointer can do to the garden" {
   set_time_limit(8m)
-  tab = open_on_phone([])
+  tab = open_on(phone, Keepsake { fittings: [] })
   tab.click("Help")
   landed = hand.Pointer { tip: :mouse, at: vec2(0, 0), pixel: vec2(0, 0) }
   grips: List<Grip> = [:nothing, :tap(vec2(0, 0), landed), :piece(vec2(0, 0)), :leaf, :pool]
   expect grips.filter(grip => not tab.is_visible(command_for(grip))) == []
 }
 
-fn is_in_sight(tab: BrowserTab, target: Str, frame: Str = "dialog") -> Bool {
-  box = tab.bounding_box(target)
-  [css(frame), css("canvas")].all(outer => is_inside(box, tab.bounding_box(outer)))
-}
-
 test "on a phone the help opens at its title each time, and its end can be reached" {
   set_time_limit(8m)
-  tab = open_on_phone([])
+  tab = open_on(phone, Keepsake { fittings: [] })
   (width, height) = each((360, 640), (640, 340))
   tab.resize(width, height)
   tab.tap("Help")
-  expect is_in_sight(tab, css("dialog h2"))
+  expect is_in_sight(tab, css("dialog h2"), frame: "dialog")
   tab.scroll_by(css("dialog h2"), 0.0, 2000.0)
   wait(1s)
-  expect is_in_sight(tab, "Back to the garden") and not is_in_sight(tab, css("dialog h2"))
+  expect is_in_sight(tab, "Back to the garden", frame: "dialog")
+  expect not is_in_sight(tab, css("dialog h2"), frame: "dialog")
   tab.press("escape")
   expect tab.count(css("dialog")) == 0
 
   tab.press_in("Help", "enter")
-  expect is_in_sight(tab, css("dialog h2"))
+  expect is_in_sight(tab, css("dialog h2"), frame: "dialog")
   tab.press("tab")
-  expect tab.is_focused("Back to the garden") and is_in_sight(tab, "Back to the garden")
+  expect tab.is_focused("Back to the garden")
+  expect is_in_sight(tab, "Back to the garden", frame: "dialog")
   tab.press("enter")
   expect tab.count(css("dialog")) == 0 and tab.is_focused("Help")
 }
 
 test "every dialog opens with its first words in sight, in any window, even under a notice" {
   set_time_limit(8m)
-  tab = open_on_phone([], cover: each("", "?"))
+  tab = open_on(phone, Keepsake { fittings: [], cover: each("", "?") })
   for target in ["Gardens", "Add Bare wall"] { tab.click(target) }
   for (width, height) in [(1280, 800), (1280, 600), (360, 640), (640, 340), (320, 240)] {
     tab.resize(width, height)
@@ -994,42 +924,42 @@ test "every dialog opens with its first words in sight, in any window, even unde
 
 test "correcting what's been typed on the shelf doesn't take down a piece" {
   set_time_limit(8m)
-  tab = open_on_phone(test_garden)
+  tab = open_on(phone, Keepsake { fittings: every_kind })
   tab.press("n")
   tab.click("Gardens")
   for key in ["m", "backspace"] { tab.press(key) }
-  expect saved_in(tab).fittings == test_garden
+  expect saved_in(tab).fittings == every_kind
 }
 
 test "a swipe over the notice that there's no GPU doesn't move a piece" {
-  tab = open_still(Keepsake { fittings: test_garden })
+  tab = open_on(simulator, Keepsake { fittings: every_kind })
   tab.resize(800, 608)
   drag(tab, (131.0, 28.0), (80.0, 20.0))
-  expect saved_now(tab).fittings == test_garden
+  expect saved_by_hiding(tab).fittings == every_kind
 }
 
 const editing_keys = ["left", "right", "up", "down", "home", "end", "backspace", "delete", "f"]
 
 test "no key that's pressed in a dialog changes the selected piece" {
   set_time_limit(8m)
-  tab = open_on_phone(test_garden)
+  tab = open_on(phone, Keepsake { fittings: every_kind })
   for key in ["n", "n"] { tab.press(key) }
   for clicks in ["Gardens", "Help", "Gardens,Rename My garden"] {
     for target in clicks.split(',') { tab.click(target) }
     for key in editing_keys[..] + ["escape"] {
       tab.press(key)
-      expect saved_in(tab).fittings == test_garden
+      expect saved_in(tab).fittings == every_kind
     }
   }
 
   tab.click("Close the shelf")
   tab.press("backspace")
-  expect saved_in(tab).fittings == test_garden[..1] + test_garden[2..]
+  expect saved_in(tab).fittings == every_kind[..1] + every_kind[2..]
 }
 
 test "a piece that's in hand as the GPU goes is let go, and none can be dragged till it's back" {
   set_time_limit(8m)
-  tab = open_garden()
+  tab = open_drawn()
   tab.set_gpu_drawing(false)
   point_at(tab, 131.0, 28.0)
   tab.pointer_down()
@@ -1037,13 +967,13 @@ test "a piece that's in hand as the GPU goes is let go, and none can be dragged 
   wait(500ms)
   point_at(tab, 80.0, 30.0)
   tab.pointer_up()
-  for one in test_garden {
+  for one in every_kind {
     drag(tab, (F64(one.peg().x), F64(one.peg().y)), (80.0, 30.0))
   }
 
   for key in editing_keys[..] + ["n"] {
     tab.press(key)
-    expect saved_in(tab).fittings == test_garden
+    expect saved_in(tab).fittings == every_kind
   }
 
   wait(2s)
@@ -1051,35 +981,36 @@ test "a piece that's in hand as the GPU goes is let go, and none can be dragged 
 }
 
 test "the keys change nothing in a browser that has no GPU" {
-  tab = open_still(Keepsake { fittings: layouts.cascade })
+  tab = open_on(simulator, Keepsake { fittings: layouts.cascade })
   for key in ["n", "left", "f", "backspace"] { tab.press(key) }
   tab.close()
-  expect saved_in(open_tab("/")) == Keepsake { fittings: layouts.cascade, cover: moss_of(0, 0) }
+  expect saved_in(open_on(simulator))
+    == Keepsake { fittings: layouts.cascade, cover: moss_of(0, 0) }
 }
 
 test "the keys stop while the GPU is lost, and work again once it's back" {
   set_time_limit(8m)
-  tab = open_undrawn(none)
+  tab = open_on(desktop)
   tab.lose_gpu(missing_for: 3s)
 
   // The page looks for the GPU every two seconds, so the first look fails and the second finds it.
   for (pause, pieces) in [(0.5s, 16), (2s, 16), (2s, 15)] {
     wait(pause)
-    for key in ["n", "backspace"] { tab.press(key) }
-    expect saved_now(tab).fittings.size == pieces
+    take_down_a_piece(tab)
+    expect saved_by_hiding(tab).fittings.size == pieces
   }
 }
 
 test "no garden can be added from the shelf once the GPU has gone" {
   set_time_limit(8m)
-  tab = open_undrawn(none)
+  tab = open_on(desktop)
   tab.click("Gardens")
   tab.focus("Add Bare wall")
   tab.lose_gpu(missing_for: 1s)
   wait(500ms)
   expect not tab.is_visible("Add Bare wall")
   tab.press("enter")
-  expect saved_now(tab).fittings == layouts.cascade
+  expect saved_by_hiding(tab).fittings == layouts.cascade
 
   wait(2s)
   for target in ["Gardens", "Add Bare wall"] { tab.click(target) }
@@ -1092,7 +1023,7 @@ fn paddles_along(tab: BrowserTab, x: F64, y: F64) -> List<Bool> {
 
 test "a wheel is seen to turn once it's under a spout" {
   set_time_limit(8m)
-  tab = open_garden()
+  tab = open_drawn()
   drag(tab, (22.0, 85.0), (117.0, 20.0))
   let_run(tab, 2s)
   before = paddles_along(tab, 109.8, 20.0)
@@ -1103,11 +1034,7 @@ test "a wheel is seen to turn once it's under a spout" {
 
 test "a first visit opens the cascade, and no mix of clicks and keys breaks it" {
   set_time_limit(8m)
-  tab = open_blank_tab()
-  tab.add_gpu()
-  tab.resize(390, 800)
-  tab.set_frame_rate(4)
-  tab.visit("/")
+  tab = open_on(Device { is_drawing: true, window: (390, 800) })
   let_run(tab, 11s)
   expect saved_in(tab).fittings == layouts.cascade
   tab.set_gpu_drawing(false)

@@ -1,18 +1,17 @@
 import codec
 import json
-import test_tabs { BrowserTab, css, open_blank_tab, open_tab, role, wait }
+import test_tabs { BrowserTab, css, open_blank_tab, role, wait }
 import ./display { Display }
-import ./helpers { PretendGpu, choose, moss_of, open_on, open_running, saved_in, tally_in }
+import ./helpers {
+  Device, PretendGpu, choose, click_at, desktop, drag, eight_gardens, is_in_sight, moss_of,
+  mossy_garden, named_save, open_on, phone, remove, saved_in, simulator, store_garden,
+  take_down_a_piece, tally_in,
+}
 import ./keepsake { Keepsake }
 import ./rules/fitting { Fitting }
 import ./rules/moss
 
 with test_tabs
-
-const todays_save = Keepsake {
-  fittings: [Fitting { kind: :spout, x: 50 }, Fitting { kind: :stone, x: 50, y: 50 }],
-  cover: moss_of(90, 10),
-}
 
 // The shelf's names, with a star after the one that's marked as open.
 fn shelf_in(tab: BrowserTab) -> Text {
@@ -35,25 +34,17 @@ fn key_of(tab: BrowserTab, name: Str) -> Text {
   key?.strip_suffix(".name") else "garden"
 }
 
-fn remove(tab: BrowserTab, name: Str) {
-  for target in ["Gardens", "Remove {name}"[..], "Remove", "Close the shelf"] { tab.click(target) }
-}
-
-fn take_down_a_piece(tab: BrowserTab) {
-  for key in ["n", "backspace"] { tab.press(key) }
-}
-
-test "today's save is My garden, which waits as it was left while another one runs" {
+test "the save from before the shelf is My garden, which waits as it was left while another one runs" {
   set_time_limit(8m)
-  tab = open_running(todays_save)
-  expect shelf_in(tab) == "My garden*" and saved_in(tab) == todays_save
+  tab = open_on(desktop, mossy_garden)
+  expect shelf_in(tab) == "My garden*" and saved_in(tab) == mossy_garden
 
   // It's left between two of its regular saves, with moss that neither had.
   wait(8s)
   tab.press("n")
   choose(tab, "Add Bell choir")
   left = saved_as(tab, "My garden")
-  expect left.fittings == todays_save.fittings and left.cover != todays_save.cover
+  expect left.fittings == mossy_garden.fittings and left.cover != mossy_garden.cover
   expect saved_in(tab).fittings.size == 19 and saved_in(tab).moss() == moss.bare()
   expect tally_in(tab) == [300, 0, 0, 4200] and not tab.is_visible("Take it down")
 
@@ -68,7 +59,7 @@ test "today's save is My garden, which waits as it was left while another one ru
 
 test "a copy has the same pieces on a bare wall, and what's done to it leaves the original alone" {
   set_time_limit(8m)
-  tab = open_running()
+  tab = open_on(desktop)
   take_down_a_piece(tab)
   wait(60s)
   choose(tab, "These pieces on a bare wall")
@@ -76,10 +67,7 @@ test "a copy has the same pieces on a bare wall, and what's done to it leaves th
   expect original.fittings.size == 15 and original.moss() != moss.bare()
   expect saved_as(tab, "Cascade 2") == Keepsake { ..original, cover: moss_of(0, 0) }
 
-  tab.point_at(css("canvas"), 564.0, 268.0)
-  tab.pointer_down()
-  tab.point_at(css("canvas"), 480.0, 200.0)
-  tab.pointer_up()
+  drag(tab, (121.0, 51.0), (100.0, 34.0))
   take_down_a_piece(tab)
   wait(11s)
   expect saved_in(tab).fittings.size == 14
@@ -95,7 +83,7 @@ test "a copy has the same pieces on a bare wall, and what's done to it leaves th
 
 test "a tab's water and selection outlast opening its own garden, and what's done to another" {
   set_time_limit(8m)
-  (tab, other) = (open_running(), open_running())
+  (tab, other) = (open_on(desktop), open_on(desktop))
   for key in ["n", "n"] { tab.press(key) }
   wait(3s)
   before = tally_in(tab)
@@ -115,18 +103,18 @@ test "a tab's water and selection outlast opening its own garden, and what's don
 }
 
 test "a page starts on the garden that was last opened in any tab" with Display = PretendGpu {} {
-  (tab, other) = (open_on(todays_save), open_tab("/"))
+  (tab, other) = (open_on(simulator, mossy_garden), open_on(simulator))
   choose(other, "Add Twin stairs")
   choose(tab, "Open My garden")
   tab.reload()
   expect shelf_in(tab) == "My garden, Twin stairs*"
   choose(other, "Open My garden")
   tab.close()
-  expect shelf_in(open_tab("/")) == "My garden*, Twin stairs"
+  expect shelf_in(open_on(simulator)) == "My garden*, Twin stairs"
 }
 
 test "each garden's picture has its own pieces and moss" with Display = PretendGpu {} {
-  tab = open_on(todays_save)
+  tab = open_on(simulator, mossy_garden)
   choose(tab, "Add Bell choir")
   take_down_a_piece(tab)
   tab.click("Gardens")
@@ -135,7 +123,7 @@ test "each garden's picture has its own pieces and moss" with Display = PretendG
   expect tab.attribute(css("{mine} .stone"), "d") == "M50.0 50.0L50.0 50.0"
 
   // A picture's file ends with its pixels.
-  for (sketch, cover) in [(mine, todays_save.moss()), (choir, moss.bare())] {
+  for (sketch, cover) in [(mine, mossy_garden.moss()), (choir, moss.bare())] {
     address = tab.attribute(css("{sketch} image"), "href") else ""
     expect (codec.from_base64(address.cut(',').1 else "") else []).ends_with(cover)
   }
@@ -149,7 +137,7 @@ fn rename(tab: BrowserTab, name: Str, typed: Str) {
 
 test "a garden is renamed by typing over its name, which changes no piece" {
   set_time_limit(8m)
-  tab = open_running()
+  tab = open_on(desktop)
   for target in ["Add Mill race", "Open Cascade"] { choose(tab, target) }
   for key in ["n", "n"] { tab.press(key) }
   wait(2s)
@@ -167,7 +155,7 @@ test "a garden is renamed by typing over its name, which changes no piece" {
 
 test "a name that's blank, too long or another garden's is refused, with a reason"
     with Display = PretendGpu {} {
-  tab = open_on(none)
+  tab = open_on(simulator)
   for target in ["Add Mill race", "Open Cascade"] { choose(tab, target) }
   tab.click("Gardens")
   for (typed, reason) in [
@@ -192,7 +180,7 @@ test "a name that's blank, too long or another garden's is refused, with a reaso
 
 test "a garden that another tab renames keeps its water and its selection" {
   set_time_limit(8m)
-  (tab, other) = (open_running(), open_running())
+  (tab, other) = (open_on(desktop), open_on(desktop))
   for key in ["n", "n"] { tab.press(key) }
   wait(3s)
   before = tally_in(tab)
@@ -208,7 +196,7 @@ fn fill_shelf(tab: BrowserTab) {
 }
 
 test "a full shelf refuses, and removing a garden asks first" with Display = PretendGpu {} {
-  tab = open_on(none)
+  tab = open_on(simulator)
   fill_shelf(tab)
   choose(tab, "Open Cascade 3")
   tab.click("Gardens")
@@ -228,18 +216,18 @@ test "a full shelf refuses, and removing a garden asks first" with Display = Pre
 
 test "an only garden can't be removed, even if there were two when the question was asked"
     with Display = PretendGpu {} {
-  (tab, other) = (open_on(todays_save), open_tab("/"))
+  (tab, other) = (open_on(simulator, mossy_garden), open_on(simulator))
   choose(other, "Add Mill race")
   choose(tab, "Remove My garden")
   remove(other, "Mill race")
   tab.click("Remove")
   expect shelf_in(tab) == "My garden*" and tab.is_disabled("Remove My garden")
-  expect saved_in(tab) == todays_save
+  expect saved_in(tab) == mossy_garden
 }
 
 test "a question goes if another tab removes its garden, and no key then reaches the wall"
     with Display = PretendGpu {} {
-  (tab, other) = (open_on(todays_save), open_tab("/"))
+  (tab, other) = (open_on(simulator, mossy_garden), open_on(simulator))
   choose(other, "Add Mill race")
   tab.press("n")
   choose(tab, each("Remove Mill race", "Rename Mill race"))
@@ -247,15 +235,14 @@ test "a question goes if another tab removes its garden, and no key then reaches
   remove(other, "Mill race")
   expect not tab.is_visible("Cancel")
   tab.press("backspace")
-  expect saved_as(tab, "My garden") == todays_save
+  expect saved_as(tab, "My garden") == mossy_garden
 }
 
 // The tab is frozen while another one does this, in a browser that starts with the same saves.
-fn sleep_through(tab: BrowserTab, deed: fn(BrowserTab)) {
+fn sleep_while(tab: BrowserTab, deed: fn(BrowserTab)) {
   tab.hide()
-  other = open_blank_tab(browser: "twin")
-  for key in tab.stored_keys(:local) { other.store(:local, key, tab.stored(:local, key)) }
-  other.visit("/")
+  stored = tab.stored_keys(:local).filter_map(key => (copy key, try tab.stored(:local, key)))
+  other = open_on(simulator, stored: stored, browser: "twin")
   deed(other)
   other.hide()
   for key in tab.stored_keys(:local) + other.stored_keys(:local) {
@@ -265,7 +252,7 @@ fn sleep_through(tab: BrowserTab, deed: fn(BrowserTab)) {
 
 test "a tab whose garden is removed opens the first and says why, even if it was asleep"
     with Display = PretendGpu {} {
-  (tab, other) = (open_on(none), open_tab("/"))
+  (tab, other) = (open_on(simulator), open_on(simulator))
   choose(other, "Add Mill race")
   take_down_a_piece(other)
   choose(tab, "Open Mill race")
@@ -273,7 +260,7 @@ test "a tab whose garden is removed opens the first and says why, even if it was
   expect tab.count(css(".plots li:has([aria-current=true]) .piece")) == 11
   for key in ["escape", "n"] { tab.press(key) }
   if each(true, false) {
-    sleep_through(tab, twin => remove(twin, "Mill race"))
+    sleep_while(tab, twin => remove(twin, "Mill race"))
     tab.show()
   } else {
     remove(other, "Mill race")
@@ -289,56 +276,29 @@ test "a tab whose garden is removed opens the first and says why, even if it was
 }
 
 test "a late save doesn't bring back a garden that was removed" with Display = PretendGpu {} {
-  tab = open_on(todays_save)
+  tab = open_on(simulator, mossy_garden)
   choose(tab, "Add Mill race")
   remove(tab, "My garden")
-  tab.store(:local, "garden", json.encode(todays_save))
-  expect shelf_in(tab) == "Mill race*" and shelf_in(open_tab("/")) == "Mill race*"
+  store_garden(tab, mossy_garden)
+  expect shelf_in(tab) == "Mill race*" and shelf_in(open_on(simulator)) == "Mill race*"
 }
 
 test "a tab that has slept can't add a ninth garden, or take a name that's now in use"
     with Display = PretendGpu {} {
-  tab = open_on(todays_save)
+  tab = open_on(simulator, mossy_garden)
   tab.click("Gardens")
-  sleep_through(tab, twin => fill_shelf(twin))
+  sleep_while(tab, twin => fill_shelf(twin))
   tab.show()
   expect tab.is_visible(full_notice) and tab.count(css(".plots li")) == 8
   rename(tab, "My garden", "cascade 7")
   expect tab.is_visible("Another garden already has that name.")
 }
 
-// Eight gardens, in a phone's window, with the first of them open.
-fn open_full_on_phone(width: Int, height: Int) -> BrowserTab {
-  tab = open_blank_tab()
-  tab.add_gpu()
-  tab.add_touch_screen()
-  tab.set_gpu_drawing(false)
-  tab.resize(width, height)
-  tab.set_frame_rate(4)
-  for k in 1..=8 {
-    id = "garden/00000000-0000-7000-8000-00000000000{k}"
-    tab.store(:local, id, json.encode(todays_save))
-    tab.store(:local, "{id}.name", json.encode("Garden {k}"))
-  }
-
-  tab.visit("/")
-  tab
-}
-
-fn is_on_screen(tab: BrowserTab, target: Str) -> Bool {
-  (box, window) = (tab.bounding_box(target), tab.bounding_box(css("canvas")))
-  box.x >= 0.0
-    and box.y >= 0.0
-    and box.x + box.width <= window.width
-    and box.y + box.height <= window.height
-}
-
 test "in a phone's window, the last of eight gardens can be opened, renamed and removed by touch" {
   set_time_limit(8m)
-  (width, height) = each((360, 640), (640, 340))
-  tab = open_full_on_phone(width, height)
+  tab = open_on(Device { ..phone, window: each((360, 640), (640, 340)) }, stored: eight_gardens)
   tab.tap("Gardens")
-  expect is_on_screen(tab, css(".shelf")) and not tab.overflows_horizontally(css(".shelf"))
+  expect is_in_sight(tab, css(".shelf")) and not tab.overflows_horizontally(css(".shelf"))
   expect tab.bounding_boxes(css(".shelf button")).all(box => min(box.width, box.height) >= 36.0)
 
   // A swipe that begins on a garden scrolls the shelf, and opens nothing.
@@ -349,14 +309,14 @@ test "in a phone's window, the last of eight gardens can be opened, renamed and 
   expect tab.bounding_box("Open Garden 8").y < top - 50.0
 
   for target in ["Open Garden 8", "Gardens", "Rename Garden 8"] { tab.tap(target) }
-  expect is_on_screen(tab, css(".renaming")) and is_on_screen(tab, "Rename")
+  expect is_in_sight(tab, css(".renaming")) and is_in_sight(tab, "Rename")
   tab.type("New name", "W".repeat(24))
   tab.tap("Rename")
   expect shelf_in(tab).ends_with("Garden 7, {"W".repeat(24)}*")
   expect not tab.overflows_horizontally(css(".shelf"))
 
   tab.tap("Remove {"W".repeat(24)}")
-  expect is_on_screen(tab, "Remove") and not tab.overflows_horizontally(css(".confirm"))
+  expect is_in_sight(tab, "Remove") and not tab.overflows_horizontally(css(".confirm"))
   tab.tap("Remove")
   expect shelf_in(tab).starts_with("Garden 1*") and shelf_in(tab).ends_with("Garden 7")
 }
@@ -368,14 +328,13 @@ fn press_by_keys(tab: BrowserTab, label: Str) {
     tab.press("tab")
   }
 
-  expect tab.is_focused(target) and is_on_screen(tab, target)
+  expect tab.is_focused(target) and is_in_sight(tab, target)
   tab.press("enter")
 }
 
 test "in a phone's window, the last of eight gardens can be opened, renamed and removed by keys" {
   set_time_limit(8m)
-  (width, height) = each((360, 640), (640, 340))
-  tab = open_full_on_phone(width, height)
+  tab = open_on(Device { ..phone, window: each((360, 640), (640, 340)) }, stored: eight_gardens)
   for target in ["Gardens", "Open Garden 8"] { press_by_keys(tab, target) }
   expect tab.is_focused("Gardens")
   for target in ["Gardens", "Rename Garden 8"] { press_by_keys(tab, target) }
@@ -391,7 +350,7 @@ test "in a phone's window, the last of eight gardens can be opened, renamed and 
 
 test "the shelf and its questions close if the GPU goes, and Enter then answers none of them" {
   set_time_limit(8m)
-  tab = open_full_on_phone(640, 340)
+  tab = open_on(Device { ..phone, window: (640, 340) }, stored: eight_gardens)
   before = shelf_in(tab)
   for question in ["Remove", "Rename"] {
     choose(tab, "{question} Garden 8")
@@ -419,7 +378,7 @@ fn leave_three(tab: BrowserTab) {
 
 test "a garden that can't be read is named, set aside and left off, and costs no other"
     with Display = PretendGpu {} {
-  leave_three(open_on(todays_save))
+  leave_three(open_on(simulator, mossy_garden))
   tab = open_blank_tab()
   (key, third) = (key_of(tab, "Cascade"), saved_as(tab, "Mill race"))
   whole = tab.stored(:local, key) else ""
@@ -428,7 +387,7 @@ test "a garden that can't be read is named, set aside and left off, and costs no
   tab.visit("/")
   expect shelf_in(tab) == "My garden*, Mill race"
   expect notices_in(tab) == ["“Cascade” couldn't be read, so it was left off the shelf."]
-  expect saved_in(tab) == todays_save and saved_as(tab, "Mill race") == third
+  expect saved_in(tab) == mossy_garden and saved_as(tab, "Mill race") == third
   expect tab.stored(:local, "{key}.unread") == damaged
 
   tab.reload()
@@ -437,7 +396,7 @@ test "a garden that can't be read is named, set aside and left off, and costs no
 
 test "each garden that has lost moss or pieces is named, whether it's the open one or not"
     with Display = PretendGpu {} {
-  leave_three(open_on(todays_save))
+  leave_three(open_on(simulator, mossy_garden))
   tab = open_blank_tab()
   crowded = Keepsake { fittings: layouts.cascade + layouts.cascade }
   tab.store(:local, key_of(tab, "Mill race"), json.encode(crowded))
@@ -446,7 +405,7 @@ test "each garden that has lost moss or pieces is named, whether it's the open o
   tab.visit("/")
   expect shelf_in(tab) == "My garden, Cascade*, Mill race"
   expect saved_in(tab) == Keepsake { ..smudged, cover: moss_of(0, 0) }
-  expect saved_as(tab, "My garden") == todays_save
+  expect saved_as(tab, "My garden") == mossy_garden
   expect notices_in(tab) == [
     "Part of “Cascade” couldn't be read, so the moss was lost.",
     "Some pieces of “Mill race” didn't fit on the wall.",
@@ -456,23 +415,23 @@ test "each garden that has lost moss or pieces is named, whether it's the open o
 test "a tab that's never seen leaves the damage for the next one to tell of"
     with Display = PretendGpu {} {
   unseen = open_blank_tab()
-  unseen.store(:local, "garden", each("junk", json.encode(Keepsake { ..todays_save, cover: "?" })))
+  unseen.store(:local, "garden", each("junk", json.encode(Keepsake { ..mossy_garden, cover: "?" })))
   unseen.hide()
   unseen.visit("/")
   expect notices_in(unseen) == []
   unseen.close()
-  expect open_tab("/").has_text(css(".toast"), "“My garden” couldn't be read")
+  expect open_on(simulator).has_text(css(".toast"), "“My garden” couldn't be read")
 }
 
 test "a Cascade that's started after damage doesn't replace the garden that an older tab shows"
     with Display = PretendGpu {} {
-  older = open_on(each(todays_save, none))
+  older = open_on(simulator, each(mossy_garden, none))
   wait(1s)
   take_down_a_piece(older)
   (name, mine, is_heard) = (shelf_in(older).replace("*", ""), saved_in(older), each(true, false))
   for key in older.stored_keys(:local) { older.store(:local, key, "junk", is_heard: is_heard) }
 
-  newer = open_tab("/")
+  newer = open_on(simulator)
   subject = if name == "My garden" { "“My garden”" } else { "A saved garden" }
   expect shelf_in(newer) == "Cascade*" and saved_in(newer).fittings == layouts.cascade
   expect notices_in(newer) == ["{subject} couldn't be read, so a new one was started."]
@@ -483,29 +442,29 @@ test "a Cascade that's started after damage doesn't replace the garden that an o
 
 test "a tab that wakes to a damaged garden says that it has put back its own copy"
     with Display = PretendGpu {} {
-  tab = open_on(todays_save)
+  tab = open_on(simulator, mossy_garden)
   choose(tab, "Add Mill race")
   tab.hide()
   tab.store(:local, "garden", "junk", is_heard: false)
   tab.show()
   expect notices_in(tab) == ["“My garden” couldn't be read, so it's as this tab last saw it."]
-  expect saved_as(tab, "My garden") == todays_save
+  expect saved_as(tab, "My garden") == mossy_garden
 }
 
 test "a key can't reach the wall after a notice is dismissed over the shelf" {
   set_time_limit(8m)
-  tab = open_running(Keepsake { ..todays_save, cover: "?" })
+  tab = open_on(desktop, Keepsake { ..mossy_garden, cover: "?" })
   tab.press("n")
   choose(tab, "Dismiss")
   tab.press("backspace")
-  expect tab.is_visible("Close the shelf") and saved_in(tab).fittings == todays_save.fittings
+  expect tab.is_visible("Close the shelf") and saved_in(tab).fittings == mossy_garden.fittings
 }
 
 const refusal_notice = "Your gardens couldn't be saved. Keep this page open."
 
 test "if the browser refuses a save, the page says so and keeps every garden"
     with Display = PretendGpu {} {
-  tab = open_on(todays_save)
+  tab = open_on(simulator, mossy_garden)
   tab.set_storage_full(true)
   choose(tab, "Add Mill race")
   take_down_a_piece(tab)
@@ -522,7 +481,7 @@ test "if the browser refuses a save, the page says so and keeps every garden"
   expect not tab.is_visible(refusal_notice)
   tab.reload()
   expect shelf_in(tab) == "My garden, Weir*, Bell choir" and saved_in(tab).fittings.size == 11
-  expect saved_as(tab, "My garden") == todays_save
+  expect saved_as(tab, "My garden") == mossy_garden
 }
 
 fn refusals_in(tab: BrowserTab) -> Int {
@@ -531,14 +490,12 @@ fn refusals_in(tab: BrowserTab) -> Int {
 
 test "a dismissed refusal comes back with the next change, but not with time or a click" {
   set_time_limit(8m)
-  tab = open_running()
+  tab = open_on(desktop)
   tab.set_storage_full(true)
   tab.click("Add a tube")
   tab.click("Dismiss")
   wait(30s)
-  tab.point_at(css("canvas"), 564.0, 268.0)
-  tab.pointer_down()
-  tab.pointer_up()
+  click_at(tab, (121.0, 51.0))
   wait(1s)
   expect tab.is_visible(role(:group, "The selected stone")) and refusals_in(tab) == 0
 
@@ -582,14 +539,6 @@ fn carry_out(tab: BrowserTab, deed: Deed) {
   }
 }
 
-fn open_with_weir(browser: Str) -> BrowserTab {
-  (tab, weir) = (open_blank_tab(browser: browser), "garden/00000000-0000-7000-8000-000000000001")
-  for id in ["garden", weir] { tab.store(:local, id, json.encode(todays_save)) }
-  tab.store(:local, "{weir}.name", json.encode("Weir"))
-  tab.visit("/")
-  tab
-}
-
 // The gardens that a browser holds. No moss grows with a pretend GPU.
 fn work_in(tab: BrowserTab) -> List<(Text, Text?)> {
   tab.stored_keys(:local)
@@ -603,7 +552,9 @@ test "while saves are refused, one notice shows just if there's been a change si
   deeds: Deeds,
 ) with Display = PretendGpu {} {
   set_time_limit(8m)
-  (tab, twin) = (open_with_weir("tab"), open_with_weir("twin"))
+  weir = named_save(1, "Weir", json.encode(mossy_garden))
+  tab = open_on(simulator, mossy_garden, stored: weir)
+  twin = open_on(simulator, mossy_garden, stored: weir, browser: "twin")
   tab.set_storage_full(true)
   for one in [tab, twin] { choose(one, "Add Bare wall") }
 
@@ -624,11 +575,11 @@ test "while saves are refused, one notice shows just if there's been a change si
 
 test "another tab's change doesn't bring a refusal back, but a new run of refusals does"
     with Display = PretendGpu {} {
-  tab = open_on(todays_save)
+  tab = open_on(simulator, mossy_garden)
   tab.set_storage_full(true)
   choose(tab, "Add Mill race")
   tab.click("Dismiss")
-  tab.store(:local, "garden", json.encode(Keepsake { fittings: layouts.cascade }))
+  store_garden(tab, Keepsake { fittings: layouts.cascade })
   choose(tab, "Open My garden")
   expect refusals_in(tab) == 0
 

@@ -21,7 +21,7 @@ test "damaged moss doesn't cost a garden its pieces" {
   expect restored.fittings == layouts.cascade and restored.moss == moss.bare()
 }
 
-test "a garden that was saved before walls had numbers is on the first wall" {
+test "a save that has no wall_number is read with a 0 there" {
   kept = json.decode<Keepsake>(`{"fittings":[{"kind":"spout","x":30}],"cover":""}`)
   expect kept == Keepsake { fittings: [Fitting { kind: :spout, x: 30 }], wall_number: 0 }
 }

@@ -1,8 +1,10 @@
 // The pointer, and putting a piece back as a person does it.
-import json
-import test_tabs { BrowserTab, css, open_blank_tab, open_tab, wait }
+import test_tabs { BrowserTab, css, wait }
 import ./display { Display }
-import ./helpers { PretendGpu, choose, open_on, open_running, saved_in, tally_in }
+import ./helpers {
+  PretendGpu, choose, click_at, desktop, drag, open_on, remove, saved_in, selected_in, simulator,
+  store_garden, tally_in,
+}
 import ./keepsake { Keepsake }
 import ./rules/fitting
 import ./rules/layouts { cascade }
@@ -33,27 +35,8 @@ fn after_p(tab: BrowserTab) -> List<Fitting> {
   saved_in(tab).fittings
 }
 
-fn selected_in(tab: BrowserTab) -> Text? {
-  if tab.is_visible(css(".inspector")) {
-    tab.attribute(css(".inspector"), "aria-label")
-  } else {
-    none
-  }
-}
-
-fn point_at(tab: BrowserTab, x: F64, y: F64) {
-  tab.point_at(css("canvas"), 80.0 + x * 4.0, 64.0 + y * 4.0)
-}
-
-fn drag(tab: BrowserTab, from: (F64, F64), to: (F64, F64)) {
-  point_at(tab, from.0, from.1)
-  tab.pointer_down()
-  point_at(tab, to.0, to.1)
-  tab.pointer_up()
-}
-
 fn take_down_on(tab: BrowserTab, peg: (F64, F64)) {
-  drag(tab, peg, peg)
+  click_at(tab, peg)
   tab.click("Take it down")
 }
 
@@ -66,7 +49,7 @@ test "a pen isn't taken for a mouse" {
 
 test "a stone that's been taken down is put back by its button, once, and is saved" {
   set_time_limit(8m)
-  tab = open_running()
+  tab = open_on(desktop)
   expect offers_in(tab) == [] and after_p(tab) == cascade and selected_in(tab) is none
   take_down_on(tab, (121.0, 51.0))
   expect saved_in(tab).fittings == without(cascade, stone)
@@ -80,7 +63,7 @@ test "a stone that's been taken down is put back by its button, once, and is sav
 
 test "the button names the last piece, and gives way to a selected one's"
     with Display = PretendGpu {} {
-  tab = open_on(none)
+  tab = open_on(simulator)
   for kind in fitting.Kind.all {
     tab.click("Add a {kind.name}")
     expect offers_in(tab) == []
@@ -91,7 +74,8 @@ test "the button names the last piece, and gives way to a selected one's"
 
 test "on a full wall the button is disabled, and P does nothing until there's room"
     with Display = PretendGpu {} {
-  (tab, other) = (open_on(Keepsake { fittings: cascade + cascade[..12] }), open_tab("/"))
+  (tab, other) =
+    (open_on(simulator, Keepsake { fittings: cascade + cascade[..12] }), open_on(simulator))
   take_down_at(tab, stone)
   tab.click("Add a bell")
   full = saved_in(tab).fittings
@@ -113,7 +97,7 @@ fn count_shown(tab: BrowserTab) -> Int {
 
 test "another tab follows, but has nothing to put back, and nor has one that's reloaded"
     with Display = PretendGpu {} {
-  (tab, other) = (open_on(none), open_tab("/"))
+  (tab, other) = (open_on(simulator), open_on(simulator))
   take_down_at(tab, stone)
   expect count_shown(other) == 15 and offers_in(other) == [] and after_p(other).size == 15
   tab.click("Put back the stone")
@@ -130,7 +114,7 @@ test "a piece comes back as it was set, a minute later, and the moss that grew i
   set_time_limit(8m)
   spout = Fitting { kind: :spout, x: 20, notch: 5 }
   tube = Fitting { kind: :tube, x: 110, y: 50, facing: :left, scale: :large, notch: 5 }
-  tab = open_running(Keepsake { fittings: [spout, tube] })
+  tab = open_on(desktop, Keepsake { fittings: [spout, tube] })
   take_down_on(tab, (110.0, 50.0))
   wait(1m)
   tab.press("left")
@@ -148,7 +132,7 @@ test "a piece comes back as it was set, a minute later, and the moss that grew i
 
 test "only the last piece comes back, and what's been moved or hung since stays as it is" {
   set_time_limit(8m)
-  tab = open_running()
+  tab = open_on(desktop)
   for peg in [(108.0, 64.0), (125.0, 95.0)] { take_down_on(tab, peg) }
   drag(tab, (68.0, 98.0), (60.0, 90.0))
   tab.click("Add a chute")
@@ -162,7 +146,7 @@ test "only the last piece comes back, and what's been moved or hung since stays 
 
 test "P does nothing in a dialog or while the GPU is lost, and the piece waits" {
   set_time_limit(8m)
-  tab = open_running()
+  tab = open_on(desktop)
   take_down_at(tab, stone)
   tab.click("Help")
   expect tab.is_visible("Put back the last piece taken down") and after_p(tab).size == 15
@@ -181,7 +165,7 @@ test "P does nothing in a dialog or while the GPU is lost, and the piece waits" 
 }
 
 test "a piece waits for its own garden, and is never hung in another" with Display = PretendGpu {} {
-  (tab, other) = (open_on(none), open_tab("/"))
+  (tab, other) = (open_on(simulator), open_on(simulator))
   take_down_at(tab, stone)
   choose(tab, "These pieces on a bare wall")
   expect offers_in(tab) == [] and after_p(tab) == without(cascade, stone)
@@ -195,7 +179,7 @@ test "a piece waits for its own garden, and is never hung in another" with Displ
 }
 
 test "a piece is forgotten once one is taken down in another garden" with Display = PretendGpu {} {
-  tab = open_on(none)
+  tab = open_on(simulator)
   take_down_at(tab, stone)
   choose(tab, "Add Bare wall")
   take_down_at(tab, 0)
@@ -206,14 +190,10 @@ test "a piece is forgotten once one is taken down in another garden" with Displa
 }
 
 test "a piece goes with its garden, whichever tab removes that" with Display = PretendGpu {} {
-  (tab, other) = (open_on(none), open_tab("/"))
+  (tab, other) = (open_on(simulator), open_on(simulator))
   choose(tab, "Add Cascade")
   take_down_at(tab, stone)
-  remover = if each(true, false) { tab } else { other }
-  for target in ["Gardens", "Remove Cascade 2", "Remove", "Close the shelf"] {
-    remover.click(target)
-  }
-
+  remove(if each(true, false) { tab } else { other }, "Cascade 2")
   expect after_p(tab) == cascade
   choose(tab, "Add Cascade")
   expect after_p(tab) == cascade
@@ -223,7 +203,7 @@ test "a piece outlasts hiding the tab, but not leaving the page" {
   set_time_limit(8m)
 
   // Only a real browser keeps a page to go back to.
-  tab = open_running()
+  tab = open_on(desktop)
   take_down_at(tab, stone)
   tab.hide()
   tab.show()
@@ -236,7 +216,7 @@ test "a piece outlasts hiding the tab, but not leaving the page" {
 }
 
 test "two tabs each put back their own piece, in its own place" with Display = PretendGpu {} {
-  tabs = [open_on(none), open_tab("/")]
+  tabs = [open_on(simulator), open_on(simulator)]
   take_down_at(tabs[0], 15)
   take_down_at(tabs[1], 3)
   first = each(0, 1)
@@ -244,34 +224,30 @@ test "two tabs each put back their own piece, in its own place" with Display = P
   expect after_p(tabs[1 - first]) == cascade and after_p(tabs[first]) == cascade
 }
 
-fn save_unheard(tab: BrowserTab, fittings: List<Fitting>) {
-  tab.store(:local, "garden", json.encode(Keepsake { fittings }), is_heard: false)
-}
-
 test "a save that a tab hasn't heard of neither loses its piece nor doubles it"
     with Display = PretendGpu {} {
-  tab = open_on(Keepsake { fittings: cascade })
+  tab = open_on(simulator, Keepsake { fittings: cascade })
   take_down_at(tab, stone)
-  save_unheard(tab, without(cascade, stone)[2..])
+  store_garden(tab, Keepsake { fittings: without(cascade, stone)[2..] }, is_heard: false)
   expect after_p(tab) == cascade[2..]
 
   // This save lets go of the piece before it can be taken down.
   select(tab, 0)
   moved = [Fitting { ..cascade[2], x: 40 }] + cascade[3..]
-  save_unheard(tab, moved)
+  store_garden(tab, Keepsake { fittings: moved }, is_heard: false)
   tab.press("backspace")
   expect after_p(tab) == moved
 
   // This one was made in the same instant, and undoes the taking down.
   take_down_at(tab, 0)
-  save_unheard(tab, moved)
+  store_garden(tab, Keepsake { fittings: moved }, is_heard: false)
   expect after_p(tab) == moved
 }
 
 test "a piece that's hung isn't lost to a save that the tab hadn't heard of"
     with Display = PretendGpu {} {
-  tab = open_on(Keepsake { fittings: cascade })
-  save_unheard(tab, cascade[2..])
+  tab = open_on(simulator, Keepsake { fittings: cascade })
+  store_garden(tab, Keepsake { fittings: cascade[2..] }, is_heard: false)
   tab.click("Add a bell")
   kept = saved_in(tab).fittings
   expect kept.size == 15 and kept[..14] == cascade[2..] and kept[14].kind == :bell
@@ -279,18 +255,18 @@ test "a piece that's hung isn't lost to a save that the tab hadn't heard of"
 
 test "a piece whose taking down was refused, and then undone by another tab, isn't doubled"
     with Display = PretendGpu {} {
-  tab = open_on(Keepsake { fittings: cascade })
+  tab = open_on(simulator, Keepsake { fittings: cascade })
   tab.set_storage_full(true)
   take_down_at(tab, each(stone, 15))
   expect saved_in(tab).fittings == cascade
   tab.set_storage_full(false)
-  save_unheard(tab, cascade[1..])
+  store_garden(tab, Keepsake { fittings: cascade[1..] }, is_heard: false)
   expect after_p(tab) == cascade[1..]
 }
 
 test "a stone that another tab moves before its taking down is saved isn't offered again" {
   set_time_limit(8m)
-  (tab, other) = (open_running(), open_running())
+  (tab, other) = (open_on(desktop), open_on(desktop))
   tab.set_storage_full(true)
   take_down_on(tab, (121.0, 51.0))
   tab.set_storage_full(false)
@@ -302,7 +278,7 @@ test "a stone that another tab moves before its taking down is saved isn't offer
 
 test "a taking down that's refused, and then saved in time, can be undone"
     with Display = PretendGpu {} {
-  (tab, other) = (open_on(none), open_tab("/"))
+  (tab, other) = (open_on(simulator), open_on(simulator))
   tab.set_storage_full(true)
   take_down_at(tab, stone)
   tab.set_storage_full(false)
@@ -313,15 +289,15 @@ test "a taking down that's refused, and then saved in time, can be undone"
 
 test "a late save that brings back the frontmost piece leaves nothing to put back"
     with Display = PretendGpu {} {
-  tab = open_on(Keepsake { fittings: cascade })
+  tab = open_on(simulator, Keepsake { fittings: cascade })
   take_down_at(tab, 15)
-  tab.store(:local, "garden", json.encode(Keepsake { fittings: cascade }))
+  store_garden(tab, Keepsake { fittings: cascade })
   expect offers_in(tab) == [] and after_p(tab) == cascade
 }
 
 test "a wheel goes back behind one that another tab has hung elsewhere"
     with Display = PretendGpu {} {
-  (tab, other) = (open_on(none), open_tab("/"))
+  (tab, other) = (open_on(simulator), open_on(simulator))
   take_down_at(tab, 15)
   other.click("Add a wheel")
   added = saved_in(other).fittings[15]
@@ -331,7 +307,7 @@ test "a wheel goes back behind one that another tab has hung elsewhere"
 test "one of two stones that are just alike is still put back after a regular save" {
   set_time_limit(8m)
   twin = Fitting { kind: :stone, x: 80, y: 56 }
-  tab = open_running(Keepsake { fittings: [twin, twin] })
+  tab = open_on(desktop, Keepsake { fittings: [twin, twin] })
   take_down_on(tab, (80.0, 56.0))
   wait(11s)
   expect saved_in(tab).fittings == [twin] and after_p(tab) == [twin, twin]
@@ -359,7 +335,7 @@ test "whichever saves are refused, late or missed, P leaves its piece hanging ju
   // README.md says that this can't be told from another tab hanging a new piece.
   if is_late and change == :move_it and saving != :refused_throughout { return }
 
-  tab = open_on(Keepsake { fittings: one_of_each })
+  tab = open_on(simulator, Keepsake { fittings: one_of_each })
   tab.set_storage_full(saving != :at_once)
   take_down_at(tab, index)
   tab.set_storage_full(false)
@@ -380,6 +356,6 @@ test "whichever saves are refused, late or missed, P leaves its piece hanging ju
     :hang_another => theirs.push(Fitting { kind: :bell, x: 80 })
   }
 
-  tab.store(:local, "garden", json.encode(Keepsake { fittings: theirs }), is_heard: is_heard)
+  store_garden(tab, Keepsake { fittings: theirs }, is_heard: is_heard)
   expect after_p(tab).count(one => one.kind == kind) == 1
 }
