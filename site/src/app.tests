@@ -1,57 +1,17 @@
 import codec
-import json
 import shading { vec2 }
 import test_tabs { BoundingBox, BrowserTab, css, wait }
-import ./camera
 import ./hand { Grip }
-import ./helpers {
-  Device, PretendGpu, click_at, desktop, drag, every_kind, is_in_sight, is_inside, moss_of,
-  named_save, open_on, phone, point_at, saved_in, selected_in, simulator, store_garden,
-  take_down_a_piece, tally_in,
-}
 import ./keepsake { Keepsake }
 import ./picture/ferns
 import ./picture/lanterns
 import ./rules/fitting { Fitting }
 import ./rules/layouts
 import ./rules/moss
+import ./page_tests/helpers { Device, PretendGpu, click_at, desktop, drag, editing_keys, every_kind, is_in_sight, is_inside, moss_notice, moss_of, named_save, open_on, phone, place_of, point_at, saved_by_hiding, saved_by_key, saved_in, selected_in, simulator, store_garden, take_down_a_piece, tally_in, tap_at }
+import ./page_tests/pixels { Color, brightest_along, color_of, let_run, open_drawn }
 
 with test_tabs
-
-// The garden has run for three quarters of a second, and its frames are drawn.
-fn open_drawn(fittings: List<Fitting> = every_kind, cover: Str = "") -> BrowserTab {
-  tab = open_on(Device { ..desktop, is_drawing: true }, Keepsake { fittings, cover })
-
-  // The wall's stonework is painted just once, so the first frame can't be skipped.
-  wait(50ms)
-  let_run(tab, 700ms)
-  tab
-}
-
-// Drawing in software is slow, so only the last frame is drawn.
-fn let_run(tab: BrowserTab, time: Duration) {
-  tab.set_gpu_drawing(false)
-  wait(time - 250ms)
-  tab.set_gpu_drawing(true)
-  wait(250ms)
-}
-
-data Color { r: Int, g: Int, b: Int }
-
-fn color_of(tab: BrowserTab, x: F64, y: F64) -> Color {
-  seen = tab.color_at(css("canvas"), 80.0 + x * 4.0, 64.0 + y * 4.0)
-  Color { r: seen.r, g: seen.g, b: seen.b }
-}
-
-fn Color.is_stone(self) -> Bool {
-  70 < @g < 200 and (@r - @g).abs() < 18 and (@b - @g).abs() < 22
-}
-
-fn Color.is_bamboo(self) -> Bool { @r * 5 > @g * 4 and @r > @b + 40 and @g > @b + 35 }
-fn Color.is_red(self) -> Bool { @r > @g + 60 and @r > @b + 60 }
-fn Color.is_water(self) -> Bool { @b > 160 and @b > @r + 30 }
-fn Color.is_pool(self) -> Bool { @g > @r + 25 and @b > @r + 25 and @b < 160 }
-fn Color.is_green(self) -> Bool { @g > @r + 12 and @g > @b + 20 }
 
 test "a browser with no GPU is told what it needs" {
   tab = open_on(simulator)
@@ -149,10 +109,6 @@ test "night falls, the lanterns are lit, and the water can still be seen" {
   })
 }
 
-fn brightest_along(tab: BrowserTab, x: F64, y: F64) -> Int {
-  List.filled_by(24, k => color_of(tab, x + F64(k) / 2.0, y).g).max() else 0
-}
-
 test "the pool lies below the wall, and ripples where water lands" {
   set_time_limit(8m)
   tab = open_drawn()
@@ -193,11 +149,6 @@ test "a press on the top of a chute, or the tip of a tube, doesn't go through to
   })
 
   expect selected == ["chute", "wheel", "tube", "stone"].map(kind => "The selected {kind}")
-}
-
-fn tap_at(tab: BrowserTab, x: F64, y: F64) {
-  tab.finger_down(css("canvas"), x, y)
-  tab.finger_up()
 }
 
 test "a tap on a low stone doesn't press the button that appears under the finger" {
@@ -303,20 +254,6 @@ const outermost_tubes: List<Fitting> = [
 
 const full_wall: List<Fitting> = outermost_tubes
   + List.filled_by(23, k => Fitting { kind: fitting.Kind.all[k % 6], x: 30 + k * 4, y: 60 })
-
-// In the window's pixels.
-fn place_of(tab: BrowserTab, peg: shading.Vec2) -> (F64, F64) {
-  canvas = tab.bounding_box(css("canvas"))
-  size = vec2(F32(canvas.width), F32(canvas.height))
-  box = tab.bounding_box(css("#clearing"))
-  shown = camera.for_window(size, camera.Clearing {
-    top_left: vec2(F32(box.x), F32(box.y)),
-    size: vec2(F32(box.width), F32(box.height)),
-  })
-
-  at = (peg - shown.top_left) / shown.size * size
-  (F64(at.x), F64(at.y))
-}
 
 // This takes in the spouts' pegs too.
 fn box_of_pegs(tab: BrowserTab) -> BoundingBox {
@@ -578,13 +515,6 @@ test "the moss that grew just before a reload is kept" {
   expect saved_in(tab).moss().any(thickness => thickness > 0)
 }
 
-// A tab saves as it's hidden, and that lets go of nothing.
-fn saved_by_hiding(tab: BrowserTab) -> Keepsake {
-  tab.hide()
-  tab.show()
-  saved_in(tab)
-}
-
 type Hold = leaf | piece | leaf_by_key
 
 test "the moss that grows during a long hold is still there after letting go" {
@@ -607,12 +537,6 @@ test "the moss that grows during a long hold is still there after letting go" {
   for patch, thickness in before { expect after[patch] >= thickness }
 }
 
-// An arrow key saves the garden, even if there's no piece for it to move.
-fn saved_by_key(tab: BrowserTab) -> Keepsake {
-  tab.press("left")
-  saved_in(tab)
-}
-
 test "another tab's save adds to this one's moss and takes none away, whatever its pieces"
     with Display = PretendGpu {} {
   tab = open_on(simulator, Keepsake { fittings: every_kind, cover: moss_of(90, 10) })
@@ -620,16 +544,6 @@ test "another tab's save adds to this one's moss and takes none away, whatever i
   fittings = each(every_kind, layouts.cascade)
   store_garden(tab, Keepsake { fittings, cover: moss_of(20, 70) })
   expect saved_by_key(tab) == Keepsake { fittings, cover: moss_of(90, 70) }
-}
-
-test "a save that's gone or can't be read costs an open tab nothing" with Display = PretendGpu {} {
-  mine = Keepsake { fittings: every_kind, cover: moss_of(90, 10) }
-  tab = open_on(simulator, mine)
-  expect saved_by_key(tab) == mine
-  bad_moss = json.encode(Keepsake { ..mine, cover: "?" })
-  tab.store(:local, "garden", each(none, "not a garden", bad_moss))
-  take_down_a_piece(tab)
-  expect saved_in(tab) == Keepsake { ..mine, fittings: every_kind[1..] }
 }
 
 test "a tab that slept through another's save doesn't save over its moss or its pieces"
@@ -707,44 +621,6 @@ test "three tabs that take turns lose no moss, and undo none of each other's cha
   for tab in tabs { expect saved_by_key(tab) == agreed }
 }
 
-const garden_notice = "“My garden” couldn't be read, so a new one was started."
-const moss_notice = "Part of “My garden” couldn't be read, so the moss was lost."
-
-test "an unreadable save is set aside, with a notice that stays until it's dismissed" {
-  set_time_limit(8m)
-  damaged = `{"fittings":[{"kind":"spout","x":30},{"kind":"tube","x":23},{"kind":"stone","x":200}]}`
-  tab = open_on(desktop, stored: [("garden", damaged)])
-  expect tab.has_text(css("[aria-live], [role=status], [role=alert]"), garden_notice)
-  expect tab.stored(:local, "garden.unread") == damaged
-
-  wait(11s)
-  expect saved_in(tab).fittings == layouts.cascade and saved_in(tab).moss() != moss.bare()
-  expect tab.is_visible(garden_notice)
-  tab.click("Dismiss")
-  wait(11s)
-  expect not tab.is_visible(garden_notice)
-  tab.reload()
-  expect not tab.is_visible(garden_notice) and tab.stored(:local, "garden.unread") == damaged
-}
-
-test "a person is told once that their moss was lost, and keeps their pieces" {
-  tab = open_on(simulator, Keepsake { fittings: every_kind, cover: "?" })
-  expect saved_by_hiding(tab) == Keepsake { fittings: every_kind, cover: moss_of(0, 0) }
-  expect tab.is_visible(moss_notice)
-  tab.reload()
-  expect not tab.is_visible(moss_notice)
-}
-
-test "there's no notice on a first visit, or in a tab that hears of a damaged save" {
-  tab = open_on(simulator)
-  for damaged in [`{"fittings":[],"cover":"?"}`, "not a garden"] {
-    expect not tab.is_visible("Dismiss")
-    tab.store(:local, tab.stored(:local, "gardens.last_opened") else "", damaged)
-  }
-
-  expect not tab.is_visible("Dismiss")
-}
-
 test "the notice covers no peg and no button, and stays while a piece is selected and let go" {
   set_time_limit(8m)
   tab = open_on(phone, Keepsake { fittings: full_wall, cover: "?" })
@@ -783,38 +659,6 @@ test "however many notices there are, they cover no peg, no button and none of t
   wait(1s)
   oldest = tab.bounding_box(css(".toast:last-child"))
   expect oldest.y + oldest.height < tab.bounding_box(css("#clearing")).y + 1.0
-}
-
-type PieceCount = Int where 0 <= it <= 40
-type Damage = unharmed | cut_short(u16) | stray_peg(u8) | moss_cut_short(u16) | moss_smudged(u16)
-
-fn damaged_text(kept: Keepsake, damage: Damage) -> Text {
-  (text, cover) = (json.encode(kept), kept.cover)
-  match damage {
-    :unharmed => text
-    :cut_short(at) => text.first_bytes(at % text.size)
-    :stray_peg(beyond) => text.replace(`"x":50`, `"x":` + "{153 + Int(beyond)}")
-    :moss_cut_short(at) => text.replace(cover, cover.first_bytes(1 + at % (cover.size - 4)))
-    :moss_smudged(at) => text.replace(cover, cover.first_bytes(at % cover.size) + "?")
-  }
-}
-
-test "whatever a save loses on being opened, a notice names it" (
-  count: PieceCount,
-  damage: Damage,
-) {
-  set_time_limit(8m)
-  fittings = List.filled_by(count, k => Fitting { kind: :stone, x: 50 + k })
-  mine = Keepsake { fittings, cover: moss_of(90, 10) }
-  tab = open_on(simulator, stored: [("garden", damaged_text(mine, damage))])
-
-  (opened, notice) = (saved_by_hiding(tab), tab.texts(css(".toast")).join(""))
-  expect notice.is_empty() == (opened == mine)
-  expect notice.contains("a new one was started") == (opened.fittings == layouts.cascade)
-  if opened.fittings != layouts.cascade {
-    expect notice.contains("moss was lost") == (opened.cover != mine.cover)
-    expect notice.contains("pieces") == (opened.fittings != fittings)
-  }
 }
 
 test "koi and lilies are seen in the pool" {
@@ -937,8 +781,6 @@ test "a swipe over the notice that there's no GPU doesn't move a piece" {
   drag(tab, (131.0, 28.0), (80.0, 20.0))
   expect saved_by_hiding(tab).fittings == every_kind
 }
-
-const editing_keys = ["left", "right", "up", "down", "home", "end", "backspace", "delete", "f"]
 
 test "no key that's pressed in a dialog changes the selected piece" {
   set_time_limit(8m)

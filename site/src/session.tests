@@ -1,7 +1,7 @@
 // The pointer, and putting a piece back as a person does it.
 import test_tabs { BrowserTab, css, wait }
 import ./display { Display }
-import ./helpers {
+import ./page_tests/helpers {
   PretendGpu, choose, click_at, desktop, drag, open_on, remove, saved_in, selected_in, simulator,
   store_garden, tally_in,
 }

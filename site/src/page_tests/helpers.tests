@@ -2,11 +2,13 @@
 import browser
 import codec
 import json
+import shading { Vec2, vec2 }
 import test_tabs { BoundingBox, BrowserTab, css, open_blank_tab }
-import ./display { Display }
-import ./keepsake { Keepsake }
-import ./rules/fitting { Fitting }
-import ./rules/moss
+import ../camera
+import ../display { Display }
+import ../keepsake { Keepsake }
+import ../rules/fitting { Fitting }
+import ../rules/moss
 
 // ## Opening the page
 
@@ -111,6 +113,28 @@ pub fn drag(tab: BrowserTab, from: (F64, F64), to: (F64, F64)) {
 
 pub fn click_at(tab: BrowserTab, at: (F64, F64)) { drag(tab, at, at) }
 
+// The pixel that shows a place in the garden, in any window.
+pub fn place_of(tab: BrowserTab, peg: Vec2) -> (F64, F64) {
+  canvas = tab.bounding_box(css("canvas"))
+  size = vec2(F32(canvas.width), F32(canvas.height))
+  box = tab.bounding_box(css("#clearing"))
+  shown = camera.for_window(size, camera.Clearing {
+    top_left: vec2(F32(box.x), F32(box.y)),
+    size: vec2(F32(box.width), F32(box.height)),
+  })
+
+  at = (peg - shown.top_left) / shown.size * size
+  (F64(at.x), F64(at.y))
+}
+
+// This one takes a pixel.
+pub fn tap_at(tab: BrowserTab, x: F64, y: F64) {
+  tab.finger_down(css("canvas"), x, y)
+  tab.finger_up()
+}
+
+pub const editing_keys = ["left", "right", "up", "down", "home", "end", "backspace", "delete", "f"]
+
 // With nothing selected, it's the backmost one.
 pub fn take_down_a_piece(tab: BrowserTab) {
   for key in ["n", "backspace"] { tab.press(key) }
@@ -120,6 +144,13 @@ pub fn take_down_a_piece(tab: BrowserTab) {
 pub fn choose(tab: BrowserTab, target: Str) {
   tab.click("Gardens")
   tab.click(target)
+}
+
+// The shelf has to be open.
+pub fn rename(tab: BrowserTab, name: Str, typed: Str) {
+  tab.click("Rename {name}")
+  tab.type("New name", typed)
+  tab.click("Rename")
 }
 
 pub fn remove(tab: BrowserTab, name: Str) {
@@ -140,6 +171,24 @@ pub fn selected_in(tab: BrowserTab) -> Text? {
 pub fn tally_in(tab: BrowserTab) -> List<Int> {
   tab.texts(css(".tally dd")).filter_map(text => text.to_int())
 }
+
+// The shelf's names, with a star after the one that's marked as open.
+pub fn shelf_in(tab: BrowserTab) -> Text {
+  was_closed = not tab.is_visible("Close the shelf")
+  if was_closed { tab.click("Gardens") }
+  marks = tab.texts(css(".plots li")).map(card => if card.contains("Open now") { "*" } else { "" })
+  listed = tab.texts(css(".plots strong"))
+  expect tab.texts(css(".plots [aria-current=true]")) == [listed[marks.find("*") else 0]]
+  if was_closed { tab.click("Close the shelf") }
+  List.filled_by(listed.size, k => "{listed[k]}{marks[k]}").join(", ")
+}
+
+// Oldest first.
+pub fn notices_in(tab: BrowserTab) -> List<Text> {
+  tab.texts(css(".toast")).map(text => text.replace(" ×", "")).reversed()
+}
+
+pub const moss_notice = "Part of “My garden” couldn't be read, so the moss was lost."
 
 pub fn is_inside(inner: BoundingBox, outer: BoundingBox) -> Bool {
   outer.x <= inner.x
@@ -165,4 +214,27 @@ pub fn store_garden(tab: BrowserTab, garden: Keepsake, is_heard: Bool = true) {
 pub fn saved_in(tab: BrowserTab) -> Keepsake {
   id = tab.stored(:local, "gardens.last_opened") else ""
   json.decode<Keepsake>(tab.stored(:local, id) else "")
+}
+
+// A tab saves as it's hidden, and that lets go of nothing.
+pub fn saved_by_hiding(tab: BrowserTab) -> Keepsake {
+  tab.hide()
+  tab.show()
+  saved_in(tab)
+}
+
+// An arrow key saves the garden, even if there's no piece for it to move.
+pub fn saved_by_key(tab: BrowserTab) -> Keepsake {
+  tab.press("left")
+  saved_in(tab)
+}
+
+pub fn saved_as(tab: BrowserTab, name: Str) -> Keepsake {
+  json.decode<Keepsake>(tab.stored(:local, key_of(tab, name)) else "")
+}
+
+pub fn key_of(tab: BrowserTab, name: Str) -> Text {
+  key = tab.stored_keys(:local)
+    .first_where(one => tab.stored(:local, one) == json.encode(copy name))
+  key?.strip_suffix(".name") else "garden"
 }
