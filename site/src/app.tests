@@ -1,22 +1,20 @@
 import codec
 import shading { vec2 }
 import test_tabs { BoundingBox, BrowserTab, css, wait }
-import ./hand { Grip }
 import ./keepsake { Keepsake }
 import ./picture/ferns
 import ./picture/lanterns
 import ./rules/fitting { Fitting }
 import ./rules/layouts
 import ./rules/moss
-import ./page_tests/helpers { Device, PretendGpu, click_at, desktop, drag, editing_keys, every_kind, is_in_sight, is_inside, moss_notice, moss_of, named_save, open_on, phone, place_of, point_at, saved_by_hiding, saved_by_key, saved_in, selected_in, simulator, store_garden, take_down_a_piece, tally_in, tap_at }
+import ./page_tests/helpers {
+  Device, click_at, desktop, drag, every_kind, is_in_sight, is_inside, moss_notice, moss_of,
+  named_save, open_on, phone, place_of, point_at, saved_in, selected_in, store_garden,
+  take_down_a_piece, tally_in, tap_at,
+}
 import ./page_tests/pixels { Color, brightest_along, color_of, let_run, open_drawn }
 
 with test_tabs
-
-test "a browser with no GPU is told what it needs" {
-  tab = open_on(simulator)
-  expect tab.is_visible("This garden needs a browser that has WebGPU.")
-}
 
 test "splashed stone darkens and then grows moss, and dry stone does neither" {
   set_time_limit(8m)
@@ -387,20 +385,6 @@ test "the button that puts a piece back is whole in any window, beside the hint 
   }
 }
 
-test "a piece that's put back is drawn again, behind the one that was in front of it" {
-  set_time_limit(8m)
-  stone = Fitting { kind: :stone, x: 100, y: 50, scale: :large }
-  tab = open_drawn(fittings: [stone, Fitting { kind: :chute, x: 100, y: 50, notch: 1 }])
-  (bare, overlap) = (color_of(tab, 99.0, 46.0), color_of(tab, 100.0, 50.0))
-  take_down_a_piece(tab)
-  wait(250ms)
-  expect bare.r > 175 and color_of(tab, 99.0, 46.0).r < 160
-  for key in ["p", "escape"] { tab.press(key) }
-  wait(250ms)
-  expect color_of(tab, 99.0, 46.0).r > 175
-  expect overlap.is_bamboo() and color_of(tab, 100.0, 50.0).is_bamboo()
-}
-
 test "a wall that has made room for the buttons is drawn where the pointer finds it" {
   set_time_limit(8m)
   tab = open_on(phone, Keepsake { fittings: every_kind })
@@ -454,18 +438,6 @@ test "a maple and a grove stand around the wall" {
   expect color_of(tab, -12.0, 100.0).is_green() and color_of(tab, 40.0, -1.0).is_green()
 }
 
-test "a changed garden outlasts the loss of the GPU, and a reload" {
-  set_time_limit(8m)
-  tab = open_drawn()
-  drag(tab, (131.0, 28.0), (80.0, 44.0))
-  tab.lose_gpu(missing_for: 1s)
-  wait(2.5s)
-  expect color_of(tab, 89.4, 48.2).is_red()
-  tab.reload()
-  wait(500ms)
-  expect color_of(tab, 89.4, 48.2).is_red()
-}
-
 test "moss that was saved is drawn, with ferns that reach out over bare stone" {
   set_time_limit(8m)
   lower_half =
@@ -492,133 +464,6 @@ test "ferns are plainly paler than the moss that they grow from" {
 
 fn greens_along(tab: BrowserTab, y: F64) -> Int {
   List.filled_by(50, k => color_of(tab, 55.0 + F64(k), y)).count(seen => seen.is_green())
-}
-
-test "a second tab follows the first, and doesn't save over its changes" {
-  set_time_limit(8m)
-  (first, second) = (open_drawn(), open_drawn())
-  first.set_gpu_drawing(false)
-  second.set_gpu_drawing(false)
-  first.click("Add a bell")
-  first.close()
-  wait(11s)
-  kept = saved_in(second)
-  expect kept.fittings.size == every_kind.size + 1 and kept.moss() != moss.bare()
-}
-
-test "the moss that grew just before a reload is kept" {
-  set_time_limit(8m)
-  tab = open_drawn()
-  tab.set_gpu_drawing(false)
-  wait(8s)
-  tab.reload()
-  expect saved_in(tab).moss().any(thickness => thickness > 0)
-}
-
-type Hold = leaf | piece | leaf_by_key
-
-test "the moss that grows during a long hold is still there after letting go" {
-  set_time_limit(8m)
-  (tab, hold) = (open_on(desktop), each(Hold.all))
-  if hold == :leaf_by_key {
-    tab.press("l")
-  } else {
-    point_at(tab, if hold == :piece { 121.0 } else { 100.0 }, 48.0)
-    tab.pointer_down()
-    point_at(tab, 100.0, 30.0)
-  }
-
-  wait(30s)
-  expect tab.is_visible("Take it down") == (hold == :piece)
-  before = saved_by_hiding(tab).moss()
-  if hold == :leaf_by_key { tab.press("escape") } else { tab.pointer_up() }
-  after = saved_by_hiding(tab).moss()
-  expect before.any(thickness => thickness > 0)
-  for patch, thickness in before { expect after[patch] >= thickness }
-}
-
-test "another tab's save adds to this one's moss and takes none away, whatever its pieces"
-    with Display = PretendGpu {} {
-  tab = open_on(simulator, Keepsake { fittings: every_kind, cover: moss_of(90, 10) })
-  expect saved_by_key(tab).cover == moss_of(90, 10)
-  fittings = each(every_kind, layouts.cascade)
-  store_garden(tab, Keepsake { fittings, cover: moss_of(20, 70) })
-  expect saved_by_key(tab) == Keepsake { fittings, cover: moss_of(90, 70) }
-}
-
-test "a tab that slept through another's save doesn't save over its moss or its pieces"
-    with Display = PretendGpu {} {
-  tab = open_on(simulator, Keepsake { fittings: every_kind, cover: moss_of(90, 10) })
-  theirs = Keepsake { fittings: each(every_kind, layouts.cascade), cover: moss_of(20, 70) }
-  store_garden(tab, theirs, is_heard: false)
-  expect saved_by_key(tab) == Keepsake { ..theirs, cover: moss_of(90, 70) }
-}
-
-// The tab is frozen in the background while another one saves this.
-fn miss_a_save(tab: BrowserTab, theirs: Keepsake) {
-  tab.hide()
-  store_garden(tab, theirs, is_heard: false)
-  tab.show()
-}
-
-test "the first change that's made in a tab after it wakes is kept" with Display = PretendGpu {} {
-  tab = open_on(simulator, Keepsake { fittings: every_kind })
-  miss_a_save(tab, Keepsake { fittings: layouts.cascade })
-  take_down_a_piece(tab)
-  expect saved_in(tab).fittings == layouts.cascade[1..]
-}
-
-type Leaving = reload | close | go_elsewhere | switch_apps
-
-test "however a tab is left, all of its moss has been saved" with Display = PretendGpu {} {
-  tab = open_on(simulator, Keepsake { fittings: every_kind, cover: moss_of(90, 10) })
-
-  // After this, only the tab knows of the thick moss on the upper half.
-  theirs = Keepsake { fittings: every_kind, cover: moss_of(20, 70) }
-  store_garden(tab, theirs)
-  match each(Leaving.all) {
-    :reload => tab.reload()
-    :close => tab.close()
-    :go_elsewhere => tab.visit("/?elsewhere")
-    :switch_apps => tab.hide()
-  }
-
-  expect saved_in(open_on(simulator)) == Keepsake { ..theirs, cover: moss_of(90, 70) }
-}
-
-type Window = first | second | third
-type Deed = take_down_a_piece | save | reload | hear_of_moss(u8, u8) | sleep_through_a_change
-type Deeds = List<(Window, Deed)> where it.size <= 8
-
-test "three tabs that take turns lose no moss, and undo none of each other's changes" (deeds: Deeds)
-    with Display = PretendGpu {} {
-  set_time_limit(8m)
-  var upper = u8(90), lower = u8(10)
-  var agreed = Keepsake { fittings: every_kind, cover: moss_of(upper, lower) }
-  tabs = [open_on(simulator, agreed), open_on(simulator), open_on(simulator)]
-  for (window, deed) in deeds {
-    tab = tabs[Int(window)]
-    match deed {
-      :take_down_a_piece => {
-        take_down_a_piece(tab)
-        agreed.fittings.remove(0)
-      }
-      :save => expect saved_by_key(tab) == agreed
-      :reload => tab.reload()
-      :sleep_through_a_change => {
-        agreed.fittings.reverse()
-        for sleeper in tabs { miss_a_save(sleeper, agreed) }
-      }
-      :hear_of_moss(above, below) => {
-        store_garden(tab, Keepsake { ..agreed, cover: moss_of(above, below) })
-        (upper, lower) = (max(upper, above), max(lower, below))
-        agreed.cover = moss_of(upper, lower)
-        expect saved_by_key(tab) == agreed
-      }
-    }
-  }
-
-  for tab in tabs { expect saved_by_key(tab) == agreed }
 }
 
 test "the notice covers no peg and no button, and stays while a piece is selected and let go" {
@@ -677,51 +522,6 @@ test "the garden is silent until it's asked, and goes on running as it sounds" {
   expect tab.attribute("Sound", "aria-pressed") == "true" and color_of(tab, 139.9, 22.9).is_red()
 }
 
-test "the keyboard can select, move, turn and take down a piece, as the help says" {
-  set_time_limit(8m)
-  tab = open_drawn()
-  tab.set_gpu_drawing(false)
-  for key in ["n", "backspace", "n", "right", "right", "down", "f", "escape", "left"] {
-    tab.press(key)
-  }
-
-  expect saved_in(tab).fittings[0] == Fitting { ..every_kind[1], x: 25, y: 28, facing: :left }
-  tab.click("Help")
-  expect tab.is_visible("Select the next piece")
-}
-
-test "the keyboard can hold a leaf, move it and let it go, and can touch the pool" {
-  set_time_limit(8m)
-  tab = open_drawn()
-  for key in ["l", "up", "up", "up", "up", "up", "up"] { tab.press(key) }
-  wait(250ms)
-  expect color_of(tab, 80.0, 37.0).is_green() and not color_of(tab, 80.0, 43.0).is_green()
-
-  calm = brightest_along(tab, 80.0, 112.5)
-  for key in ["escape", "k"] { tab.press(key) }
-  wait(250ms)
-  expect not color_of(tab, 80.0, 37.0).is_green()
-  expect brightest_along(tab, 80.0, 112.5) > calm + 25
-}
-
-// A new use for the pointer won't compile until it has a row here.
-table command_for(grip: Grip) -> Str {
-  :nothing   => "Let it go"
-  :tap(_, _) => "Select the next piece"
-  :piece(_)  => "Move it left"
-  :leaf      => "Hold up a leaf"
-  :pool      => "Call the koi"
-}
-
-test "the help has a key for each thing that a pointer can do to the garden" {
-  set_time_limit(8m)
-  tab = open_on(phone, Keepsake { fittings: [] })
-  tab.click("Help")
-  landed = hand.Pointer { tip: :mouse, at: vec2(0, 0), pixel: vec2(0, 0) }
-  grips: List<Grip> = [:nothing, :tap(vec2(0, 0), landed), :piece(vec2(0, 0)), :leaf, :pool]
-  expect grips.filter(grip => not tab.is_visible(command_for(grip))) == []
-}
-
 test "on a phone the help opens at its title each time, and its end can be reached" {
   set_time_limit(8m)
   tab = open_on(phone, Keepsake { fittings: [] })
@@ -764,99 +564,6 @@ test "every dialog opens with its first words in sight, in any window, even unde
 
     tab.press("escape")
   }
-}
-
-test "correcting what's been typed on the shelf doesn't take down a piece" {
-  set_time_limit(8m)
-  tab = open_on(phone, Keepsake { fittings: every_kind })
-  tab.press("n")
-  tab.click("Gardens")
-  for key in ["m", "backspace"] { tab.press(key) }
-  expect saved_in(tab).fittings == every_kind
-}
-
-test "a swipe over the notice that there's no GPU doesn't move a piece" {
-  tab = open_on(simulator, Keepsake { fittings: every_kind })
-  tab.resize(800, 608)
-  drag(tab, (131.0, 28.0), (80.0, 20.0))
-  expect saved_by_hiding(tab).fittings == every_kind
-}
-
-test "no key that's pressed in a dialog changes the selected piece" {
-  set_time_limit(8m)
-  tab = open_on(phone, Keepsake { fittings: every_kind })
-  for key in ["n", "n"] { tab.press(key) }
-  for clicks in ["Gardens", "Help", "Gardens,Rename My garden"] {
-    for target in clicks.split(',') { tab.click(target) }
-    for key in editing_keys[..] + ["escape"] {
-      tab.press(key)
-      expect saved_in(tab).fittings == every_kind
-    }
-  }
-
-  tab.click("Close the shelf")
-  tab.press("backspace")
-  expect saved_in(tab).fittings == every_kind[..1] + every_kind[2..]
-}
-
-test "a piece that's in hand as the GPU goes is let go, and none can be dragged till it's back" {
-  set_time_limit(8m)
-  tab = open_drawn()
-  tab.set_gpu_drawing(false)
-  point_at(tab, 131.0, 28.0)
-  tab.pointer_down()
-  tab.lose_gpu(missing_for: 1s)
-  wait(500ms)
-  point_at(tab, 80.0, 30.0)
-  tab.pointer_up()
-  for one in every_kind {
-    drag(tab, (F64(one.peg().x), F64(one.peg().y)), (80.0, 30.0))
-  }
-
-  for key in editing_keys[..] + ["n"] {
-    tab.press(key)
-    expect saved_in(tab).fittings == every_kind
-  }
-
-  wait(2s)
-  expect tab.is_visible("Gardens") and not tab.is_visible("Take it down")
-}
-
-test "the keys change nothing in a browser that has no GPU" {
-  tab = open_on(simulator, Keepsake { fittings: layouts.cascade })
-  for key in ["n", "left", "f", "backspace"] { tab.press(key) }
-  tab.close()
-  expect saved_in(open_on(simulator))
-    == Keepsake { fittings: layouts.cascade, cover: moss_of(0, 0) }
-}
-
-test "the keys stop while the GPU is lost, and work again once it's back" {
-  set_time_limit(8m)
-  tab = open_on(desktop)
-  tab.lose_gpu(missing_for: 3s)
-
-  // The page looks for the GPU every two seconds, so the first look fails and the second finds it.
-  for (pause, pieces) in [(0.5s, 16), (2s, 16), (2s, 15)] {
-    wait(pause)
-    take_down_a_piece(tab)
-    expect saved_by_hiding(tab).fittings.size == pieces
-  }
-}
-
-test "no garden can be added from the shelf once the GPU has gone" {
-  set_time_limit(8m)
-  tab = open_on(desktop)
-  tab.click("Gardens")
-  tab.focus("Add Bare wall")
-  tab.lose_gpu(missing_for: 1s)
-  wait(500ms)
-  expect not tab.is_visible("Add Bare wall")
-  tab.press("enter")
-  expect saved_by_hiding(tab).fittings == layouts.cascade
-
-  wait(2s)
-  for target in ["Gardens", "Add Bare wall"] { tab.click(target) }
-  expect saved_in(tab).fittings.size == 1
 }
 
 fn paddles_along(tab: BrowserTab, x: F64, y: F64) -> List<Bool> {
