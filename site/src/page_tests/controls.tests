@@ -1,7 +1,9 @@
 // The buttons and the figures.
 import test_tabs { css, wait }
+import ../display { Display }
+import ../keepsake { Keepsake }
 import ../rules/layouts
-import ./helpers { Device, click_at, open_on, saved_in, tally_in }
+import ./helpers { Device, PretendGpu, click_at, open_on, saved_in, simulator, tally_in }
 import ./pixels { color_of, let_run, open_drawn }
 
 with test_tabs
@@ -37,6 +39,13 @@ test "a piece can be added, resized, turned around and taken down" {
   tab.click("Take it down")
   wait(250ms)
   expect not color_of(tab, 90.3, 48.6).is_red() and not tab.is_visible("Take it down")
+}
+
+test "the first new piece hangs in the middle, and the next ones where there's room"
+    with Display = PretendGpu {} {
+  tab = open_on(simulator, Keepsake { fittings: [] })
+  for kind in ["tube", "stone", "wheel"] { tab.click("Add a {kind}") }
+  expect saved_in(tab).fittings.map(one => (one.x, one.y)) == [(80, 44), (64, 28), (96, 60)]
 }
 
 test "the garden is silent until it's asked, and goes on running as it sounds" {

@@ -1,11 +1,13 @@
 // The keys, and the help that lists them.
 import shading { vec2 }
 import test_tabs { wait }
+import ../display { Display }
 import ../hand { Grip }
 import ../keepsake { Keepsake }
 import ../rules/fitting { Fitting }
 import ./helpers {
-  choose, desktop, editing_keys, every_kind, mossy_garden, open_on, phone, saved_in,
+  PretendGpu, choose, desktop, editing_keys, every_kind, mossy_garden, open_on, phone, saved_in,
+  selected_in, simulator,
 }
 import ./pixels { brightest_along, color_of, open_drawn }
 
@@ -22,6 +24,19 @@ test "the keyboard can select, move, turn and take down a piece, as the help say
   expect saved_in(tab).fittings[0] == Fitting { ..every_kind[1], x: 25, y: 28, facing: :left }
   tab.click("Help")
   expect tab.is_visible("Select the next piece")
+}
+
+test "the arrows stop at the outermost pegs, and N goes round whatever pieces there are"
+    with Display = PretendGpu {} {
+  (spout, stone) = (Fitting { kind: :spout, x: 151 }, Fitting { kind: :stone, x: 9, y: 101 })
+  tab = open_on(simulator, Keepsake { fittings: [spout, stone] })
+  for key in "n right right right n left left left down down down".split(' ') { tab.press(key) }
+  expect saved_in(tab).fittings == [Fitting { ..spout, x: 152 }, Fitting { ..stone, x: 8, y: 102 }]
+  tab.press("n")
+  expect selected_in(tab) == "The selected spout"
+
+  for key in ["backspace", "n", "backspace", "n"] { tab.press(key) }
+  expect saved_in(tab).fittings == [] and selected_in(tab) is none
 }
 
 test "the keyboard can hold a leaf, move it and let it go, and can touch the pool" {

@@ -4,8 +4,8 @@ import test_tabs { css, wait }
 import ../keepsake { Keepsake }
 import ../rules/fitting { Fitting }
 import ./helpers {
-  click_at, desktop, drag, open_on, phone, place_of, point_at, saved_in, selected_in, store_garden,
-  tap_at,
+  Device, click_at, desktop, drag, open_on, phone, place_of, point_at, saved_in, selected_in,
+  store_garden, tap_at,
 }
 import ./pixels { color_of, open_drawn }
 
@@ -134,4 +134,55 @@ test "a click on any piece, even one that's just been added, leaves the saved pi
     expect selected_in(tab) == "The selected {one.kind.name}"
     expect saved_in(tab).fittings == before
   }
+}
+
+test "a near miss selects a stone, and the hint stays until the wall is pressed" {
+  set_time_limit(8m)
+  tab = open_on(desktop, Keepsake { fittings: [lone_stone] })
+  expect tab.is_visible(css(".hint"))
+  for key in ["n", "escape"] { tab.press(key) }
+  expect tab.is_visible(css(".hint"))
+
+  click_at(tab, (87.0, 56.0))
+  expect selected_in(tab) == "The selected stone"
+  click_at(tab, (90.0, 56.0))
+  expect selected_in(tab) is none and not tab.is_visible(css(".hint"))
+  tab.reload()
+  expect tab.is_visible(css(".hint"))
+}
+
+test "a right click selects nothing, and the hint stays" {
+  set_time_limit(8m)
+  tab = open_on(desktop, Keepsake { fittings: [lone_stone] })
+  tab.reload()
+  point_at(tab, 80.0, 60.0)
+  tab.right_click(css("canvas"))
+  expect selected_in(tab) is none and tab.is_visible(css(".hint"))
+  click_at(tab, (80.0, 60.0))
+  expect selected_in(tab) == "The selected stone"
+}
+
+test "a drag that's canceled leaves its piece where it had got to, selected and saved" {
+  set_time_limit(8m)
+  tab = open_on(Device { ..phone, window: (360, 640) }, Keepsake { fittings: [lone_stone] })
+  tab.finger_down(css("canvas"), 180.0, 250.0)
+  tab.finger_move(css("canvas"), 206.0, 250.0)
+  tab.cancel_touch()
+  moved = Fitting { ..lone_stone, x: 92 }
+  expect selected_in(tab) == "The selected stone" and saved_in(tab).fittings == [moved]
+  tab.reload()
+  expect saved_in(tab).fittings == [moved]
+}
+
+test "of two fingers, only the later one moves its piece" {
+  set_time_limit(8m)
+  bell = Fitting { kind: :bell, x: 40, y: 56 }
+  tab = open_on(Device { ..phone, window: (360, 640) }, Keepsake { fittings: [lone_stone, bell] })
+  tab.finger_down(css("canvas"), 180.0, 250.0, finger: 1)
+  tab.finger_down(css("canvas"), 93.0, 250.0, finger: 2)
+  tab.finger_move(css("canvas"), 232.0, 250.0, finger: 1)
+  tab.finger_move(css("canvas"), 119.0, 250.0, finger: 2)
+  for finger in [1, 2] { tab.finger_up(finger: finger) }
+  expect saved_in(tab).fittings == [lone_stone, Fitting { ..bell, x: 52 }]
+  expect selected_in(tab) == "The selected bell"
 }

@@ -5,12 +5,26 @@ import ../keepsake { Keepsake }
 import ../rules/layouts { cascade }
 import ../rules/moss
 import ./helpers {
-  PretendGpu, desktop, every_kind, moss_of, open_on, point_at, saved_by_hiding, saved_by_key,
-  saved_in, simulator, store_garden, take_down_a_piece,
+  PretendGpu, choose, desktop, every_kind, key_of, moss_of, mossy_garden, open_on, point_at, remove,
+  saved_by_hiding, saved_by_key, saved_in, simulator, store_garden, take_down_a_piece,
 }
 import ./pixels { open_drawn }
 
 with test_tabs
+
+test "the browser holds just these keys, as a garden is added and removed"
+    with Display = PretendGpu {} {
+  tab = open_on(simulator, mossy_garden)
+  choose(tab, "Add Mill race")
+  id = key_of(tab, "Mill race")
+  expect tab.stored_keys(:local).sorted() == ["garden", id, "{id}.name", "gardens.last_opened"]
+  expect id.starts_with("garden/") and tab.stored(:local, "{id}.name") == `"Mill race"`
+
+  remove(tab, "Mill race")
+  expect tab.stored_keys(:local).sorted() == ["garden", "{id}.removed", "gardens.last_opened"]
+  expect tab.stored(:local, "gardens.last_opened") == "garden"
+  expect tab.stored(:local, "{id}.removed") == "true"
+}
 
 test "the moss that grew just before a reload is kept" {
   set_time_limit(8m)
