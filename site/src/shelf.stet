@@ -121,7 +121,7 @@ pub fn Shelf.keep(edit self, scene: World) {
   fittings = scene.garden.pieces.map(hung => hung.fitting)
   if plot.fittings != fittings { @changes += 1 }
   plot.fittings = fittings
-  plot.moss = thicker(plot.moss, scene.wall.moss)
+  moss.thicken(edit plot.moss, scene.wall.moss)
 }
 
 // ## What's been saved
@@ -141,8 +141,9 @@ pub fn Shelf.take_in(edit self, id: GardenId, theirs: Plot) {
   }
 
   if @removed.has(id) { return }
-  cover = if @plots.get(id) is some(mine) { thicker(mine.moss, theirs.moss) } else { theirs.moss }
-  @plots[id] = Plot { ..theirs, moss: cover }
+  var merged = theirs
+  if @plots.get(id) is some(mine) { moss.thicken(edit merged.moss, mine.moss) }
+  @plots[id] = merged
 }
 
 // Another tab may have removed what's now the only garden, so this doesn't refuse.
@@ -151,12 +152,6 @@ pub fn Shelf.take_removal(edit self, id: GardenId) {
 
   @plots.swap_remove(id)
   @removed.add(id)
-}
-
-fn thicker(one: Cover, other: Cover) -> Cover {
-  claim is_merged(one, other, result)
-
-  List.filled_by(moss.patch_count, patch => max(one[patch], other[patch]))
 }
 
 // ## Opening a garden

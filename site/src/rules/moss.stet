@@ -18,6 +18,7 @@ pub type Cover = List<u8> where it.size == patch_count
 
 pub type Wall { pub readonly damp: List<Damp>, pub readonly moss: Cover }
   where damp.size == patch_count
+  // Moss never dies back.
   claim every method { keeps_moss(old @moss, @moss) }
 
 pub spec fn keeps_moss(before: Cover, after: Cover) -> Bool {
@@ -37,6 +38,15 @@ pub spec fn Wall.is_dry(self) -> Bool {
 }
 
 pub fn bare() -> Cover { List.filled(patch_count, u8(0)) }
+
+// Each patch keeps the thicker of its own moss and `other`'s.
+pub fn thicken(edit cover: Cover, other: Cover) {
+  claim is_merged(old cover, other, cover)
+
+  for patch in 0..patch_count {
+    if other[patch] > cover[patch] { cover[patch] = other[patch] }
+  }
+}
 
 pub fn Wall.new(take moss: Cover) -> Wall { Wall { damp: List.filled(patch_count, 0), moss } }
 
@@ -73,8 +83,7 @@ pub fn Wall.dry(edit self) {
 
 // The damper a patch is, the likelier its moss is to grow, and the thicker it can get.
 pub fn Wall.grow(edit self, seed: Int) {
-  // Moss never dies back, and never grows on dry stone.
-  claim every k in 0..patch_count { @moss[k] >= (old @moss)[k] }
+  // Moss never grows on dry stone.
   claim every k in 0..patch_count {
     if (old @damp)[k] == 0 { @moss[k] == (old @moss)[k] }
   }
@@ -85,11 +94,8 @@ pub fn Wall.grow(edit self, seed: Int) {
   }
 }
 
-// Each patch keeps the thicker of its own moss and `other`'s.
 pub fn Wall.merge(edit self, other: Cover) {
   claim is_merged(old @moss, other, @moss) and @damp == old @damp
 
-  for patch in 0..patch_count {
-    if other[patch] > @moss[patch] { @moss[patch] = other[patch] }
-  }
+  thicken(edit @moss, other)
 }
