@@ -116,7 +116,7 @@ It's all in site/src.
 | rules/ | The water, the pieces and the moss, with their claims. Start with tube.stet and garden.stet. trip.stet says what may become of a falling drop. |
 | world.stet, pond.stet, hand.stet | What follows from the water, and what a person can do to it |
 | gap.stet | Whether a piece that was taken down can go back, and where |
-| picture/ | The shaders. painter.stet puts them in order, and shapes.stet has the edges that they share with a press. There are no images. |
+| picture/ | The shaders. painter.stet puts them in order, and edges.stet has the edges that they share with a press. There are no images. |
 | shelf.stet, names.stet | The shelf and its gardens' names, with their claims |
 | stage.stet, display.stet | The world that's shown, and when it's stepped, drawn and saved |
 | app.stet, session.stet, controls.stet, keys.stet | The page and its handlers |

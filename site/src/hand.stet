@@ -1,7 +1,7 @@
 // What a person does to the world: picking pieces up, hanging new ones, and playing with the water.
 import shading { Vec2, vec2 }
 import ./gap { Gap }
-import ./picture/shapes
+import ./picture/edges
 import ./rules/body { Body, Pose }
 import ./rules/fitting { Fitting, Kind, wall_width }
 import ./rules/piece { Piece, handled_gently }
@@ -48,12 +48,12 @@ spec fn touched_only(before: World, after: World, chosen: Size?) -> Bool {
 pub fn piece_near(pieces: [Piece], at: Vec2) -> Size? {
   // Later pieces are drawn in front, and a press never goes through a piece to one behind it.
   claim every k, hung in pieces {
-    if shapes.distance_to(hung, at) <= 0 {
-      result is some(found) and found >= k and shapes.distance_to(pieces[found], at) <= 0
+    if edges.distance_to(hung, at) <= 0 {
+      result is some(found) and found >= k and edges.distance_to(pieces[found], at) <= 0
     }
   }
 
-  distances = pieces.map(hung => shapes.distance_to(hung, at))
+  distances = pieces.map(hung => edges.distance_to(hung, at))
   if distances.find_last_where(distance => distance <= 0) is some(front) { return front }
   least = try distances.min()
 

@@ -12,9 +12,9 @@ pub view Sketch(plot: Plot) {
     <path class="spring" d="M5 7H155"/>
     <path class="pool" d="M0 112H160"/>
     for k, hung in plot.fittings key k {
-      <path class="piece {hung.kind.name}" d={spine(hung)} stroke-width="{girth(hung)}"/>
+      <path class="piece {hung.kind.name}" d={spine(hung)} stroke-width="{stroke_width(hung)}"/>
       if hung.kind == :wheel {
-        <path class="hub" d={spine(hung)} stroke-width="{girth(hung) - 4}"/>
+        <path class="hub" d={spine(hung)} stroke-width="{stroke_width(hung) - 4}"/>
       }
     }
   </svg>
@@ -52,6 +52,6 @@ fn spine(hung: Fitting) -> Text {
 
 fn point(at: Vec2) -> Text { "{F64(at.x).to_fixed(1)} {F64(at.y).to_fixed(1)}" }
 
-fn girth(hung: Fitting) -> F32 {
+fn stroke_width(hung: Fitting) -> F32 {
   if hung.kind == :spout { 5 } else { Piece(hung).body().radius * 2 + 0.5 }
 }

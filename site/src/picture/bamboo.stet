@@ -1,10 +1,10 @@
 // Everything that's made of bamboo. Each function takes a place on its piece's own axes, and
 // returns a premultiplied color.
 import shading { Rgb, Rgba, Vec2, exp, noise, rgb, saturate, smoothstep, transparent, vec2 }
-import ../rules/piece { mouth }
+import ../rules/piece { mouth, tube_radius }
 import ../rules/tube { Build }
 import ./brush { Brush, distance_to_box }
-import ./shapes
+import ./edges
 
 const green_cane = rgb(0.42, 0.5, 0.09)
 pub const golden_cane = rgb(0.72, 0.48, 0.14)
@@ -31,18 +31,18 @@ pub fn skin(color: Rgb, at: Vec2, radius: F32, to_node: F32) -> Rgb {
 
 // A tube is shown cut away, so that its water can be seen.
 pub fn tube_at(brush: Brush, at: Vec2, build: Build, rings: F32) -> Rgba {
-  (inner, radius, to_node) = (F32(build.bore) / 2, shapes.girth(build), shapes.to_node(at, build))
-  (outline, slant) = (shapes.cane(at, build), shapes.tube_cut(at, build))
+  (inner, radius, to_node) = (F32(build.bore) / 2, tube_radius(build), edges.to_node(at, build))
+  (outline, slant) = (edges.cane(at, build), edges.tube_cut(at, build))
   cane = green_cane.mix(golden_cane, saturate(at.x / 30 + 0.2))
 
-  var color = brush.paint(transparent, hollow * 0.25, outline - shapes.border)
+  var color = brush.paint(transparent, hollow * 0.25, outline - edges.border)
   color = brush.paint(color, skin(cane, at, radius, to_node), outline)
   color = brush.paint(color, cut_edge, max(outline, -slant - 0.5))
 
   // The hollow is dim under the tube's roof, and bright where the mouth lets in water and light.
   opening = mouth(build) - at.x + (at.y + inner) * 0.7
   depth = saturate((at.y + radius) / (radius * 2))
-  window = max(distance_to_box(at, shapes.closed_end(build), 99, inner, 0.5), slant + 0.45)
+  window = max(distance_to_box(at, edges.closed_end(build), 99, inner, 0.5), slant + 0.45)
   color = brush.paint(color, skin(cane, at, radius, to_node) * (0.16 + depth * 0.3), window)
   scoop = max(max(outline + 0.25, at.y - inner), max(opening, slant + 0.45))
   color = brush.paint(color, cut_edge, max(scoop - 0.3, outline))
@@ -52,16 +52,16 @@ pub fn tube_at(brush: Brush, at: Vec2, build: Build, rings: F32) -> Rgba {
 
 // The counterweight's rings are lacquered.
 fn with_rings(brush: Brush, under: Rgba, at: Vec2, build: Build, count: F32) -> Rgba {
-  ring = shapes.rings(at, build, count)
-  edged = brush.paint(under, lacquer * 0.1, ring - 0.15)
-  brush.paint(edged, rounded(lacquer, at.y / (shapes.girth(build) + 0.5)), ring)
+  ring = edges.rings(at, build, count)
+  edged = brush.paint(under, lacquer * 0.1, ring - edges.ring_border)
+  brush.paint(edged, rounded(lacquer, at.y / edges.ring_radius(build)), ring)
 }
 
 // A chute is half a cane. Its far wall shows above the near one, behind the water.
 pub fn chute_at(brush: Brush, at: Vec2, reach: F32) -> Rgba {
-  outline = shapes.chute(at, reach)
+  outline = edges.chute(at, reach)
   lashed_at = at.x.abs() - reach * 0.55
-  var color = brush.paint(transparent, hollow * 0.25, outline - shapes.border)
+  var color = brush.paint(transparent, hollow * 0.25, outline - edges.border)
   color = brush.paint(color, (cut_edge * 0.7).mix(hollow, smoothstep(-2.2, -1, at.y)), outline)
   color = brush.paint(color, cut_edge, max(outline, -0.9 - at.y))
   color = brush.paint(color, skin(golden_cane, at, 1.2, at.x - 1), max(outline, -0.6 - at.y))
@@ -75,9 +75,9 @@ pub fn with_cord(brush: Brush, under: Rgba, at: Vec2, radius: F32) -> Rgba {
 
 // A spout is a short pipe that points down, and is wider for a stronger flow.
 pub fn spout_at(brush: Brush, at: Vec2, flow: F32) -> Rgba {
-  (turned, radius) = (vec2(at.y, at.x), shapes.spout_radius(flow))
-  (outline, slant) = (shapes.spout(at, flow), shapes.spout_cut(at))
-  var color = brush.paint(transparent, hollow * 0.25, outline - shapes.border)
+  (turned, radius) = (vec2(at.y, at.x), edges.spout_radius(flow))
+  (outline, slant) = (edges.spout(at, flow), edges.spout_cut(at))
+  var color = brush.paint(transparent, hollow * 0.25, outline - edges.border)
   color = brush.paint(color, skin(green_cane, turned, radius, 9), outline)
   color = brush.paint(color, cut_edge, max(outline, -slant - 0.4))
   with_cord(brush, color, turned + vec2(1.3, 0), radius + 0.25)

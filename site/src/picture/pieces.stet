@@ -9,7 +9,7 @@ import ../rules/tube { Build, at_rest, build_of, radian }
 import ./bamboo
 import ./brush { Brush, mottle }
 import ./ornaments
-import ./shapes
+import ./edges
 import ./wall
 
 // What the GPU needs to know of a piece. `rest` is the peg that a tube's tail knocks on.
@@ -107,7 +107,7 @@ fn Figure.color_at(self, brush: Brush, at: Vec2, stains: g.Texture) -> Rgba {
 // A pale river stone, which grows its moss on top. Water turns it a glossy russet, and not the
 // wall's slate, so that it doesn't get lost against it.
 fn stone_at(brush: Brush, at: Vec2, radius: F32, stain: Vec2) -> Rgba {
-  outline = shapes.stone(at, radius)
+  outline = edges.stone(at, radius)
   if outline > 1 { return transparent }
   slope = at / (radius + 0.5)
   light = 0.3 + sqrt(saturate(1 - slope.length_squared())) * 0.6 - slope.dot(vec2(0.14, 0.3))
@@ -121,7 +121,7 @@ fn stone_at(brush: Brush, at: Vec2, radius: F32, stain: Vec2) -> Rgba {
     stain * vec2(0, 0.5),
     at,
   )
-  brush.paint(brush.paint(transparent, dry * 0.05, outline - 0.25), color, outline)
+  brush.paint(brush.paint(transparent, dry * 0.05, outline - edges.stone_border), color, outline)
 }
 
 // A line of light around the piece that's selected.

@@ -123,5 +123,5 @@ test "a press that's just wide of a bell's corner goes to the nearer wheel" {
 test "a press above a tube's open mouth still picks it up" {
   tube = Piece(Fitting { kind: :tube, x: 80, y: 56, scale: :large })
   at = tube.body().pose.to_garden(vec2(19, -5))
-  expect shapes.distance_to(tube, at) > 3.5 and piece_near([tube], at) == 0
+  expect edges.distance_to(tube, at) > 3.5 and piece_near([tube], at) == 0
 }

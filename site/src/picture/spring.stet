@@ -1,4 +1,4 @@
-// The spring: a long bamboo flumealong the top of the wall, which the spouts draw on.
+// The spring: a long bamboo flume along the top of the wall, which the spouts draw on.
 import gpu
 import graphics as g
 import shading { Quad, Rgba, Vec2, black, modulo, rgb, smoothstep, vec2 }

@@ -8,7 +8,7 @@ import ./rotor { Rotor }
 import ./tube { Build, Tilt, Tube, at_rest, build_of, obeys_balance, radian }
 
 // How thick a tube's bamboo is.
-pub const rind: F32 = 0.85
+const rind: F32 = 0.85
 
 const steps_between_chimes = 40
 
@@ -71,7 +71,7 @@ pub fn Piece.body(self) -> Body {
   (peg, facing, size) = (@fitting.peg(), @fitting.facing, F32(Int(@fitting.scale)))
   if @tube is some(hung) {
     (build, pose) = (hung.build(), Pose(peg, facing, F32(hung.tilt) / radian))
-    radius = F32(build.bore) / 2 + rind
+    radius = tube_radius(build)
     return Body {
       pose,
       back: tail(build) + radius,
@@ -92,6 +92,9 @@ pub fn Piece.body(self) -> Body {
     else => Body { pose: Pose(peg), radius: 1 }
   }
 }
+
+// From a tube's axis to the outside of its bamboo.
+pub fn tube_radius(build: Build) -> F32 { F32(build.bore) / 2 + rind }
 
 // These are places along a tube, from its pivot. Its top is cut away from the mouth to the lip.
 pub fn tail(build: Build) -> F32 { -F32(build.behind) - 8.5 }
