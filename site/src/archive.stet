@@ -1,26 +1,12 @@
-// The shelf as the browser stores it. A browser has no lock on its storage, so whatever one tab can
-// change by itself has its own key, and tabs that act at once don't write over each other:
-//
-//     ID          a garden's pieces and moss
-//     ID.name     its name
-//     ID.removed  a mark that outlasts it, so that no late save can bring it back
-//     ID.unread   the last text under ID that couldn't be read
-//
-// An ID is "garden/" and a UUID that sorts by time, or just "garden" for the save from before there
-// was a shelf.
+// The shelf as the browser stores it, under the keys in save_keys.stet.
 import json
-import uuid
 import ./keepsake { Keepsake, Loss }
 import ./names { Name }
 import ./rules/layouts { Layout }
 import ./rules/moss { keeps_moss }
+import ./save_keys { id_in, is_id, key_for }
 import ./shelf { Plot, Shelf }
 import ./world { GardenId }
-
-// Every key starts with this.
-pub const prefix = "garden"
-const oldest_id = "garden"
-const last_opened_key = "gardens.last_opened"
 
 const usual_name: Name = "My garden"
 
@@ -37,12 +23,9 @@ pub type Archive {
 
 pub fn Archive.new() -> Archive { Archive { shelf: Shelf() } }
 
-fn uuid_in(key: Str) -> uuid.Uuid? { uuid.parse(try key.strip_prefix("garden/")) }
-fn is_id(key: Str) -> Bool { key == oldest_id or uuid_in(key) is not none }
-
-// It sorts after every garden on the shelf, even if the clock has been set back.
+// It sorts after every garden on the shelf.
 pub fn Archive.new_id(self, now: Moment, random: [u8]) -> GardenId {
-  "garden/{uuid.v7_after(uuid_in(@shelf.ids().last() else ""), now, random)}"
+  save_keys.id_after(@shelf.ids().last() else "", now, random)
 }
 
 pub fn Archive.first_id(self) -> GardenId {
@@ -62,21 +45,22 @@ pub fn Archive.read(edit self, texts: Map<Text, Text>, new_id: GardenId, may_hav
     @shelf.removed.has(id) or (@shelf.plots.get(id) is some(now) and keeps_moss(was.moss, now.moss))
   }
 
+  // The mark's key is spelled out here, so that a slip in save_keys.stet can't change this too.
   claim every id in @shelf.removed {
     (old @shelf).removed.has(id) or any key, _ in texts { key.strip_suffix(".removed") == id }
   }
 
   before = replace(edit @texts, texts)
   for key, _ in texts {
-    if key.strip_suffix(".removed") is some(id) { @shelf.take_removal(id) }
+    if id_in(key, :removal) is some(id) { @shelf.take_removal(id) }
   }
 
   var losses = List<(GardenId, Loss)>()
   for key, text in texts {
     if before.get(key) == text or @shelf.removed.has(key) { continue }
-    if key == last_opened_key {
+    if key == save_keys.last_opened {
       @last_opened = text
-    } else if key.strip_suffix(".name") is some(id) {
+    } else if id_in(key, :name) is some(id) {
       @read_name(id)
     } else if is_id(key) {
       has_copy = @shelf.plots.has(key)
@@ -100,7 +84,9 @@ fn keepsake_in(texts: Map<Text, Text>, id: Str) -> Keepsake? {
   json.try_decode<Keepsake>(try texts.get(id))
 }
 
-fn Archive.saved_name(self, id: Str) -> Name? { json.try_decode<Name>(try @texts.get("{id}.name")) }
+fn Archive.saved_name(self, id: Str) -> Name? {
+  json.try_decode<Name>(try @texts.get(key_for(id, :name)))
+}
 
 fn Archive.read_name(edit self, id: Str) {
   mine = @shelf.plots.get(id) else return
@@ -128,7 +114,7 @@ pub fn Archive.take_notices(edit self) -> List<Text> {
 
 fn Archive.subject_for(self, id: Str) -> Text {
   if @shelf.plots.get(id) is some(plot) { return "“{plot.name}”" }
-  if id == oldest_id and not @texts.has("{id}.name") { return "“{usual_name}”" }
+  if id == save_keys.oldest_id and not @texts.has(key_for(id, :name)) { return "“{usual_name}”" }
   if @saved_name(id) is some(name) { "“{name}”" } else { "A saved garden" }
 }
 
@@ -176,14 +162,14 @@ pub fn Archive.has_saved(self, id: GardenId) -> Bool {
 
 fn Archive.set_aside(self, id: Str, store: fn(Str, Str?) -> Bool) -> Bool {
   text = @texts.get(id) else return true
-  keepsake_in(@texts, id) is not none or store("{id}.unread", text)
+  keepsake_in(@texts, id) is not none or store(key_for(id, :unread), text)
 }
 
 // What each key should hold. Removals come first, since they make room for the rest.
 fn Archive.wanted(self) -> List<(Text, Text?)> {
   var wanted = List<(Text, Text?)>()
   for id in @shelf.removed {
-    wanted.extend([(id, none), ("{id}.name", none), ("{id}.removed", "true")])
+    wanted.extend([(id, none), (key_for(id, :name), none), (key_for(id, :removal), "true")])
   }
 
   for key, _ in @texts {
@@ -193,12 +179,12 @@ fn Archive.wanted(self) -> List<(Text, Text?)> {
   for id, plot in @shelf.plots {
     // A name that only stands in for a damaged one isn't saved, since another tab may know better.
     if plot.name != (@saved_name(id) else usual_name) {
-      wanted.push(("{id}.name", json.encode(plot.name)))
+      wanted.push((key_for(id, :name), json.encode(plot.name)))
     }
 
     wall_number = keepsake_in(@texts, id)?.wall_number else 0
     wanted.push((id, json.encode(Keepsake.from_plot(plot, wall_number))))
   }
 
-  wanted + [(last_opened_key, @last_opened)]
+  wanted + [(save_keys.last_opened, @last_opened)]
 }

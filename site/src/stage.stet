@@ -7,6 +7,7 @@ import ./hand { Hand }
 import ./names { Name }
 import ./rules/garden { Garden }
 import ./rules/moss { keeps_moss }
+import ./save_keys
 import ./shelf { Arrangement }
 import ./sound
 import ./world { GardenId, World, steps_a_second }
@@ -15,7 +16,7 @@ const steps_between_saves = 10 * steps_a_second
 
 var kept = first_reading()
 pub live gardens = @kept.shelf
-live other_tabs = storage.watch(archive.prefix, on.outside_change: follow_other_tab())
+live other_tabs = storage.watch(save_keys.prefix, on.outside_change: follow_other_tab())
 
 pub var scene = last_visit()
 pub live open_id = @scene.id
@@ -141,7 +142,7 @@ fn show(id: GardenId) {
 // ## Saving
 
 fn stored_texts() -> Map<Text, Text> {
-  keys = Storage.keys(:local).filter(key => key.starts_with(archive.prefix))
+  keys = Storage.keys(:local).filter(key => key.starts_with(save_keys.prefix))
   Map.of_pairs(keys.filter_map(key => (copy key, try Storage.get(:local, key))))
 }
 
