@@ -1,6 +1,7 @@
 // The shelf as the browser stores it, under the keys in save_keys.stet.
 import json
-import ./keepsake { Keepsake, Loss }
+import ./keepsake { Keepsake }
+import ./losses { Loss }
 import ./names { Name }
 import ./rules/layouts { Layout }
 import ./rules/moss { keeps_moss }
@@ -51,11 +52,33 @@ pub fn Archive.read(edit self, texts: Map<Text, Text>, new_id: GardenId, may_hav
   }
 
   before = replace(edit @texts, texts)
+  @read_removals(texts)
+  lost = @read_changes(before, texts, may_have_slept)
+  @tell_of(lost)
+  if @shelf.plots.is_empty() {
+    _ = @shelf.add(new_id, Layout.cascade.title, layouts.cascade)
+  }
+}
+
+fn Archive.read_removals(edit self, texts: Map<Text, Text>) {
   for key, _ in texts {
     if id_in(key, :removal) is some(id) { @shelf.take_removal(id) }
   }
+}
 
-  var losses = List<(GardenId, Loss)>()
+// Takes in each key whose text has changed, and returns what the damaged gardens have lost.
+fn Archive.read_changes(
+  edit self,
+  before: Map<Text, Text>,
+  texts: Map<Text, Text>,
+  may_have_slept: Bool,
+) -> List<(GardenId, Loss)> {
+  claim @shelf.removed == old @shelf.removed
+  claim every id, was in old @shelf.plots {
+    @shelf.plots.get(id) is some(now) and keeps_moss(was.moss, now.moss)
+  }
+
+  var lost = List<(GardenId, Loss)>()
   for key, text in texts {
     if before.get(key) == text or @shelf.removed.has(key) { continue }
     if key == save_keys.last_opened {
@@ -63,21 +86,12 @@ pub fn Archive.read(edit self, texts: Map<Text, Text>, new_id: GardenId, may_hav
     } else if id_in(key, :name) is some(id) {
       @read_name(id)
     } else if is_id(key) {
-      has_copy = @shelf.plots.has(key)
-      loss = @read_garden(key, keepsake_in(before, key)) else continue
-
-      // A tab that has heard every save has a copy with all that the damaged one had.
-      if has_copy and not may_have_slept { continue }
-      losses.push((key, if has_copy { :latest_changes } else { loss }))
-      if not has_copy { @untold.add(key) }
+      loss = @read_garden(key, keepsake_in(before, key), may_have_slept) else continue
+      lost.push((key, loss))
     }
   }
 
-  is_empty = @shelf.plots.is_empty()
-  for (id, loss) in losses { @notices.push(notice_of(loss, @subject_for(id), is_empty)) }
-  if is_empty {
-    _ = @shelf.add(new_id, Layout.cascade.title, layouts.cascade)
-  }
+  lost
 }
 
 fn keepsake_in(texts: Map<Text, Text>, id: Str) -> Keepsake? {
@@ -93,38 +107,44 @@ fn Archive.read_name(edit self, id: Str) {
   @shelf.take_in(id, Plot { ..mine, name: @saved_name(id) else return })
 }
 
-fn Archive.read_garden(edit self, id: Str, before: Keepsake?) -> Loss? {
-  kept = keepsake_in(@texts, id) else return :garden
-  var theirs = kept.to_plot(@saved_name(id) else usual_name)
+fn Archive.read_garden(edit self, id: Str, before: Keepsake?, may_have_slept: Bool) -> Loss? {
+  (saved, has_copy) = (keepsake_in(@texts, id), @shelf.plots.has(id))
+  if saved is some(readable) { @take_in(id, readable, before) }
+  loss = try losses.in_save(saved, has_copy, may_have_slept)
+  if not has_copy { @untold.add(id) }
+  loss
+}
+
+fn Archive.take_in(edit self, id: Str, saved: Keepsake, before: Keepsake?) {
+  var theirs = saved.to_plot(@saved_name(id) else usual_name)
 
   // A save that only adds moss mustn't undo a change that this tab hasn't been able to save.
   if @shelf.plots.get(id) is some(mine) {
     theirs.name = mine.name
-    if before?.fittings == kept.fittings { theirs.fittings = mine.fittings }
+    if before?.fittings == saved.fittings { theirs.fittings = mine.fittings }
   }
 
   @shelf.take_in(id, theirs)
-  kept.loss()
+}
+
+// ## Notices
+
+fn Archive.tell_of(edit self, lost: [(GardenId, Loss)]) {
+  for (id, loss) in lost {
+    @notices.push(loss.notice(@known_name(id), @shelf.plots.is_empty()))
+  }
+}
+
+// A garden that's been left off the shelf may still have a name.
+fn Archive.known_name(self, id: Str) -> Name? {
+  if @shelf.plots.get(id) is some(plot) { return plot.name }
+  if id == save_keys.oldest_id and not @texts.has(key_for(id, :name)) { return usual_name }
+  @saved_name(id)
 }
 
 pub fn Archive.take_notices(edit self) -> List<Text> {
   @untold = Set()
   replace(edit @notices, [])
-}
-
-fn Archive.subject_for(self, id: Str) -> Text {
-  if @shelf.plots.get(id) is some(plot) { return "“{plot.name}”" }
-  if id == save_keys.oldest_id and not @texts.has(key_for(id, :name)) { return "“{usual_name}”" }
-  if @saved_name(id) is some(name) { "“{name}”" } else { "A saved garden" }
-}
-
-table notice_of(loss: Loss, garden: Str, is_shelf_empty: Bool) -> Text {
-  :garden          | _ | true  => "{garden} couldn't be read, so a new one was started."
-  :garden          | _ | false => "{garden} couldn't be read, so it was left off the shelf."
-  :moss            | _ | _     => "Part of {garden} couldn't be read, so the moss was lost."
-  :pieces          | _ | _     => "Some pieces of {garden} didn't fit on the wall."
-  :pieces_and_moss | _ | _     => "Some pieces of {garden} didn't fit, and the moss was lost."
-  :latest_changes  | _ | _     => "{garden} couldn't be read, so it's as this tab last saw it."
 }
 
 // ## Writing
@@ -134,16 +154,16 @@ table notice_of(loss: Loss, garden: Str, is_shelf_empty: Bool) -> Text {
 pub fn Archive.write(edit self, store: fn(Str, Str?) -> Bool) -> Bool {
   claim identical(@shelf, old @shelf)
 
-  var is_saved = true
+  var is_all_stored = true
   for (key, text) in @wanted() {
     // Damage stays until its notice is shown, since a tab in the background may never be seen.
     if @texts.get(key) == text or @untold.has(key) { continue }
 
     // Text that can't be read is set aside before it's replaced, unless its garden was removed.
     if is_id(key) and not @shelf.removed.has(key) and not @set_aside(key, store) {
-      is_saved = false
+      is_all_stored = false
     } else if not store(key, text) {
-      is_saved = false
+      is_all_stored = false
     } else if text is some(stored) {
       @texts[key] = stored
     } else {
@@ -151,7 +171,7 @@ pub fn Archive.write(edit self, store: fn(Str, Str?) -> Bool) -> Bool {
     }
   }
 
-  is_saved
+  is_all_stored
 }
 
 // Whether the browser has a garden's pieces and moss. It may, though it refused another's.

@@ -27,19 +27,9 @@ pub fn Keepsake.to_plot(self, name: Name) -> Plot {
   Plot { name, fittings: @fittings[..min(@fittings.size, most_pieces)], moss: @moss() }
 }
 
-// What a person has to be told that they've lost, as a save is opened.
-pub type Loss = garden | moss | pieces | pieces_and_moss | latest_changes
-
-pub fn Keepsake.loss(self) -> Loss? {
-  lost_moss = not @cover.is_empty() and @read_cover() is none
-  if @fittings.size > most_pieces {
-    return if lost_moss { :pieces_and_moss } else { :pieces }
-  }
-
-  if lost_moss { :moss } else { none }
-}
-
 // The wall is bare if there's no moss, or none that can be read.
 pub fn Keepsake.moss(self) -> Cover { @read_cover() else moss.bare() }
+
+pub fn Keepsake.has_damaged_moss(self) -> Bool { not @cover.is_empty() and @read_cover() is none }
 
 fn Keepsake.read_cover(self) -> Cover? { Cover.of(try codec.from_base64(@cover)) }
