@@ -7,29 +7,35 @@ fn gap_at(index: Size) -> Gap {
   Gap { garden: "", fitting: stone(99), index, is_saved: true }
 }
 
+fn index_after(left: Gap, was: [Fitting], now: [Fitting]) -> Size {
+  expect left.survives(was, now)
+  left.moved(was, now).index
+}
+
 test "a gap keeps its place through many changes that are heard of at once" {
   was = [stone(10), bell(20), stone(30), stone(40), bell(50)]
-  expect gap_at(3).followed(was, [stone(30), stone(40), stone(60), stone(70)])?.index == 1
-  expect gap_at(3).followed(was, [bell(21), stone(31), stone(41), bell(51), bell(60)])?.index == 2
-  expect gap_at(3).followed(was, [Fitting { ..stone(30), scale: :large }])?.index == 1
-  expect gap_at(3).followed(was, [Fitting { ..stone(40), scale: :large }])?.index == 0
-  expect gap_at(5).followed(was, was[..] + [bell(50)])?.index == 5
-  expect gap_at(5).followed(was, [])?.index == 0
+  expect index_after(gap_at(3), was, [stone(30), stone(40), stone(60), stone(70)]) == 1
+  expect index_after(gap_at(3), was, [bell(21), stone(31), stone(41), bell(51), bell(60)]) == 2
+  expect index_after(gap_at(3), was, [Fitting { ..stone(30), scale: :large }]) == 1
+  expect index_after(gap_at(3), was, [Fitting { ..stone(40), scale: :large }]) == 0
+  expect index_after(gap_at(5), was, was[..] + [bell(50)]) == 5
+  expect index_after(gap_at(5), was, []) == 0
 }
 
 test "a gap closes if a save has one more piece just like its own, wherever that is" {
   was = [stone(10), stone(20)]
-  expect gap_at(1).followed(was, [stone(11), stone(99), stone(20)]) is none
-  expect gap_at(1).followed(was, [stone(10), stone(99)]) is none
-  expect gap_at(each(1, 2)).followed(was, [stone(10), stone(20), stone(99)]) is none
-  expect gap_at(1).followed([stone(99)], [stone(99), stone(99)]) is none
-  expect gap_at(1).followed([stone(99)], [stone(99), stone(20)])?.index == 1
+  expect not gap_at(1).survives(was, [stone(11), stone(99), stone(20)])
+  expect not gap_at(1).survives(was, [stone(10), stone(99)])
+  expect not gap_at(each(1, 2)).survives(was, [stone(10), stone(20), stone(99)])
+  expect not gap_at(1).survives([stone(99)], [stone(99), stone(99)])
+  expect index_after(gap_at(1), [stone(99)], [stone(99), stone(20)]) == 1
 }
 
 test "a gap that was never saved closes at any change of the pieces" {
   (left, was) = (Gap { ..gap_at(2), is_saved: false }, [stone(10), stone(20)])
-  expect left.followed(was, [stone(11), stone(20), stone(99)]) is none
-  expect left.followed(was, [stone(10)]) is none and left.followed(was, was) == left
+  expect not left.survives(was, [stone(11), stone(20), stone(99)])
+  expect not left.survives(was, [stone(10)])
+  expect left.survives(was, was) and left.moved(was, was) == left
 }
 
 test "a piece is just like another unless its kind, its peg or a setting that it has differs" {
@@ -44,7 +50,7 @@ test "a piece is just like another unless its kind, its peg or a setting that it
     (Fitting { ..mine, notch: 4 }, false),
     (mine.flipped(), mine.kind is :stone | :wheel | :bell | :spout),
   ] {
-    expect (left.followed([], [theirs]) is none) == is_alike
+    expect left.survives([], [theirs]) == not is_alike
   }
 }
 
@@ -84,7 +90,8 @@ test "whatever another tab does, a gap stays between the same pieces" (
       else => {}
     }
 
-    left = left.followed(was, hanging(pieces)) else panic("the gap closed")
+    expect left.survives(was, hanging(pieces))
+    left = left.moved(was, hanging(pieces))
     expect left.index == hanging(pieces[..mine]).size
   }
 }

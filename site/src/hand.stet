@@ -238,8 +238,10 @@ pub fn Hand.follow(edit self, before: Shelf, after: Shelf) {
 
   left = @gap else return
   id = left.garden
-  @gap = if before.plots.get(id) is some(mine) and after.plots.get(id) is some(theirs) {
-    left.followed(mine.fittings, theirs.fittings)
+  @gap = if before.plots.get(id) is some(mine)
+      and after.plots.get(id) is some(theirs)
+      and left.survives(mine.fittings, theirs.fittings) {
+    left.moved(mine.fittings, theirs.fittings)
   } else {
     none
   }
