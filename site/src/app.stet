@@ -6,13 +6,13 @@ import widgets/tooltips { Tooltips }
 import ./archive { Archive }
 import ./controls { Controls }
 import ./display { Display, WebGpu }
-import ./hand { Hand }
 import ./keys
 import ./rules/garden { Garden }
 import ./rules/tube { Tube }
 import ./session
 import ./shelf { Shelf }
 import ./stage
+import ./visitor { Visitor }
 import ./world { World }
 
 // No handler can swing a tube, except by letting a step pass.
@@ -36,11 +36,11 @@ claim never uses Shelf.new except [stage.first_reading]
 claim never uses Storage.set except [stage.save]
 
 // A piece that was taken down isn't forgotten by accident.
-claim never uses Hand.forget except [stage.forget_on_leaving]
-claim never uses Hand.follow except [stage.catch_up]
+claim never uses Visitor.forget except [stage.forget_on_leaving]
+claim never uses Visitor.follow except [stage.catch_up]
 
 // Only a save can say that its taking down has been saved.
-claim never uses Hand.note_saved except [stage.save]
+claim never uses Visitor.note_saved except [stage.save]
 
 // No handler can make out that the garden is being drawn.
 claim never uses stage.set_has_gpu except [find_gpu]

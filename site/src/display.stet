@@ -45,7 +45,7 @@ pub WebGpu is Display {
       graphics.resize_to_display(canvas)
       shown = framing(size_of(canvas))
       if not artist.fits(canvas, shown) { artist = Painter(canvas, shown) }
-      artist.draw(canvas, stage.scene, stage.visitor.selected)
+      artist.draw(canvas, stage.scene, stage.visitor.hand.selected)
     }
   }
 }

@@ -1,12 +1,10 @@
 // What a person does to the world: picking pieces up, hanging new ones, and playing with the water.
 import shading { Vec2, vec2 }
-import ./gap { Gap }
 import ./picture/edges
 import ./rules/body { Body, Pose }
 import ./rules/fitting { Fitting, Kind, wall_width }
 import ./rules/piece { Piece, handled_gently }
-import ./shelf { Shelf }
-import ./world { GardenId, World }
+import ./world { World }
 
 // A press may miss a piece by this many cells, and still pick it up.
 const grasp: F32 = 3.5
@@ -24,16 +22,8 @@ pub data Pointer { tip: Tip, at: Vec2, pixel: Vec2 }
 // A piece is held at an offset from its peg, so that it doesn't jump to the pointer.
 pub type Grip = nothing | tap(offset: Vec2, landed: Pointer) | piece(offset: Vec2) | leaf | pool
 
-// `selected` is an index into the garden's pieces. `gap` is that of the last piece that was taken
-// down, which may have been in another garden.
-pub type Hand {
-  pub grip: Grip = :nothing,
-  pub selected: Size? = none,
-  pub readonly gap: Gap? = none,
-}
-  claim every method except [take_down, put_back, note_saved, follow, forget] { @gap == old @gap }
-
-pub fn Hand.new() -> Hand { Hand {} }
+// `selected` is an index into the garden's pieces.
+pub data Hand { grip: Grip = :nothing, selected: Size? = none }
 
 pub spec fn Hand.is_empty(self) -> Bool { @grip == :nothing and @selected is none }
 
@@ -170,99 +160,6 @@ pub fn Hand.hang(edit self, edit scene: World, kind: Kind) {
   if scene.garden.hang(in_open_space(kind, scene.garden.pieces)) {
     @select(edit scene, scene.garden.pieces.size - 1)
   }
-}
-
-pub fn Hand.take_down(edit self, edit scene: World) {
-  spec was = old scene.garden.pieces
-  claim scene.wall == old scene.wall
-  claim identical(
-    scene.garden.pieces,
-    if old @selected is some(index) and index < was.size {
-      was[..index] + was[index + 1..]
-    } else {
-      was
-    },
-  )
-
-  // Only the last piece is remembered.
-  claim if old @selected is some(index) and index < was.size {
-    @gap == Gap { garden: scene.id, fitting: was[index].fitting, index }
-  } else {
-    @gap == old @gap
-  }
-
-  index = @selected else return
-  @gap = Gap { garden: scene.id, fitting: scene.garden.pieces[index].fitting, index }
-  scene.garden.take_down(index)
-  @select(edit scene, none)
-}
-
-// A piece goes back only into the garden that it came from.
-pub fn Hand.gap_in(self, garden: GardenId) -> Gap? {
-  if @gap?.garden == garden { @gap } else { none }
-}
-
-pub fn Hand.put_back(edit self, edit scene: World) {
-  spec was = old scene.garden.pieces
-  claim scene.wall == old scene.wall
-  claim if old @gap is some(left) and left.garden == scene.id and was.size < 28 {
-    left.index <= was.size
-      and identical(
-        scene.garden.pieces,
-        was[..left.index] + [Piece(left.fitting)] + was[left.index..],
-      )
-      and self == Hand { grip: :nothing, selected: left.index, gap: none }
-      and scene.leaf is none
-  } else {
-    identical(scene, old scene) and identical(self, old self)
-  }
-
-  left = @gap_in(scene.id) else return
-  if scene.garden.hang_at(left.index, left.fitting) {
-    @select(edit scene, left.index)
-    @gap = none
-  }
-}
-
-pub fn Hand.note_saved(edit self) {
-  claim @gap == (old @gap).map(left => Gap { ..left, is_saved: true })
-
-  if edit @gap is some(left) { left.is_saved = true }
-}
-
-// Keeps the gap in its place, as another tab's saves turn one shelf into the other.
-pub fn Hand.follow(edit self, before: Shelf, after: Shelf) {
-  claim if @gap is some(now) {
-    old @gap is some(was) and now.garden == was.garden and now.fitting == was.fitting
-  }
-
-  left = @gap else return
-  id = left.garden
-  @gap = if before.plots.get(id) is some(mine)
-      and after.plots.get(id) is some(theirs)
-      and left.survives(mine.fittings, theirs.fittings) {
-    left.moved(mine.fittings, theirs.fittings)
-  } else {
-    none
-  }
-}
-
-pub fn Hand.forget(edit self) { @gap = none }
-
-// A slip costs nothing: the arrangement is as it was, however often the piece is put back.
-pub proof fn putting_back_mends_a_slip(hand: Hand, before: World) {
-  require hand.selected is some(index) and index < before.garden.pieces.size
-  claim after_a_slip(hand, before).garden
-    .is_hung_with(before.garden.pieces.map(hung => hung.fitting))
-  claim after_a_slip(hand, before).wall == before.wall
-}
-
-spec fn after_a_slip(hand: Hand, before: World) -> World {
-  var visitor = hand, scene = before
-  visitor.take_down(edit scene)
-  visitor.put_back(edit scene)
-  visitor.put_back(edit scene)
-  scene
 }
 
 // A new piece goes where there's room for it, and otherwise as near the middle as it can.

@@ -1,11 +1,11 @@
 import ./rules/moss
 
-fn small_world() -> World {
+pub fn small_world() -> World {
   World([Fitting { kind: :spout, x: 100 }, Fitting { kind: :tube, x: 40, y: 50 }], moss.bare())
 }
 
 // A cell is four pixels wide.
-fn mouse_at(x: F32, y: F32) -> Pointer {
+pub fn mouse_at(x: F32, y: F32) -> Pointer {
   Pointer { tip: :mouse, at: vec2(x, y), pixel: vec2(x, y) * 4 }
 }
 
@@ -70,15 +70,6 @@ test "new pieces are selected, and keep clear of each other" {
   }
 }
 
-test "taking down a piece in the middle of a drag ends the drag" {
-  var scene = small_world(), hand = Hand {}
-  hand.press(edit scene, mouse_at(100, 11))
-  hand.take_down(edit scene)
-  hand.move(edit scene, mouse_at(65, 58))
-  hand.take_down(edit scene)
-  expect scene.garden.pieces.map(hung => hung.fitting.peg()) == [vec2(40, 50)]
-}
-
 test "a bell that's been dropped on a wheel can be picked up again" {
   wheel = Fitting { kind: :wheel, x: 80, y: 50 }
   var scene = World([wheel, Fitting { kind: :bell, x: 83, y: 50 }], moss.bare()), hand = Hand {}
@@ -93,51 +84,4 @@ test "a leaf that's held by a key starts below the selected piece, and stays on 
   hand.hold_leaf(edit scene, vec2(500, -500))
   hand.call_koi(edit scene)
   expect scene.leaf?.pose.origin == vec2(160, 0) and scene.pond.lure.x == 160
-}
-
-fn fittings_in(scene: World) -> List<Fitting> { scene.garden.pieces.map(hung => hung.fitting) }
-
-test "any piece that's taken down and put straight back leaves the same arrangement" (
-  fittings: List<Fitting>,
-) {
-  var scene = World(fittings, moss.bare())
-  before = fittings_in(scene)
-  for index in 0..before.size {
-    var hand = Hand { selected: index }
-    hand.take_down(edit scene)
-    for _ in 0..2 { hand.put_back(edit scene) }
-    expect fittings_in(scene) == before and hand == Hand { selected: index }
-  }
-}
-
-test "a press still picks up the small stone in front of a large one that's been put back" {
-  large = Fitting { kind: :stone, x: 100, y: 50, scale: :large }
-  small = Fitting { ..large, x: 102, scale: :small }
-  var scene = World([large, small], moss.bare()), hand = Hand { selected: 0 }
-  hand.take_down(edit scene)
-  hand.put_back(edit scene)
-  hand.press(edit scene, mouse_at(102, 50))
-  expect fittings_in(scene) == [large, small] and hand.selected == 1
-}
-
-test "putting a piece back ends a drag, or lets go of the leaf" {
-  var scene = small_world(), hand = Hand { selected: 0 }
-  hand.take_down(edit scene)
-  hand.press(edit scene, each(mouse_at(40, 50), mouse_at(100, 80)))
-  hand.put_back(edit scene)
-  hand.move(edit scene, mouse_at(65, 58))
-  expect fittings_in(scene) == fittings_in(small_world())
-  expect hand.selected == 0 and scene.leaf is none
-}
-
-test "a tube comes back empty, and the water that it had is still in the air" {
-  tube = Fitting { kind: :tube, x: 90, y: 40 }
-  var scene = World([tube, Fitting { kind: :spout, x: 100 }], moss.bare())
-  var hand = Hand { selected: 0 }
-  for _ in 0..200 { scene.step() }
-  (held, falling) = (scene.garden.pieces[0].water(), scene.garden.air.size)
-  hand.take_down(edit scene)
-  hand.put_back(edit scene)
-  expect held > 10 and scene.garden.pieces[0].water() == 0
-  expect scene.garden.air.size == falling + held
 }

@@ -28,8 +28,8 @@ pub fn press(event: PointerEvent) {
   (@pointer_id, @has_touched) = (event.id, true)
   pointer = pointer_of(event)
   tinker((edit visitor, edit scene) => {
-    visitor.let_go(edit scene)
-    visitor.press(edit scene, pointer)
+    visitor.hand.let_go(edit scene)
+    visitor.hand.press(edit scene, pointer)
   })
 }
 
@@ -37,13 +37,13 @@ pub fn move(event: PointerEvent) {
   pointer = pointer_of(event)
   @is_over_piece = piece_near(stage.scene.garden.pieces, pointer.at) is not none
   if event.id == @pointer_id {
-    tinker((edit visitor, edit scene) => visitor.move(edit scene, pointer))
+    tinker((edit visitor, edit scene) => visitor.hand.move(edit scene, pointer))
   }
 }
 
 pub fn release(event: PointerEvent) {
   if event.id != @pointer_id { return }
-  tinker((edit visitor, edit scene) => visitor.let_go(edit scene))
+  tinker((edit visitor, edit scene) => visitor.hand.let_go(edit scene))
   save()
 }
 
@@ -53,7 +53,7 @@ pub fn release(event: PointerEvent) {
 // lose a new piece, or leave one both hanging and remembered, or neither.
 pub fn hang(kind: Kind) {
   catch_up()
-  tinker((edit visitor, edit scene) => visitor.hang(edit scene, kind))
+  tinker((edit visitor, edit scene) => visitor.hand.hang(edit scene, kind))
   save()
 }
 
@@ -70,12 +70,12 @@ pub fn put_back() {
 }
 
 fn adjust(change: pure fn(Fitting) -> Fitting) {
-  tinker((edit visitor, edit scene) => visitor.adjust(edit scene, change))
+  tinker((edit visitor, edit scene) => visitor.hand.adjust(edit scene, change))
   save()
 }
 
 pub fn select_next() {
-  tinker((edit visitor, edit scene) => visitor.select_next(edit scene))
+  tinker((edit visitor, edit scene) => visitor.hand.select_next(edit scene))
 }
 
 pub fn flip() { adjust(held => held.flipped()) }
@@ -83,11 +83,11 @@ pub fn set_scale(scale: Scale) { adjust(held => Fitting { ..held, scale }) }
 pub fn set_notch(notch: Notch) { adjust(held => Fitting { ..held, notch }) }
 
 pub fn call_koi() {
-  tinker((edit visitor, edit scene) => visitor.call_koi(edit scene))
+  tinker((edit visitor, edit scene) => visitor.hand.call_koi(edit scene))
 }
 
 pub fn hold_leaf(moved_by: Vec2 = Vec2.zero()) {
-  tinker((edit visitor, edit scene) => visitor.hold_leaf(edit scene, moved_by))
+  tinker((edit visitor, edit scene) => visitor.hand.hold_leaf(edit scene, moved_by))
 }
 
 pub fn nudge(x: F32, y: F32) {

@@ -3,13 +3,13 @@
 import storage
 import widgets/toasts
 import ./archive { Archive }
-import ./hand { Hand }
 import ./names { Name }
 import ./rules/garden { Garden }
 import ./rules/moss { keeps_moss }
 import ./save_keys
 import ./shelf { Arrangement }
 import ./sound
+import ./visitor { Visitor }
 import ./world { GardenId, World, steps_a_second }
 
 const steps_between_saves = 10 * steps_a_second
@@ -20,8 +20,8 @@ live other_tabs = storage.watch(save_keys.prefix, on.outside_change: follow_othe
 
 pub var scene = last_visit()
 pub live open_id = @scene.id
-pub var visitor = Hand()
-pub live selected = @visitor.selected.map(index => @scene.garden.pieces[index])
+pub var visitor = Visitor()
+pub live selected = @visitor.hand.selected.map(index => @scene.garden.pieces[index])
 
 // The garden can be seen only while this is true. It's none while the page is looking for a GPU.
 pub var has_gpu: Bool? = none
@@ -34,7 +34,9 @@ var dismissed_at: Size? = none
 
 pub fn set_has_gpu(has_gpu: Bool?) {
   // Whatever is held is let go as the GPU goes, since it can't be afterward.
-  claim if old @has_gpu == true and has_gpu != true { @visitor.is_empty() and @scene.leaf is none }
+  claim if old @has_gpu == true and has_gpu != true {
+    @visitor.hand.is_empty() and @scene.leaf is none
+  }
 
   if has_gpu != true { deselect() }
   @has_gpu = has_gpu
@@ -45,7 +47,7 @@ pub fn step() {
   if @scene.garden.steps % steps_between_saves == 0 { save() }
 }
 
-pub fn tinker(change: pure fn(edit Hand, edit World)) {
+pub fn tinker(change: pure fn(edit Visitor, edit World)) {
   // This is proved of each change that's passed in, so none can put back an earlier world.
   claim @scene.wall == old @scene.wall and @scene.id == old @scene.id
 
@@ -58,7 +60,7 @@ pub fn tinker(change: pure fn(edit Hand, edit World)) {
 }
 
 pub fn deselect() {
-  tinker((edit visitor, edit scene) => visitor.select(edit scene, none))
+  tinker((edit visitor, edit scene) => visitor.deselect(edit scene))
 }
 
 // ## The shelf
@@ -128,14 +130,17 @@ fn show(id: GardenId) {
     @scene.garden.is_hung_with(plot.fittings) and @scene.wall.moss == plot.moss
   }
 
-  claim @scene.id == id and @scene.wall.is_dry() and @scene.leaf is none and @visitor.is_empty()
+  claim @scene.id == id
+    and @scene.wall.is_dry()
+    and @scene.leaf is none
+    and @visitor.hand.is_empty()
 
   // A piece that was taken down can still be put back, whenever its garden is open.
   claim @visitor.gap == old @visitor.gap
 
   @kept.shelf.keep(@scene)
   @scene = @kept.shelf.world_of(id)
-  @visitor.select(edit @scene, none)
+  @visitor.deselect(edit @scene)
   @kept.last_opened = id
 }
 
@@ -164,7 +169,7 @@ pub fn save() {
   @kept.shelf.keep(@scene)
   @is_saved = @kept.write((key, text) => Storage.set(:local, key, text))
   if @is_saved { @dismissed_at = none }
-  if @visitor.gap is some(left) and @kept.has_saved(left.garden) { @visitor.note_saved() }
+  @visitor.note_saved(@kept)
 }
 
 // A tab saves as it opens, so that the next one finds its Cascade, and as it's hidden, since a
