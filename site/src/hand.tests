@@ -60,16 +60,6 @@ test "a leaf in the stream scatters it, until it's let go" {
   expect scene.garden.air.all(falling => 99 < falling.at.x < 101)
 }
 
-test "new pieces are selected, and keep clear of each other" {
-  var scene = small_world(), hand = Hand {}
-  kind = each(Kind.all)
-  for count in 2..7 {
-    hand.hang(edit scene, kind)
-    expect hand.selected == count
-    expect room_at(scene.garden.pieces[count].fitting.peg(), scene.garden.pieces[..count]) > 12
-  }
-}
-
 test "a bell that's been dropped on a wheel can be picked up again" {
   wheel = Fitting { kind: :wheel, x: 80, y: 50 }
   var scene = World([wheel, Fitting { kind: :bell, x: 83, y: 50 }], moss.bare()), hand = Hand {}

@@ -1,6 +1,7 @@
 // A person in the garden: their hand, and the gap of the last piece that they took down, which may
-// have been in another garden. Only this file changes the gap, and the piece is forgotten just
-// when:
+// have been in another garden.
+//
+// Only this file changes the gap. The piece is forgotten when:
 //
 // - it's put back, or another is taken down;
 // - its garden is removed, or another tab's pieces may have it hanging, as `follow` finds whenever
