@@ -3,7 +3,7 @@ import shading { Vec2, vec2 }
 import ./display
 import ./hand { Pointer, piece_near }
 import ./rules/fitting { Fitting, Kind, Notch, Scale }
-import ./stage { catch_up, save, tinker }
+import ./stage { rearrange, save, tinker }
 
 pub var is_over_piece = false
 pub var has_touched = false
@@ -49,26 +49,20 @@ pub fn release(event: PointerEvent) {
 
 // ## The keys and the buttons
 
-// These three catch up first. A save that this tab hadn't heard of would otherwise undo them, and
-// lose a new piece, or leave one both hanging and remembered, or neither.
 pub fn hang(kind: Kind) {
-  catch_up()
-  tinker((edit visitor, edit scene) => visitor.hand.hang(edit scene, kind))
-  save()
+  rearrange((edit visitor, edit scene) => visitor.hand.hang(edit scene, kind))
 }
 
 pub fn take_down() {
-  catch_up()
-  tinker((edit visitor, edit scene) => visitor.take_down(edit scene))
-  save()
+  rearrange((edit visitor, edit scene) => visitor.take_down(edit scene))
 }
 
 pub fn put_back() {
-  catch_up()
-  tinker((edit visitor, edit scene) => visitor.put_back(edit scene))
-  save()
+  rearrange((edit visitor, edit scene) => visitor.put_back(edit scene))
 }
 
+// Unlike those three, this gains nothing by catching up first. It needs a selected piece, and
+// taking in another tab's pieces would only let go of that.
 fn adjust(change: pure fn(Fitting) -> Fitting) {
   tinker((edit visitor, edit scene) => visitor.hand.adjust(edit scene, change))
   save()

@@ -59,6 +59,12 @@ pub fn tinker(change: pure fn(edit Visitor, edit World)) {
   if @has_gpu == true { change(edit @visitor, edit @scene) }
 }
 
+// For hanging a piece or taking one down. A save that this tab hadn't heard of would otherwise lose
+// a new piece, or leave one both hanging and remembered, or neither.
+pub fn rearrange(change: pure fn(edit Visitor, edit World)) {
+  change_and_save(() => tinker(change))
+}
+
 pub fn deselect() {
   tinker((edit visitor, edit scene) => visitor.deselect(edit scene))
 }
@@ -70,10 +76,8 @@ pub fn open(id: GardenId) {
     identical(@scene, old @scene) and identical(@visitor, old @visitor)
   }
 
-  if @has_gpu != true or id == @scene.id { return }
-  catch_up()
-  if @kept.shelf.plots.has(id) { show(id) }
-  save()
+  if id == @scene.id { return }
+  change_shelf(() => if @kept.shelf.plots.has(id) { show(id) })
 }
 
 // Returns false if the shelf refuses, as it does once it's full.
@@ -82,12 +86,13 @@ pub fn add(source: Name, fittings: Arrangement) -> Bool {
     identical(@scene, old @scene) and identical(@kept, old @kept)
   }
 
-  if @has_gpu != true { return false }
-  catch_up()
-  id = new_id(@kept)
-  is_added = @kept.shelf.add(id, source, fittings)
-  if is_added { show(id) }
-  save()
+  var is_added = false
+  change_shelf(() => {
+    id = new_id(@kept)
+    is_added = @kept.shelf.add(id, source, fittings)
+    if is_added { show(id) }
+  })
+
   is_added
 }
 
@@ -96,10 +101,7 @@ pub fn rename(id: GardenId, typed: Str) {
     identical(@scene, old @scene) and identical(@kept, old @kept)
   }
 
-  if @has_gpu != true { return }
-  catch_up()
-  @kept.shelf.rename(id, typed)
-  save()
+  change_shelf(() => @kept.shelf.rename(id, typed))
 }
 
 pub fn remove(id: GardenId) {
@@ -107,11 +109,15 @@ pub fn remove(id: GardenId) {
     identical(@scene, old @scene) and identical(@kept, old @kept)
   }
 
-  if @has_gpu != true { return }
-  catch_up()
-  @kept.shelf.remove(id)
-  if not @kept.shelf.plots.has(@scene.id) { show(@kept.first_id()) }
-  save()
+  change_shelf(() => {
+    @kept.shelf.remove(id)
+    if not @kept.shelf.plots.has(@scene.id) { show(@kept.first_id()) }
+  })
+}
+
+// Nothing is done to a shelf that can't be seen.
+fn change_shelf<E>(change: fn() fails E) {
+  if @has_gpu == true { change_and_save(change) }
 }
 
 // Once the page is open, this is the only way from one garden to another.
@@ -172,6 +178,13 @@ pub fn save() {
   @visitor.note_saved(@kept)
 }
 
+// This catches up first, or the save would find what the tab hadn't heard of, and undo the change.
+fn change_and_save<E>(change: fn() fails E) {
+  catch_up()
+  change()
+  save()
+}
+
 // A tab saves as it opens, so that the next one finds its Cascade, and as it's hidden, since a
 // phone may then end it without warning. It saves as it's shown too, and so catches up with the
 // other tabs before a person can change an old garden.
@@ -200,7 +213,7 @@ fn follow_other_tab() {
 }
 
 // Without this, a tab that was left open would save its old garden over a newer one.
-pub fn catch_up() {
+fn catch_up() {
   before = copy @kept.shelf
   mine = before.plots[@scene.id]
   @kept.read(stored_texts(), new_id(@kept), @may_have_slept)
