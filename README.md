@@ -120,7 +120,7 @@ It's all in site/src.
 | shelf.stet, names.stet | The shelf and its gardens' names, with their claims |
 | stage.stet, display.stet | The world that's shown, and when it's stepped, drawn and saved |
 | app.stet, session.stet, controls.stet, keys.stet | The page and its handlers |
-| gardens.stet, sketch.stet | The shelf as a person sees it |
+| shelf_dialog.stet, sketch.stet | The shelf as a person sees it |
 | archive.stet, keepsake.stet | What the browser stores, and how tabs share it |
 | tones.stet, sound.stet | Sound |
 

@@ -1,10 +1,10 @@
 // The buttons and figures that float over the pool, or beside the wall.
 import icons { Icon }
-import ./gardens { Gardens }
 import ./keys { Help }
 import ./rules/fitting { Fitting, Kind, Scale }
 import ./rules/garden { most_pieces }
 import ./session
+import ./shelf_dialog { ShelfDialog }
 import ./sound
 import ./stage
 
@@ -80,7 +80,7 @@ pub view Controls() {
     </div>
     <Tally/>
   </footer>
-  if @shows_shelf { <Gardens on.close={@shows_shelf = false}/> }
+  if @shows_shelf { <ShelfDialog on.close={@shows_shelf = false}/> }
   if @shows_help { <Help on.close={@shows_help = false}/> }
 }
 

@@ -14,8 +14,8 @@ import ./world { GardenId, World, steps_a_second }
 
 const steps_between_saves = 10 * steps_a_second
 
-var kept = first_reading()
-pub live gardens = @kept.shelf
+var archive = first_reading()
+pub live shelf = @archive.shelf
 live other_tabs = storage.watch(save_keys.prefix, on.outside_change: follow_other_tab())
 
 pub var scene = last_visit()
@@ -27,7 +27,7 @@ pub live selected = @visitor.hand.selected.map(index => @scene.garden.pieces[ind
 pub var has_gpu: Bool? = none
 
 var may_have_slept = false
-var is_saved = true
+var was_refused = false
 
 // The shelf's count of changes when a refusal's notice was dismissed, if no save has worked since.
 var dismissed_at: Size? = none
@@ -77,19 +77,19 @@ pub fn open(id: GardenId) {
   }
 
   if id == @scene.id { return }
-  change_shelf(() => if @kept.shelf.plots.has(id) { show(id) })
+  change_shelf(() => if @archive.shelf.plots.has(id) { show(id) })
 }
 
 // Returns false if the shelf refuses, as it does once it's full.
 pub fn add(source: Name, fittings: Arrangement) -> Bool {
   claim if old @has_gpu != true {
-    identical(@scene, old @scene) and identical(@kept, old @kept)
+    identical(@scene, old @scene) and identical(@archive, old @archive)
   }
 
   var is_added = false
   change_shelf(() => {
-    id = new_id(@kept)
-    is_added = @kept.shelf.add(id, source, fittings)
+    id = new_id(@archive)
+    is_added = @archive.shelf.add(id, source, fittings)
     if is_added { show(id) }
   })
 
@@ -98,20 +98,20 @@ pub fn add(source: Name, fittings: Arrangement) -> Bool {
 
 pub fn rename(id: GardenId, typed: Str) {
   claim if old @has_gpu != true {
-    identical(@scene, old @scene) and identical(@kept, old @kept)
+    identical(@scene, old @scene) and identical(@archive, old @archive)
   }
 
-  change_shelf(() => @kept.shelf.rename(id, typed))
+  change_shelf(() => @archive.shelf.rename(id, typed))
 }
 
 pub fn remove(id: GardenId) {
   claim if old @has_gpu != true {
-    identical(@scene, old @scene) and identical(@kept, old @kept)
+    identical(@scene, old @scene) and identical(@archive, old @archive)
   }
 
   change_shelf(() => {
-    @kept.shelf.remove(id)
-    if not @kept.shelf.plots.has(@scene.id) { show(@kept.first_id()) }
+    @archive.shelf.remove(id)
+    if not @archive.shelf.plots.has(@scene.id) { show(@archive.first_id()) }
   })
 }
 
@@ -125,14 +125,14 @@ fn show(id: GardenId) {
   spec left = old @scene
 
   // The garden that's left goes back on the shelf with its pieces and all of its moss.
-  claim if (old @kept).shelf.plots.has(left.id) {
-    @kept.shelf.plots.get(left.id) is some(plot)
+  claim if (old @archive).shelf.plots.has(left.id) {
+    @archive.shelf.plots.get(left.id) is some(plot)
       and left.garden.is_hung_with(plot.fittings)
       and keeps_moss(left.wall.moss, plot.moss)
   }
 
   // The other opens as it was left, on a dry wall, with nothing selected or held.
-  claim if id != left.id and (old @kept).shelf.plots.get(id) is some(plot) {
+  claim if id != left.id and (old @archive).shelf.plots.get(id) is some(plot) {
     @scene.garden.is_hung_with(plot.fittings) and @scene.wall.moss == plot.moss
   }
 
@@ -144,10 +144,10 @@ fn show(id: GardenId) {
   // A piece that was taken down can still be put back, whenever its garden is open.
   claim @visitor.gap == old @visitor.gap
 
-  @kept.shelf.keep(@scene)
-  @scene = @kept.shelf.world_of(id)
+  @archive.shelf.keep(@scene)
+  @scene = @archive.shelf.world_of(id)
   @visitor.deselect(edit @scene)
-  @kept.last_opened = id
+  @archive.last_opened = id
 }
 
 // ## Saving
@@ -157,7 +157,7 @@ fn stored_texts() -> Map<Text, Text> {
   Map.of_pairs(keys.filter_map(key => (copy key, try Storage.get(:local, key))))
 }
 
-fn new_id(kept: Archive) -> GardenId { kept.new_id(Clock.now(), Random.bytes(16)) }
+fn new_id(after: Archive) -> GardenId { after.new_id(Clock.now(), Random.bytes(16)) }
 
 fn first_reading() -> Archive {
   var found = Archive()
@@ -167,15 +167,15 @@ fn first_reading() -> Archive {
 }
 
 // This is only for opening the page. Later, it would lose the moss that's grown since a save.
-fn last_visit() -> World { @kept.shelf.world_of(@kept.last_opened) }
+fn last_visit() -> World { @archive.shelf.world_of(@archive.last_opened) }
 
 pub fn save() {
   // A tab that was frozen hasn't heard what the others saved meanwhile.
   catch_up()
-  @kept.shelf.keep(@scene)
-  @is_saved = @kept.write((key, text) => Storage.set(:local, key, text))
-  if @is_saved { @dismissed_at = none }
-  @visitor.note_saved(@kept)
+  @archive.shelf.keep(@scene)
+  @was_refused = not @archive.write((key, text) => Storage.set(:local, key, text))
+  if not @was_refused { @dismissed_at = none }
+  @visitor.note_saved(@archive)
 }
 
 // This catches up first, or the save would find what the tab hadn't heard of, and undo the change.
@@ -214,13 +214,15 @@ fn follow_other_tab() {
 
 // Without this, a tab that was left open would save its old garden over a newer one.
 fn catch_up() {
-  before = copy @kept.shelf
+  before = copy @archive.shelf
   mine = before.plots[@scene.id]
-  @kept.read(stored_texts(), new_id(@kept), @may_have_slept)
-  @visitor.follow(before, @kept.shelf)
-  theirs = @kept.shelf.plots.get(@scene.id) else {
-    show(@kept.first_id())
-    @kept.notices.push("“{mine.name}” was removed in another tab, so the first garden was opened.")
+  @archive.read(stored_texts(), new_id(@archive), @may_have_slept)
+  @visitor.follow(before, @archive.shelf)
+  theirs = @archive.shelf.plots.get(@scene.id) else {
+    show(@archive.first_id())
+    @archive.notices.push(
+      "“{mine.name}” was removed in another tab, so the first garden was opened."
+    )
     return
   }
 
@@ -240,11 +242,11 @@ fn wait_until_drawn() {
 }
 
 task show_notices {
-  run while not @kept.notices.is_empty()
+  run while not @archive.notices.is_empty()
 
   loop {
     await wait_until_drawn()
-    for notice in @kept.take_notices() { toasts.show(notice, duration: 0s) }
+    for notice in @archive.take_notices() { toasts.show(notice, duration: 0s) }
     save()
   }
 }
@@ -252,12 +254,12 @@ task show_notices {
 // This notice goes by itself once a save has worked. Dismissing it answers only for the
 // changes so far.
 task tell_of_refusal {
-  run while not @is_saved and @dismissed_at != @kept.shelf.changes
+  run while @was_refused and @dismissed_at != @archive.shelf.changes
 
   notice = "Your gardens couldn't be saved. Keep this page open."
   loop {
     await wait_until_drawn()
     while await toasts.show_with_button(notice, "Try again", duration: 0s) { save() }
-    @dismissed_at = @kept.shelf.changes
+    @dismissed_at = @archive.shelf.changes
   }
 }

@@ -10,15 +10,15 @@ import ./sketch { Sketch }
 import ./stage
 import ./world { GardenId }
 
-pub view Gardens(on.close) {
-  live is_full = stage.gardens.is_full()
+pub view ShelfDialog(on.close) {
+  live is_full = stage.shelf.is_full()
 
   fn add(source: Name, fittings: Arrangement) {
     if stage.add(source, fittings) { on.close() }
   }
 
   fn copy_pieces() {
-    shown = copy stage.gardens.plots[stage.open_id]
+    shown = copy stage.shelf.plots[stage.open_id]
     add(shown.name, shown.fittings)
   }
 
@@ -31,8 +31,8 @@ pub view Gardens(on.close) {
         </button>
       </header>
       <ul class="plots" tabindex="-1">
-        for id in stage.gardens.ids() {
-          <Card id={id} plot={stage.gardens.plots[id]} on.open={on.close()}/>
+        for id in stage.shelf.ids() {
+          <Card id={id} plot={stage.shelf.plots[id]} on.open={on.close()}/>
         }
       </ul>
       <h3>"Add a garden"</h3>
@@ -90,7 +90,7 @@ view Card(id: GardenId, plot: Plot, on.open) {
       <Tool
         label="Remove {plot.name}"
         icon={icons.trash_2}
-        disabled={stage.gardens.plots.size == 1}
+        disabled={stage.shelf.plots.size == 1}
         on.click={@is_removing = true}
       />
     </div>
