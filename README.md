@@ -1,127 +1,107 @@
 # Tipping Bamboo Water Garden
 
-Bamboo tubes hang on a stone wall beneath a spring. Water falls cell by cell and gathers in each tube until its leverage beats the red rings on the tail. Then the tube swings, empties into whatever lies below, and comes back with a knock. Splashed stone darkens, and over some minutes grows moss, ferns and flowers. A day lasts five minutes, and at night fireflies gather over the moss.
+This is a calm thing to tinker with. You hang bamboo tubes on a stone wall beneath a spring, and water gathers in each one until it outweighs the red rings on the tail. Then the tube swings, empties into whatever lies below, and comes back with a knock. Splashed stone darkens and grows moss, ferns and flowers, which leave a picture of the garden's rhythm. A day lasts five minutes, and at night fireflies gather over the moss.
 
-- Hang up to 28 tubes, chutes, stones, wheels, bells and spouts, and drag them about. A finger or a pen that stays within 8 pixels of where it landed, or a mouse within 3, only selects. Once it has gone farther, the piece follows it to any peg.
-- A press picks up the frontmost piece that's drawn there, or if it misses by a few cells, the nearest. A wheel counts as a whole disc, and a bell as hanging still. Shadows and the peg under a tube's tail count for nothing, and nor do a tube's water and pivot where they show through a piece in front.
-- Select a piece to size it, turn it, or set its weight, slope, note or flow. A tube shows its leverage as it fills.
-- Put back the last piece that you took down, with its button or the key P.
-- Press on the wall to hold a leaf in the water, or on the pool to call the koi. The keys L and K do the same, and the arrows move the leaf.
-- Turn on the sound, or open the shelf of gardens. The help button lists the keys.
+## Your first few minutes
 
-It needs WebGPU.
+Run `stet run`, and open the address that it prints in a browser that has WebGPU. A garden called Cascade is already running.
 
-## Putting a piece back
+1. Press **Gardens**, and then **Bare wall**. This garden has just one spout.
+2. Press **Tube**. A tube hangs with its mouth under the spout, and a gauge shows its leverage. In about four seconds that passes 140, and the tube tips, empties and comes back.
+3. Beside **Weight**, press **5**. The tube now waits until its leverage passes 210.
+4. Drag the tube out of the stream. Press Backspace to take it down, and P to put it back.
+5. Hold a press on the wall to put a leaf in the water, and press on the pool to call the koi.
+6. Reload the page. Your tube and the new moss are still there.
 
-"Put back the stone", or P, hangs the last piece that was taken down in this tab, on its peg and with its settings, in front of and behind the same pieces. It's then selected, and whatever was held is let go. A tube comes back empty and at rest, since its water fell as it was taken down. The piece can be put back once, until the page is left or reloaded, and nothing else is undone.
+Select any piece to size it, turn it, or set its weight, slope, note or flow. The last two buttons turn on the sound and list the keys.
 
-- The button gives way to a selected piece's buttons, though P still works. On a full wall it's disabled, and P does nothing.
-- A piece goes back only into the garden that it came from. While another is open there's no button, and P does nothing. The piece waits until its garden is opened again, unless that's removed or another piece is taken down, in any garden.
-- Pieces that have been hung since are in front of it. If another tab changes the pieces meanwhile, it keeps its place among those that are left. A save doesn't say which piece is which, so they're told apart by their order, kind, peg and settings. If two tabs each have one of two neighbors in that order down, the one that was taken down first may come back on the other side.
-- When another tab's pieces replace this tab's, there's nothing left to put back if the taking down had never been saved, or if they have more pieces just like it than this tab had. "Just like it" means the same kind, peg and settings. Only a tube or a chute has a facing that counts.
-- That rule can't tell everything apart. If the other tab hangs a new piece just like it, or moves or sets one to match, it's taken for the old one, which is forgotten. So is a piece whose taking down was never saved, even if the other tab hasn't got it. And if a late save undoes a taking down that was saved, but has the piece on another peg or with other settings, or has lost one just like it, P hangs a second one.
+## The rules that must always hold
 
-## The shelf
+`stet prove` checks what's proved, for any arrangement of pieces, and `stet test` checks the rest.
 
-"Gardens" opens a shelf of up to eight, oldest first, each with its name and a small picture of its pieces and moss. The open one is marked. The shelf closes when a garden is opened or added, and it closes with its questions if the GPU goes.
+1. **Every drop is in the spring, the air, a tube or the pool, whichever garden is open.** It's proved that those add up to 4,500, and that a swing crushes none: water keeps its place in a tube, and never overfills it. It's also proved that a drop leaves the air only at the waterline or by a tube's mouth, that no other water reaches the pool or a tube, and that none runs out of a tube whose mouth is up. How water flows, and that it isn't trapped for ever, are only tested.
+2. **A tube tips only when the leverage of its water beats its counterweight.** Leverage is the sum of each cell's distance from the pivot, which is negative behind it. It's proved that at each step the mouth sinks if the water wins and otherwise rises, as far as it can, and that tinkering tips nothing. It's only tested that every tube under a drip goes all the way over, and comes to rest within five seconds of its water stopping.
+3. **Nothing done to one garden changes another's pieces or moss.** This is proved of all that's done to a shelf, and so is that the other names stay. It's only tested that each button acts on the right garden.
+4. **No garden, and none of its moss, is lost unless a person agreed to remove it, or is told that it couldn't be read or saved.** It's proved that a tab drops a garden only after a yes, or on finding the mark of its removal, that moss never dies back, and that a save is made with exactly the pieces and the moss. Storing it and reading it back are only tested, as is what the question and the notices say.
+5. **No change that a person makes goes unsaved without their being told.** It's proved that each change to a piece, a name or the list of gardens is counted once it's on the shelf. The saving and the notice are only tested, and the first of the known limits below is a weak spot.
+6. **A tap or a click on a piece leaves every saved piece exactly as it was.** It's proved that no piece or drop changes while a finger or a pen stays within 8 pixels of where it landed, or a mouse within 3. Reading the pointer is only tested, as is that a piece follows one that goes farther.
+7. **Taking a piece down and putting it straight back leaves the same arrangement, in the same order.** This is proved, but the save in between works out again where the piece belongs, and that's only tested.
+8. **Putting a piece back hangs just that piece, once, and takes no moss away.** It's proved that the piece has its old peg and settings, goes only into its own garden, and leaves the others alone. It's only tested that another tab's saves don't double it, within the known limits.
 
-- **Open** a garden, and its pieces and moss are as they were left. The water and the time of day start again, the wall is dry, and nothing is selected or held. A garden that no tab shows grows no moss. Opening the open one changes nothing.
-- **Add** one of the five starting gardens, or the open garden's pieces on a bare wall. It goes last, and opens. It takes its source's name, and if that's in use in any letter case, a space and the lowest free number from 2. The name is cut short to fit, and loses any space that's left at the cut. A full shelf refuses, and says why.
-- **Rename** takes 1 to 24 characters, once outer spaces are dropped, and refuses another garden's name in any letter case. A character is what a reader sees as one, such as a letter with its accent, or a flag.
-- **Remove** asks first. If the garden was open, the first that's left opens. An only garden can't be removed.
+The proofs are about one tab, and cover each change but not the save that follows it. They share the pieces' sizes, weights and outlines with the code, so those are only tested. The compiler limits which code may make a garden, swing a tube, take in moss, remove a garden, forget a piece or write to the browser. That a name, a peg or a place in the order is allowed is checked as the page runs.
 
-**Tabs** share the shelf, but each has its own open garden. A page starts on the garden that was last opened in any tab, or else the first. Tabs on the same garden share its pieces and moss, and the water starts again when another tab changes the pieces. That also lets go of the selected piece, which visibly ends a drag or a change to it that's under way. Nothing else that another tab does disturbs the water or the selection, unless it removes the open garden. Then the first that's left opens, and a notice says why. That counts as opening it. A removed garden stays removed, and the mark of its removal is never cleared. If tabs add or rename at once, every garden is kept, even past eight or under one name. Whenever none is left, Cascade is started, and if two tabs start one in the same instant, both are kept.
+## The finer rules
 
-**Saves.** The browser keeps each garden by itself, so damage to one costs no other. They're saved after each change, every ten seconds, and as a tab is hidden, closed or reloaded. A first visit has one garden, "Cascade", and the save from before there was a shelf is "My garden". If the browser refuses a save, a notice says so, and the page keeps every garden and tries again at each save. If that notice is dismissed, it comes back whenever a piece is changed in this tab, or a garden is added, renamed or removed, and the save is refused again. Time passing, selecting a piece and opening a garden don't bring it back, unless a save has worked meanwhile, and it never shows twice at once.
+These are only tested, except where they say that they're proved.
 
-- A garden that can't be read is left off the shelf, and its text is set aside under its key with `.unread` added. If only its moss can't be read, its pieces hang on a bare wall, and if it has more than 28, the rest are left out. In each case a notice names the garden, if its name can be read, and says what was lost. The damaged save stays as it is until that notice has been shown.
-- A tab that's already open puts a damaged garden back at its next save. A Cascade that another tab has started meanwhile is a garden of its own, so both are kept. There's no notice in that tab unless it was hidden, when it may have slept through changes that are now lost.
-- A garden whose name can't be read is called "My garden", with no notice.
-- A page from before the shelf that's still open goes on sharing "My garden". If it starts afresh, that replaces the pieces, but a newer tab keeps the moss.
-- A notice stays until it's dismissed or the page is left, except that one about a refused save goes once a save has worked. In a short window the wall makes room for it, and goes back afterward.
+### The wall
 
-## Running it
+- A wall holds 28 tubes, chutes, stones, wheels, bells and spouts. Water on a chute counts as in the air, and the pool seeps back to the spring.
+- Poured water gets only into a tube on a lower peg. All is still within two minutes of the spouts stopping.
+- It's proved that a tube keeps its tilt and water as it's moved, turned or weighted, that it spills into the air as it's taken down or resized, which sets it at rest, and that the other pieces and the moss are left alone.
+- Moss grows thicker where splashes are more frequent. It's proved that it never grows on a dry patch, and that only water wets a dry wall.
+- A press picks up the frontmost piece that's drawn there, or if it misses by a few cells, the nearest. A wheel counts as a whole disc, and a bell as hanging still. Shadows and the peg under a tube's tail don't count.
+- From 640 by 340 or 360 by 640 up, no control or notice covers a peg, every button shows at its full size, and selecting a piece never moves the wall. The wall moves to make room, and shrinks only if it must.
+- Dialogs open at their first words, and work by touch or by keys. A key that's pressed in one changes no piece.
+- Losing the GPU lets go of whatever is held, and closes the shelf and its questions. It's proved that nothing can be selected or changed while the page knows that it has none.
 
-    stet run      # serves it, and prints its address
-    stet prove    # proves the claims
-    stet test     # runs the tests, which take some minutes, since they draw in software
+### Putting a piece back
 
-## Its rules
+- "Put back", or P, hangs the last piece that was taken down in this tab, between the same pieces and behind any newer ones. It comes back selected, empty and at rest, and whatever was held is let go. Nothing else can be undone.
+- The button shows only in that piece's garden, and gives way to a selected piece's buttons, though P still works. On a full wall it's disabled, and P does nothing.
+- The piece is forgotten if another is taken down, its garden is removed, or the page is left or reloaded.
+- It's also forgotten if another tab's pieces arrive before its taking down was saved, or have one more of the same kind, peg and settings. Facing counts only for a tube or a chute. That rule is proved, but not the facts that it's given.
 
-Seven must always hold:
+### The shelf
 
-- Nothing done to one garden changes another's pieces or moss.
-- No garden, and none of its moss, is lost unless a person agreed to remove it, or is told that it couldn't be read or saved.
-- No change that a person makes goes unsaved without their being told.
-- Every drop is in the spring, the air, a tube or the pool, whichever garden is open.
-- A tap or a click on a piece leaves every saved piece exactly as it was.
-- Taking a piece down and putting it straight back leaves the same arrangement, in the same order.
-- Putting a piece back hangs just that piece, once, and takes no moss away.
+The shelf lists up to eight gardens, oldest first, each with a picture, and marks the open one. It closes when one is opened or added.
 
-These are proved for any arrangement of pieces, within the limits that follow the list:
+- **Opening** a garden is proved to bring back its pieces and moss, on a dry wall with nothing selected. Its water and time of day start again. Opening the open one changes nothing, and a garden that no tab shows grows no moss.
+- **Adding** opens a starting garden, or the open one's pieces on a bare wall. It takes its source's name, and if that's in use, the lowest free number from 2, with the name cut short and trimmed to fit. A full shelf refuses, which is proved, and says why.
+- **Renaming** is proved to accept just 1 to 24 characters, as a reader counts them and without outer spaces, that aren't another garden's name. Comparing names, which ignores letter case, is only tested.
+- **Removing** asks first, and if that garden was open, opens the first that's left. It's proved that the only one can't be removed, and that a removed one never comes back to that tab. The mark of its removal is never cleared.
 
-- **Every drop is in the spring, the air, a tube or the pool.** Those always add up to 4,500, as time passes and as pieces are moved, resized or taken down. Water that's running over a chute counts as in the air, and the pool seeps back to the spring.
-- **A swing crushes nothing.** It leaves each cell of water where it was in its tube, and no tube holds more than fits in it. In each step, a falling drop leaves the air only at the waterline or by a tube's mouth, and anything else that it meets can only move it. No other water gets to the pool or into a tube, and none runs out of a tube whose mouth is up.
-- **A tube tips only when the leverage of its water beats its counterweight.** Leverage is the sum of each cell's distance from the pivot, which is negative behind it. At each step a tube's mouth goes down if the water wins, and otherwise comes back up, until it reaches the end of its swing. So an empty tube never tips, and a full one always does. A flood can hold a light tube down for as long as it lasts, since its water goes on winning.
-- **Tinkering tips nothing.** A tube that's moved, turned or weighted keeps its tilt and its water. One that's resized starts again at rest, and its water joins the air, as it does if the tube is taken down. Hanging, changing or taking down a piece leaves the other pieces, the falling drops, the spring, the pool and the moss just as they were.
-- **A tap changes no piece and no drop,** however a finger or a pen wobbles within 8 pixels of where it landed, or a mouse within 3. Reading the pointer's kind and pixel from the browser is only tested, as is that a piece follows a pointer that has gone farther.
-- **Taking a piece down and putting it straight back leaves the same arrangement,** in the same order, with the same moss.
-- **Putting a piece back hangs just that piece, once.** It has the peg and the settings of the last one that was taken down, and goes only into that garden. The other pieces keep their order, their water and their tilt, and the moss is as it was. It's then selected, nothing is held, and it's no longer remembered. With nothing to put back, or on a full wall, neither the garden nor the selection changes. When other pieces replace its garden's, it's kept just if its taking down was saved and they have no more that are just like it. Telling whether it was saved, whether two pieces are alike, and that a save has replaced the pieces, is only tested.
-- **Moss never dies back, and never grows on a dry patch.** A dry wall stays dry while no water falls. A save holds the moss exactly. When another tab's moss is taken in, each patch keeps the thicker of the two, even if it's dry in this tab.
-- **The pointer, the keys and the buttons take no moss from the open garden.**
-- **Nothing done to one garden on a tab's shelf changes another.** Adding, renaming or removing one, returning the open one to the shelf, or taking in a save of one leaves every other's name, pieces and moss alone. Renaming changes only the name.
-- **A tab loses no garden from its shelf, and no moss, unless that garden is removed,** whatever the browser holds or refuses. This doesn't cover its pieces: another tab's change to them replaces this tab's, even any that couldn't be saved. A garden is removed only after a person has said yes to a question, or when the browser has a mark of its removal, and then it never comes back to that tab. A person can't remove the only one. That the question names the right garden, and that it's the one that's marked, is only tested.
-- **The shelf counts each change that's made in this tab** to a piece, a name or the list of gardens, and doesn't count moss or what it takes in from a save. That a dismissed notice comes back when the count goes up is only tested.
-- **A garden opens as it was left.** The one that was open goes back on the shelf with its pieces and all of its moss. The other has just the pieces and moss that the shelf has for it, on a dry wall, with nothing selected or held. Opening the open one changes neither the garden nor the selection.
-- **A shelf of eight or more refuses another.** One that's added has the pieces that it was given, and no moss. A typed name is accepted just when it has 1 to 24 characters without its outer spaces, and isn't taken. A copy never gets a name that's taken. Telling whether another garden has a name, in any letter case, is only tested, as is which number a copy gets.
-- **A person can't change a garden that can't be seen.** While the page has no GPU, no key, button or touch selects, changes, takes down or puts back a piece, holds a leaf, calls the koi, or opens, adds, renames or removes a garden. That the page notices the GPU going and coming back is only tested.
-- **A save has every piece,** with its peg and its settings, and a garden that's made from it has the same ones.
+### Saves and tabs
 
-Where the proofs stop:
+- Each garden is saved by itself, after each change, every ten seconds, and as a tab is hidden or left. The save from before there was a shelf is called "My garden", as is a garden whose name can't be read.
+- If a save is refused, one notice says so until a save works, and the page keeps everything and goes on trying. Once dismissed, the notice returns with this tab's next refused change, or a new run of refusals. Other notices stay until they're dismissed.
+- A garden that can't be read is left off the shelf, and its text is set aside under its key with `.unread` added. Damaged moss, or pieces past 28, cost only themselves. A notice says what was lost, and the damaged save stays until that's been shown.
+- A tab that's already open puts back its own copy of a damaged garden at its next save, with a notice only if it was hidden. Whenever the shelf is empty, Cascade starts as a garden of its own.
+- Tabs share the shelf, but each has its own open garden. A page starts on the last one that any tab opened, or else the first. If tabs add, rename or start Cascade at once, every garden is kept, even past eight or under one name.
+- Tabs on one garden share its pieces, and it's proved that taking in another's moss keeps the thicker in each patch. Another tab's change to the pieces restarts the water and the time of day, and lets go of the selection. If it removes the garden, the first opens, with a notice. Nothing else that it does disturbs the water or the selection.
+- A page from before the shelf goes on sharing "My garden". If it starts afresh, a newer tab takes its pieces and keeps the moss.
 
-- The claims and the code share their geometry: the tubes' sizes and weights, the pieces' outlines, and where a mouth begins and ends. That's only tested, as is where poured or spilled water enters the air. A tube's outline stops short of its lip, so water from below can get into the last two or three cells of its mouth. The waterline is proved to stay at the foot of the wall.
-- They say where water may go, and where moss may grow. That a tube does fill and empty, and that moss does grow, is only tested.
-- They cover each change, but not the save that follows it. Every save, even in a lone tab, first looks for other tabs' changes, and works out again where the piece that's down belongs. So it's only tested that the piece is still remembered, in the right place, when P is pressed, even straight after it was taken down. It's also only tested that saving and following another tab keep the open garden's pieces, water and moss as they should.
-- They're about one tab. Writing gardens to the browser and reading them back are only tested, and so is what another tab or a later visit finds.
-- They limit which code may make a garden, swing a tube, take in moss, remove a garden or write to the browser. That each button and key does its own job, on its own garden, and that the page's clock keeps the moss as it runs, is only tested.
+## Known limits
 
-Some things are checked as the page runs: that a piece which is changed, taken down or put back has a place in the garden's order, that a saved garden's name, pegs and settings are allowed, that a copy's name isn't too long, and that a garden is on the shelf as it's opened.
-
-These are only tested too:
-
-- How water moves: that it lies level in a tube, runs the length of a chute, turns wheels, rings bells, and isn't trapped between pieces for ever.
-- That a tube of each size and weight goes all the way over under a drip, empties and comes back, and that every tube, bell and wheel in the starting gardens gets its turn.
-- That a tube comes back to rest within five seconds once water stops reaching it, however it was filled, and that all is still within two minutes of the spout stopping, whatever crowds a tube's lip.
-- That the wall is wetted where the splashes are, and grows more moss where they're more frequent.
-- That tabs follow each other's pieces, moss, names and removals, even after a save that's late, missed, refused or damaged, and that a tab saves as it's left. Three tabs race on generated steps, and must end with the same shelf and all of its moss.
-- That a piece that's put back is saved and drawn, that its button shows when it should, and that it outlasts a wait, a hidden tab or a lost GPU, but not leaving the page. That it keeps its place as another tab changes the pieces is compared with a model on generated steps. So is that it ends up hanging just once, whichever saves are missed, late or refused, apart from what the rule can't tell apart.
-- The shelf's order and pictures, which garden a page starts on, that Cascade starts when none is left, and that what's done to another garden leaves a tab's water and selection alone.
-- That a notice names what a damaged save has lost, or says that a save was refused, and that there's none on a first visit or in a tab that has stayed in view. Whether a dismissed refusal comes back is compared, on generated steps, with what a browser that refuses nothing has saved. A notice is in a live region, but no real screen reader has been tried.
-- That the help, the shelf and its questions open with their first words in sight, in windows down to 320 by 240.
-- That the shelf works by touch and by keys at 360 by 640 and at 640 by 340.
-- That no button, bar, hint or notice lies over a peg, and every button is on the screen at its full size, in windows from 640 by 340 or 360 by 640 up. Their room is set aside beforehand, so selecting a piece never moves the wall. In a short, wide window they stand beside it. The wall moves up to make room, and shrinks only if that isn't enough. A bar can still cover the end of a long piece that juts out past the wall. In a smaller window the bars may have to be scrolled, and so may the notices if there are many.
-- That a press picks up the frontmost piece that's drawn there, to within half a cell, and that a near miss picks up the nearest. Both are compared with the shaders' own paint, for each kind, and generated sizes, facings and tilts.
-- That a tap selects a piece and presses no button, that keys in a dialog change none, and that losing the GPU lets go of the selected piece and closes the shelf and its questions.
-- The controls, the figures, saving, and the picture. The tests read pixels to find each kind of piece, the water, damp, moss, ferns, ripples, koi, lanterns and fireflies, and to see that a wet stone darkens and that ferns stand out. The backing of the hint and the tally has only been looked at.
-- Which pitches the knocks and bells have. No test listens to them.
-
-Pieces don't collide with each other, and nor do drops in the air. Water that a tube has poured can only get into a tube on a lower peg, so it can't go round in a circle. The page has been run only on Chromium's software GPU.
+- Another tab's change to the pieces replaces any that this tab couldn't save, and the notice then goes as if they'd been saved.
+- F on a stone, or on any piece that can't turn, changes its save invisibly, and so restarts another tab's water and time of day. So can an arrow up or down on a newly added spout.
+- A save doesn't say which piece is which. So two tabs can put two neighbors back swapped, and a tab that slept can put its piece in front of a newer one. Another tab's matching piece is taken for the one that's down, and if a late save brings that one back changed, or loses its twin, P hangs a second.
+- A save that's cut short in its moss loses its pieces too.
+- Names can look blank or alike. A zero-width space is accepted, and so is "IŞIK" beside "Işık".
+- The letter keys need a Latin layout.
+- A stone has no moss of its own, and shows that of the wall behind it.
+- A tube's water and pivot show through a piece in front, and a press there takes the piece in front.
+- Pieces don't collide, and nor do drops. Water from below can get into the last cells of a tube's mouth.
+- A flood can hold a light tube down for as long as it lasts, and one that keeps every drop in the air slows the page.
+- A bar can cover the end of a piece that juts past the wall. In a very small window the bars may have to be scrolled, as may many notices.
+- The page has run only on Chromium's software GPU, with no real phone, pen or screen reader, and no test listens to it.
 
 ## The code
 
-It's all in site/src.
+It's all in site/src, and AGENTS.md says where tests go.
 
-| | |
+| Where | What |
 |-|-|
-| rules/ | The water, the pieces and the moss, with their claims. Start with tube.stet and garden.stet. trip.stet says what may become of a falling drop. |
-| world.stet, pond.stet, hand.stet | What follows from the water, and what a person can do to it |
-| gap.stet | Whether a piece that was taken down can go back, and where |
-| picture/ | The shaders. painter.stet puts them in order, and edges.stet has the edges that they share with a press. There are no images. |
-| shelf.stet, names.stet | The shelf and its gardens' names, with their claims |
-| stage.stet, display.stet | The world that's shown, and when it's stepped, drawn and saved |
-| app.stet, session.stet, controls.stet, keys.stet | The page and its handlers |
-| shelf_dialog.stet, sketch.stet | The shelf as a person sees it |
-| archive.stet, keepsake.stet | What the browser stores, and how tabs share it |
+| rules/ | The water, the pieces and the moss. Start with tube.stet and garden.stet. |
+| world.stet, pond.stet | All that changes as time passes |
+| hand.stet, hand/, room.stet | What the pointer and the keys do to it |
+| visitor.stet, gap.stet, pairing.stet | The piece that's down: when it's forgotten, and where it goes back |
+| shelf.stet, names.stet | The gardens and their names |
+| archive.stet, save_keys.stet, keepsake.stet, losses.stet | What the browser stores, and what damage costs |
+| stage.stet, stage/ | The page's state, with the shelf's actions, saving, following other tabs and the notices |
+| app.stet, session.stet, keys.stet | The page, its handlers, and the limits on which code may do what |
+| controls.stet, shelf_dialog.stet, sketch.stet | The buttons and the shelf, as a person sees them |
+| display.stet, camera.stet, picture/ | The frames and the shaders. Start with painter.stet. |
 | tones.stet, sound.stet | Sound |
 
-The controls use Stet's look, icons, dialogs, toasts, tooltips and shortcuts. "Put back" is a button among the controls and not a toast, since a notice can move the wall. The shelf is a plain list of cards, and not extra/data_table or extra/sortable, since it has no columns and its order is fixed.
+The controls use Stet's look, icons, dialogs, toasts, tooltips and shortcuts. "Put back" isn't a toast, since a notice can move the wall. The shelf doesn't use extra/data_table or extra/sortable, since it has no columns and its order is fixed.
